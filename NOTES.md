@@ -1,0 +1,14 @@
+# Notes
+
+## Open questions about the spec
+- May a subsidiary have one code for a box and another for a single piece of the same item? The spec refuses "two codes for an item", so that's rejected, whatever the pack sizes.
+- Should `ab-1` and `AB-1 ` be one code? Names and codes are compared byte for byte, since only each subsidiary knows its own rules. Callers tidy them first.
+- Should an image take more statements? It doesn't, because it leaves out the statements that a rejection has to quote. Callers keep their statements, and build a new image.
+
+## Rules that must always hold
+1. If I translate a code and quantity there and back, I get the same code and exactly the same quantity.
+2. A translation is what the accepted statements imply, with no rounding. If they don't link my code to that subsidiary, I get no answer.
+3. No subsidiary ever has two codes for one item, and no two accepted statements disagree on a ratio.
+4. A statement that conflicts comes back with the chain of earlier statements that it conflicts with. A sound one is accepted.
+5. A rejected statement changes nothing.
+6. A damaged image is refused when I open it, and no image that opens can crash or hang a query.
