@@ -1,0 +1,81 @@
+// Reads a statement such as "1 A:box = 12 B:piece".
+fn parse(text: Str) -> Statement {
+  [left_quantity, left, "=", right_quantity, right] =
+    text.words().list() else panic("bad statement")
+  Statement { left: parse_amount(left_quantity, left), right: parse_amount(right_quantity, right) }
+}
+
+fn parse_amount(quantity: Str, name: Str) -> Amount {
+  (company, code) = name.cut(':')
+  Amount(company, code else panic("no code"), quantity.to_int() else panic("no quantity"))
+}
+
+fn accepting(lines: [Str]) -> Builder {
+  var builder = Builder()
+  for line in lines { expect builder.offer(line) is none }
+  builder
+}
+
+fn Builder.offer(edit self, line: Str) -> Rejection? {
+  given = parse(line)
+  @add(given.left, given.right) catch rejection { return rejection }
+  none
+}
+
+test "a statement that agrees with earlier ones is accepted, however it's put" {
+  var builder = accepting(["1 A:box = 12 B:piece", "6 B:piece = 1 C:bag"])
+  expect builder.offer(each("1 A:box = 2 C:bag", "10 C:bag = 5 A:box", "3 A:box = 3 A:box")) is none
+  expect builder.code_count() == 3
+}
+
+test "a wrong ratio comes back with its chain, and no other statement" {
+  lines = ["1 A:box = 12 B:piece", "1 B:piece = 1 D:each", "1 C:bag = 6 B:piece"]
+  var builder = accepting(lines)
+  rejection = try builder.offer("2 A:box = 5 C:bag")
+  expect rejection == :wrong_ratio(WrongRatio {
+    implied: parse("2 A:box = 4 C:bag"),
+    chain: [parse(lines[0]), parse(lines[2])],
+  })
+
+  expect "{rejection}"
+    == "the ratio has to be 2 of A's box = 4 of C's bag, "
+      + "since 1 of A's box = 12 of B's piece, and 1 of C's bag = 6 of B's piece"
+}
+
+test "a second code for an item is rejected on either side" {
+  lines = ["1 A:old = 2 B:b", "1 B:b = 3 C:c"]
+  chain = lines.map(line => parse(line))
+  var builder = accepting(lines)
+  expect builder.offer("1 C:c = 1 A:new") == two_codes("A", "old", "new", before: chain)
+  expect builder.offer("1 A:new = 1 C:c") == two_codes("A", "new", "old", after: chain.reversed())
+  expect builder.code_count() == 3
+}
+
+test "two groups can't join if a third company is in both" {
+  lines = ["1 A:one = 2 B:b", "1 A:two = 3 C:c"]
+  var builder = accepting(lines)
+  rejection = try builder.offer("1 B:b = 1 C:c")
+  expect rejection == two_codes("A", "one", "two", [parse(lines[0])], [parse(lines[1])])
+  expect "{rejection}"
+    == "A would have both one and two for one item, "
+      + "since 1 of A's one = 2 of B's b, and 1 of A's two = 3 of C's c"
+}
+
+test "a statement can be wrong all by itself" {
+  var builder = Builder()
+  expect builder.offer(each("0 A:a = 1 B:b", "1 A:a = 0 B:b", "-1 A:a = -1 B:b")) == :not_positive
+  expect builder.offer("1 A:a = 1 A:b") == two_codes("A", "a", "b")
+  expect builder.offer("1 A:a = 2 A:a")
+    == :wrong_ratio(WrongRatio { implied: parse("1 A:a = 1 A:a"), chain: [] })
+
+  expect builder.code_count() == 0
+}
+
+test "a full builder takes no new code, but still joins old ones" {
+  var builder = Builder { capacity: 3 }
+  expect builder.offer("1 A:a = 1 B:b") is none
+  expect builder.offer("1 C:c = 1 D:d") == :full
+  expect builder.offer("1 C:c = 1 C:c") is none
+  expect builder.offer(each("1 C:c = 1 D:d", "1 D:d = 1 D:d")) == :full
+  expect builder.offer("1 C:c = 1 A:a") is none
+}

@@ -1,0 +1,66 @@
+// What callers say about codes, and why it may be rejected.
+
+import ./fraction { Fraction }
+
+// So many units of what a company sells under one code.
+pub data Amount { company: Text, code: Text, quantity: Fraction }
+
+// Makes an amount with a whole quantity. For any other, fill in the record.
+pub fn Amount.new(company: Str, code: Str, quantity: Int) -> Amount {
+  Amount { company, code, quantity: Fraction(quantity) }
+}
+
+pub Amount is Shown {
+  fn text(self) -> Text { "{@quantity} of {@company}'s {@code}" }
+}
+
+// Says that two amounts are the same goods, as one of Oslo's boxes is twelve of Lima's pieces.
+pub data Statement { left: Amount, right: Amount }
+
+pub Statement is Shown {
+  fn text(self) -> Text { "{@left} = {@right}" }
+}
+
+pub type Rejection = not_positive | two_codes(TwoCodes) | wrong_ratio(WrongRatio) | full
+
+// In a chain, each statement shares a code with the next, and is quoted as it was given.
+
+// The statement would make a company's `first_code` and `second_code` the same item. The chain
+// `before` leads from the first to the statement's left code, and `after` leads from its right code
+// to the second. One is empty if the statement names that code itself.
+pub data TwoCodes {
+  company: Text,
+  first_code: Text,
+  second_code: Text,
+  before: List<Statement>,
+  after: List<Statement>,
+}
+
+// The chain leads from the statement's left code to its right code. `implied` is the statement with
+// the right quantity that the chain gives.
+pub data WrongRatio { implied: Statement, chain: List<Statement> }
+
+// Returns the earlier statements that the rejected one conflicts with. There are none if it's wrong
+// all by itself.
+pub fn Rejection.chain(self) -> List<Statement> {
+  match self {
+    :two_codes(conflict) => conflict.before + conflict.after
+    :wrong_ratio(conflict) => conflict.chain
+    :not_positive | :full => []
+  }
+}
+
+pub Rejection is Shown {
+  fn text(self) -> Text {
+    reason: Text = match self {
+      :not_positive => "both quantities have to be above zero"
+      :two_codes(TwoCodes { company, first_code, second_code, .. }) =>
+        "{company} would have both {first_code} and {second_code} for one item"
+      :wrong_ratio(conflict) => "the ratio has to be {conflict.implied}"
+      :full => "the crosswalk can't number any more codes"
+    }
+
+    quotes = @chain().map(statement => "{statement}")
+    if quotes.is_empty() { reason } else { "{reason}, since {quotes.join(", and ")}" }
+  }
+}
