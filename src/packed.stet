@@ -1,0 +1,71 @@
+// A table of numbers that all take the same few bits, and are read where they lie in an image.
+//
+//   4 bytes   how many numbers there are
+//   1 byte    the width of each in bits, from 1 to 63
+//   the rest  the numbers, lowest bit first, in 64-bit words. Zeros fill the last word and one more,
+//             so that any number can be read with two loads and no branch
+
+import cursor { Cursor }
+import ./damage { Damaged }
+
+type Width = Int where 1 <= it <= 63
+
+// Where a table is. It holds no bytes itself, so each read is given the image.
+pub type Table { start: Size, pub readonly count: u32, width: Width }
+
+// Appends a table of numbers, none of which may be negative.
+pub fn write(edit image: List<u8>, numbers: [Int]) {
+  width = max(1, u64(numbers.max() else 0).bit_width())
+  image.put_le32(u32(numbers.size))
+  image.push(u8(width))
+
+  start = image.size
+  image.grow_by(byte_size(u32(numbers.size), width), 0)
+  for index, number in numbers {
+    bit = index * width
+    at = start + bit / 64 * 8
+    (low, high) = deposit(image.load_le64(at), bit % 64, u64(number))
+    image.store_le64(at, low)
+    image.store_le64(at + 8, high)
+  }
+}
+
+pub fn Table.read(edit input: Cursor) -> Table {
+  count = input.le32()
+  width = Width.of(input.u8()) else fail Damaged.malformed("a table has an impossible width")
+  start = input.position()
+  _ = input.bytes(byte_size(count, width))
+  Table { start, count, width }
+}
+
+pub inline fn Table.get(self, image: [u8], index: Int) -> Int {
+  require 0 <= index < @count
+
+  bit = index * @width
+  at = @start + bit / 64 * 8
+  Int(extract(image.load_le64(at), image.load_le64(at + 8), bit % 64, @width))
+}
+
+fn byte_size(count: u32, width: Width) -> Size { ((Int(count) * width).ceil_div(64) + 1) * 8 }
+
+// Puts a number above the first `shift` bits of a word. Returns that word and the next.
+inline fn deposit(word: u64, shift: Int, number: u64) -> (u64, u64) {
+  require 0 <= shift < 64
+
+  // The number reads back at any width that holds it, and the bits below it are left alone.
+  claim every width in 1..64 {
+    if word >> shift == 0 and number >> width == 0 {
+      extract(result.0, result.1, shift, width) == number
+    }
+  } by bits
+
+  claim (result.0 ^ word) & ((u64(1) << shift) - 1) == 0 by bits
+
+  (word | (number <<% shift), number >> 1 >> (63 - shift))
+}
+
+inline fn extract(low: u64, high: u64, shift: Int, width: Width) -> u64 {
+  require 0 <= shift < 64
+
+  ((low >> shift) | (high <<% 1 <<% (63 - shift))) & ((u64(1) << width) - 1)
+}
