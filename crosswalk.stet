@@ -1,9 +1,17 @@
-// Translates product codes and quantities among many companies.
+// Translates product codes and quantities among many companies. Tell a Builder which codes mean the
+// same item, build an image, and query that.
+//
+//     var builder = Builder()
+//     builder.add(Amount("Oslo", "BOLT-BOX", 1), Amount("Lima", "P-17", 12))
+//     image = Image.open(builder.build())
+//     pieces = image.translate(Amount("Oslo", "BOLT-BOX", 5), to: "Lima")
 
 pub module
 
 import ./src/builder
+import ./src/damage
 import ./src/fraction
+import ./src/image
 import ./src/statement
 
 pub type Fraction = fraction.Fraction
@@ -14,3 +22,7 @@ pub type Builder = builder.Builder
 pub type Rejection = statement.Rejection
 pub type TwoCodes = statement.TwoCodes
 pub type WrongRatio = statement.WrongRatio
+
+pub type Image = image.Image
+pub type Damaged = damage.Damaged
+pub type Unknown = image.Unknown

@@ -5,6 +5,8 @@
 // times. The statements that joined a group form a tree, which is only read to explain a rejection.
 
 import ./fraction { Fraction }
+import ./image { Catalog }
+import ./rings { Labeled }
 import ./statement { Amount, Rejection, Statement, TwoCodes, WrongRatio }
 
 // With no more codes than this, a code's link and pack size fit in one packed number.
@@ -258,4 +260,55 @@ fn Builder.quote(self, edge: Edge) -> Statement {
 
 fn Builder.amount_of(self, node: NodeId, quantity: Fraction) -> Amount {
   Amount { company: @companies.key_at(@nodes[node].company), code: @code_of(node), quantity }
+}
+
+// Returns the bytes of an image. They depend on what the statements imply, and not on their order.
+pub fn Builder.build(self) -> List<u8> {
+  (catalogs, numbers) = @number_codes()
+  var groups = @groups.map(group => group.members)
+  groups.retain(members => not members.is_empty())
+  for edit members in groups { members.sort_by(member => numbers[member.node]) }
+  groups.sort_by_int(members => numbers[members[0].node])
+
+  var pack_sizes = Set<Fraction>(), items = List<List<Labeled>>()
+  for members in groups { items.push(@ring_of(members, numbers, edit pack_sizes)) }
+  image.encode(catalogs, pack_sizes.keys(), items)
+}
+
+// Sorts the codes by company and then by code. Returns them, and each node's place in that order.
+fn Builder.number_codes(self) -> (List<Catalog>, List<u32>) {
+  var catalogs = List<Catalog>(), numbers = List.filled(@nodes.size, u32(0)), next = u32(0)
+  for company in sorted_positions(@companies) {
+    codes = @companies.value_at(company)
+    var catalog = Catalog { company: @companies.key_at(company), codes: [] }
+    for position in sorted_positions(codes) {
+      catalog.codes.push(codes.key_at(position))
+      numbers[codes.value_at(position)] = next
+      next += 1
+    }
+
+    catalogs.push(catalog)
+  }
+
+  (catalogs, numbers)
+}
+
+fn sorted_positions<V>(map: Map<Text, V>) -> List<Int> {
+  List.filled_by(map.size, position => position).sorted_by(position => map.key_at(position)[..])
+}
+
+// Pack sizes are measured by the ring's first code, so that most items share the same few.
+fn Builder.ring_of(
+  self,
+  members: [Member],
+  numbers: [u32],
+  edit pack_sizes: Set<Fraction>,
+) -> List<Labeled> {
+  unit = @nodes[members[0].node].pack_size
+  members.map(member => {
+    pack_size = @nodes[member.node].pack_size.scaled(Fraction(1), unit)
+    label = pack_sizes.position(pack_size) else pack_sizes.size
+    if label == pack_sizes.size { pack_sizes.add(pack_size) }
+    Labeled { number: numbers[member.node], label: u32(label) }
+  })
 }
