@@ -20,21 +20,12 @@ const block_size = 16
 const key_size = 8
 const long_counts: u8 = 0xff
 
-// Where a dictionary's parts are. It holds no bytes itself, so each read is given the image.
 pub type Dictionary {
   pub readonly count: u32,
-  prefix: Extent,
-  keys: Extent,
+  prefix: [u8],
+  keys: [u8],
   starts: Table,
-  entries: Extent,
-}
-
-type Extent { start: Size, end: Size }
-
-fn Extent.within(self, image: [u8]) -> [u8] {
-  from image
-
-  image[@start..@end]
+  entries: [u8],
 }
 
 type Entry { kept: Size, added: [u8] }
@@ -88,46 +79,34 @@ inline fn read_entry(edit entries: Cursor) -> Entry {
 // If two keys differ, they're in the same order as their codes.
 fn key_of(tail: [u8]) -> u64 { tail.first_items(key_size).load_le64_padded().swap_bytes() }
 
-// Reads the dictionary at a cursor over the image, and checks all that a lookup relies on.
-pub fn Dictionary.read(image: [u8], edit input: Cursor) -> Dictionary {
+// Reads the dictionary at a cursor, and checks all that a lookup relies on.
+pub fn Dictionary.read(edit input: Cursor) -> Dictionary {
   count = input.le32()
   block_count = Int(count).ceil_div(block_size)
-  prefix = read_sized_extent(edit input)
-  keys = read_extent(edit input, block_count * key_size)
+  prefix = input.length_prefixed()
+  keys = input.bytes(block_count * key_size)
   starts = Table.read(edit input)
-  entries = read_sized_extent(edit input)
+  entries = input.length_prefixed()
   if starts.count != block_count {
     fail Damaged.malformed("a dictionary's blocks are miscounted")
   }
 
   dictionary = Dictionary { count, prefix, keys, starts, entries }
-  dictionary.check_entries(image)
+  dictionary.check_entries()
   dictionary
 }
 
-fn read_sized_extent(edit input: Cursor) -> Extent {
-  size = input.varint_size()
-  read_extent(edit input, size)
-}
-
-fn read_extent(edit input: Cursor, size: Int) -> Extent {
-  start = input.position()
-  _ = input.bytes(size)
-  Extent { start, end: input.position() }
-}
-
-fn Dictionary.check_entries(self, image: [u8]) {
-  prefix = @prefix.within(image)
-  var entries = cursor.new(@entries.within(image)), code = copy prefix
+fn Dictionary.check_entries(self) {
+  var entries = cursor.new(@entries), code = copy @prefix
   for number in 0..Int(@count) {
     start = entries.position()
     entry = read_entry(edit entries)
     starts_block = number % block_size == 0
-    if starts_block and not @is_indexed(image, number / block_size, start, entry) {
+    if starts_block and not @is_indexed(number / block_size, start, entry) {
       fail Damaged.malformed("a dictionary's index doesn't match its codes")
     }
 
-    previous = code[prefix.size..]
+    previous = code[@prefix.size..]
     is_in_order = if starts_block {
       number == 0 or previous.less(entry.added)
     } else {
@@ -137,7 +116,7 @@ fn Dictionary.check_entries(self, image: [u8]) {
     if not is_in_order { fail Damaged.malformed("a dictionary is out of order") }
 
     // The whole characters that a code keeps were checked with the code before.
-    code.truncate(prefix.size + entry.kept)
+    code.truncate(@prefix.size + entry.kept)
     checked = if number == 0 { 0 } else { code.trim_partial_char().size }
     code.extend(entry.added)
     if code[checked..].utf8() is none { fail Damaged.malformed("a code isn't UTF-8") }
@@ -148,10 +127,8 @@ fn Dictionary.check_entries(self, image: [u8]) {
   }
 }
 
-fn Dictionary.is_indexed(self, image: [u8], block: Int, start: Int, first: Entry) -> Bool {
-  first.kept == 0
-    and @starts.get(image, block) == start
-    and @key(image, block) == key_of(first.added)
+fn Dictionary.is_indexed(self, block: Int, start: Int, first: Entry) -> Bool {
+  first.kept == 0 and @starts.get(block) == start and @key(block) == key_of(first.added)
 }
 
 // Whether an entry makes a later code than the one before, and keeps all of it that it can.
@@ -161,12 +138,12 @@ fn follows(previous: [u8], entry: Entry) -> Bool {
 }
 
 // Returns a code's number, which is how many codes come before it.
-pub fn Dictionary.find(self, image: [u8], code: Str) -> Int? {
-  tail = try code.bytes.strip_prefix(@prefix.within(image))
-  block = try @block_for(image, tail)
+pub fn Dictionary.find(self, code: Str) -> Int? {
+  tail = try code.bytes.strip_prefix(@prefix)
+  block = try @block_for(tail)
 
   // No code is rebuilt. `matched` is how much of the tail the last one had, and that one was less.
-  var entries = @open_block(image, block), matched = 0
+  var entries = @open_block(block), matched = 0
   for number in block * block_size..min((block + 1) * block_size, @count) {
     entry = next_entry(edit entries)
     if entry.kept > matched { continue }     // It keeps the byte that was too low.
@@ -186,16 +163,16 @@ pub fn Dictionary.find(self, image: [u8], code: Str) -> Int? {
 }
 
 // Returns the only block that could have a code, if there are any blocks.
-fn Dictionary.block_for(self, image: [u8], tail: [u8]) -> Int? {
+fn Dictionary.block_for(self, tail: [u8]) -> Int? {
   if @count == 0 { return none }
   wanted = key_of(tail)
   var block = 0, candidates = Int(@starts.count)
   while candidates > 1 {
     half = candidates / 2
-    key = @key(image, block + half)
+    key = @key(block + half)
     var is_reached = key < wanted
     if key == wanted {
-      var entries = @open_block(image, block + half)
+      var entries = @open_block(block + half)
       is_reached = not tail.less(next_entry(edit entries).added)
     }
 
@@ -206,29 +183,22 @@ fn Dictionary.block_for(self, image: [u8], tail: [u8]) -> Int? {
   block
 }
 
-pub fn Dictionary.code_at(self, image: [u8], number: Int) -> Text {
+pub fn Dictionary.code_at(self, number: Int) -> Text {
   require 0 <= number < @count
 
-  prefix = @prefix.within(image)
-  var entries = @open_block(image, number / block_size), code = copy prefix
+  var entries = @open_block(number / block_size), code = copy @prefix
   for _ in 0..=number % block_size {
     entry = next_entry(edit entries)
-    code.truncate(prefix.size + entry.kept)
+    code.truncate(@prefix.size + entry.kept)
     code.extend(entry.added)
   }
 
   code.into_text() else panic("the codes were checked when the dictionary was read")
 }
 
-fn Dictionary.key(self, image: [u8], block: Int) -> u64 {
-  image.load_be64(@keys.start + block * key_size)
-}
+fn Dictionary.key(self, block: Int) -> u64 { @keys.load_be64(block * key_size) }
 
-fn Dictionary.open_block(self, image: [u8], block: Int) -> Cursor {
-  from image
-
-  cursor.new(@entries.within(image)[@starts.get(image, block)..])
-}
+fn Dictionary.open_block(self, block: Int) -> Cursor { cursor.new(@entries[@starts.get(block)..]) }
 
 inline fn next_entry(edit entries: Cursor) -> Entry {
   read_entry(edit entries) catch _ {

@@ -6,7 +6,7 @@ fn written(codes: [Str]) -> List<u8> {
 
 fn opened(image: [u8]) -> Dictionary {
   var input = cursor.new(image)
-  Dictionary.read(image, edit input)
+  Dictionary.read(edit input)
 }
 
 // Expects a dictionary to answer as a search of a plain list does.
@@ -16,10 +16,10 @@ fn expect_like_list(codes: [Text], others: [Text]) {
   dictionary = opened(image)
   expect dictionary.count == sorted.size
   for number, code in sorted {
-    expect dictionary.find(image, code) == number and dictionary.code_at(image, number) == code
+    expect dictionary.find(code) == number and dictionary.code_at(number) == code
   }
 
-  for other in others { expect dictionary.find(image, other) == sorted.find(other) }
+  for other in others { expect dictionary.find(other) == sorted.find(other) }
 }
 
 test "the layout, worked by hand" {
@@ -72,8 +72,8 @@ test "with any bit flipped, a dictionary is refused or is still sound" {
     var image = copy original
     image[bit / 8] ^= u8(1) << (bit % 8)
     dictionary = opened(image) catch _ { continue }
-    found = List.filled_by(dictionary.count, number => dictionary.code_at(image, number))
+    found = List.filled_by(dictionary.count, number => dictionary.code_at(number))
     expect found.is_sorted()
-    for number, code in found { expect dictionary.find(image, code) == number }
+    for number, code in found { expect dictionary.find(code) == number }
   }
 }

@@ -48,13 +48,9 @@ pub fn encode(catalogs: [Catalog], pack_sizes: [Fraction], items: [List<Labeled>
 
 type Company { numbers: Span, codes: Dictionary }
 
-// Only the companies' names and the distinct pack sizes are decoded. Nothing is kept for each code.
-pub type Image {
-  bytes: List<u8>,
-  companies: Map<Text, Company>,
-  pack_sizes: List<Fraction>,
-  rings: Rings,
-}
+// An open image, which borrows its bytes. Only the companies' names and the distinct pack sizes are
+// decoded, so it keeps nothing for each code.
+pub type Image { companies: Map<Text, Company>, pack_sizes: List<Fraction>, rings: Rings }
 
 // A query named something that no accepted statement did.
 pub type Unknown = company(Text) | code(Text)
@@ -69,12 +65,8 @@ pub Unknown is Shown {
 }
 
 // Checks every part of an image, which takes time in proportion to its size. So open it once.
-pub fn Image.open(take bytes: List<u8>) -> Image fails Damaged {
-  (companies, pack_sizes, links) = read_parts(unsealed(bytes)) catch cursor.Error(_) {
-    fail :malformed("a part runs past the end")
-  }
-
-  Image { bytes, companies, pack_sizes, rings: links }
+pub fn Image.open(bytes: [u8]) -> Image fails Damaged {
+  read_parts(unsealed(bytes)) catch cursor.Error(_) { fail :malformed("a part runs past the end") }
 }
 
 // Checks the header and the checksum, and returns all that comes before the checksum.
@@ -86,23 +78,22 @@ fn unsealed(bytes: [u8]) -> [u8] fails Damaged {
   body
 }
 
-fn read_parts(body: [u8]) -> (Map<Text, Company>, List<Fraction>, Rings) {
+fn read_parts(body: [u8]) -> Image {
   var input = cursor.new(body)
   _ = input.bytes(header_size)
-  companies = read_companies(body, edit input)
+  companies = read_companies(edit input)
   pack_sizes = read_pack_sizes(edit input)
-  links =
-    Rings.read(body, edit input, companies.map((_, company) => company.numbers), pack_sizes.size)
+  links = Rings.read(edit input, companies.map((_, company) => company.numbers), pack_sizes.size)
   if not input.is_at_end() { fail Damaged.malformed("there's more after the last part") }
-  (companies, pack_sizes, links)
+  Image { companies, pack_sizes, rings: links }
 }
 
-fn read_companies(body: [u8], edit input: Cursor) -> Map<Text, Company> {
+fn read_companies(edit input: Cursor) -> Map<Text, Company> {
   var companies = Map<Text, Company>(), start: Size = 0
   for _ in 0..input.varint_size() {
     name = input.length_prefixed().utf8() else fail Damaged.malformed("a name isn't UTF-8")
     if companies.has(name) { fail Damaged.malformed("two companies have one name") }
-    codes = Dictionary.read(body, edit input)
+    codes = Dictionary.read(edit input)
     companies[name] = Company { numbers: Span { start, end: start + codes.count }, codes }
     start += codes.count
   }
@@ -135,15 +126,15 @@ pub fn Image.code_count(self) -> Size {
 pub fn Image.translate(self, amount: Amount, to: Str) -> Amount? fails Unknown {
   source = @companies.get(amount.company) else fail :company(amount.company)
   target = @companies.get(to) else fail :company(to)
-  position = source.codes.find(@bytes, amount.code) else fail :code(amount.code)
+  position = source.codes.find(amount.code) else fail :code(amount.code)
 
   start = source.numbers.start + position
-  found = try @rings.find(@bytes, start, target.numbers)
+  found = try @rings.find(start, target.numbers)
   Amount {
     company: to,
-    code: target.codes.code_at(@bytes, found - target.numbers.start),
+    code: target.codes.code_at(found - target.numbers.start),
     quantity: amount.quantity.scaled(@pack_size(start), @pack_size(found)),
   }
 }
 
-fn Image.pack_size(self, number: Int) -> read Fraction { @pack_sizes[@rings.label(@bytes, number)] }
+fn Image.pack_size(self, number: Int) -> read Fraction { @pack_sizes[@rings.label(number)] }

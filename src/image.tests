@@ -53,7 +53,7 @@ test "a chain of forty ratios stays exact, far beyond 64 bits" {
 
 test "an image that's cut short or has any bit flipped is refused" {
   original = sample()
-  for size in 0..original.size { expect Image.open(original[..size].list()) fails _ }
+  for size in 0..original.size { expect Image.open(original[..size]) fails _ }
   for bit in 0..original.size * 8 {
     var bytes = copy original
     bytes[bit / 8] ^= u8(1) << (bit % 8)

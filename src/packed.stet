@@ -10,8 +10,7 @@ import ./damage { Damaged }
 
 type Width = Int where 1 <= it <= 63
 
-// Where a table is. It holds no bytes itself, so each read is given the image.
-pub type Table { start: Size, pub readonly count: u32, width: Width }
+pub type Table { words: [u8], pub readonly count: u32, width: Width }
 
 // Appends a table of numbers, none of which may be negative.
 pub fn write(edit image: List<u8>, numbers: [Int]) {
@@ -33,17 +32,15 @@ pub fn write(edit image: List<u8>, numbers: [Int]) {
 pub fn Table.read(edit input: Cursor) -> Table {
   count = input.le32()
   width = Width.of(input.u8()) else fail Damaged.malformed("a table has an impossible width")
-  start = input.position()
-  _ = input.bytes(byte_size(count, width))
-  Table { start, count, width }
+  Table { words: input.bytes(byte_size(count, width)), count, width }
 }
 
-pub inline fn Table.get(self, image: [u8], index: Int) -> Int {
+pub inline fn Table.get(self, index: Int) -> Int {
   require 0 <= index < @count
 
   bit = index * @width
-  at = @start + bit / 64 * 8
-  Int(extract(image.load_le64(at), image.load_le64(at + 8), bit % 64, @width))
+  at = bit / 64 * 8
+  Int(extract(@words.load_le64(at), @words.load_le64(at + 8), bit % 64, @width))
 }
 
 fn byte_size(count: u32, width: Width) -> Size { ((Int(count) * width).ceil_div(64) + 1) * 8 }

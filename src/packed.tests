@@ -1,7 +1,7 @@
 fn read_all(image: [u8]) -> List<Int> {
   var input = cursor.new(image)
   numbers = Table.read(edit input)
-  List.filled_by(numbers.count, index => numbers.get(image, index))
+  List.filled_by(numbers.count, index => numbers.get(index))
 }
 
 fn written(numbers: [Int]) -> List<u8> {

@@ -17,7 +17,6 @@ pub data Span { start: Size, end: Size }
 
 fn Span.has(self, number: Int) -> Bool { @start <= number < @end }
 
-// Where the rings are. This holds no bytes itself, so each read is given the image.
 pub type Rings { cells: Table, link_width: Int }
 
 fn link_width_for(link_count: Int) -> Int { u64(link_count).bit_width() }
@@ -37,27 +36,27 @@ pub fn write(edit image: List<u8>, rings: [List<Labeled>]) {
   packed.write(edit image, cells)
 }
 
-// Reads the rings at a cursor over the image, and checks all that a walk relies on. The spans have
+// Reads the rings at a cursor, and checks all that a walk relies on. The spans have
 // to run on from 0 with no gaps.
-pub fn Rings.read(image: [u8], edit input: Cursor, spans: [Span], label_count: Size) -> Rings {
+pub fn Rings.read(edit input: Cursor, spans: [Span], label_count: Size) -> Rings {
   cells = Table.read(edit input)
   if cells.count != (spans.last()?.end else 0) {
     fail Damaged.malformed("the cells are miscounted")
   }
 
   rings = Rings { cells, link_width: link_width_for(cells.count) }
-  rings.check(image, spans, label_count)
+  rings.check(spans, label_count)
   rings
 }
 
 // This sweeps the cells once in order, which is much quicker than walking each ring. Each code
 // hands on the number of its ring's lowest code, and one that was handed none is the lowest.
-fn Rings.check(self, image: [u8], spans: [Span], label_count: Size) {
+fn Rings.check(self, spans: [Span], label_count: Size) {
   var lowest = List.filled_by(@cells.count, number => u32(number))
   for span in spans {
     for number in span.start..span.end {
-      if @label(image, number) >= label_count { fail Damaged.malformed("a code has no pack size") }
-      next = @link(image, number)
+      if @label(number) >= label_count { fail Damaged.malformed("a code has no pack size") }
+      next = @link(number)
       if next >= @cells.count { fail Damaged.malformed("a link leads nowhere") }
 
       if next >= span.end {
@@ -70,26 +69,22 @@ fn Rings.check(self, image: [u8], spans: [Span], label_count: Size) {
   }
 }
 
-pub fn Rings.label(self, image: [u8], number: Int) -> Int {
-  @cells.get(image, number) >> @link_width
-}
+pub fn Rings.label(self, number: Int) -> Int { @cells.get(number) >> @link_width }
 
-fn Rings.link(self, image: [u8], number: Int) -> Int {
-  @cells.get(image, number) & ((1 << @link_width) - 1)
-}
+fn Rings.link(self, number: Int) -> Int { @cells.get(number) & ((1 << @link_width) - 1) }
 
 // Returns the code in a span that's on the same ring as `start`, if there is one.
-pub fn Rings.find(self, image: [u8], start: Int, goal: Span) -> Int? {
+pub fn Rings.find(self, start: Int, goal: Span) -> Int? {
   claim if result is some(number) { goal.start <= number < goal.end }
 
   var here = start
-  while not goal.has(here) { here = try @step(image, here, goal) }
+  while not goal.has(here) { here = try @step(here, goal) }
   here
 }
 
 // Moves on toward a span. Returns none on learning that the ring has no code there.
-inline fn Rings.step(self, image: [u8], here: Int, goal: Span) -> Int? {
-  next = @link(image, here)
+inline fn Rings.step(self, here: Int, goal: Span) -> Int? {
+  next = @link(here)
   if passes_over(here, next, goal) { none } else { next }
 }
 

@@ -16,16 +16,16 @@ fn written(ring: [Int], company_count: Size) -> List<u8> {
 
 fn opened(image: [u8], company_count: Size) -> Rings {
   var input = cursor.new(image)
-  Rings.read(image, edit input, spans_for(company_count), 2 * company_count)
+  Rings.read(edit input, spans_for(company_count), 2 * company_count)
 }
 
 fn expect_like_list(ring: [Int], company_count: Size) {
   image = written(ring, company_count)
   rings = opened(image, company_count)
   for start in ring {
-    expect rings.label(image, start) == start
+    expect rings.label(start) == start
     for company, span in spans_for(company_count) {
-      expect rings.find(image, start, span) == ring.first_where(number => number / 2 == company)
+      expect rings.find(start, span) == ring.first_where(number => number / 2 == company)
     }
   }
 }
