@@ -49,8 +49,9 @@ test "so does any ring of up to 64" (companies: u64) {
   expect_like_list(ring_of(~companies), 64)
 }
 
-fn fault_in(cells: [Int]) -> Text? {
+fn fault_in(cells: [Int], skips: [Int] = []) -> Text? {
   var image = List<u8>()
+  packed.write(edit image, skips)
   packed.write(edit image, cells)
   _ = opened(image, 3) catch Damaged(damage) {
     return "{damage}".trim_prefix("the image is malformed: ")
@@ -70,4 +71,51 @@ test "cells that aren't rising rings are refused" {
   expect fault_in([4, 1, 0, 3, 2, 5]) == out_of_order  // The ring falls twice.
   expect fault_in([2, 3, 1, 0, 4, 5]) == out_of_order  // It goes through the companies twice.
   expect fault_in([2, 1, 2, 3, 4, 5]) == out_of_order  // It doesn't close.
+}
+
+test "skip links that would mislead a walk are refused" {
+  // The ring is 0, 2, 4, and the links 6 and 7 go by the first two skip links.
+  cells = [2, 1, 7, 3, 6, 5]
+  strays = "a skip link strays from its ring"
+  expect fault_in(cells, [1, 8]) is none
+  expect fault_in(cells, [1]) == "a link leads nowhere"
+  expect fault_in(cells, [1, 12]) == "a link leads nowhere"
+  expect fault_in(cells, [0, 8]) == strays      // The run has no start.
+  expect fault_in(cells, [1, 9]) == strays      // A run starts partway round.
+  expect fault_in(cells, [1, 8, 4]) == strays   // It falls.
+  expect fault_in(cells, [1, 8, 10]) == strays  // It goes on to another ring.
+  expect fault_in(cells, [1, 8, 12]) == strays  // It goes past the last code.
+}
+
+// Returns the most cells that any walk reads, on a ring through every other company.
+fn longest_walk(ring_size: Size) -> Int {
+  ring = List.filled_by(ring_size, place => 4 * place + 2)
+  company_count = 2 * ring_size + 1
+  image = written(ring, company_count)
+  rings = opened(image, company_count)
+  var longest = 0
+  for span in spans_for(company_count) {
+    for start in ring {
+      var here = start, steps = 0
+      while not span.has(here) {
+        steps += 1
+        here = rings.step(here, span) else break
+      }
+
+      longest = max(longest, steps)
+    }
+  }
+
+  longest
+}
+
+test "skip links keep every walk short" {
+  for ring_size in 1..=40 { expect longest_walk(ring_size) <= 12 }
+  expect longest_walk(225) == 30
+}
+
+test "only a long ring has skip links, and it has few" {
+  (ring_size, expected) = each((8, 0), (9, 3), (40, 7))
+  image = written(List.filled_by(ring_size, company => 2 * company), 40)
+  expect opened(image, 40).skips.count == expected
 }
