@@ -64,3 +64,83 @@ test "an image that's cut short or has any bit flipped is refused" {
     }
   }
 }
+
+fn sealed(body: [u8]) -> List<u8> { concat([body, crc.crc32c(0, body).le_bytes()]) }
+
+// Saved images have this layout, so a change to it needs a new version.
+test "the layout, worked by hand" {
+  var builder = Builder()
+  builder.add(Amount("B", "y", 3), Amount("A", "x", 2))
+
+  // A lone code is all prefix. Then come its key, a table of one zero, and its empty entry.
+  after_prefix = concat([[u8(0); 8], [1, 0, 0, 0, 1], [u8(0); 16], [1, 0]])
+  expect builder.build() == sealed(concat([
+    ['X', 'W', 'L', 'K', 1, 2],
+    [1, 'A', 1, 0, 0, 0, 1, 'x'],
+    after_prefix,
+    [1, 'B', 1, 0, 0, 0, 1, 'y'],
+    after_prefix,
+    [2, 1, 1, 1, 1, 1, 2, 1, 3],  // The pack sizes are 1/1 and 2/3.
+    [0, 0, 0, 0, 1],              // There are no skip links.
+    [u8(0); 8],
+    [2, 0, 0, 0, 3, 0b100_001],  // Code 0 links to 1, and code 1 has label 1 and links to 0.
+    [u8(0); 15],
+  ]))
+}
+
+const eleven_companies: List<Text> = ["a", "b", "c", "d", "e", "f", "g", "h", "i", "j", "k"]
+
+// This has two long rings and a short one.
+fn sample_with_skip_links() -> List<u8> {
+  var builder = Builder()
+  for n in 1..10 {
+    builder.add(Amount("a", "x", 1), Amount(eleven_companies[n], "x", n))
+    builder.add(Amount("k", "y", n), Amount(eleven_companies[n], "y", 2))
+  }
+
+  builder.add(Amount("b", "é", 1), Amount("h", "é", 1))
+  builder.build()
+}
+
+// Returns how many translations it tried.
+fn expect_round_trips(image: Image) -> Int {
+  var count = 0
+  for company in eleven_companies {
+    for code in ["x", "y", "é"] {
+      start = Amount(company, code, 7)
+      for to in eleven_companies {
+        there = (image.translate(start, to) catch Unknown(_) { continue }) else continue
+        expect image.translate(there, to: company) == start
+        count += 1
+      }
+    }
+  }
+
+  count
+}
+
+test "an image that's changed and given a right checksum is refused, or still goes there and back" {
+  original = sample_with_skip_links()
+  expect expect_round_trips(Image.open(original)) == 10 * 10 + 10 * 10 + 2 * 2
+
+  var opened = 0
+  for bit in 0..(original.size - checksum_size) * 8 {
+    var body = copy original[..original.size - checksum_size]
+    body[bit / 8] ^= u8(1) << (bit % 8)
+    forged = sealed(body)
+    image = Image.open(forged) catch _ { continue }
+    _ = expect_round_trips(image)
+    opened += 1
+  }
+
+  expect opened > 0
+}
+
+test "a right checksum doesn't excuse missing or extra bytes" {
+  original = sample_with_skip_links()
+  for size in header_size..=original.size {
+    if size != original.size - checksum_size {
+      expect Image.open(sealed(original[..size])) fails :malformed(_)
+    }
+  }
+}
