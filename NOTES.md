@@ -12,3 +12,12 @@
 4. A statement that conflicts comes back with the chain of earlier statements that it conflicts with. A sound one is accepted.
 5. A rejected statement changes nothing.
 6. A damaged image is refused when I open it, and no image that opens can crash or hang a query.
+
+## Other rules
+- A statement that only repeats what's implied is accepted but not kept. So a chain quotes the statements that first linked its codes, which may not be the shortest way.
+- If a statement would give several companies two codes, the rejection names the one that the builder met first.
+- A statement that's wrong by itself, such as one between two codes of one company, has an empty chain.
+- Stating that an amount equals itself adds its code with no equivalents.
+- Any text is a name or a code, even an empty one.
+- A query's quantity may be zero or negative, as for a return.
+- Translating an amount to its own company returns it unchanged.
