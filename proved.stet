@@ -29,5 +29,4 @@ proof fn ratios_cancel(start: Fraction, middle: Fraction, back: Fraction, up: In
 
   factor = middle.bottom() * up
   prove back.top() * start.bottom() * factor == start.top() * back.bottom() * factor
-  scaling_keeps_order(back.top() * start.bottom(), start.top() * back.bottom(), factor)
 }
