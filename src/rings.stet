@@ -7,10 +7,10 @@
 // stored side by side, as the ring's run, so a walk that comes to one can take any of the others
 // instead.
 //
-//   skips  a packed table of all the runs. Each skip link is twice its code's number, plus 1 if it's
-//          the first of a run
-//   cells  a packed table with one number for each code. Its low bits are its link, and its high bits
-//          are a label that the caller chooses
+//   skips  a packed table of all the runs. Each skip link is twice its code's number, plus 1 if
+//          it's the first of a run
+//   cells  a packed table with one number for each code. Its low bits are its link, and its high
+//          bits are a label that the caller chooses
 //
 // A link is the next code's number. But if a skip link leads to that code, it's the count of codes
 // plus that skip link's position. So skip links need no marks or index to find them.
@@ -65,8 +65,8 @@ pub fn write(edit image: List<u8>, rings: [List<Labeled>]) {
   packed.write(edit image, cells)
 }
 
-// Reads the rings at a cursor, and checks all that a walk relies on. The spans have
-// to run on from 0 with no gaps.
+// Reads the rings at a cursor, and checks all that a walk relies on. The spans have to run on from
+// 0 with no gaps.
 pub fn Rings.read(edit input: Cursor, spans: [Span], label_count: Size) -> Rings {
   skips = Table.read(edit input)
   cells = Table.read(edit input)
