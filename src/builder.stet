@@ -1,105 +1,111 @@
-// Collects statements into groups of equivalent codes, and rejects those that conflict.
+// Collects statements into items, and rejects those that conflict.
 //
-// Each code knows its group and its pack size, so a statement is judged without following a chain.
-// When two groups join, only the smaller is rewritten, so a code is rewritten at most log2(n)
-// times. The statements that joined a group form a tree, which is only read to explain a rejection.
+// A statement is judged from the roots of its two codes' trees, without following a chain. Only
+// then is anything changed.
 
+import ./forest { CodeId, Forest, GroupId, Place, company_bit, shared_bit }
 import ./fraction { Fraction }
 import ./image { Catalog }
+import ./ratio { Ratio }
 import ./rings { Labeled }
 import ./statement { Amount, Rejection, Statement, TwoCodes, WrongRatio }
 
 // With no more codes than this, a code's link and pack size fit in one packed number.
 pub const max_codes = 1 << 31
 
-type NodeId = u32
-
-// One code of one company.
-type Node {
-  company: u32,   // Its company's position in `companies`.
-  position: u32,  // Its own position among that company's codes.
-  group: u32,
-  edge_to_root: u32? = none,
-  pack_size: Fraction,  // This only has a meaning beside the others in its group.
-}
-
-// A statement that joined two groups.
-type Edge { left: NodeId, right: NodeId, left_quantity: Fraction, right_quantity: Fraction }
-
-fn Edge.other_end(self, end: NodeId) -> NodeId {
-  if end == @left { @right } else { @left }
-}
-
-type Member { company: u32, node: NodeId }
-
-// The codes for one item, in order of company. A group that has joined another is left empty.
-type Group { members: List<Member> }
-
-fn Group.place_for(self, company: u32) -> Int {
-  @members.partition_point(member => member.company < company)
-}
-
-fn Group.node_of(self, company: u32) -> NodeId? {
-  member = try @members.get(@place_for(company))
-  if member.company == company { member.node } else { none }
-}
+// A company's position in `companies`, and a code's among that company's.
+type Name { company: u32, position: u32 }
 
 // What's already known of one side of a statement.
-type Side { company: u32?, node: NodeId? }
+data Side { company: u32?, place: Place? }
 
 pub type Builder {
-  companies: Map<Text, Map<Text, NodeId>> = Map(),
-  nodes: List<Node> = [],
-  edges: List<Edge> = [],
-  groups: List<Group> = [],
+  companies: Map<Text, Map<Text, CodeId>> = Map(),
+  names: List<Name> = [],
+  forest: Forest = Forest(),
+
+  // Each item's code from each of the companies that have no bit of their own.
+  later_codes: Map<(GroupId, u32), CodeId> = Map(),
   capacity: Size = max_codes,
 }
 
 pub fn Builder.new() -> Builder { Builder {} }
 
-pub fn Builder.code_count(self) -> Size { @nodes.size }
+pub fn Builder.code_count(self) -> Size { @names.size }
 
 // States that two amounts are the same goods. Companies and codes that are new are added.
 pub fn Builder.add(edit self, left: Amount, right: Amount) fails Rejection {
-  claim if fails { identical(self, old self) }
-  claim if succeeds { left.quantity.top() > 0 and right.quantity.top() > 0 }
+  tested claim if fails { identical(self, old self) }
+  tested claim if succeeds { left.quantity.top() > 0 and right.quantity.top() > 0 }
 
   check_alone(left, right)
   left_side = @look_up(left)
   right_side = @look_up(right)
-  if left_side.node is some(a)
-      and right_side.node is some(b)
-      and @nodes[a].group == @nodes[b].group {
-    @check_ratio(left, a, right, b)
-    return
+
+  // This is how many of the left's packs make one of the right's.
+  packs = Ratio.of(left.quantity).over(Ratio.of(right.quantity))
+  var ends = (CodeId(0), CodeId(0))
+  match (left_side.place, right_side.place) {
+    (some(a), some(b)) => {
+      size = a.size.times(packs)
+      if a.root == b.root {
+        if not size.has_value_of(b.size) { fail @wrong_ratio(left, a, right, b) }
+        return
+      }
+
+      if @rivals(a.root, b.root) is some((first, second)) {
+        fail two_codes(
+          @company_name(first),
+          @code_of(first),
+          @code_of(second),
+          @chain(first, a.code),
+          @chain(b.code, second),
+        )
+      }
+
+      @join(a.root, b.root, size.over(b.size))
+      ends = (a.code, b.code)
+    }
+    (some(a), none) => {
+      if @rival(right_side.company, a.root) is some(first) {
+        fail two_codes(right.company, @code_of(first), right.code, before: @chain(first, a.code))
+      }
+
+      @check_room(1)
+      ends = (a.code, @attach(right, a.root, a.size.times(packs)))
+    }
+    (none, some(b)) => {
+      if @rival(left_side.company, b.root) is some(second) {
+        fail two_codes(left.company, left.code, @code_of(second), after: @chain(b.code, second))
+      }
+
+      @check_room(1)
+      ends = (@attach(left, b.root, b.size.over(packs)), b.code)
+    }
+    (none, none) => {
+      // A new code that's stated equal to itself is an item with no other codes yet.
+      is_alone = left.company == right.company
+      @check_room(if is_alone { 1 } else { 2 })
+      a = @plant(left)
+      if is_alone { return }
+      ends = (a.code, @attach(right, a.root, packs))
+    }
   }
 
-  // This is a new code that's stated equal to itself, so it's an item with no other codes yet.
-  if left.company == right.company {
-    @check_room(1)
-    _ = @insert(left)
-    return
-  }
-
-  @check_companies(left, left_side, right, right_side)
-  @check_room(Int(left_side.node is none) + Int(right_side.node is none))
-  @join(Edge {
-    left: left_side.node else @insert(left),
-    right: right_side.node else @insert(right),
-    left_quantity: left.quantity,
-    right_quantity: right.quantity,
-  })
+  @forest.add_edge(ends.0, left.quantity, ends.1, right.quantity)
 }
 
 fn Builder.look_up(self, amount: Amount) -> Side {
-  company = @companies.position(amount.company) else return Side { company: none, node: none }
-  Side { company: u32(company), node: @companies.value_at(company).get(amount.code) }
+  company = @companies.position(amount.company) else return Side { company: none, place: none }
+  code = @companies.value_at(company).get(amount.code)
+  Side { company: u32(company), place: code.map(id => @forest.place_of(id, @forest.group_of(id))) }
 }
 
-fn Builder.group_of(self, node: NodeId) -> read Group { @groups[@nodes[node].group] }
+fn Builder.company_of(self, code: CodeId) -> u32 { @names[code].company }
+fn Builder.company_name(self, code: CodeId) -> Str { @companies.key_at(@company_of(code)) }
 
-fn Builder.code_of(self, node: NodeId) -> Str {
-  @companies.value_at(@nodes[node].company).key_at(@nodes[node].position)
+fn Builder.code_of(self, code: CodeId) -> Str {
+  @companies.value_at(@company_of(code)).key_at(@names[code].position)
 }
 
 // Rejects a statement that's wrong whatever came before it.
@@ -112,61 +118,44 @@ fn check_alone(left: Amount, right: Amount) fails Rejection {
   }
 }
 
-// Rejects a statement within one group, unless it has the ratio that's already known.
-fn Builder.check_ratio(self, left: Amount, a: NodeId, right: Amount, b: NodeId) fails Rejection {
-  quantity = left.quantity.scaled(@nodes[a].pack_size, @nodes[b].pack_size)
-  if quantity != right.quantity {
-    implied = Statement { left, right: Amount { ..right, quantity } }
-    fail :wrong_ratio(WrongRatio { implied, chain: @chain(a, b) })
-  }
+fn Builder.wrong_ratio(self, left: Amount, a: Place, right: Amount, b: Place) -> Rejection {
+  quantity = left.quantity.scaled(a.size.fraction(), b.size.fraction())
+  implied = Statement { left, right: Amount { ..right, quantity } }
+  :wrong_ratio(WrongRatio { implied, chain: @chain(a.code, b.code) })
 }
 
-// Rejects a statement between two groups if one company has a code in both. A new code counts as a
-// group of its own.
-fn Builder.check_companies(self, left: Amount, left_side: Side, right: Amount, right_side: Side)
-    fails Rejection {
-  match (left_side.node, right_side.node) {
-    (none, none) => {}
-    (some(a), none) => if @rival(right_side, a) is some(first) {
-      fail two_codes(right.company, @code_of(first), right.code, before: @chain(first, a))
-    }
-    (none, some(b)) => if @rival(left_side, b) is some(second) {
-      fail two_codes(left.company, left.code, @code_of(second), after: @chain(b, second))
-    }
-    (some(a), some(b)) => if rivals(@group_of(a), @group_of(b)) is some((first, second)) {
-      company = @companies.key_at(@nodes[first].company)
-      fail two_codes(
-        company,
-        @code_of(first),
-        @code_of(second),
-        @chain(first, a),
-        @chain(b, second),
-      )
-    }
-  }
+// Returns the code that a company already has for an item.
+inline fn Builder.rival(self, company: u32?, root: GroupId) -> CodeId? {
+  known = try company
+  if @forest.item(root).companies & company_bit(known) == 0 { none } else { @member(root, known) }
 }
 
-// Returns the code that a side's company already has for a node's item.
-fn Builder.rival(self, side: Side, node: NodeId) -> NodeId? {
-  @group_of(node).node_of(try side.company)
+fn Builder.member(self, root: GroupId, company: u32) -> CodeId? {
+  if company_bit(company) == shared_bit { return @later_codes.get((root, company)) }
+  @forest.members(root).first_where(code => @company_of(code) == company)
 }
 
-// Returns a code from each group, if it can find two that belong to one company.
-fn rivals(left: Group, right: Group) -> (NodeId, NodeId)? {
-  smaller = if left.members.size <= right.members.size {
-    left.members[..]
+// Returns a code from each of two items, for the first company that has one in both.
+inline fn Builder.rivals(self, left: GroupId, right: GroupId) -> (CodeId, CodeId)? {
+  common = @forest.item(left).companies & @forest.item(right).companies
+  if common == 0 { return none }
+  company = if common == shared_bit {
+    try @later_company_in_both(left, right)
   } else {
-    right.members[..]
+    u32(common.trailing_zeros())
   }
 
-  for member in smaller {
-    if left.node_of(member.company) is some(first)
-        and right.node_of(member.company) is some(second) {
-      return (first, second)
-    }
-  }
+  (try @member(left, company), try @member(right, company))
+}
 
-  none
+fn Builder.later_company_in_both(self, left: GroupId, right: GroupId) -> u32? {
+  (smaller, larger) = if @is_smaller(left, right) { (left, right) } else { (right, left) }
+  companies = @forest.members(smaller).map(code => @company_of(code))
+  companies.filter(company => @later_codes.has((larger, company))).min()
+}
+
+inline fn Builder.is_smaller(self, root: GroupId, other: GroupId) -> Bool {
+  @forest.item(root).code_count < @forest.item(other).code_count
 }
 
 fn two_codes(
@@ -179,105 +168,83 @@ fn two_codes(
   :two_codes(TwoCodes { company, first_code, second_code, before, after })
 }
 
-fn Builder.check_room(self, new_codes: Int) fails Rejection {
-  if new_codes > @capacity - @nodes.size { fail :full }
+inline fn Builder.check_room(self, new_codes: Int) fails Rejection {
+  if new_codes > @capacity - @code_count() { fail :full }
 }
 
-// Adds a new code, in a group of its own.
-fn Builder.insert(edit self, amount: Amount) -> NodeId {
-  node = u32(@nodes.size)
+// Adds a new code, as an item of its own.
+inline fn Builder.plant(edit self, amount: Amount) -> Place {
+  company = @enter(amount, u32(@forest.group_count()))
+  @forest.plant(company)
+}
+
+inline fn Builder.attach(edit self, amount: Amount, root: GroupId, size: Ratio) -> CodeId {
+  company = @enter(amount, root)
+  @forest.attach(company, root, size)
+}
+
+// Enters the name of the next code, which will go under a root. Returns its company.
+fn Builder.enter(edit self, amount: Amount, root: GroupId) -> u32 {
+  code = u32(@code_count())
   company = u32(@companies.position_or_insert(amount.company, Map()))
-  position = u32(@companies.value_at(company).position_or_insert(amount.code, node))
-  @nodes.push(Node { company, position, group: u32(@groups.size), pack_size: Fraction(1) })
-  @groups.push(Group { members: [Member { company, node }] })
-  node
+  position = u32(@companies.value_at(company).position_or_insert(amount.code, code))
+  @names.push(Name { company, position })
+  if company_bit(company) == shared_bit { @later_codes[(root, company)] = code }
+  company
 }
 
-// Joins the groups at an edge's two ends, which have no company in common.
-fn Builder.join(edit self, take edge: Edge) {
-  left = (edge.left, edge.left_quantity)
-  right = (edge.right, edge.right_quantity)
-  is_left_smaller = @group_of(edge.left).members.size < @group_of(edge.right).members.size
-  ((moving, moving_quantity), (staying, staying_quantity)) = if is_left_smaller {
-    (left, right)
+// Joins two items that have no company in common. `units` is the right's unit in the left's.
+inline fn Builder.join(edit self, left: GroupId, right: GroupId, units: Ratio) {
+  (child, root, size) = if @is_smaller(left, right) {
+    (left, right, Ratio.small(1, 1).over(units))
   } else {
-    (right, left)
+    (right, left, copy units)
   }
 
-  old_size = @nodes[moving].pack_size
-  new_size = @nodes[staying].pack_size.scaled(staying_quantity, moving_quantity)
-  old_group = @nodes[moving].group
-  new_group = @nodes[staying].group
-  for member in replace(edit @groups[old_group].members, []) {
-    edit node = @nodes[member.node]
-    node.group = new_group
-    node.pack_size = node.pack_size.scaled(new_size, old_size)
-    edit group = @groups[new_group]
-    group.members.insert(group.place_for(member.company), member)
-  }
-
-  // Most often the emptied group was made just now, for a new code.
-  if old_group == @groups.size - 1 { _ = @groups.pop() }
-
-  @hang_tree(moving, u32(@edges.size))
-  @edges.push(edge)
+  if @forest.item(child).companies & shared_bit != 0 { @move_later_codes(child, root) }
+  @forest.join(child, root, size)
 }
 
-// Hangs a node's tree from a new edge, by turning round the path from the node to its old root.
-fn Builder.hang_tree(edit self, start: NodeId, new_edge: u32) {
-  var node = start, edge = new_edge
-  while replace(edit @nodes[node].edge_to_root, edge) is some(old_edge) {
-    node = @edges[old_edge].other_end(node)
-    edge = old_edge
+fn Builder.move_later_codes(edit self, child: GroupId, root: GroupId) {
+  for code in @forest.members(child) {
+    company = @company_of(code)
+    if @later_codes.swap_remove((child, company)) is not none {
+      @later_codes[(root, company)] = code
+    }
   }
 }
 
-// Returns the statements that lead from one code to another in the same group.
-fn Builder.chain(self, start: NodeId, end: NodeId) -> List<Statement> {
-  up = @edges_to_root(start)
-  down = @edges_to_root(end)
-  common = up.common_suffix(down).size
-  path = up[..up.size - common] + down[..down.size - common].reversed()
-  path.map(edge => @quote(@edges[edge]))
+// Returns the statements that lead from one code to another of the same item.
+fn Builder.chain(self, start: CodeId, end: CodeId) -> List<Statement> {
+  @forest.chain(start, end).map(quote => Statement {
+    left: @amount_of(quote.left, quote.left_quantity),
+    right: @amount_of(quote.right, quote.right_quantity),
+  })
 }
 
-fn Builder.edges_to_root(self, start: NodeId) -> List<u32> {
-  var path = List<u32>(), node = start
-  while @nodes[node].edge_to_root is some(edge) {
-    path.push(edge)
-    node = @edges[edge].other_end(node)
-  }
-
-  path
-}
-
-fn Builder.quote(self, edge: Edge) -> Statement {
-  Statement {
-    left: @amount_of(edge.left, edge.left_quantity),
-    right: @amount_of(edge.right, edge.right_quantity),
-  }
-}
-
-fn Builder.amount_of(self, node: NodeId, quantity: Fraction) -> Amount {
-  Amount { company: @companies.key_at(@nodes[node].company), code: @code_of(node), quantity }
+fn Builder.amount_of(self, code: CodeId, quantity: Fraction) -> Amount {
+  Amount { company: @company_name(code), code: @code_of(code), quantity }
 }
 
 // Returns the bytes of an image. They depend on what the statements imply, and not on their order.
 pub fn Builder.build(self) -> List<u8> {
   (catalogs, numbers) = @number_codes()
-  var groups = @groups.map(group => group.members)
-  groups.retain(members => not members.is_empty())
-  for edit members in groups { members.sort_by(member => numbers[member.node]) }
-  groups.sort_by_int(members => numbers[members[0].node])
+  var groups = List<List<CodeId>>()
+  for group in 0..@forest.group_count() {
+    if @forest.parent_of(u32(group)) == group { groups.push(@forest.members(u32(group))) }
+  }
+
+  for edit members in groups { members.sort_by(member => numbers[member]) }
+  groups.sort_by_int(members => numbers[members[0]])
 
   var pack_sizes = Set<Fraction>(), items = List<List<Labeled>>()
   for members in groups { items.push(@ring_of(members, numbers, edit pack_sizes)) }
   image.encode(catalogs, pack_sizes.keys(), items)
 }
 
-// Sorts the codes by company and then by code. Returns them, and each node's place in that order.
+// Sorts the codes by company and then by code. Returns them, and each code's place in that order.
 fn Builder.number_codes(self) -> (List<Catalog>, List<u32>) {
-  var catalogs = List<Catalog>(), numbers = List.filled(@nodes.size, u32(0)), next = u32(0)
+  var catalogs = List<Catalog>(), numbers = List.filled(@code_count(), u32(0)), next = u32(0)
   for company in sorted_positions(@companies) {
     codes = @companies.value_at(company)
     var catalog = Catalog { company: @companies.key_at(company), codes: [] }
@@ -300,15 +267,19 @@ fn sorted_positions<V>(map: Map<Text, V>) -> List<Int> {
 // Pack sizes are measured by the ring's first code, so that most items share the same few.
 fn Builder.ring_of(
   self,
-  members: [Member],
+  members: [CodeId],
   numbers: [u32],
   edit pack_sizes: Set<Fraction>,
 ) -> List<Labeled> {
-  unit = @nodes[members[0].node].pack_size
+  unit = @pack_size(members[0])
   members.map(member => {
-    pack_size = @nodes[member.node].pack_size.scaled(Fraction(1), unit)
+    pack_size = @pack_size(member).scaled(Fraction(1), unit)
     label = pack_sizes.position(pack_size) else pack_sizes.size
     if label == pack_sizes.size { pack_sizes.add(pack_size) }
-    Labeled { number: numbers[member.node], label: u32(label) }
+    Labeled { number: numbers[member], label: u32(label) }
   })
+}
+
+fn Builder.pack_size(self, code: CodeId) -> Fraction {
+  @forest.place_of(code, @forest.group_of(code)).size.fraction()
 }

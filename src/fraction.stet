@@ -81,6 +81,11 @@ pub fn Fraction.denominator(self) -> Integer {
   }
 }
 
+// Returns the numerator and denominator, if both fit in an Int.
+internal inline fn Fraction.small_terms(self) -> (Int, Int)? {
+  if @form is :small(numerator, denominator) { (numerator, denominator) } else { none }
+}
+
 pub fn Fraction.is_whole(self) -> Bool {
   match @form {
     :small(_, denominator) => denominator == 1

@@ -62,9 +62,6 @@ pub fn Builder.code_count(self) -> Size { @nodes.size }
 
 // States that two amounts are the same goods. Companies and codes that are new are added.
 pub fn Builder.add(edit self, left: Amount, right: Amount) fails Rejection {
-  claim if fails { identical(self, old self) }
-  claim if succeeds { left.quantity.top() > 0 and right.quantity.top() > 0 }
-
   check_alone(left, right)
   left_side = @look_up(left)
   right_side = @look_up(right)

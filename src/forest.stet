@@ -1,0 +1,200 @@
+// Which codes are the same item, in what ratio, and which statements said so.
+//
+// This is a union-find forest whose leaves are codes. A new code goes under its item's root group,
+// and when two items join, the smaller's root goes under the larger's. Nothing is ever moved again,
+// so a join rewrites no code, and each link still stands for the statement that made it.
+
+import ./fraction { Fraction }
+import ./ratio { Ratio, Store, Stored }
+
+pub type CodeId = u32
+pub type GroupId = u32
+
+// A statement's position among those that were kept, so a later one has a higher number.
+type EdgeId = u32
+
+// `size` is the pack size in the parent's unit, which only has a meaning within one tree.
+type Link { parent: GroupId, edge: EdgeId, size: Stored }
+
+// `companies` has each member's `company_bit`. Its members are a list from `last` to `first`.
+pub data Item { companies: u64, code_count: u32, first: CodeId, last: CodeId }
+
+type Group = root(Item) | joined(Link)
+
+// A statement that joined two items, or brought a new code.
+type Edge { left: CodeId, right: CodeId, quantities: u32 }
+
+// Quantities below this are kept in the edge. Others are in `quantities`, and have the top bit set.
+const small_quantity = 1 << 15
+const listed: u32 = 1 << 31
+
+// The first companies have a bit each, and all the rest share the last.
+pub const shared_bit: u64 = 1 << 63
+
+pub inline fn company_bit(company: u32) -> u64 { u64(1) << min(company, 63) }
+
+// A statement as it was given.
+pub data Quote { left: CodeId, right: CodeId, left_quantity: Fraction, right_quantity: Fraction }
+
+pub type Forest {
+  links: List<Link> = [],      // For each code.
+  earlier: List<CodeId> = [],  // For each code, the next in its item's list of members.
+  groups: List<Group> = [],
+  edges: List<Edge> = [],
+  quantities: Set<(Fraction, Fraction)> = Set(),
+  ratios: Store = Store(),
+}
+
+pub fn Forest.new() -> Forest { Forest {} }
+
+pub fn Forest.group_count(self) -> Size { @groups.size }
+
+// Returns the group that a code was first put in, which never changes.
+pub inline fn Forest.group_of(self, code: CodeId) -> GroupId { @links[code].parent }
+
+pub inline fn Forest.prefetch_code(self, code: CodeId) { @links.prefetch(code) }
+pub inline fn Forest.prefetch_group(self, group: GroupId) { @groups.prefetch(group) }
+
+// Returns a group's parent, or the group itself if it's a root.
+pub inline fn Forest.parent_of(self, group: GroupId) -> GroupId {
+  if @groups[group] is :joined(link) { link.parent } else { group }
+}
+
+// Where a code is in the forest. `size` is its pack size in the root's unit.
+pub data Place { code: CodeId, root: GroupId, size: Ratio }
+
+// Climbs from a code's group. Given that group, it needn't wait for the code's link to be read.
+pub inline fn Forest.place_of(self, code: CodeId, group: GroupId) -> Place {
+  var root = group, size = @ratios.get(@links[code].size)
+  while @groups[root] is :joined(link) {
+    size = size.times(@ratios.get(link.size))
+    root = link.parent
+  }
+
+  Place { code, root, size }
+}
+
+pub inline fn Forest.item(self, root: GroupId) -> read Item {
+  :root(item) = @groups[root] else panic("only a root has an item")
+  item
+}
+
+pub fn Forest.members(self, root: GroupId) -> List<CodeId> {
+  var code = @item(root).last
+  List.filled_by(@item(root).code_count, _ => replace(edit code, @earlier[code]))
+}
+
+// Adds a code as an item of its own.
+pub inline fn Forest.plant(edit self, company: u32) -> Place {
+  (code, root) = (u32(@links.size), u32(@groups.size))
+  item = Item { companies: company_bit(company), code_count: 1, first: code, last: code }
+  @groups.push(:root(item))
+
+  // This link stands for no statement, so it counts as older than any other in its group.
+  @links.push(Link { parent: root, edge: 0, size: ratio.one })
+  @earlier.push(code)
+  Place { code, root, size: :small(1, 1) }
+}
+
+// Adds a code to an item. The next edge has to be the statement that says so.
+pub inline fn Forest.attach(edit self, company: u32, root: GroupId, size: Ratio) -> CodeId {
+  code = u32(@links.size)
+  @links.push(Link { parent: root, edge: @next_edge(), size: @ratios.put(size) })
+  @earlier.push(code)
+  @absorb(root, Item { companies: company_bit(company), code_count: 1, first: code, last: code })
+  code
+}
+
+// Puts one root, whose unit is `size`, under another. The next edge has to be the statement that
+// says so.
+pub inline fn Forest.join(edit self, child: GroupId, root: GroupId, size: Ratio) {
+  @absorb(root, copy @item(child))
+  @groups[child] = :joined(Link { parent: root, edge: @next_edge(), size: @ratios.put(size) })
+}
+
+inline fn Forest.absorb(edit self, root: GroupId, other: Item) {
+  :root(item) = edit @groups[root] else panic("only a root has an item")
+  item.companies |= other.companies
+  item.code_count += other.code_count
+  @earlier[other.first] = replace(edit item.last, other.last)
+}
+
+// Edges are numbered from 1.
+inline fn Forest.next_edge(self) -> EdgeId { u32(@edges.size + 1) }
+
+pub inline fn Forest.add_edge(
+  edit self,
+  left: CodeId,
+  left_quantity: Fraction,
+  right: CodeId,
+  right_quantity: Fraction,
+) {
+  var quantities: u32 = 0
+  if left_quantity.small_terms() is some((a, 1))
+      and right_quantity.small_terms() is some((b, 1))
+      and a < small_quantity
+      and b < small_quantity {
+    quantities = u32(a * small_quantity + b)
+  } else {
+    quantities = listed | @list_quantities((left_quantity, right_quantity))
+  }
+
+  @edges.push(Edge { left, right, quantities })
+}
+
+fn Forest.list_quantities(edit self, pair: (Fraction, Fraction)) -> u32 {
+  position = @quantities.position(pair) else @quantities.size
+  if position == @quantities.size { @quantities.add(pair) }
+  u32(position)
+}
+
+fn Forest.quote(self, id: EdgeId) -> Quote {
+  Edge { left, right, quantities } = @edges[id - 1]
+  (left_quantity, right_quantity) = if quantities < listed {
+    (Fraction(quantities / small_quantity), Fraction(quantities % small_quantity))
+  } else {
+    copy @quantities.key_at(quantities - listed)
+  }
+
+  Quote { left, right, left_quantity, right_quantity }
+}
+
+// Returns the statements that lead from one code to another of the same item.
+//
+// The statement that first connected two codes is on the chain between them, and splits it into two
+// shorter ones. `pending` has the parts that lie ahead, each with the statement that leads to it.
+pub fn Forest.chain(self, start: CodeId, end: CodeId) -> List<Quote> {
+  var quotes = List<Quote>(), pending = List<(EdgeId, CodeId, CodeId)>(), from = start, to = end
+  loop {
+    while from != to {
+      id = @connection(from, to)
+      Edge { left, right, .. } = @edges[id - 1]
+      (near, far) = if @connection(from, left) < id { (left, right) } else { (right, left) }
+      pending.push((id, far, to))
+      to = near
+    }
+
+    (id, far, goal) = pending.pop() else return quotes
+    quotes.push(@quote(id))
+    (from, to) = (far, goal)
+  }
+}
+
+// Returns the statement that first connected two codes of one item, or 0 for a code and itself.
+// Links get newer toward the root, so it's the last one passed on the way to where the codes meet.
+fn Forest.connection(self, a: CodeId, b: CodeId) -> EdgeId {
+  if a == b { return 0 }
+  var left = @links[a], right = @links[b]
+  while left.parent != right.parent {
+    if @joining_edge(left.parent) > @joining_edge(right.parent) { swap(edit left, edit right) }
+    :joined(link) = @groups[left.parent] else panic("codes of one item have one root")
+    left = link
+  }
+
+  max(left.edge, right.edge)
+}
+
+// A root has yet to be joined, so it counts as the newest of all.
+fn Forest.joining_edge(self, group: GroupId) -> EdgeId {
+  if @groups[group] is :joined(link) { link.edge } else { u32.max_value() }
+}
