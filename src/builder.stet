@@ -3,25 +3,23 @@
 // A statement is judged from the roots of its two codes' trees, without following a chain. Only
 // then is anything changed.
 
+import ./code_table { CodeTable, hash_of }
 import ./forest { CodeId, Forest, GroupId, Place, company_bit, shared_bit }
 import ./fraction { Fraction }
 import ./image { Catalog }
-import ./ratio { Ratio }
+import ./ratio { Ratio, Stored }
 import ./rings { Labeled }
 import ./statement { Amount, Rejection, Statement, TwoCodes, WrongRatio }
 
 // With no more codes than this, a code's link and pack size fit in one packed number.
 pub const max_codes = 1 << 31
 
-// A company's position in `companies`, and a code's among that company's.
-type Name { company: u32, position: u32 }
-
-// What's already known of one side of a statement.
-data Side { company: u32?, place: Place? }
+// What's known of one side of a statement.
+data Side { hash: u32, company: u32?, place: Place? }
 
 pub type Builder {
-  companies: Map<Text, Map<Text, CodeId>> = Map(),
-  names: List<Name> = [],
+  companies: Set<Text> = Set(),
+  codes: CodeTable = CodeTable(),
   forest: Forest = Forest(),
 
   // Each item's code from each of the companies that have no bit of their own.
@@ -31,7 +29,7 @@ pub type Builder {
 
 pub fn Builder.new() -> Builder { Builder {} }
 
-pub fn Builder.code_count(self) -> Size { @names.size }
+pub fn Builder.code_count(self) -> Size { @codes.size() }
 
 // States that two amounts are the same goods. Companies and codes that are new are added.
 pub fn Builder.add(edit self, left: Amount, right: Amount) fails Rejection {
@@ -39,8 +37,7 @@ pub fn Builder.add(edit self, left: Amount, right: Amount) fails Rejection {
   tested claim if succeeds { left.quantity.top() > 0 and right.quantity.top() > 0 }
 
   check_alone(left, right)
-  left_side = @look_up(left)
-  right_side = @look_up(right)
+  (left_side, right_side) = @look_up(left, right)
 
   // This is how many of the left's packs make one of the right's.
   packs = Ratio.of(left.quantity).over(Ratio.of(right.quantity))
@@ -72,7 +69,7 @@ pub fn Builder.add(edit self, left: Amount, right: Amount) fails Rejection {
       }
 
       @check_room(1)
-      ends = (a.code, @attach(right, a.root, a.size.times(packs)))
+      ends = (a.code, @attach(right, right_side, a.root, a.size.times(packs)))
     }
     (none, some(b)) => {
       if @rival(left_side.company, b.root) is some(second) {
@@ -80,32 +77,64 @@ pub fn Builder.add(edit self, left: Amount, right: Amount) fails Rejection {
       }
 
       @check_room(1)
-      ends = (@attach(left, b.root, b.size.over(packs)), b.code)
+      ends = (@attach(left, left_side, b.root, b.size.over(packs)), b.code)
     }
     (none, none) => {
       // A new code that's stated equal to itself is an item with no other codes yet.
       is_alone = left.company == right.company
       @check_room(if is_alone { 1 } else { 2 })
-      a = @plant(left)
+      a = @plant(left, left_side)
       if is_alone { return }
-      ends = (a.code, @attach(right, a.root, packs))
+      ends = (a.code, @attach(right, right_side, a.root, packs))
     }
   }
 
   @forest.add_edge(ends.0, left.quantity, ends.1, right.quantity)
 }
 
-fn Builder.look_up(self, amount: Amount) -> Side {
-  company = @companies.position(amount.company) else return Side { company: none, place: none }
-  code = @companies.value_at(company).get(amount.code)
-  Side { company: u32(company), place: code.map(id => @forest.place_of(id, @forest.group_of(id))) }
+// Most of a statement's time is spent waiting for memory. So each step starts to fetch what the
+// next will need, for both sides at once.
+inline fn Builder.look_up(self, left: Amount, right: Amount) -> (Side, Side) {
+  left_hash = hash_of(left.company, left.code)
+  @codes.prefetch_slots(left_hash)
+  right_hash = hash_of(right.company, right.code)
+  @codes.prefetch_slots(right_hash)
+
+  left_company = @companies.position(left.company).map(position => u32(position))
+  right_company = @companies.position(right.company).map(position => u32(position))
+  left_group = @prefetch_entry(left_hash)
+  right_group = @prefetch_entry(right_hash)
+  if left_group is some(a) and right_group is some(b) {
+    @forest.prefetch(@forest.parent_of(a))
+    @forest.prefetch(@forest.parent_of(b))
+  }
+
+  (@side(left_hash, left_company, left.code), @side(right_hash, right_company, right.code))
 }
 
-fn Builder.company_of(self, code: CodeId) -> u32 { @names[code].company }
-fn Builder.company_name(self, code: CodeId) -> Str { @companies.key_at(@company_of(code)) }
+inline fn Builder.prefetch_entry(self, hash: u32) -> GroupId? {
+  entry = try @codes.likely_entry(hash)
+  @forest.prefetch(entry.group)
+  @codes.prefetch(entry.code)
+  entry.group
+}
+
+inline fn Builder.side(self, hash: u32, company: u32?, code: Str) -> Side {
+  if company is some(known) and @codes.find(hash, known, code) is some(entry) {
+    return Side { hash, company, place: @place_of(entry.code, entry.group) }
+  }
+
+  Side { hash, company, place: none }
+}
+
+inline fn Builder.place_of(self, code: CodeId, group: GroupId) -> Place {
+  @forest.place_of(code, group, @codes.pack_size(code))
+}
+
+fn Builder.company_name(self, code: CodeId) -> Str { @companies.key_at(@codes.company_of(code)) }
 
 fn Builder.code_of(self, code: CodeId) -> Str {
-  @companies.value_at(@company_of(code)).key_at(@names[code].position)
+  @codes.text_of(code).utf8() else panic("each code came as text")
 }
 
 // Rejects a statement that's wrong whatever came before it.
@@ -132,7 +161,7 @@ inline fn Builder.rival(self, company: u32?, root: GroupId) -> CodeId? {
 
 fn Builder.member(self, root: GroupId, company: u32) -> CodeId? {
   if company_bit(company) == shared_bit { return @later_codes.get((root, company)) }
-  @forest.members(root).first_where(code => @company_of(code) == company)
+  @forest.members(root).first_where(code => @codes.company_of(code) == company)
 }
 
 // Returns a code from each of two items, for the first company that has one in both.
@@ -150,7 +179,7 @@ inline fn Builder.rivals(self, left: GroupId, right: GroupId) -> (CodeId, CodeId
 
 fn Builder.later_company_in_both(self, left: GroupId, right: GroupId) -> u32? {
   (smaller, larger) = if @is_smaller(left, right) { (left, right) } else { (right, left) }
-  companies = @forest.members(smaller).map(code => @company_of(code))
+  companies = @forest.members(smaller).map(code => @codes.company_of(code))
   companies.filter(company => @later_codes.has((larger, company))).min()
 }
 
@@ -173,22 +202,28 @@ inline fn Builder.check_room(self, new_codes: Int) fails Rejection {
 }
 
 // Adds a new code, as an item of its own.
-inline fn Builder.plant(edit self, amount: Amount) -> Place {
-  company = @enter(amount, u32(@forest.group_count()))
+inline fn Builder.plant(edit self, amount: Amount, side: Side) -> Place {
+  company = @enter(amount, side, u32(@forest.group_count()), ratio.one)
   @forest.plant(company)
 }
 
-inline fn Builder.attach(edit self, amount: Amount, root: GroupId, size: Ratio) -> CodeId {
-  company = @enter(amount, root)
-  @forest.attach(company, root, size)
+inline fn Builder.attach(
+  edit self,
+  amount: Amount,
+  side: Side,
+  root: GroupId,
+  size: Ratio,
+) -> CodeId {
+  company = @enter(amount, side, root, @forest.store(size))
+  @forest.attach(company, root)
 }
 
 // Enters the name of the next code, which will go under a root. Returns its company.
-fn Builder.enter(edit self, amount: Amount, root: GroupId) -> u32 {
+inline fn Builder.enter(edit self, amount: Amount, side: Side, root: GroupId, size: Stored) -> u32 {
+  if side.company is none { @companies.add(amount.company) }
+  company = side.company else u32(@companies.size - 1)
   code = u32(@code_count())
-  company = u32(@companies.position_or_insert(amount.company, Map()))
-  position = u32(@companies.value_at(company).position_or_insert(amount.code, code))
-  @names.push(Name { company, position })
+  @codes.add(side.hash, company, amount.code, root, size)
   if company_bit(company) == shared_bit { @later_codes[(root, company)] = code }
   company
 }
@@ -207,7 +242,7 @@ inline fn Builder.join(edit self, left: GroupId, right: GroupId, units: Ratio) {
 
 fn Builder.move_later_codes(edit self, child: GroupId, root: GroupId) {
   for code in @forest.members(child) {
-    company = @company_of(code)
+    company = @codes.company_of(code)
     if @later_codes.swap_remove((child, company)) is not none {
       @later_codes[(root, company)] = code
     }
@@ -245,12 +280,14 @@ pub fn Builder.build(self) -> List<u8> {
 // Sorts the codes by company and then by code. Returns them, and each code's place in that order.
 fn Builder.number_codes(self) -> (List<Catalog>, List<u32>) {
   var catalogs = List<Catalog>(), numbers = List.filled(@code_count(), u32(0)), next = u32(0)
-  for company in sorted_positions(@companies) {
-    codes = @companies.value_at(company)
+  var by_company = List.filled(@companies.size, List<CodeId>())
+  for code in 0..@code_count() { by_company[@codes.company_of(u32(code))].push(u32(code)) }
+  positions = List.filled_by(@companies.size, position => position)
+  for company in positions.sorted_by(position => @companies.key_at(position)[..]) {
     var catalog = Catalog { company: @companies.key_at(company), codes: [] }
-    for position in sorted_positions(codes) {
-      catalog.codes.push(codes.key_at(position))
-      numbers[codes.value_at(position)] = next
+    for code in by_company[company].sorted_by(code => @code_of(code)) {
+      catalog.codes.push(@code_of(code))
+      numbers[code] = next
       next += 1
     }
 
@@ -258,10 +295,6 @@ fn Builder.number_codes(self) -> (List<Catalog>, List<u32>) {
   }
 
   (catalogs, numbers)
-}
-
-fn sorted_positions<V>(map: Map<Text, V>) -> List<Int> {
-  List.filled_by(map.size, position => position).sorted_by(position => map.key_at(position)[..])
 }
 
 // Pack sizes are measured by the ring's first code, so that most items share the same few.
@@ -281,5 +314,5 @@ fn Builder.ring_of(
 }
 
 fn Builder.pack_size(self, code: CodeId) -> Fraction {
-  @forest.place_of(code, @forest.group_of(code)).size.fraction()
+  @place_of(code, @forest.group_of(code)).size.fraction()
 }

@@ -13,13 +13,13 @@ pub type GroupId = u32
 // A statement's position among those that were kept, so a later one has a higher number.
 type EdgeId = u32
 
-// `size` is the pack size in the parent's unit, which only has a meaning within one tree.
-type Link { parent: GroupId, edge: EdgeId, size: Stored }
+type Link { parent: GroupId, edge: EdgeId }
 
 // `companies` has each member's `company_bit`. Its members are a list from `last` to `first`.
 pub data Item { companies: u64, code_count: u32, first: CodeId, last: CodeId }
 
-type Group = root(Item) | joined(Link)
+// A group that has joined another has the size of its unit, in its parent's.
+type Group = root(Item) | joined(Link, Stored)
 
 // A statement that joined two items, or brought a new code.
 type Edge { left: CodeId, right: CodeId, quantities: u32 }
@@ -52,27 +52,28 @@ pub fn Forest.group_count(self) -> Size { @groups.size }
 // Returns the group that a code was first put in, which never changes.
 pub inline fn Forest.group_of(self, code: CodeId) -> GroupId { @links[code].parent }
 
-pub inline fn Forest.prefetch_code(self, code: CodeId) { @links.prefetch(code) }
-pub inline fn Forest.prefetch_group(self, group: GroupId) { @groups.prefetch(group) }
+pub inline fn Forest.prefetch(self, group: GroupId) { @groups.prefetch(group) }
 
 // Returns a group's parent, or the group itself if it's a root.
 pub inline fn Forest.parent_of(self, group: GroupId) -> GroupId {
-  if @groups[group] is :joined(link) { link.parent } else { group }
+  if @groups[group] is :joined(link, _) { link.parent } else { group }
 }
 
 // Where a code is in the forest. `size` is its pack size in the root's unit.
 pub data Place { code: CodeId, root: GroupId, size: Ratio }
 
-// Climbs from a code's group. Given that group, it needn't wait for the code's link to be read.
-pub inline fn Forest.place_of(self, code: CodeId, group: GroupId) -> Place {
-  var root = group, size = @ratios.get(@links[code].size)
-  while @groups[root] is :joined(link) {
-    size = size.times(@ratios.get(link.size))
+// Climbs from a code's group, given its pack size there.
+pub inline fn Forest.place_of(self, code: CodeId, group: GroupId, pack_size: Stored) -> Place {
+  var root = group, size = @ratios.get(pack_size)
+  while @groups[root] is :joined(link, unit) {
+    size = size.times(@ratios.get(unit))
     root = link.parent
   }
 
   Place { code, root, size }
 }
+
+pub inline fn Forest.store(edit self, size: Ratio) -> Stored { @ratios.put(size) }
 
 pub inline fn Forest.item(self, root: GroupId) -> read Item {
   :root(item) = @groups[root] else panic("only a root has an item")
@@ -91,15 +92,15 @@ pub inline fn Forest.plant(edit self, company: u32) -> Place {
   @groups.push(:root(item))
 
   // This link stands for no statement, so it counts as older than any other in its group.
-  @links.push(Link { parent: root, edge: 0, size: ratio.one })
+  @links.push(Link { parent: root, edge: 0 })
   @earlier.push(code)
   Place { code, root, size: :small(1, 1) }
 }
 
 // Adds a code to an item. The next edge has to be the statement that says so.
-pub inline fn Forest.attach(edit self, company: u32, root: GroupId, size: Ratio) -> CodeId {
+pub inline fn Forest.attach(edit self, company: u32, root: GroupId) -> CodeId {
   code = u32(@links.size)
-  @links.push(Link { parent: root, edge: @next_edge(), size: @ratios.put(size) })
+  @links.push(Link { parent: root, edge: @next_edge() })
   @earlier.push(code)
   @absorb(root, Item { companies: company_bit(company), code_count: 1, first: code, last: code })
   code
@@ -109,7 +110,7 @@ pub inline fn Forest.attach(edit self, company: u32, root: GroupId, size: Ratio)
 // says so.
 pub inline fn Forest.join(edit self, child: GroupId, root: GroupId, size: Ratio) {
   @absorb(root, copy @item(child))
-  @groups[child] = :joined(Link { parent: root, edge: @next_edge(), size: @ratios.put(size) })
+  @groups[child] = :joined(Link { parent: root, edge: @next_edge() }, @ratios.put(size))
 }
 
 inline fn Forest.absorb(edit self, root: GroupId, other: Item) {
@@ -187,7 +188,7 @@ fn Forest.connection(self, a: CodeId, b: CodeId) -> EdgeId {
   var left = @links[a], right = @links[b]
   while left.parent != right.parent {
     if @joining_edge(left.parent) > @joining_edge(right.parent) { swap(edit left, edit right) }
-    :joined(link) = @groups[left.parent] else panic("codes of one item have one root")
+    :joined(link, _) = @groups[left.parent] else panic("codes of one item have one root")
     left = link
   }
 
@@ -196,5 +197,5 @@ fn Forest.connection(self, a: CodeId, b: CodeId) -> EdgeId {
 
 // A root has yet to be joined, so it counts as the newest of all.
 fn Forest.joining_edge(self, group: GroupId) -> EdgeId {
-  if @groups[group] is :joined(link) { link.edge } else { u32.max_value() }
+  if @groups[group] is :joined(link, _) { link.edge } else { u32.max_value() }
 }
