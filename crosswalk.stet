@@ -25,4 +25,4 @@ pub type WrongRatio = statement.WrongRatio
 
 pub type Image = image.Image
 pub type Damaged = damage.Damaged
-pub type Unknown = image.Unknown
+pub type Unknown = statement.Unknown

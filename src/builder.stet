@@ -6,9 +6,10 @@
 import ./code_table { CodeTable, hash_of }
 import ./forest { CodeId, Forest, GroupId, Place, company_bit, shared_bit }
 import ./fraction { Fraction }
-import ./image { Catalog }
+import ./format1/contents { Catalog }
+import ./image
 import ./ratio { Ratio, Stored }
-import ./rings { Labeled }
+import ./format1/rings { Labeled }
 import ./statement { Amount, Rejection, Statement, TwoCodes, WrongRatio }
 
 // With no more codes than this, a code's link and pack size fit in one packed number.
@@ -274,7 +275,7 @@ pub fn Builder.build(self) -> List<u8> {
 
   var pack_sizes = Set<Fraction>(), items = List<List<Labeled>>()
   for members in groups { items.push(@ring_of(members, numbers, edit pack_sizes)) }
-  image.encode(catalogs, pack_sizes.keys(), items)
+  image.encode((edit bytes) => contents.write(edit bytes, catalogs, pack_sizes.keys(), items))
 }
 
 // Sorts the codes by company and then by code. Returns them, and each code's place in that order.

@@ -1,4 +1,6 @@
+import big { Integer }
 import ./builder { Builder }
+import ./fraction { Fraction }
 
 fn sample() -> List<u8> {
   var builder = Builder()

@@ -64,3 +64,15 @@ pub Rejection is Shown {
     if quotes.is_empty() { reason } else { "{reason}, since {quotes.join(", and ")}" }
   }
 }
+
+// A query named something that no accepted statement did.
+pub type Unknown = company(Text) | code(Text)
+
+pub Unknown is Shown {
+  fn text(self) -> Text {
+    match self {
+      :company(name) => "the crosswalk has no company called {name}"
+      :code(code) => "the crosswalk has no code {code} for that company"
+    }
+  }
+}

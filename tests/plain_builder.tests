@@ -6,8 +6,9 @@
 // times. The statements that joined a group form a tree, which is only read to explain a rejection.
 
 import /src/fraction { Fraction }
-import /src/image { Catalog }
-import /src/rings { Labeled }
+import /src/format1/contents { Catalog }
+import /src/image
+import /src/format1/rings { Labeled }
 import /src/statement { Amount, Rejection, Statement, TwoCodes, WrongRatio }
 
 // With no more codes than this, a code's link and pack size fit in one packed number.
@@ -270,7 +271,7 @@ pub fn Builder.build(self) -> List<u8> {
 
   var pack_sizes = Set<Fraction>(), items = List<List<Labeled>>()
   for members in groups { items.push(@ring_of(members, numbers, edit pack_sizes)) }
-  image.encode(catalogs, pack_sizes.keys(), items)
+  image.encode((edit bytes) => contents.write(edit bytes, catalogs, pack_sizes.keys(), items))
 }
 
 // Sorts the codes by company and then by code. Returns them, and each node's place in that order.

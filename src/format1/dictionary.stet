@@ -13,8 +13,8 @@
 
 import cursor { Cursor }
 import leb128
-import ./damage { Damaged }
-import ./packed { Table }
+import /src/damage { Damaged }
+import /src/packed { Table }
 
 const block_size = 16
 const key_size = 8

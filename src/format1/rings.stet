@@ -16,8 +16,8 @@
 // plus that skip link's position. So skip links need no marks or index to find them.
 
 import cursor { Cursor }
-import ./damage { Damaged }
-import ./packed { Table }
+import /src/damage { Damaged }
+import /src/packed { Table }
 
 // A ring of up to this many codes is quick enough to walk.
 const longest_plain_ring = 8

@@ -1,0 +1,75 @@
+// The contents of an image of format 1.
+//
+//   companies   a varint count, and then each one's name and dictionary, in order of name
+//   pack sizes  the distinct ones
+//   rings       in which a code's label is the position of its pack size
+//
+// A name comes after a varint size. Numbers of a fixed size are little-endian. The codes are
+// numbered from 0, through one dictionary after another.
+
+import cursor { Cursor }
+import leb128
+import /src/damage { Damaged }
+import /src/fraction { Fraction }
+import /src/pack_sizes
+import /src/statement { Amount, Unknown }
+import ./dictionary { Dictionary }
+import ./rings { Labeled, Rings, Span }
+
+// A company's codes, in order.
+pub data Catalog { company: Str, codes: List<Str> }
+
+pub fn write(edit image: List<u8>, catalogs: [Catalog], sizes: [Fraction], items: [List<Labeled>]) {
+  leb128.put(edit image, u64(catalogs.size))
+  for catalog in catalogs {
+    cursor.put_length_prefixed(edit image, catalog.company)
+    dictionary.write(edit image, catalog.codes)
+  }
+
+  pack_sizes.write(edit image, sizes)
+  rings.write(edit image, items)
+}
+
+type Company { numbers: Span, codes: Dictionary }
+
+pub type Contents { companies: Map<Text, Company>, pack_sizes: List<Fraction>, rings: Rings }
+
+pub fn Contents.read(edit input: Cursor) -> Contents {
+  companies = read_companies(edit input)
+  sizes = pack_sizes.read_all(edit input)
+  links = Rings.read(edit input, companies.map((_, company) => company.numbers), sizes.size)
+  Contents { companies, pack_sizes: sizes, rings: links }
+}
+
+fn read_companies(edit input: Cursor) -> Map<Text, Company> {
+  var companies = Map<Text, Company>(), start: Size = 0
+  for _ in 0..input.varint_size() {
+    name = input.length_prefixed().utf8() else fail Damaged.malformed("a name isn't UTF-8")
+    if companies.has(name) { fail Damaged.malformed("two companies have one name") }
+    codes = Dictionary.read(edit input)
+    companies[name] = Company { numbers: Span { start, end: start + codes.count }, codes }
+    start += codes.count
+  }
+
+  companies
+}
+
+pub fn Contents.code_count(self) -> Size {
+  @companies.map((_, company) => company.numbers.end).last() else 0
+}
+
+pub fn Contents.translate(self, amount: Amount, to: Str) -> Amount? fails Unknown {
+  source = @companies.get(amount.company) else fail :company(amount.company)
+  target = @companies.get(to) else fail :company(to)
+  position = source.codes.find(amount.code) else fail :code(amount.code)
+
+  start = source.numbers.start + position
+  found = try @rings.find(start, target.numbers)
+  Amount {
+    company: to,
+    code: target.codes.code_at(found - target.numbers.start),
+    quantity: amount.quantity.scaled(@pack_size(start), @pack_size(found)),
+  }
+}
+
+fn Contents.pack_size(self, number: Int) -> read Fraction { @pack_sizes[@rings.label(number)] }
