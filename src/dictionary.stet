@@ -1,0 +1,182 @@
+// A sorted list of one company's codes, which gives a number's code with one read of an image.
+//
+//   4 bytes  how many codes there are
+//   varint   the size of the longest tail
+//   stems    a varint count, and then each one after its varint size
+//   entries  one for each code, all of one size, and then 8 zeros
+//
+// A code is a stem, which it shares with its neighbors, and a tail. An entry begins with a number
+// in as few bytes as any could need. Its low bits are the tail's size, and its high bits are the
+// stem's position. Then comes the tail, padded with zeros.
+
+import cursor { Cursor }
+import leb128
+import ./damage { Damaged }
+
+const padding = 8
+
+// A stem counts as this many bytes more than it takes. That keeps the stems few enough to stay in
+// the processor's cache.
+const stem_penalty = 2048
+
+type BitCount = Int where 0 <= it < 64
+
+// The sizes of an entry's parts.
+type Shape { size_bits: BitCount, head_bits: BitCount, head_size: Size, entry_size: Size }
+
+fn Shape.new(stem_count: Size, tail_width: Size) -> Shape? {
+  size_bits = tail_width.bit_width()
+  head_bits = try BitCount.of(size_bits + max(stem_count - 1, 0).bit_width())
+  head_size = max(1, head_bits.ceil_div(8))
+  Shape { size_bits, head_bits, head_size, entry_size: try Size.of(head_size + tail_width) }
+}
+
+pub type Dictionary { pub readonly count: u32, shape: Shape, stems: List<Str>, entries: [u8] }
+
+pub data Parts { stem: Str, tail: [u8] }
+
+// Some neighboring codes, up to `end`, and the size of the stem that they share.
+type Run { end: Size, stem_size: Size }
+
+// Returns a dictionary of codes, which have to be in order, with none repeated.
+pub fn encode(codes: [Str]) -> List<u8> {
+  (tail_width, runs) = choose_stems(codes)
+  shape = Shape(runs.size, tail_width) else panic("the codes fit in memory")
+  var bytes = List<u8>()
+  bytes.put_le32(u32(codes.size))
+  leb128.put(edit bytes, u64(tail_width))
+  leb128.put(edit bytes, u64(runs.size))
+  for run in runs {
+    cursor.put_length_prefixed(edit bytes, codes[run.end - 1][..run.stem_size])
+  }
+
+  var at = bytes.size, start = 0
+  bytes.grow_by(codes.size * shape.entry_size + padding, 0)
+  for stem, run in runs {
+    for code in codes[start..run.end] {
+      tail = code.bytes[run.stem_size..]
+      bytes.store_le64(at, u64((stem << shape.size_bits) | tail.size))
+      bytes[at + shape.head_size..][..tail.size].copy_from(tail)
+      at += shape.entry_size
+    }
+
+    start = run.end
+  }
+
+  bytes
+}
+
+// Returns the width of tail that costs least, and the runs that it needs.
+fn choose_stems(codes: [Str]) -> (Size, List<Run>) {
+  sizes = codes.map(code => code.size)
+  shared = List.filled_by(codes.size, n => codes[n].common_prefix(codes[max(n - 1, 0)]).size)
+
+  // However many stems it would save, the padding is never allowed to dwarf the codes.
+  widest = min(sizes.max() else 0, 2 * sizes.sum() / max(1, codes.size) + 16)
+  var best = (widest, List<Run>()), least = Int.max_value(), width = widest
+  while width >= 0 {
+    // If the stems alone cost too much, so would those of any narrower tail.
+    (runs, stem_cost) = split_into_runs(sizes, shared, width, least) else break
+    cost = stem_cost + codes.size * width
+    if cost <= least { (best, least) = ((width, runs), cost) }
+    width -= 1 + width / 16
+  }
+
+  best
+}
+
+// Makes each run as long as it can be. Returns none if the stems would cost more than the budget.
+fn split_into_runs(sizes: [Int], shared: [Int], tail_width: Int, budget: Int) -> (List<Run>, Int)? {
+  var runs = List<Run>(), cost = 0, end = 0
+  while end < sizes.size {
+    var stem_size = sizes[end], longest = sizes[end]
+    end += 1
+    while end < sizes.size
+        and max(longest, sizes[end]) - min(stem_size, shared[end]) <= tail_width {
+      (stem_size, longest) = (min(stem_size, shared[end]), max(longest, sizes[end]))
+      end += 1
+    }
+
+    runs.push(Run { end, stem_size })
+    cost += stem_size + stem_penalty
+    if cost > budget { return none }
+  }
+
+  (runs, cost)
+}
+
+// Reads the dictionary at a cursor. If it comes from outside, call `check` before anything else.
+pub fn Dictionary.read(edit input: Cursor) -> Dictionary {
+  count = input.le32()
+  tail_width = input.varint_size()
+  var stems = List<Str>()
+  for _ in 0..input.varint_size() {
+    stems.push(input.length_prefixed().utf8() else fail Damaged.malformed("a code isn't UTF-8"))
+  }
+
+  shape = Shape(stems.size, tail_width) else fail Damaged.malformed("a tail is impossibly wide")
+  if count > input.remaining() / shape.entry_size {
+    fail Damaged.malformed("a dictionary's codes are miscounted")
+  }
+
+  Dictionary { count, shape, stems, entries: input.bytes(count * shape.entry_size + padding) }
+}
+
+// Checks all that a lookup relies on.
+pub fn Dictionary.check(self) fails Damaged {
+  var previous_stem = 0, previous_tail: [u8] = []
+  for number in 0..Int(@count) {
+    (stem, tail_size) = @head(number)
+    if stem >= @stems.size or tail_size > @shape.entry_size - @shape.head_size {
+      fail :malformed("a dictionary's entry leads nowhere")
+    }
+
+    tail = @parts(number).tail
+    if tail.utf8() is none { fail :malformed("a code isn't UTF-8") }
+    is_in_order = number == 0
+      or if stem == previous_stem {
+        previous_tail.less(tail)
+      } else {
+        stem == previous_stem + 1 and @code_at(number - 1) < @code_at(number)
+      }
+
+    if not is_in_order { fail :malformed("a dictionary is out of order") }
+    (previous_stem, previous_tail) = (stem, tail)
+  }
+}
+
+// Returns the position of a code's stem, and the size of its tail.
+inline fn Dictionary.head(self, number: Int) -> (Int, Int) {
+  head = Int(@entries.load_le64(number * @shape.entry_size) & ((u64(1) << @shape.head_bits) - 1))
+  stem = head >> @shape.size_bits
+  (stem, head - (stem << @shape.size_bits))
+}
+
+pub inline fn Dictionary.parts(self, number: Int) -> Parts {
+  (stem, tail_size) = @head(number)
+  start = number * @shape.entry_size + @shape.head_size
+  Parts { stem: @stems[stem], tail: @entries[start..start + tail_size] }
+}
+
+pub inline fn Dictionary.prefetch(self, number: Int) {
+  @entries.prefetch(number * @shape.entry_size)
+  @entries.prefetch((number + 1) * @shape.entry_size - 1)
+}
+
+pub inline fn Dictionary.code_at(self, number: Int) -> Text {
+  Parts { stem, tail } = @parts(number)
+  stem + (tail.utf8() else panic("the codes were checked when the image was opened"))
+}
+
+pub inline fn Dictionary.has_at(self, number: Int, code: [u8]) -> Bool {
+  Parts { stem, tail } = @parts(number)
+  code.size == stem.size + tail.size
+    and code[..stem.size] == stem.bytes
+    and code[stem.size..] == tail
+}
+
+// Returns a code's number, which is how many codes come before it.
+pub fn Dictionary.find(self, code: Str) -> Int? {
+  number = Int(@count).partition_point(other => @code_at(other) < code)
+  if number < @count and @has_at(number, code) { number } else { none }
+}
