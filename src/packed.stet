@@ -14,19 +14,31 @@ pub type Table { words: [u8], pub readonly count: u32, width: Width }
 
 // Appends a table of numbers, none of which may be negative.
 pub fn write(edit image: List<u8>, numbers: [Int]) {
-  width = max(1, u64(numbers.max() else 0).bit_width())
-  image.put_le32(u32(numbers.size))
-  image.push(u8(width))
+  blank = append_zeros(edit image, numbers.size, (numbers.max() else 0).bit_width())
+  for index, number in numbers { blank.put(edit image, index, number) }
+}
 
+// A table that's still being filled in.
+pub type Blank { start: Size, width: Width }
+
+pub fn append_zeros(edit image: List<u8>, count: Size, bits: Int) -> Blank {
+  width = max(1, bits)
+  image.put_le32(u32(count))
+  image.push(u8(width))
   start = image.size
-  image.grow_by(byte_size(u32(numbers.size), width), 0)
-  for index, number in numbers {
-    bit = index * width
-    at = start + bit / 64 * 8
-    (low, high) = deposit(image.load_le64(at), bit % 64, u64(number))
-    image.store_le64(at, low)
-    image.store_le64(at + 8, high)
-  }
+  image.grow_by(byte_size(u32(count), width), 0)
+  Blank { start, width }
+}
+
+// Sets a number that's still zero. They may be set in any order.
+pub inline fn Blank.put(self, edit image: [u8], index: Int, number: Int) {
+  require number >= 0, number >> @width == 0
+
+  bit = index * @width
+  at = @start + bit / 64 * 8
+  (low, high) = deposit(image.load_le64(at), bit % 64, u64(number))
+  image.store_le64(at, low)
+  image.store_le64(at + 8, image.load_le64(at + 8) | high)
 }
 
 pub fn Table.read(edit input: Cursor) -> Table {
@@ -42,6 +54,8 @@ pub inline fn Table.get(self, index: Int) -> Int {
   at = bit / 64 * 8
   Int(extract(@words.load_le64(at), @words.load_le64(at + 8), bit % 64, @width))
 }
+
+pub inline fn Table.prefetch(self, index: u32) { @words.prefetch(Int(index) * @width / 8) }
 
 fn byte_size(count: u32, width: Width) -> Size { ((Int(count) * width).ceil_div(64) + 1) * 8 }
 

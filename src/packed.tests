@@ -19,6 +19,11 @@ test "numbers of every width read back, wherever the last word ends" {
   for count in [0, 1, 63, 64, 65] {
     numbers = List.filled_by(count, i => Int(~(u64(i) *% 0x9e37_79b9_7f4a_7c15) >> (64 - width)))
     expect read_all(written(numbers)) == numbers
+
+    var image = List<u8>()
+    blank = append_zeros(edit image, count, width)
+    for index, number in reverse numbers { blank.put(edit image, index, number) }
+    expect read_all(image) == numbers
   }
 }
 

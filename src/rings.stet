@@ -1,0 +1,239 @@
+// A permutation of the codes' numbers, with one cycle, or ring, for each item.
+//
+// Each company's codes have one span of numbers. A ring rises through its codes, and so through the
+// companies in order, and its highest code links back to its lowest.
+//
+// A long ring also has a run of skip links, one for each stretch of companies. A stretch is as
+// narrow as it can be with two of the ring's codes for each link, and is at least four companies.
+//
+//   cells  a packed table with one number for each code. Its low bits are the next code's number,
+//          and its high bits are a label that the caller chooses
+//   skips  a packed table of all the runs. A skip link's low 4 bits say which quarters of its
+//          stretch have a code on the ring, and the rest are the lowest such code's number
+//
+// A walk begins with the ring's shortcut, which the caller keeps. For a long ring that's a 1 bit, 5
+// bits for the log of a quarter's width, and where its run starts. For a short ring it's a 0 bit,
+// and a filter with a bit set for each of its companies. If there are many, they share those bits.
+
+import cursor { Cursor }
+import ./damage { Damaged }
+import ./packed { Table }
+
+// A ring of up to this many codes is quick enough to walk, once its filter says that it's worth it.
+const longest_plain_ring = 12
+
+// How far ahead a sweep asks for what it will need from memory.
+pub const lookahead = 16
+
+// How many bits the caller has for a shortcut.
+pub type ShortcutWidth = Int where 8 <= it <= 63
+
+// This works for any ring, but always walks the long way round.
+pub const no_shortcut: u64 = ~1
+
+// A company's position, the numbers of its codes, and its bit in a filter.
+pub data Span { company: u32, start: Size, end: Size, filter_bit: u64 }
+
+inline fn Span.has(self, number: Int) -> Bool { (@start <= number) & (number < @end) }
+
+// Numbers the codes of companies that have so many each.
+pub fn spans_for(counts: [Int], width: ShortcutWidth) -> List<Span> {
+  var spans = List<Span>(), start = 0
+  for company, count in counts {
+    filter_bit = u64(2) << (company % (width - 1))
+    spans.push(Span { company: u32(company), start, end: start + count, filter_bit })
+    start += count
+  }
+
+  spans
+}
+
+pub data Ring { lowest: u32, size: u32 }
+
+// The rings in order of their lowest codes, and the position of each code's ring.
+pub data Cycles { rings: List<Ring>, ring_of: List<u32> }
+
+pub type Shortcuts { of_ring: List<u64>, ring_of: List<u32> }
+
+pub inline fn Shortcuts.get(self, number: Int) -> u64 { @of_ring[@ring_of[number]] }
+
+pub inline fn Shortcuts.prefetch(self, number: Int) {
+  if @ring_of.get(number) is some(ring) { @of_ring.prefetch(ring) }
+}
+
+pub type Rings { cells: Table, skips: Table, link_width: Int }
+
+// Appends the rings. `labels` has the first ring's labels in order, then the second's, and so on.
+pub fn write(
+  edit image: List<u8>,
+  take cycles: Cycles,
+  take labels: List<u32>,
+  spans: [Span],
+  width: ShortcutWidth,
+) -> Shortcuts {
+  write_cells(edit image, cycles, labels)
+  (shortcuts, skips) = plan_shortcuts(cycles, spans, width)
+  packed.write(edit image, skips)
+  shortcuts
+}
+
+// For one ring in a downward sweep, the code that was last seen and where its label is.
+type Trail { next: u32, place: u32 }
+
+fn write_cells(edit image: List<u8>, cycles: Cycles, take labels: List<u32>) {
+  count = cycles.ring_of.size
+  link_width = count.bit_width()
+  cell_width = link_width + Int(labels.max() else 0).bit_width()
+  cells = packed.append_zeros(edit image, count, cell_width)
+
+  var place = u32(0)
+  var trails = cycles.rings.map(ring => {
+    place += ring.size
+    Trail { next: ring.lowest, place }
+  })
+
+  for number in reverse 0..count {
+    if number >= 2 * lookahead {
+      trails.prefetch(cycles.ring_of[number - 2 * lookahead])
+      labels.prefetch(Int(trails[cycles.ring_of[number - lookahead]].place) - 1)
+    }
+
+    edit trail = trails[cycles.ring_of[number]]
+    trail.place -= 1
+    cells.put(edit image, number, (Int(labels[trail.place]) << link_width) | trail.next)
+    trail.next = u32(number)
+  }
+}
+
+// Returns the shortcuts, and the skip links that they lead to.
+fn plan_shortcuts(
+  take cycles: Cycles,
+  spans: [Span],
+  width: ShortcutWidth,
+) -> (Shortcuts, List<Int>) {
+  var skip_count = 0
+  var of_ring = cycles.rings.map(ring => {
+    // Only with hundreds of millions of codes could a run start too late for a shortcut to say.
+    if ring.size <= longest_plain_ring or skip_count.bit_width() > width - 6 { return u64(0) }
+    var quarter_bits = 0
+    while spans.size.ceil_div(4 << quarter_bits) > ring.size / 2 { quarter_bits += 1 }
+    shortcut = u64((skip_count << 6) | (quarter_bits << 1) | 1)
+    skip_count += spans.size.ceil_div(4 << quarter_bits)
+    shortcut
+  })
+
+  ring_of = take cycles.ring_of
+  var skips = List.filled(skip_count, 0)
+  for span in spans {
+    for number in span.start..span.end {
+      if number + 2 * lookahead < ring_of.size {
+        of_ring.prefetch(ring_of[number + 2 * lookahead])
+        coming = of_ring[ring_of[number + lookahead]]
+        skips.prefetch(skip_position(coming, span) * Int(coming & 1))
+      }
+
+      edit shortcut = of_ring[ring_of[number]]
+      if is_long(shortcut) {
+        edit skip = skips[skip_position(shortcut, span)]
+        skip = (if skip == 0 { number << 4 } else { skip }) | quarter_bit(shortcut, span)
+      } else {
+        shortcut |= span.filter_bit
+      }
+    }
+  }
+
+  (Shortcuts { of_ring, ring_of }, skips)
+}
+
+inline fn is_long(shortcut: u64) -> Bool { shortcut & 1 == 1 }
+inline fn quarter_of(shortcut: u64, span: Span) -> Int { span.company >> Int((shortcut >> 1) & 31) }
+inline fn quarter_bit(shortcut: u64, span: Span) -> Int { 1 << (quarter_of(shortcut, span) & 3) }
+
+inline fn skip_position(shortcut: u64, span: Span) -> Int {
+  Int(shortcut >> 6) + (quarter_of(shortcut, span) >> 2)
+}
+
+// Reads the rings at a cursor. If they come from outside, call `check` before anything else.
+pub fn Rings.read(edit input: Cursor) -> Rings {
+  cells = Table.read(edit input)
+  Rings { cells, skips: Table.read(edit input), link_width: Int(cells.count).bit_width() }
+}
+
+// Checks all that a walk relies on, and returns the only shortcuts that it may be given.
+pub fn Rings.check(self, spans: [Span], label_count: Size, width: ShortcutWidth) -> Shortcuts
+    fails Damaged {
+  if @cells.count != (spans.last()?.end else 0) { fail :malformed("the cells are miscounted") }
+  (shortcuts, skips) = plan_shortcuts(@trace(spans, label_count), spans, width)
+  if @skips.count != skips.size or skips.size.any_below(n => @skips.get(n) != skips[n]) {
+    fail :malformed("the skip links don't match their rings")
+  }
+
+  shortcuts
+}
+
+// Finds the rings by sweeping the cells once in order, which is much quicker than walking each.
+// Every code hands its ring on to the next.
+fn Rings.trace(self, spans: [Span], label_count: Size) -> Cycles fails Damaged {
+  unreached = u32.max_value()
+  var rings = List<Ring>(), ring_of = List.filled(@cells.count, unreached)
+  for span in spans {
+    for number in span.start..span.end {
+      if number + lookahead < ring_of.size {
+        ring_of.prefetch(@link(number + lookahead))
+        rings.prefetch(ring_of[number + lookahead])
+      }
+
+      if @label(number) >= label_count { fail :malformed("a code has no pack size") }
+      if ring_of[number] == unreached {
+        ring_of[number] = u32(rings.size)
+        rings.push(Ring { lowest: u32(number), size: 0 })
+      }
+
+      (ring, next) = (ring_of[number], @link(number))
+      rings[ring].size += 1
+      if next >= ring_of.size { fail :malformed("a link leads nowhere") }
+      if next >= span.end {
+        if ring_of[next] != unreached { fail :malformed("two links lead to one code") }
+        ring_of[next] = ring
+      } else if next != rings[ring].lowest {
+        fail :malformed("a ring doesn't go through the companies in order")
+      }
+    }
+  }
+
+  Cycles { rings, ring_of }
+}
+
+pub inline fn Rings.label(self, number: Int) -> Int { @cells.get(number) >> @link_width }
+
+inline fn Rings.link(self, number: Int) -> Int { @cells.get(number) & ((1 << @link_width) - 1) }
+
+// Returns the code in a span that's on the same ring as `start`, if there is one.
+pub inline fn Rings.find(self, start: Int, shortcut: u64, goal: Span) -> Int? {
+  tested claim if result is some(number) { goal.start <= number < goal.end }
+
+  var here = try @set_out(start, shortcut, goal)
+  while not goal.has(here) { here = try @step(here, goal) }
+  here
+}
+
+// Returns the code to walk from, or none if the shortcut shows that the ring misses a span.
+inline fn Rings.set_out(self, start: Int, shortcut: u64, goal: Span) -> Int? {
+  if not is_long(shortcut) and shortcut & goal.filter_bit == 0 { return none }
+  @cells.prefetch(u32(start))
+  if not is_long(shortcut) { return start }
+
+  skip = @skips.get(skip_position(shortcut, goal))
+  lowest = skip >> 4
+  if skip & quarter_bit(shortcut, goal) == 0 or lowest >= goal.end { return none }
+  if (lowest < start) & (start < goal.end) { start } else { lowest }
+}
+
+// Moves on toward a span. Returns none if all of it lies between this code and the next.
+inline fn Rings.step(self, here: Int, goal: Span) -> Int? {
+  next = @link(here)
+  starts_later = here < goal.start
+  ends_sooner = goal.end <= next
+  passes_over = if here < next { starts_later & ends_sooner } else { starts_later | ends_sooner }
+  if passes_over { none } else { next }
+}
