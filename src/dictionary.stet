@@ -168,6 +168,19 @@ pub inline fn Dictionary.code_at(self, number: Int) -> Text {
   stem + (tail.utf8() else panic("the codes were checked when the image was opened"))
 }
 
+// Returns a result for each code in order. It copies each stem only once.
+pub fn Dictionary.map<R: Owned>(self, f: fn([u8]) -> R) -> List<R> {
+  var code = List<u8>(), last_stem = -1
+  List.filled_by(@count, number => {
+    Parts { stem, tail } = @parts(number)
+    position = @head(number).0
+    if replace(edit last_stem, position) != position { code = copy stem.bytes }
+    code.truncate(stem.size)
+    code.extend(tail)
+    f(code)
+  })
+}
+
 pub inline fn Dictionary.has_at(self, number: Int, code: [u8]) -> Bool {
   Parts { stem, tail } = @parts(number)
   code.size == stem.size + tail.size

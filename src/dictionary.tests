@@ -10,6 +10,7 @@ fn expect_like_list(codes: [Text], others: [Text]) {
   sorted = Set.of(codes).keys().sorted()
   image = encode(sorted.map(code => code[..]))
   dictionary = opened(image)
+  expect dictionary.map(code => code.utf8_lossy()) == sorted
   expect dictionary.count == sorted.size
   for number, code in sorted {
     expect dictionary.find(code) == number and dictionary.code_at(number) == code
