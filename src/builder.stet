@@ -6,10 +6,9 @@
 import ./code_table { CodeTable, hash_of }
 import ./forest { CodeId, Forest, GroupId, Place, company_bit, shared_bit }
 import ./fraction { Fraction }
-import ./format1/contents { Catalog }
 import ./image
+import ./numbering
 import ./ratio { Ratio, Stored }
-import ./format1/rings { Labeled }
 import ./statement { Amount, Rejection, Statement, TwoCodes, WrongRatio }
 
 // With no more codes than this, a code's link and pack size fit in one packed number.
@@ -54,8 +53,8 @@ pub fn Builder.add(edit self, left: Amount, right: Amount) fails Rejection {
       if @rivals(a.root, b.root) is some((first, second)) {
         fail two_codes(
           @company_name(first),
-          @code_of(first),
-          @code_of(second),
+          @codes.code_of(first),
+          @codes.code_of(second),
           @chain(first, a.code),
           @chain(b.code, second),
         )
@@ -66,7 +65,12 @@ pub fn Builder.add(edit self, left: Amount, right: Amount) fails Rejection {
     }
     (some(a), none) => {
       if @rival(right_side.company, a.root) is some(first) {
-        fail two_codes(right.company, @code_of(first), right.code, before: @chain(first, a.code))
+        fail two_codes(
+          right.company,
+          @codes.code_of(first),
+          right.code,
+          before: @chain(first, a.code),
+        )
       }
 
       @check_room(1)
@@ -74,7 +78,12 @@ pub fn Builder.add(edit self, left: Amount, right: Amount) fails Rejection {
     }
     (none, some(b)) => {
       if @rival(left_side.company, b.root) is some(second) {
-        fail two_codes(left.company, left.code, @code_of(second), after: @chain(b.code, second))
+        fail two_codes(
+          left.company,
+          left.code,
+          @codes.code_of(second),
+          after: @chain(b.code, second),
+        )
       }
 
       @check_room(1)
@@ -133,10 +142,6 @@ inline fn Builder.place_of(self, code: CodeId, group: GroupId) -> Place {
 }
 
 fn Builder.company_name(self, code: CodeId) -> Str { @companies.key_at(@codes.company_of(code)) }
-
-fn Builder.code_of(self, code: CodeId) -> Str {
-  @codes.text_of(code).utf8() else panic("each code came as text")
-}
 
 // Rejects a statement that's wrong whatever came before it.
 fn check_alone(left: Amount, right: Amount) fails Rejection {
@@ -259,61 +264,11 @@ fn Builder.chain(self, start: CodeId, end: CodeId) -> List<Statement> {
 }
 
 fn Builder.amount_of(self, code: CodeId, quantity: Fraction) -> Amount {
-  Amount { company: @company_name(code), code: @code_of(code), quantity }
+  Amount { company: @company_name(code), code: @codes.code_of(code), quantity }
 }
 
 // Returns the bytes of an image. They depend on what the statements imply, and not on their order.
 pub fn Builder.build(self) -> List<u8> {
-  (catalogs, numbers) = @number_codes()
-  var groups = List<List<CodeId>>()
-  for group in 0..@forest.group_count() {
-    if @forest.parent_of(u32(group)) == group { groups.push(@forest.members(u32(group))) }
-  }
-
-  for edit members in groups { members.sort_by(member => numbers[member]) }
-  groups.sort_by_int(members => numbers[members[0]])
-
-  var pack_sizes = Set<Fraction>(), items = List<List<Labeled>>()
-  for members in groups { items.push(@ring_of(members, numbers, edit pack_sizes)) }
-  image.encode((edit bytes) => contents.write(edit bytes, catalogs, pack_sizes.keys(), items))
-}
-
-// Sorts the codes by company and then by code. Returns them, and each code's place in that order.
-fn Builder.number_codes(self) -> (List<Catalog>, List<u32>) {
-  var catalogs = List<Catalog>(), numbers = List.filled(@code_count(), u32(0)), next = u32(0)
-  var by_company = List.filled(@companies.size, List<CodeId>())
-  for code in 0..@code_count() { by_company[@codes.company_of(u32(code))].push(u32(code)) }
-  positions = List.filled_by(@companies.size, position => position)
-  for company in positions.sorted_by(position => @companies.key_at(position)[..]) {
-    var catalog = Catalog { company: @companies.key_at(company), codes: [] }
-    for code in by_company[company].sorted_by(code => @code_of(code)) {
-      catalog.codes.push(@code_of(code))
-      numbers[code] = next
-      next += 1
-    }
-
-    catalogs.push(catalog)
-  }
-
-  (catalogs, numbers)
-}
-
-// Pack sizes are measured by the ring's first code, so that most items share the same few.
-fn Builder.ring_of(
-  self,
-  members: [CodeId],
-  numbers: [u32],
-  edit pack_sizes: Set<Fraction>,
-) -> List<Labeled> {
-  unit = @pack_size(members[0])
-  members.map(member => {
-    pack_size = @pack_size(member).scaled(Fraction(1), unit)
-    label = pack_sizes.position(pack_size) else pack_sizes.size
-    if label == pack_sizes.size { pack_sizes.add(pack_size) }
-    Labeled { number: numbers[member], label: u32(label) }
-  })
-}
-
-fn Builder.pack_size(self, code: CodeId) -> Fraction {
-  @place_of(code, @forest.group_of(code)).size.fraction()
+  (catalogs, order) = numbering.sort_codes(@companies, @codes)
+  image.encode(catalogs, numbering.find_items(@codes, @forest, order))
 }

@@ -30,6 +30,7 @@ pub type CodeTable {
   crowded_out: Map<(u32, List<u8>), Entry> = Map(),
   records: List<Record> = [],
   long_codes: List<List<u8>> = [],
+  pub readonly counts: List<Size> = [],  // How many codes each company has.
 }
 
 pub fn CodeTable.new() -> CodeTable { CodeTable {} }
@@ -62,6 +63,10 @@ pub inline fn CodeTable.text_of(self, code: CodeId) -> [u8] {
   } else {
     record.text[..record.size]
   }
+}
+
+pub inline fn CodeTable.code_of(self, code: CodeId) -> Str {
+  @text_of(code).utf8() else panic("each code came as text")
 }
 
 // Returns the first entry with a hash, which is nearly always the code that's wanted.
@@ -108,6 +113,8 @@ pub inline fn CodeTable.add(
     @long_codes.push(code.list())
   }
 
+  if company >= @counts.size { @counts.grow_to(Int(company) + 1, 0) }
+  @counts[company] += 1
   @place(Slot { hash, entry })
 }
 

@@ -4,6 +4,7 @@
 // and when two items join, the smaller's root goes under the larger's. Nothing is ever moved again,
 // so a join rewrites no code, and each link still stands for the statement that made it.
 
+import parallel
 import ./fraction { Fraction }
 import ./ratio { Ratio, Store, Stored }
 
@@ -83,6 +84,19 @@ pub inline fn Forest.item(self, root: GroupId) -> read Item {
 pub fn Forest.members(self, root: GroupId) -> List<CodeId> {
   var code = @item(root).last
   List.filled_by(@item(root).code_count, _ => replace(edit code, @earlier[code]))
+}
+
+// Numbers the items from 0. Returns each group's item, and how many there are.
+pub fn Forest.number_items(self) -> (List<u32>, Size) {
+  var count = u32(0)
+  items = @groups.map(group => if group is :root(_) { replace(edit count, count + 1) } else { 0 })
+  roots = parallel.filled_by(@groups.size, group => {
+    var root = u32(group)
+    while @parent_of(root) != root { root = @parent_of(root) }
+    root
+  })
+
+  (roots.map(root => items[root]), count)
 }
 
 // Adds a code as an item of its own.

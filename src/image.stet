@@ -1,31 +1,33 @@
 // A finished crosswalk, as bytes that are saved whole and queried where they lie.
 //
 //   5 bytes   "XWLK" and the format's version
-//   contents  as format1/contents.stet describes
+//   contents  as contents.stet describes, or format1/contents.stet for version 1
 //   4 bytes   the CRC-32C of all the rest, little-endian
 
 import crc
 import cursor
+import ./contents { Catalog, Contents, Items }
 import ./damage { Damaged }
 import ./format1/contents as format1
 import ./statement { Amount, Unknown }
 
 const magic = "XWLK"
-const version: u8 = 1
+const version: u8 = 2
 const header_size = 5
 const checksum_size = 4
 
-// Returns an image of what a function appends.
-pub fn encode(write_contents: fn(edit List<u8>)) -> List<u8> {
+pub fn encode(take catalogs: List<Catalog>, take items: Items) -> List<u8> {
   var bytes = concat([magic, [version]])
-  write_contents(edit bytes)
+  contents.write(edit bytes, catalogs, items)
   bytes.put_le32(crc.crc32c(0, bytes))
   bytes
 }
 
-// An open image, which borrows its bytes. Only the companies' names and the distinct pack sizes are
-// decoded, so it keeps nothing for each code.
-pub type Image { contents: format1.Contents }
+type Format = current(Contents) | first(format1.Contents)
+
+// An open image, which borrows its bytes. Only the companies' names, the codes' stems and the
+// distinct pack sizes are decoded, so it keeps nothing for each code.
+pub type Image { format: Format }
 
 // Checks every part of an image, which takes time in proportion to its size. So open it once.
 pub fn Image.open(bytes: [u8]) -> Image fails Damaged {
@@ -35,7 +37,7 @@ pub fn Image.open(bytes: [u8]) -> Image fails Damaged {
 // Checks the header and the checksum, and returns all that comes before the checksum.
 fn unsealed(bytes: [u8]) -> [u8] fails Damaged {
   if bytes.size < header_size + checksum_size or not bytes.starts_with(magic) { fail :not_an_image }
-  if bytes[magic.size] != version { fail :unknown_version(bytes[magic.size]) }
+  if not 1 <= bytes[magic.size] <= version { fail :unknown_version(bytes[magic.size]) }
   body = bytes[..bytes.size - checksum_size]
   if crc.crc32c(0, body) != bytes.load_le32(body.size) { fail :wrong_checksum }
   body
@@ -43,15 +45,27 @@ fn unsealed(bytes: [u8]) -> [u8] fails Damaged {
 
 fn read_parts(body: [u8]) -> Image {
   var input = cursor.new(body)
-  _ = input.bytes(header_size)
-  contents = format1.Contents.read(edit input)
+  format: Format = if input.bytes(header_size)[magic.size] == version {
+    :current(Contents.read(edit input))
+  } else {
+    :first(format1.Contents.read(edit input))
+  }
+
   if not input.is_at_end() { fail Damaged.malformed("there's more after the last part") }
-  Image { contents }
+  Image { format }
 }
 
-pub fn Image.code_count(self) -> Size { @contents.code_count() }
+pub fn Image.code_count(self) -> Size {
+  match @format {
+    :current(current) => current.code_count()
+    :first(first) => first.code_count()
+  }
+}
 
 // Returns the same goods in another company's terms, or none if it has no code for the item.
 pub fn Image.translate(self, amount: Amount, to: Str) -> Amount? fails Unknown {
-  @contents.translate(amount, to)
+  match @format {
+    :current(current) => current.translate(amount, to)
+    :first(first) => first.translate(amount, to)
+  }
 }

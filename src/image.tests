@@ -1,4 +1,5 @@
 import big { Integer }
+import /tests/plain_builder
 import ./builder { Builder }
 import ./fraction { Fraction }
 
@@ -54,7 +55,7 @@ test "a chain of forty ratios stays exact, far beyond 64 bits" {
 }
 
 test "an image that's cut short or has any bit flipped is refused" {
-  original = sample()
+  original = each(sample(), saved_in_format_1.list())
   for size in 0..original.size { expect Image.open(original[..size]) fails _ }
   for bit in 0..original.size * 8 {
     var bytes = copy original
@@ -74,6 +75,30 @@ test "the layout, worked by hand" {
   var builder = Builder()
   builder.add(Amount("B", "y", 3), Amount("A", "x", 2))
 
+  // A lone code is all stem, and its entry is a zero. Its slot has position 1 in one bit, a filter
+  // of both companies, and at the top the low bits of its hash.
+  expect builder.build() == sealed(concat([
+    ['X', 'W', 'L', 'K', 2, 2],
+    [1, 'A', 1, 0, 0, 0, 0, 1, 1, 'x', 0],
+    [u8(0); 8],
+    [1, 'B', 1, 0, 0, 0, 0, 1, 1, 'y', 0],
+    [u8(0); 8],
+    [2, 1, 3, 1, 1, 1, 2, 1, 1],  // The pack sizes are 3/1 and 2/1.
+    [2, 0, 0, 0, 3, 0b100_001],   // Code 0 links to 1, and code 1 has label 1 and links to 0.
+    [u8(0); 15],
+    [0, 0, 0, 0, 1],  // There are no skip links.
+    [u8(0); 8],
+    [0b110_1, 0, 0, 0, 0, 0, 0, 0x84],
+    [u8(0); 16],
+    [0b110_1, 0, 0, 0, 0, 0, 0, 0x28],
+    [u8(0); 16],
+  ]))
+}
+
+test "the layout of format 1, worked by hand" {
+  var builder = plain_builder.Builder()
+  builder.add(Amount("B", "y", 3), Amount("A", "x", 2))
+
   // A lone code is all prefix. Then come its key, a table of one zero, and its empty entry.
   after_prefix = concat([[u8(0); 8], [1, 0, 0, 0, 1], [u8(0); 16], [1, 0]])
   expect builder.build() == sealed(concat([
@@ -90,27 +115,44 @@ test "the layout, worked by hand" {
   ]))
 }
 
-const eleven_companies: List<Text> = ["a", "b", "c", "d", "e", "f", "g", "h", "i", "j", "k"]
+const companies: List<Text> = ["a", "b", "c", "d", "e", "f", "g", "h", "i", "j", "k", "l", "m", "n"]
 
 // This has two long rings and a short one.
 fn sample_with_skip_links() -> List<u8> {
   var builder = Builder()
-  for n in 1..10 {
-    builder.add(Amount("a", "x", 1), Amount(eleven_companies[n], "x", n))
-    builder.add(Amount("k", "y", n), Amount(eleven_companies[n], "y", 2))
+  for n in 1..13 {
+    builder.add(Amount("a", "x", 1), Amount(companies[n], "x", n))
+    builder.add(Amount("n", "y", n), Amount(companies[n], "y", 2))
   }
 
   builder.add(Amount("b", "é", 1), Amount("h", "é", 1))
   builder.build()
 }
 
+// The package wrote this from the same statements, when format 1 was its only one.
+const saved_in_format_1: [u8] = embed "format1/sample.xwlk"
+
+fn samples_with_skip_links() -> List<List<u8>> {
+  [sample_with_skip_links(), saved_in_format_1.list()]
+}
+
+test "an image of format 1 gives the same answers" {
+  (first, current) = (Image.open(saved_in_format_1), Image.open(sample_with_skip_links()))
+  expect first.code_count() == current.code_count()
+  for to in companies {
+    for start in [Amount("a", "x", 7), Amount("c", "y", 7), Amount("h", "é", 7)] {
+      expect first.translate(start, to) == current.translate(start, to)
+    }
+  }
+}
+
 // Returns how many translations it tried.
 fn expect_round_trips(image: Image) -> Int {
   var count = 0
-  for company in eleven_companies {
+  for company in companies {
     for code in ["x", "y", "é"] {
       start = Amount(company, code, 7)
-      for to in eleven_companies {
+      for to in companies {
         there = (image.translate(start, to) catch Unknown(_) { continue }) else continue
         expect image.translate(there, to: company) == start
         count += 1
@@ -122,8 +164,8 @@ fn expect_round_trips(image: Image) -> Int {
 }
 
 test "an image that's changed and given a right checksum is refused, or still goes there and back" {
-  original = sample_with_skip_links()
-  expect expect_round_trips(Image.open(original)) == 10 * 10 + 10 * 10 + 2 * 2
+  original = samples_with_skip_links()[each(0, 1)]
+  expect expect_round_trips(Image.open(original)) == 13 * 13 + 13 * 13 + 2 * 2
 
   var opened = 0
   for bit in 0..(original.size - checksum_size) * 8 {
@@ -139,7 +181,7 @@ test "an image that's changed and given a right checksum is refused, or still go
 }
 
 test "a right checksum doesn't excuse missing or extra bytes" {
-  original = sample_with_skip_links()
+  original = samples_with_skip_links()[each(0, 1)]
   for size in header_size..=original.size {
     if size != original.size - checksum_size {
       expect Image.open(sealed(original[..size])) fails :malformed(_)

@@ -21,6 +21,11 @@ pub fn Ratio.fraction(self) -> Fraction {
   }
 }
 
+// Returns none unless the ratio is a whole number that fits in an Int.
+pub inline fn Ratio.to_int(self) -> Int? {
+  if self is :small(top, bottom) and top % bottom == 0 { top / bottom } else { none }
+}
+
 pub inline fn Ratio.times(self, other: Ratio) -> Ratio {
   if self is :small(a, b) and other is :small(c, d) {
     if a.checked_mul(c) is some(top) and b.checked_mul(d) is some(bottom) {

@@ -204,6 +204,8 @@ fn Rings.trace(self, spans: [Span], label_count: Size) -> Cycles fails Damaged {
   Cycles { rings, ring_of }
 }
 
+pub inline fn Rings.prefetch(self, number: Int) { @cells.prefetch(u32(number)) }
+
 pub inline fn Rings.label(self, number: Int) -> Int { @cells.get(number) >> @link_width }
 
 inline fn Rings.link(self, number: Int) -> Int { @cells.get(number) & ((1 << @link_width) - 1) }
@@ -220,7 +222,7 @@ pub inline fn Rings.find(self, start: Int, shortcut: u64, goal: Span) -> Int? {
 // Returns the code to walk from, or none if the shortcut shows that the ring misses a span.
 inline fn Rings.set_out(self, start: Int, shortcut: u64, goal: Span) -> Int? {
   if not is_long(shortcut) and shortcut & goal.filter_bit == 0 { return none }
-  @cells.prefetch(u32(start))
+  @prefetch(start)
   if not is_long(shortcut) { return start }
 
   skip = @skips.get(skip_position(shortcut, goal))

@@ -5,9 +5,9 @@
 // When two groups join, only the smaller is rewritten, so a code is rewritten at most log2(n)
 // times. The statements that joined a group form a tree, which is only read to explain a rejection.
 
+import crc
 import /src/fraction { Fraction }
 import /src/format1/contents { Catalog }
-import /src/image
 import /src/format1/rings { Labeled }
 import /src/statement { Amount, Rejection, Statement, TwoCodes, WrongRatio }
 
@@ -271,7 +271,10 @@ pub fn Builder.build(self) -> List<u8> {
 
   var pack_sizes = Set<Fraction>(), items = List<List<Labeled>>()
   for members in groups { items.push(@ring_of(members, numbers, edit pack_sizes)) }
-  image.encode((edit bytes) => contents.write(edit bytes, catalogs, pack_sizes.keys(), items))
+  var bytes = concat(["XWLK", [u8(1)]])
+  contents.write(edit bytes, catalogs, pack_sizes.keys(), items)
+  bytes.put_le32(crc.crc32c(0, bytes))
+  bytes
 }
 
 // Sorts the codes by company and then by code. Returns them, and each node's place in that order.
