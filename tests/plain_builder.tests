@@ -5,10 +5,8 @@
 // When two groups join, only the smaller is rewritten, so a code is rewritten at most log2(n)
 // times. The statements that joined a group form a tree, which is only read to explain a rejection.
 
-import crc
 import /src/fraction { Fraction }
-import /src/format1/contents { Catalog }
-import /src/format1/rings { Labeled }
+import /src/format1/writer { Catalog, Labeled }
 import /src/statement { Amount, Rejection, Statement, TwoCodes, WrongRatio }
 
 // With no more codes than this, a code's link and pack size fit in one packed number.
@@ -271,10 +269,7 @@ pub fn Builder.build(self) -> List<u8> {
 
   var pack_sizes = Set<Fraction>(), items = List<List<Labeled>>()
   for members in groups { items.push(@ring_of(members, numbers, edit pack_sizes)) }
-  var bytes = concat(["XWLK", [u8(1)]])
-  contents.write(edit bytes, catalogs, pack_sizes.keys(), items)
-  bytes.put_le32(crc.crc32c(0, bytes))
-  bytes
+  writer.encode(catalogs, pack_sizes.keys(), items)
 }
 
 // Sorts the codes by company and then by code. Returns them, and each node's place in that order.

@@ -1,4 +1,4 @@
-// The contents of an image of format 1.
+// The contents of an image of format 1, which is still read but no longer written.
 //
 //   companies   a varint count, and then each one's name and dictionary, in order of name
 //   pack sizes  the distinct ones
@@ -8,27 +8,12 @@
 // numbered from 0, through one dictionary after another.
 
 import cursor { Cursor }
-import leb128
 import /src/damage { Damaged }
 import /src/fraction { Fraction }
 import /src/pack_sizes
 import /src/statement { Amount, Unknown }
 import ./dictionary { Dictionary }
-import ./rings { Labeled, Rings, Span }
-
-// A company's codes, in order.
-pub data Catalog { company: Str, codes: List<Str> }
-
-pub fn write(edit image: List<u8>, catalogs: [Catalog], sizes: [Fraction], items: [List<Labeled>]) {
-  leb128.put(edit image, u64(catalogs.size))
-  for catalog in catalogs {
-    cursor.put_length_prefixed(edit image, catalog.company)
-    dictionary.write(edit image, catalog.codes)
-  }
-
-  pack_sizes.write(edit image, sizes)
-  rings.write(edit image, items)
-}
+import ./rings { Rings, Span }
 
 type Company { numbers: Span, codes: Dictionary }
 

@@ -12,13 +12,12 @@
 // two counts are the high and low halves of one byte, or else the byte 0xff and two varints.
 
 import cursor { Cursor }
-import leb128
 import /src/damage { Damaged }
 import /src/packed { Table }
 
-const block_size = 16
+pub const block_size = 16
 const key_size = 8
-const long_counts: u8 = 0xff
+pub const long_counts: u8 = 0xff
 
 pub type Dictionary {
   pub readonly count: u32,
@@ -29,42 +28,6 @@ pub type Dictionary {
 }
 
 type Entry { kept: Size, added: [u8] }
-
-// Appends a dictionary of codes, which have to be in order, with none repeated.
-pub fn write(edit image: List<u8>, codes: [Str]) {
-  prefix = (codes.first() else "").bytes.common_prefix(codes.last() else "")
-  var keys = List<u8>(), starts = List<Int>(), entries = List<u8>()
-  for block in codes.chunks(block_size) {
-    keys.put_be64(key_of(block[0].bytes[prefix.size..]))
-    starts.push(entries.size)
-
-    var previous: [u8] = []
-    for code in block {
-      tail = code.bytes[prefix.size..]
-      kept = tail.common_prefix(previous).size
-      write_entry(edit entries, Entry { kept, added: tail[kept..] })
-      previous = tail
-    }
-  }
-
-  image.put_le32(u32(codes.size))
-  cursor.put_length_prefixed(edit image, prefix)
-  image.extend(keys)
-  packed.write(edit image, starts)
-  cursor.put_length_prefixed(edit image, entries)
-}
-
-fn write_entry(edit entries: List<u8>, entry: Entry) {
-  if entry.kept < 15 and entry.added.size < 16 {
-    entries.push(u8(entry.kept * 16 + entry.added.size))
-  } else {
-    entries.push(long_counts)
-    leb128.put(edit entries, u64(entry.kept))
-    leb128.put(edit entries, u64(entry.added.size))
-  }
-
-  entries.extend(entry.added)
-}
 
 inline fn read_entry(edit entries: Cursor) -> Entry {
   counts = entries.u8()
@@ -77,7 +40,7 @@ inline fn read_entry(edit entries: Cursor) -> Entry {
 }
 
 // If two keys differ, they're in the same order as their codes.
-fn key_of(tail: [u8]) -> u64 { tail.first_items(key_size).load_le64_padded().swap_bytes() }
+pub fn key_of(tail: [u8]) -> u64 { tail.first_items(key_size).load_le64_padded().swap_bytes() }
 
 // Reads the dictionary at a cursor, and checks all that a lookup relies on.
 pub fn Dictionary.read(edit input: Cursor) -> Dictionary {

@@ -1,6 +1,8 @@
+import ./writer { write_dictionary }
+
 fn written(codes: [Str]) -> List<u8> {
   var image = List<u8>()
-  write(edit image, codes)
+  write_dictionary(edit image, codes)
   image
 }
 

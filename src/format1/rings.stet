@@ -19,12 +19,6 @@ import cursor { Cursor }
 import /src/damage { Damaged }
 import /src/packed { Table }
 
-// A ring of up to this many codes is quick enough to walk.
-const longest_plain_ring = 8
-const min_stride = 4
-
-pub data Labeled { number: u32, label: u32 }
-
 // The numbers of one company's codes.
 pub data Span { start: Size, end: Size }
 
@@ -32,38 +26,7 @@ fn Span.has(self, number: Int) -> Bool { @start <= number < @end }
 
 pub type Rings { skips: Table, cells: Table, link_width: Int }
 
-fn link_width_for(link_count: Int) -> Int { u64(link_count).bit_width() }
-
-// Returns how far apart a ring's skip links are, if it has any. The square root balances the codes
-// that a walk visits against the skip links that it looks through.
-fn stride_for(ring_size: Size) -> Int? {
-  if ring_size <= longest_plain_ring { none } else { max(min_stride, ring_size.isqrt()) }
-}
-
-fn skip_count(ring_size: Size) -> Int { ring_size.ceil_div(stride_for(ring_size) else return 0) }
-
-// Appends rings that each rise, and that between them have every number from 0 once.
-pub fn write(edit image: List<u8>, rings: [List<Labeled>]) {
-  code_count = rings.sum(ring => ring.size)
-  link_width = link_width_for(code_count + rings.sum(ring => skip_count(ring.size)))
-  var skips = List<Int>(), cells = List.filled(code_count, 0)
-  for ring in rings {
-    ring_stride = stride_for(ring.size)
-    for place, code in ring {
-      var link = Int(code.number)
-      if ring_stride is some(stride) and place % stride == 0 {
-        link = code_count + skips.size
-        skips.push(2 * Int(code.number) + Int(place == 0))
-      }
-
-      previous = ring[if place == 0 { ring.size - 1 } else { place - 1 }]
-      cells[previous.number] = (Int(previous.label) << link_width) | link
-    }
-  }
-
-  packed.write(edit image, skips)
-  packed.write(edit image, cells)
-}
+pub fn link_width_for(link_count: Int) -> Int { u64(link_count).bit_width() }
 
 // Reads the rings at a cursor, and checks all that a walk relies on. The spans have to run on from
 // 0 with no gaps.

@@ -1,3 +1,5 @@
+import ./writer { Labeled, write_rings }
+
 // In these tests each company has two codes, and a code's label is its number.
 fn spans_for(company_count: Size) -> List<Span> {
   List.filled_by(company_count, company => Span { start: 2 * company, end: 2 * company + 2 })
@@ -10,7 +12,11 @@ fn written(ring: [Int], company_count: Size) -> List<u8> {
     if not ring.has(number) { groups.push([number]) }
   }
 
-  write(edit image, groups.map(group => group.map(n => Labeled { number: u32(n), label: u32(n) })))
+  write_rings(edit image, groups.map(group => group.map(n => Labeled {
+    number: u32(n),
+    label: u32(n),
+  })))
+
   image
 }
 
