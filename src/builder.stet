@@ -7,6 +7,7 @@ import ./code_table { CodeTable, hash_of }
 import ./forest { CodeId, Forest, GroupId, Place, company_bit, shared_bit }
 import ./fraction { Fraction }
 import ./image
+import ./names { Names }
 import ./numbering
 import ./ratio { Ratio, Stored }
 import ./statement { Amount, Rejection, Statement, TwoCodes, WrongRatio }
@@ -18,7 +19,7 @@ pub const max_codes = 1 << 31
 data Side { hash: u32, company: u32?, place: Place? }
 
 pub type Builder {
-  companies: Set<Text> = Set(),
+  companies: Names = Names(),
   codes: CodeTable = CodeTable(),
   forest: Forest = Forest(),
 
@@ -36,7 +37,6 @@ pub fn Builder.add(edit self, left: Amount, right: Amount) fails Rejection {
   tested claim if fails { identical(self, old self) }
   tested claim if succeeds { left.quantity.top() > 0 and right.quantity.top() > 0 }
 
-  check_alone(left, right)
   (left_side, right_side) = @look_up(left, right)
 
   // This is how many of the left's packs make one of the right's.
@@ -104,14 +104,16 @@ pub fn Builder.add(edit self, left: Amount, right: Amount) fails Rejection {
 
 // Most of a statement's time is spent waiting for memory. So each step starts to fetch what the
 // next will need, for both sides at once.
-inline fn Builder.look_up(self, left: Amount, right: Amount) -> (Side, Side) {
-  left_hash = hash_of(left.company, left.code)
+inline fn Builder.look_up(self, left: Amount, right: Amount) -> (Side, Side) fails Rejection {
+  (left_name, right_name) = (names.hash_of(left.company), names.hash_of(right.company))
+  left_hash = hash_of(left_name, left.code)
   @codes.prefetch_slots(left_hash)
-  right_hash = hash_of(right.company, right.code)
+  right_hash = hash_of(right_name, right.code)
   @codes.prefetch_slots(right_hash)
 
-  left_company = @companies.position(left.company).map(position => u32(position))
-  right_company = @companies.position(right.company).map(position => u32(position))
+  check_alone(left, right)
+  left_company = @companies.find(left.company, left_name)
+  right_company = @companies.find(right.company, right_name)
   left_group = @prefetch_entry(left_hash)
   right_group = @prefetch_entry(right_hash)
   if left_group is some(a) and right_group is some(b) {
@@ -141,7 +143,7 @@ inline fn Builder.place_of(self, code: CodeId, group: GroupId) -> Place {
   @forest.place_of(code, group, @codes.pack_size(code))
 }
 
-fn Builder.company_name(self, code: CodeId) -> Str { @companies.key_at(@codes.company_of(code)) }
+fn Builder.company_name(self, code: CodeId) -> Str { @companies.at(@codes.company_of(code)) }
 
 // Rejects a statement that's wrong whatever came before it.
 fn check_alone(left: Amount, right: Amount) fails Rejection {
@@ -226,8 +228,7 @@ inline fn Builder.attach(
 
 // Enters the name of the next code, which will go under a root. Returns its company.
 inline fn Builder.enter(edit self, amount: Amount, side: Side, root: GroupId, size: Stored) -> u32 {
-  if side.company is none { @companies.add(amount.company) }
-  company = side.company else u32(@companies.size - 1)
+  company = side.company else @companies.add(amount.company)
   code = u32(@code_count())
   @codes.add(side.hash, company, amount.code, root, size)
   if company_bit(company) == shared_bit { @later_codes[(root, company)] = code }

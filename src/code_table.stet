@@ -37,10 +37,8 @@ pub fn CodeTable.new() -> CodeTable { CodeTable {} }
 
 pub inline fn CodeTable.size(self) -> Size { @records.size }
 
-// This takes the company's name, so that a slot can be fetched while the company is looked up.
-pub inline fn hash_of(company: Str, code: Str) -> u32 {
-  u32(hashing.hash(code, hashing.hash(company)) >> 32) | 1
-}
+// This takes the hash of the company's name, so that a slot can be fetched before that's looked up.
+pub inline fn hash_of(company: u64, code: Str) -> u32 { u32(hashing.hash(code, company) >> 32) | 1 }
 
 inline fn CodeTable.home_of(self, hash: u32) -> Int { Int((u64(hash) * u64(@home_count)) >> 32) }
 

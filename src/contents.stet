@@ -15,6 +15,7 @@ import ./damage { Damaged }
 import ./dictionary { Dictionary }
 import ./fraction { Fraction }
 import ./index { Hit, Index, PositionWidth, shortcut_width }
+import ./names { Names }
 import ./pack_sizes
 import ./rings { Cycles, Rings, Span }
 import ./statement { Amount, Unknown }
@@ -57,7 +58,7 @@ pub fn write(edit image: List<u8>, take catalogs: List<Catalog>, take items: Ite
 fn reread(written: [u8]) -> List<Dictionary> {
   var input = cursor.new(written)
   listed = read_dictionaries(edit input) catch _ { panic("what was just written can be read") }
-  listed.map(named => named.1)
+  listed.map(pair => pair.1)
 }
 
 fn position_width(counts: [Int]) -> PositionWidth { (counts.max() else 0).bit_width() }
@@ -74,52 +75,53 @@ fn read_dictionaries(edit input: Cursor) -> List<(Str, Dictionary)> {
 
 type Company { numbers: Span, index: Index, codes: Dictionary }
 
-pub type Contents { companies: Map<Text, Company>, pack_sizes: List<Fraction>, rings: Rings }
+pub type Contents {
+  names: Names,
+  companies: List<Company>,
+  pack_sizes: List<Fraction>,
+  rings: Rings,
+}
 
 // Reads the contents at a cursor, and checks all that a query relies on.
 pub fn Contents.read(edit input: Cursor) -> Contents {
   listed = read_dictionaries(edit input)
-  counts: List<Int> = listed.map(named => Int(named.1.count))
+  counts: List<Int> = listed.map(pair => Int(pair.1.count))
   width = position_width(counts)
   spans = rings.spans_for(counts, shortcut_width(width))
   sizes = pack_sizes.read_all(edit input)
   links = Rings.read(edit input)
 
-  var companies = Map<Text, Company>()
+  var named = Names(), companies = List<Company>()
   for position, (name, codes) in listed {
-    if companies.has(name) { fail Damaged.malformed("two companies have one name") }
+    if named.position(name) is not none { fail Damaged.malformed("two companies have one name") }
+    _ = named.add(name)
     slots = input.bytes(index.byte_size(codes.count))
-    companies[name] = Company { numbers: spans[position], index: Index { slots, width }, codes }
+    companies.push(Company { numbers: spans[position], index: Index { slots, width }, codes })
   }
 
   (shortcuts, _) = parallel.both_complete(
     () => links.check(spans, sizes.size, shortcut_width(width)),
-    () => parallel.each_index(
-      companies.size,
-      position => companies.value_at(position).codes.check(),
-    ),
+    () => parallel.each_index(companies.size, position => companies[position].codes.check()),
   )
 
   parallel.each_index(companies.size, position => {
-    company = companies.value_at(position)
+    company = companies[position]
     if not company.index.is_right(company.codes, company.numbers.start, shortcuts) {
       fail Damaged.malformed("an index doesn't match its codes")
     }
   })
 
-  Contents { companies, pack_sizes: sizes, rings: links }
+  Contents { names: named, companies, pack_sizes: sizes, rings: links }
 }
 
-pub fn Contents.code_count(self) -> Size {
-  @companies.map((_, company) => company.numbers.end).last() else 0
-}
+pub fn Contents.code_count(self) -> Size { @companies.last()?.numbers.end else 0 }
 
 // Most of a query's time is spent waiting for memory. So this walks from the index's first guess
 // while that code is still being fetched, and only then sees whether the guess was right.
 pub fn Contents.translate(self, amount: Amount, to: Str) -> Amount? fails Unknown {
-  source = @companies.get(amount.company) else fail :company(amount.company)
+  source = @companies[@names.position(amount.company) else fail :company(amount.company)]
   search = source.index.start_search(amount.code)
-  target = @companies.get(to) else fail :company(to)
+  target = @companies[@names.position(to) else fail :company(to)]
 
   if source.index.guess(search) is some(hit) {
     source.codes.prefetch(hit.position)

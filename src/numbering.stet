@@ -7,15 +7,16 @@ import ./contents { Catalog, Items }
 import ./dictionary
 import ./forest { CodeId, Forest }
 import ./fraction { Fraction }
+import ./names { Names }
 import ./ratio { Ratio }
 import ./rings { Cycles, Ring, lookahead }
 
 const rings_in_batch = 4096
 
 // Sorts the codes by company and then by code. Returns the catalogs, and the codes in that order.
-pub fn sort_codes(companies: Set<Text>, codes: CodeTable) -> (List<Catalog>, List<CodeId>) {
-  by_name = List.filled_by(companies.size, n => n).sorted_by(n => companies.key_at(n)[..])
-  var bounds: List<Int> = [0], places = List.filled(companies.size, 0)
+pub fn sort_codes(companies: Names, codes: CodeTable) -> (List<Catalog>, List<CodeId>) {
+  by_name = List.filled_by(companies.size(), n => n).sorted_by(n => companies.at(n))
+  var bounds: List<Int> = [0], places = List.filled(companies.size(), 0)
   for rank, company in by_name {
     places[company] = bounds[rank]
     bounds.push(bounds[rank] + codes.counts[company])
@@ -32,7 +33,7 @@ pub fn sort_codes(companies: Set<Text>, codes: CodeTable) -> (List<Catalog>, Lis
     parallel.map_parts(edit order, bounds, (_, edit ids) => { sort_company(codes, edit ids) })
 
   catalogs = List.filled_by(by_name.size, rank => {
-    Catalog { company: companies.key_at(by_name[rank]), dictionary: dictionaries[rank].take() }
+    Catalog { company: companies.at(by_name[rank]), dictionary: dictionaries[rank].take() }
   })
 
   (catalogs, order)
