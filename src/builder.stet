@@ -93,9 +93,9 @@ pub fn Builder.add(edit self, left: Amount, right: Amount) fails Rejection {
       // A new code that's stated equal to itself is an item with no other codes yet.
       is_alone = left.company == right.company
       @check_room(if is_alone { 1 } else { 2 })
-      a = @plant(left, left_side)
+      (a, root) = @plant(left, left_side)
       if is_alone { return }
-      ends = (a.code, @attach(right, right_side, a.root, packs))
+      ends = (a, @attach(right, right_side, root, packs))
     }
   }
 
@@ -164,17 +164,17 @@ fn Builder.wrong_ratio(self, left: Amount, a: Place, right: Amount, b: Place) ->
 // Returns the code that a company already has for an item.
 inline fn Builder.rival(self, company: u32?, root: GroupId) -> CodeId? {
   known = try company
-  if @forest.item(root).companies & company_bit(known) == 0 { none } else { @member(root, known) }
+  if @forest.item(root).companies() & company_bit(known) == 0 { none } else { @member(root, known) }
 }
 
 fn Builder.member(self, root: GroupId, company: u32) -> CodeId? {
   if company_bit(company) == shared_bit { return @later_codes.get((root, company)) }
-  @forest.members(root).first_where(code => @codes.company_of(code) == company)
+  @forest.find_member(root, code => @codes.company_of(code) == company)
 }
 
 // Returns a code from each of two items, for the first company that has one in both.
 inline fn Builder.rivals(self, left: GroupId, right: GroupId) -> (CodeId, CodeId)? {
-  common = @forest.item(left).companies & @forest.item(right).companies
+  common = @forest.item(left).companies() & @forest.item(right).companies()
   if common == 0 { return none }
   company = if common == shared_bit {
     try @later_company_in_both(left, right)
@@ -210,9 +210,9 @@ inline fn Builder.check_room(self, new_codes: Int) fails Rejection {
 }
 
 // Adds a new code, as an item of its own.
-inline fn Builder.plant(edit self, amount: Amount, side: Side) -> Place {
-  company = @enter(amount, side, u32(@forest.group_count()), ratio.one)
-  @forest.plant(company)
+inline fn Builder.plant(edit self, amount: Amount, side: Side) -> (CodeId, GroupId) {
+  (code, company) = @enter(amount, side, u32(@forest.group_count()), ratio.one)
+  (code, @forest.plant(code, company))
 }
 
 inline fn Builder.attach(
@@ -222,17 +222,23 @@ inline fn Builder.attach(
   root: GroupId,
   size: Ratio,
 ) -> CodeId {
-  company = @enter(amount, side, root, @forest.store(size))
-  @forest.attach(company, root)
+  (code, company) = @enter(amount, side, root, @forest.store(size))
+  @forest.attach(code, company, root)
+  code
 }
 
-// Enters the name of the next code, which will go under a root. Returns its company.
-inline fn Builder.enter(edit self, amount: Amount, side: Side, root: GroupId, size: Stored) -> u32 {
+// Enters a new code that will go under a root. Returns it and its company.
+inline fn Builder.enter(
+  edit self,
+  amount: Amount,
+  side: Side,
+  root: GroupId,
+  size: Stored,
+) -> (CodeId, u32) {
   company = side.company else @companies.add(amount.company)
-  code = u32(@code_count())
-  @codes.add(side.hash, company, amount.code, root, size)
+  code = @codes.add(side.hash, company, amount.code, root, size)
   if company_bit(company) == shared_bit { @later_codes[(root, company)] = code }
-  company
+  (code, company)
 }
 
 // Joins two items that have no company in common. `units` is the right's unit in the left's.
@@ -243,7 +249,7 @@ inline fn Builder.join(edit self, left: GroupId, right: GroupId, units: Ratio) {
     (right, left, copy units)
   }
 
-  if @forest.item(child).companies & shared_bit != 0 { @move_later_codes(child, root) }
+  if @forest.item(child).companies() & shared_bit != 0 { @move_later_codes(child, root) }
   @forest.join(child, root, size)
 }
 

@@ -1,9 +1,9 @@
-// The builder's codes, numbered in the order that they came, with a hash table to find them.
+// The builder's codes, with a hash table to find them.
 //
 // A lookup waits for memory twice. The slot names the code's record and its group, which are then
 // fetched together.
 
-import ./forest { CodeId, GroupId }
+import ./forest { CodeId, GroupId, position_of, shelf_of }
 import ./hashing { is_same }
 import ./ratio { Stored }
 
@@ -14,11 +14,13 @@ type Slot { hash: u32, entry: Entry }
 
 const free = Slot { hash: 0, entry: Entry { code: 0, group: 0 } }
 
-const longest_in_place = 31
-const long: u8 = 0xff
-
-// If `size` is `long`, then `text` has the code's position in `long_codes`.
-type Record { pack_size: Stored, company: u32, size: u8, text: [u8; longest_in_place] }
+// A record has its code's pack size in 8 bytes, its company in 4, its size in 1, and then its text.
+// For a code that's too long for either shelf, the text is its position in `long_codes`.
+const company_at = 8
+const size_at = 12
+const text_at = 13
+const record_sizes = [28, 44]
+const too_long: u8 = 0xff
 
 // Only codes that were made to collide get this far from their first slot.
 const longest_search = 1024
@@ -28,14 +30,21 @@ pub type CodeTable {
   home_count: Size = 0,  // A search starts among these slots, and may run on past them.
   search_limit: Size = longest_search,
   crowded_out: Map<(u32, List<u8>), Entry> = Map(),
-  records: List<Record> = [],
+  shelves: [List<u8>; 2] = [[], []],
+  shelf_counts: [Size; 2] = [0, 0],
   long_codes: List<List<u8>> = [],
   pub readonly counts: List<Size> = [],  // How many codes each company has.
 }
 
 pub fn CodeTable.new() -> CodeTable { CodeTable {} }
 
-pub inline fn CodeTable.size(self) -> Size { @records.size }
+pub inline fn CodeTable.size(self) -> Size { @shelf_counts[0] + @shelf_counts[1] }
+
+pub inline fn CodeTable.each_code(self, f: fn(CodeId)) {
+  for shelf, count in @shelf_counts {
+    for position in 0..count { f(u32(2 * position + shelf)) }
+  }
+}
 
 // This takes the hash of the company's name, so that a slot can be fetched before that's looked up.
 pub inline fn hash_of(company: u64, code: Str) -> u32 { u32(hashing.hash(code, company) >> 32) | 1 }
@@ -47,20 +56,30 @@ pub inline fn CodeTable.prefetch_slots(self, hash: u32) {
   @slots.prefetch(@home_of(hash) + 5)
 }
 
-pub inline fn CodeTable.prefetch(self, code: CodeId) { @records.prefetch(code) }
+inline fn CodeTable.record(self, code: CodeId) -> [u8] {
+  size = record_sizes[shelf_of(code)]
+  @shelves[shelf_of(code)][position_of(code) * size..][..size]
+}
 
-pub inline fn CodeTable.company_of(self, code: CodeId) -> u32 { @records[code].company }
+pub inline fn CodeTable.prefetch(self, code: CodeId) {
+  record = @record(code)
+  record.prefetch(0)
+  record.prefetch(record.size - 1)
+}
+
+pub inline fn CodeTable.company_of(self, code: CodeId) -> u32 {
+  @record(code).load_le32(company_at)
+}
 
 // Returns a code's pack size, in the unit of the group that it was first put in.
-pub inline fn CodeTable.pack_size(self, code: CodeId) -> Stored { @records[code].pack_size }
+pub inline fn CodeTable.pack_size(self, code: CodeId) -> Stored {
+  Stored { top: @record(code).load_le32(0), bottom: @record(code).load_le32(4) }
+}
 
-pub inline fn CodeTable.text_of(self, code: CodeId) -> [u8] {
-  record = @records[code]
-  if record.size == long {
-    @long_codes[record.text.load_le32(0)]
-  } else {
-    record.text[..record.size]
-  }
+inline fn CodeTable.text_of(self, code: CodeId) -> [u8] {
+  record = @record(code)
+  if record[size_at] == too_long { return @long_codes[record.load_le32(text_at)] }
+  record[text_at..][..record[size_at]]
 }
 
 pub inline fn CodeTable.code_of(self, code: CodeId) -> Str {
@@ -90,7 +109,7 @@ pub inline fn CodeTable.find(self, hash: u32, company: u32, code: [u8]) -> Entry
   if @crowded_out.is_empty() { none } else { @crowded_out.get((company, code.list())) }
 }
 
-// Adds a code that isn't in the table, and gives it the next number.
+// Adds a code that isn't in the table.
 pub inline fn CodeTable.add(
   edit self,
   hash: u32,
@@ -98,22 +117,34 @@ pub inline fn CodeTable.add(
   code: [u8],
   group: GroupId,
   pack_size: Stored,
-) {
+) -> CodeId {
   if 3 * @size() >= 2 * @home_count { @grow() }
-  entry = Entry { code: u32(@size()), group }
-  @records.push(Record { pack_size, company, size: long, text: [0; longest_in_place] })
-  edit record = @records[entry.code]
-  if code.size <= longest_in_place {
-    record.size = u8(code.size)
-    record.text[..code.size].copy_from(code)
+  shelf = Int(text_at + code.size > record_sizes[0])
+  entry = Entry { code: u32(2 * @shelf_counts[shelf] + shelf), group }
+  @shelf_counts[shelf] += 1
+
+  // Growing by a fixed size is quicker, so this adds the larger and then cuts it down.
+  edit records = @shelves[shelf]
+  start = records.size
+  records.extend([u8(0); record_sizes[1]])
+  records.truncate(start + record_sizes[shelf])
+  edit record = records[start..]
+  record.store_le32(0, pack_size.top)
+  record.store_le32(4, pack_size.bottom)
+  record.store_le32(company_at, company)
+  if text_at + code.size <= record.size {
+    record[size_at] = u8(code.size)
+    record[text_at..][..code.size].copy_from(code)
   } else {
-    record.text.store_le32(0, u32(@long_codes.size))
+    record[size_at] = too_long
+    record.store_le32(text_at, u32(@long_codes.size))
     @long_codes.push(code.list())
   }
 
   if company >= @counts.size { @counts.grow_to(Int(company) + 1, 0) }
   @counts[company] += 1
   @place(Slot { hash, entry })
+  entry.code
 }
 
 inline fn CodeTable.place(edit self, slot: Slot) {

@@ -8,7 +8,13 @@ import parallel
 import ./fraction { Fraction }
 import ./ratio { Ratio, Store, Stored }
 
+// Short and long codes are kept on separate shelves, so that a short one takes less room. A code's
+// id is twice its position on its shelf, plus the shelf.
 pub type CodeId = u32
+
+pub inline fn shelf_of(code: CodeId) -> Int { code & 1 }
+pub inline fn position_of(code: CodeId) -> Int { code >> 1 }
+
 pub type GroupId = u32
 
 // A statement's position among those that were kept, so a later one has a higher number.
@@ -16,8 +22,21 @@ type EdgeId = u32
 
 type Link { parent: GroupId, edge: EdgeId }
 
-// `companies` has each member's `company_bit`. Its members are a list from `last` to `first`.
-pub data Item { companies: u64, code_count: u32, first: CodeId, last: CodeId }
+// `earlier` is the next in its item's list of members.
+type Leaf { link: Link, earlier: CodeId }
+
+// Its members are a list from `last` to `first`. Their companies' bits are in halves, since a u64's
+// alignment would make each group a third larger.
+pub type Item { company_bits: [u32; 2], pub readonly code_count: u32, first: CodeId, last: CodeId }
+
+inline fn halves(bits: u64) -> [u32; 2] { [u32.wrap(bits), u32(bits >> 32)] }
+
+inline fn Item.of(code: CodeId, company: u32) -> Item {
+  Item { company_bits: halves(company_bit(company)), code_count: 1, first: code, last: code }
+}
+
+// Returns each member's `company_bit`.
+pub inline fn Item.companies(self) -> u64 { (u64(@company_bits[1]) << 32) | @company_bits[0] }
 
 // A group that has joined another has the size of its unit, in its parent's.
 type Group = root(Item) | joined(Link, Stored)
@@ -38,8 +57,7 @@ pub inline fn company_bit(company: u32) -> u64 { u64(1) << min(company, 63) }
 pub data Quote { left: CodeId, right: CodeId, left_quantity: Fraction, right_quantity: Fraction }
 
 pub type Forest {
-  links: List<Link> = [],      // For each code.
-  earlier: List<CodeId> = [],  // For each code, the next in its item's list of members.
+  leaves: [List<Leaf>; 2] = [[], []],
   groups: List<Group> = [],
   edges: List<Edge> = [],
   quantities: Set<(Fraction, Fraction)> = Set(),
@@ -50,8 +68,12 @@ pub fn Forest.new() -> Forest { Forest {} }
 
 pub fn Forest.group_count(self) -> Size { @groups.size }
 
+inline fn Forest.leaf(self, code: CodeId) -> edit Leaf {
+  @leaves[shelf_of(code)][position_of(code)]
+}
+
 // Returns the group that a code was first put in, which never changes.
-pub inline fn Forest.group_of(self, code: CodeId) -> GroupId { @links[code].parent }
+pub inline fn Forest.group_of(self, code: CodeId) -> GroupId { @leaf(code).link.parent }
 
 pub inline fn Forest.prefetch(self, group: GroupId) { @groups.prefetch(group) }
 
@@ -83,7 +105,18 @@ pub inline fn Forest.item(self, root: GroupId) -> read Item {
 
 pub fn Forest.members(self, root: GroupId) -> List<CodeId> {
   var code = @item(root).last
-  List.filled_by(@item(root).code_count, _ => replace(edit code, @earlier[code]))
+  List.filled_by(@item(root).code_count, _ => replace(edit code, @leaf(code).earlier))
+}
+
+// Returns the first member that passes a test, without reading the rest.
+pub fn Forest.find_member(self, root: GroupId, is_wanted: fn(CodeId) -> Bool) -> CodeId? {
+  var code = @item(root).last
+  for _ in 0..@item(root).code_count {
+    if is_wanted(code) { return code }
+    code = @leaf(code).earlier
+  }
+
+  none
 }
 
 // Numbers the items from 0. Returns each group's item, and how many there are.
@@ -99,25 +132,21 @@ pub fn Forest.number_items(self) -> (List<u32>, Size) {
   (roots.map(root => items[root]), count)
 }
 
-// Adds a code as an item of its own.
-pub inline fn Forest.plant(edit self, company: u32) -> Place {
-  (code, root) = (u32(@links.size), u32(@groups.size))
-  item = Item { companies: company_bit(company), code_count: 1, first: code, last: code }
-  @groups.push(:root(item))
+// Adds a code as an item of its own. Each shelf's codes have to be added in order.
+pub inline fn Forest.plant(edit self, code: CodeId, company: u32) -> GroupId {
+  root = u32(@groups.size)
+  @groups.push(:root(Item.of(code, company)))
 
   // This link stands for no statement, so it counts as older than any other in its group.
-  @links.push(Link { parent: root, edge: 0 })
-  @earlier.push(code)
-  Place { code, root, size: :small(1, 1) }
+  @leaves[shelf_of(code)].push(Leaf { link: Link { parent: root, edge: 0 }, earlier: code })
+  root
 }
 
 // Adds a code to an item. The next edge has to be the statement that says so.
-pub inline fn Forest.attach(edit self, company: u32, root: GroupId) -> CodeId {
-  code = u32(@links.size)
-  @links.push(Link { parent: root, edge: @next_edge() })
-  @earlier.push(code)
-  @absorb(root, Item { companies: company_bit(company), code_count: 1, first: code, last: code })
-  code
+pub inline fn Forest.attach(edit self, code: CodeId, company: u32, root: GroupId) {
+  link = Link { parent: root, edge: @next_edge() }
+  @leaves[shelf_of(code)].push(Leaf { link, earlier: code })
+  @absorb(root, Item.of(code, company))
 }
 
 // Puts one root, whose unit is `size`, under another. The next edge has to be the statement that
@@ -129,9 +158,9 @@ pub inline fn Forest.join(edit self, child: GroupId, root: GroupId, size: Ratio)
 
 inline fn Forest.absorb(edit self, root: GroupId, other: Item) {
   :root(item) = edit @groups[root] else panic("only a root has an item")
-  item.companies |= other.companies
+  item.company_bits = halves(item.companies() | other.companies())
   item.code_count += other.code_count
-  @earlier[other.first] = replace(edit item.last, other.last)
+  @leaf(other.first).earlier = replace(edit item.last, other.last)
 }
 
 // Edges are numbered from 1.
@@ -199,7 +228,7 @@ pub fn Forest.chain(self, start: CodeId, end: CodeId) -> List<Quote> {
 // Links get newer toward the root, so it's the last one passed on the way to where the codes meet.
 fn Forest.connection(self, a: CodeId, b: CodeId) -> EdgeId {
   if a == b { return 0 }
-  var left = @links[a], right = @links[b]
+  var left = @leaf(a).link, right = @leaf(b).link
   while left.parent != right.parent {
     if @joining_edge(left.parent) > @joining_edge(right.parent) { swap(edit left, edit right) }
     :joined(link, _) = @groups[left.parent] else panic("codes of one item have one root")

@@ -23,11 +23,11 @@ pub fn sort_codes(companies: Names, codes: CodeTable) -> (List<Catalog>, List<Co
   }
 
   var order = List.filled(codes.size(), CodeId(0))
-  for code in 0..codes.size() {
-    edit place = places[codes.company_of(u32(code))]
-    order[place] = u32(code)
+  codes.each_code(id => {
+    edit place = places[codes.company_of(id)]
+    order[place] = id
     place += 1
-  }
+  })
 
   var dictionaries =
     parallel.map_parts(edit order, bounds, (_, edit ids) => { sort_company(codes, edit ids) })

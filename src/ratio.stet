@@ -63,7 +63,7 @@ pub inline fn Ratio.has_value_of(self, other: Ratio) -> Bool {
 }
 
 // A ratio in eight bytes. If `bottom` is 0, then `top` is its position in a Store.
-pub type Stored { top: u32, bottom: u32 }
+pub data Stored { top: u32, bottom: u32 }
 
 pub const one = Stored { top: 1, bottom: 1 }
 
