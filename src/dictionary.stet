@@ -35,12 +35,16 @@ pub type Dictionary { pub readonly count: u32, shape: Shape, stems: List<Str>, e
 
 pub data Parts { stem: Str, tail: [u8] }
 
-// Some neighboring codes, up to `end`, and the size of the stem that they share.
-type Run { end: Size, stem_size: Size }
+// Some neighboring codes, up to `end`, with the sizes of the stem that they share and their longest
+// tail.
+type Run { end: Size, stem_size: Size, tail_width: Size }
+
+fn tail_width_of(runs: [Run]) -> Size { runs.map(run => run.tail_width).max() else 0 }
 
 // Returns a dictionary of codes, which have to be in order, with none repeated.
 pub fn encode(codes: [Str]) -> List<u8> {
-  (tail_width, runs) = choose_stems(codes)
+  runs = choose_stems(codes)
+  tail_width = tail_width_of(runs)
   shape = Shape(runs.size, tail_width) else panic("the codes fit in memory")
   var bytes = List<u8>()
   bytes.put_le32(u32(codes.size))
@@ -51,6 +55,7 @@ pub fn encode(codes: [Str]) -> List<u8> {
   }
 
   var at = bytes.size, start = 0
+  bytes.reserve_exact(codes.size * shape.entry_size + padding)
   bytes.grow_by(codes.size * shape.entry_size + padding, 0)
   for stem, run in runs {
     for code in codes[start..run.end] {
@@ -66,19 +71,20 @@ pub fn encode(codes: [Str]) -> List<u8> {
   bytes
 }
 
-// Returns the width of tail that costs least, and the runs that it needs.
-fn choose_stems(codes: [Str]) -> (Size, List<Run>) {
+// Tries narrower and narrower tails, and returns the runs that cost least.
+fn choose_stems(codes: [Str]) -> List<Run> {
   sizes = codes.map(code => code.size)
   shared = List.filled_by(codes.size, n => codes[n].common_prefix(codes[max(n - 1, 0)]).size)
 
   // However many stems it would save, the padding is never allowed to dwarf the codes.
   widest = min(sizes.max() else 0, 2 * sizes.sum() / max(1, codes.size) + 16)
-  var best = (widest, List<Run>()), least = Int.max_value(), width = widest
+  var best = List<Run>(), least = Int.max_value(), width = widest
   while width >= 0 {
     // If the stems alone cost too much, so would those of any narrower tail.
     (runs, stem_cost) = split_into_runs(sizes, shared, width, least) else break
+    width = tail_width_of(runs)
     cost = stem_cost + codes.size * width
-    if cost <= least { (best, least) = ((width, runs), cost) }
+    if cost <= least { (best, least) = (runs, cost) }
     width -= 1 + width / 16
   }
 
@@ -97,7 +103,7 @@ fn split_into_runs(sizes: [Int], shared: [Int], tail_width: Int, budget: Int) ->
       end += 1
     }
 
-    runs.push(Run { end, stem_size })
+    runs.push(Run { end, stem_size, tail_width: longest - stem_size })
     cost += stem_size + stem_penalty
     if cost > budget { return none }
   }

@@ -10,6 +10,7 @@ import ./fraction { Fraction }
 import ./names { Names }
 import ./ratio { Ratio }
 import ./rings { Cycles, Ring, lookahead }
+import ./sorting
 
 const rings_in_batch = 4096
 
@@ -42,17 +43,16 @@ pub fn sort_codes(companies: Names, codes: CodeTable) -> (List<Catalog>, List<Co
 // Sorts one company's codes, and returns their dictionary.
 fn sort_company(codes: CodeTable, edit ids: [CodeId]) -> List<u8> {
   // Copied side by side, they stay in the cache while they're sorted.
-  var text = "", bounds: List<Size> = [0]
+  var text = "", bounds = List.filled(ids.size + 1, 0)
   for position, id in ids {
     codes.prefetch(ids.get(position + lookahead) else id)
     text.add(codes.code_of(id))
-    bounds.push(text.size)
+    bounds[position + 1] = text.size
   }
 
-  var named = List.filled_by(ids.size, n => (text[bounds[n]..bounds[n + 1]], ids[n]))
-  named.sort_by(pair => pair.0)
-  for position, (_, id) in named { ids[position] = id }
-  dictionary.encode(named.map(pair => pair.0))
+  positions = sorting.order_of(text, bounds)
+  ids.copy_from(positions.map(position => ids[position]))
+  dictionary.encode(positions.map(position => text[bounds[position]..bounds[position + 1]]))
 }
 
 pub fn find_items(codes: CodeTable, forest: Forest, take order: List<CodeId>) -> Items {
