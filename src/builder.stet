@@ -34,8 +34,8 @@ pub fn Builder.code_count(self) -> Size { @codes.size() }
 
 // States that two amounts are the same goods. Companies and codes that are new are added.
 pub fn Builder.add(edit self, left: Amount, right: Amount) fails Rejection {
-  tested claim if fails { identical(self, old self) }
-  tested claim if succeeds { left.quantity.top() > 0 and right.quantity.top() > 0 }
+  claim if fails { identical(self, old self) }
+  claim if succeeds { left.quantity.top() > 0 and right.quantity.top() > 0 }
 
   (left_side, right_side) = @look_up(left, right)
 

@@ -212,7 +212,7 @@ inline fn Rings.link(self, number: Int) -> Int { @cells.get(number) & ((1 << @li
 
 // Returns the code in a span that's on the same ring as `start`, if there is one.
 pub inline fn Rings.find(self, start: Int, shortcut: u64, goal: Span) -> Int? {
-  tested claim if result is some(number) { goal.start <= number < goal.end }
+  claim if result is some(number) { goal.start <= number < goal.end }
 
   var here = try @set_out(start, shortcut, goal)
   while not goal.has(here) { here = try @step(here, goal) }

@@ -18,11 +18,18 @@ fn verdict(add: fn() fails Rejection) -> Rejection? {
 }
 
 fn expect_same(statements: [Statement]) {
-  var builder = Builder(), plain = plain_builder.Builder()
+  var builder = Builder(), plain = plain_builder.Builder(), accepted = List<Statement>()
   for Statement { left, right } in statements {
-    expect verdict(() => builder.add(left, right)) == verdict(() => plain.add(left, right))
+    rejection = verdict(() => builder.add(left, right))
+    expect rejection == verdict(() => plain.add(left, right))
     expect builder.code_count() == plain.code_count()
+    if rejection is none { accepted.push(Statement { left, right }) }
   }
+
+  // The pack sizes in an image mustn't depend on which code the builder happened to measure by.
+  var backward = Builder()
+  for statement in reverse accepted { backward.add(statement.right, statement.left) }
+  expect backward.build() == builder.build()
 
   image = Image.open(builder.build())
   plain_image = Image.open(plain.build())
@@ -111,4 +118,13 @@ test "mostly true statements, among few or many companies" (seed: Int) {
   var rng = random.new(seed)
   (company_count, item_count) = [(3, 100), (40, 8), (70, 5), (200, 2)][rng.below(4)]
   expect_same(draw_statements(edit rng, company_count, item_count))
+}
+
+test "more items than are built in one batch" {
+  statements = List.filled_by(9000, n => {
+    (item, company) = (n % 4500, n / 4500)
+    Statement { left: few(company, item, 1 + n % 300), right: few(company + 1, item, 1 + n % 7) }
+  })
+
+  expect_same(statements)
 }
