@@ -103,7 +103,7 @@ pub fn Builder.add(edit self, left: Amount, right: Amount) fails Rejection {
 }
 
 // Most of a statement's time is spent waiting for memory. So each step starts to fetch what the
-// next will need, for both sides at once.
+// next will need, for both sides at once, and the statement is checked alone during the first wait.
 inline fn Builder.look_up(self, left: Amount, right: Amount) -> (Side, Side) fails Rejection {
   (left_name, right_name) = (names.hash_of(left.company), names.hash_of(right.company))
   left_hash = hash_of(left_name, left.code)
@@ -182,7 +182,9 @@ inline fn Builder.rivals(self, left: GroupId, right: GroupId) -> (CodeId, CodeId
     u32(common.trailing_zeros())
   }
 
-  (try @member(left, company), try @member(right, company))
+  first = @member(left, company) else panic("the left item has that company")
+  second = @member(right, company) else panic("the right item has that company")
+  (first, second)
 }
 
 fn Builder.later_company_in_both(self, left: GroupId, right: GroupId) -> u32? {

@@ -75,8 +75,8 @@ test "the layout, worked by hand" {
   var builder = Builder()
   builder.add(Amount("B", "y", 3), Amount("A", "x", 2))
 
-  // A lone code is all stem, and its entry is a zero. Its slot has position 1 in one bit, a filter
-  // of both companies, and at the top the low bits of its hash.
+  // A lone code is all stem, and its entry is a zero. Both codes' hashes choose the second of two
+  // slots, which has position 1 in one bit, a filter of both companies, and the hash's low bits.
   expect builder.build() == sealed(concat([
     ['X', 'W', 'L', 'K', 2, 2],
     [1, 'A', 1, 0, 0, 0, 0, 1, 1, 'x', 0],
@@ -88,10 +88,10 @@ test "the layout, worked by hand" {
     [u8(0); 15],
     [0, 0, 0, 0, 1],  // There are no skip links.
     [u8(0); 8],
+    [u8(0); 8],
     [0b110_1, 0, 0, 0, 0, 0, 0, 0x84],
-    [u8(0); 16],
+    [u8(0); 8],
     [0b110_1, 0, 0, 0, 0, 0, 0, 0x28],
-    [u8(0); 16],
   ]))
 }
 

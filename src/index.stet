@@ -1,11 +1,11 @@
 // A hash table over one company's dictionary, which saves a query from searching it.
 //
-// It's a row of 8-byte slots, a third more than there are codes. From its low bits up, a slot has
-// its code's position plus 1, the shortcut for that code's ring, and 6 bits of the code's hash. A
-// free slot is 0.
+// It's a row of 8-byte slots, a third more than there are codes, and one. From its low bits up, a
+// slot has its code's position plus 1, the shortcut for that code's ring, and 6 bits of the code's
+// hash. A free slot is 0.
 //
-// The codes are placed in order, each in the first free slot from its home. One that finds none
-// nearby is left out, and is found by searching the dictionary instead.
+// The codes are placed in order, each in the first free slot from its home, going round at the end.
+// One that finds none nearby is left out, and is found by searching the dictionary instead.
 
 import ./dictionary { Dictionary }
 import ./hashing
@@ -15,9 +15,6 @@ const slot_size = 8
 const check_bits = 6
 const longest_search = 256
 
-// The last homes need somewhere to run on to.
-const spare_slots = 2
-
 // How many bits of a slot hold the position. That's the same for all of an image's indexes.
 pub type PositionWidth = Int where 0 <= it <= 32
 
@@ -25,9 +22,7 @@ pub fn shortcut_width(position_width: PositionWidth) -> ShortcutWidth {
   64 - check_bits - position_width
 }
 
-pub fn byte_size(code_count: u32) -> Size { (home_count(code_count) + spare_slots) * slot_size }
-
-fn home_count(code_count: u32) -> Size { Int(code_count) + code_count / 3 }
+pub fn byte_size(code_count: u32) -> Size { (Int(code_count) + code_count / 3 + 1) * slot_size }
 
 // Only the two ends of a very long code are hashed. Otherwise a small image with a long stem could
 // take hours to open.
@@ -40,8 +35,12 @@ fn hash_of_ends(code: [u8]) -> u64 {
 }
 
 // The home comes from a hash's high bits, and the check from its low ones.
-inline fn home_of(hash: u64, slot_count: Size) -> Int {
-  Int(hash.mul_high(u64(slot_count - spare_slots)))
+inline fn home_of(hash: u64, slots: [u8]) -> Int {
+  Int(hash.mul_high(u64(slots.size / slot_size))) * slot_size
+}
+
+inline fn after(at: Int, slots: [u8]) -> Int {
+  if at + slot_size < slots.size { at + slot_size } else { 0 }
 }
 
 inline fn check_of(hash: u64) -> u64 { hash <<% (64 - check_bits) }
@@ -54,20 +53,20 @@ pub fn fill(
   shortcuts: Shortcuts,
   width: PositionWidth,
 ) {
-  slot_count = slots.size / slot_size
   hashes = codes.map(code => hash_of(code))
   for position, hash in hashes {
     shortcuts.prefetch(first + position + lookahead)
-    if hashes.get(position + lookahead) is some(coming) {
-      slots.prefetch(home_of(coming, slot_count) * slot_size)
-    }
+    if hashes.get(position + lookahead) is some(coming) { slots.prefetch(home_of(coming, slots)) }
 
-    home = home_of(hash, slot_count)
-    for at in home..min(home + longest_search, slot_count) {
-      if slots.load_le64(at * slot_size) != 0 { continue }
-      slot = check_of(hash) | (shortcuts.get(first + position) << width) | u64(position + 1)
-      slots.store_le64(at * slot_size, slot)
-      break
+    var at = home_of(hash, slots)
+    for _ in 0..longest_search {
+      if slots.load_le64(at) == 0 {
+        slot = check_of(hash) | (shortcuts.get(first + position) << width) | u64(position + 1)
+        slots.store_le64(at, slot)
+        break
+      }
+
+      at = after(at, slots)
     }
   }
 }
@@ -93,32 +92,34 @@ inline fn Index.hit(self, slot: u64) -> Hit {
 // A search that has been started, so that its first slots are on their way from memory.
 pub type Search { home: Int, check: u64 }
 
+inline fn Search.matches(self, slot: u64) -> Bool { (slot ^ @check) >> (64 - check_bits) == 0 }
+
 pub inline fn Index.start_search(self, code: Str) -> Search {
   hash = hash_of(code)
-  home = home_of(hash, @slots.size / slot_size)
-  @slots.prefetch(home * slot_size)
-  @slots.prefetch(home * slot_size + 64)
+  home = home_of(hash, @slots)
+  @slots.prefetch(home)
+  @slots.prefetch(home + 64)
   Search { home, check: check_of(hash) }
 }
 
 // Returns the first hit whose check matches. That's nearly always the code, if it's there at all.
 pub inline fn Index.guess(self, search: Search) -> Hit? {
-  for at in search.home..min(search.home + longest_search, @slots.size / slot_size) {
-    slot = @slots.load_le64(at * slot_size)
+  var at = search.home
+  for _ in 0..longest_search {
+    slot = @slots.load_le64(replace(edit at, after(at, @slots)))
     if slot == 0 { break }
-    if (slot ^ search.check) >> (64 - check_bits) == 0 { return @hit(slot) }
+    if search.matches(slot) { return @hit(slot) }
   }
 
   none
 }
 
 pub fn Index.find(self, search: Search, codes: Dictionary, code: Str) -> Hit? {
-  for at in search.home..min(search.home + longest_search, @slots.size / slot_size) {
-    slot = @slots.load_le64(at * slot_size)
+  var at = search.home
+  for _ in 0..longest_search {
+    slot = @slots.load_le64(replace(edit at, after(at, @slots)))
     if slot == 0 { return none }
-    if (slot ^ search.check) >> (64 - check_bits) == 0 and codes.has_at(@hit(slot).position, code) {
-      return @hit(slot)
-    }
+    if search.matches(slot) and codes.has_at(@hit(slot).position, code) { return @hit(slot) }
   }
 
   Hit { position: try codes.find(code), shortcut: no_shortcut }

@@ -52,13 +52,14 @@ test "any codes are found, and no others" (codes: List<Text>, others: List<Text>
   _ = expect_like_list(codes, others)
 }
 
-test "ordinary codes nearly all have slots" {
-  codes = List.filled_by(2000, n => "P-{n}")
-  expect expect_like_list(codes[..1000], codes[1000..]) < 10
+test "ordinary codes all have slots" {
+  count = each(5, 20, 100, 1000)
+  codes = List.filled_by(2 * count, n => "P-{n}")
+  expect expect_like_list(codes[..count], codes[count..]) == 0
 }
 
 test "codes that collide are left to the dictionary" {
   ends = "x".repeat(128)
   codes = List.filled_by(320, n => ends + n.zero_pad(3) + ends)
-  expect expect_like_list(codes[..300], codes[300..]) >= 300 - longest_search
+  expect expect_like_list(codes[..300], codes[300..]) == 300 - longest_search
 }
