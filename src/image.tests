@@ -1,5 +1,5 @@
 import big { Integer }
-import /tests/plain_builder
+import ../tests/plain_builder
 import ./builder { Builder }
 import ./fraction { Fraction }
 

@@ -5,9 +5,9 @@
 // When two groups join, only the smaller is rewritten, so a code is rewritten at most log2(n)
 // times. The statements that joined a group form a tree, which is only read to explain a rejection.
 
-import /src/fraction { Fraction }
-import /src/format1/writer { Catalog, Labeled }
-import /src/statement { Amount, Rejection, Statement, TwoCodes, WrongRatio }
+import ../src/fraction { Fraction }
+import ../src/format1/writer { Catalog, Labeled }
+import ../src/statement { Amount, Rejection, Statement, TwoCodes, WrongRatio }
 
 // With no more codes than this, a code's link and pack size fit in one packed number.
 const max_codes = 1 << 31

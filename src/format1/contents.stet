@@ -8,10 +8,10 @@
 // numbered from 0, through one dictionary after another.
 
 import cursor { Cursor }
-import /src/damage { Damaged }
-import /src/fraction { Fraction }
-import /src/pack_sizes
-import /src/statement { Amount, Unknown }
+import ../damage { Damaged }
+import ../fraction { Fraction }
+import ../pack_sizes
+import ../statement { Amount, Unknown }
 import ./dictionary { Dictionary }
 import ./rings { Rings, Span }
 

@@ -12,8 +12,8 @@
 // two counts are the high and low halves of one byte, or else the byte 0xff and two varints.
 
 import cursor { Cursor }
-import /src/damage { Damaged }
-import /src/packed { Table }
+import ../damage { Damaged }
+import ../packed { Table }
 
 pub const block_size = 16
 const key_size = 8

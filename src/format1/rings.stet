@@ -16,8 +16,8 @@
 // plus that skip link's position. So skip links need no marks or index to find them.
 
 import cursor { Cursor }
-import /src/damage { Damaged }
-import /src/packed { Table }
+import ../damage { Damaged }
+import ../packed { Table }
 
 // The numbers of one company's codes.
 pub data Span { start: Size, end: Size }

@@ -3,9 +3,9 @@
 import crc
 import cursor
 import leb128
-import /src/fraction { Fraction }
-import /src/pack_sizes
-import /src/packed
+import ../fraction { Fraction }
+import ../pack_sizes
+import ../packed
 import ./dictionary { block_size, key_of, long_counts }
 import ./rings { link_width_for }
 
