@@ -7,7 +7,7 @@ type Tie { start: Int, end: Int, depth: Int }
 
 // Returns the positions of the strings `text[bounds[n]..bounds[n + 1]]`, in the strings' order.
 pub fn order_of(text: [u8], bounds: [Int]) -> List<u32> {
-  require 1 <= bounds.size <= 1 << 32
+  require 1 <= bounds.size <= 1 << 32, bounds.last() == text.size
 
   // From its high bits down, a key has `step` bytes of its string, 3 bits for how many are left
   // (counting no further than one past those), and the string's position.
