@@ -150,3 +150,10 @@ test "only a long ring has skip links" {
   image = written([List.filled_by(ring_size, company => 2 * company)], 40)
   expect opened(image, 40).0.skips.count == expected
 }
+
+// Saved images depend on where this limit is, but one that reaches it is too large to keep here.
+test "a ring has no skip links if a shortcut couldn't say where they start" {
+  (width, expected) = each((8, 4), (9, 8))
+  image = written([ring_through(0x1fff, 0), ring_through(0x1fff, 1)], 13, width)
+  expect opened(image, 13, width).0.skips.count == expected
+}
