@@ -5,6 +5,7 @@
 // bits, so the rest are kept as big integers.
 
 import big { Integer }
+import ./scale { Scale }
 
 // An Int that can be negated.
 type Small = Int where it > Int.min_value()
@@ -107,6 +108,13 @@ pub fn Fraction.is_positive(self) -> Bool {
   }
 }
 
+// Unlike `==`, this doesn't rely on the fractions being in their lowest terms, which isn't proved.
+internal fn Fraction.has_value_of(self, other: Fraction) -> Bool {
+  claim result == @has_value(other.top(), other.bottom())
+
+  @numerator().mul(other.denominator()).compare(other.numerator().mul(@denominator())) == 0
+}
+
 // Returns self × by ÷ over. Counting goods again in packs of another size is one such step.
 pub fn Fraction.scaled(self, by: Fraction, over: Fraction) -> Fraction {
   require over.is_positive()
@@ -148,3 +156,6 @@ pub spec fn Fraction.bottom(self) -> Int {
 pub spec fn Fraction.has_value(self, numerator: Int, denominator: Int) -> Bool {
   @top() * denominator == numerator * @bottom()
 }
+
+// The value of a fraction that's positive.
+internal spec fn Fraction.value(self) -> Scale { Scale.of(max(1, @top()), @bottom()) }
