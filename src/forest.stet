@@ -7,6 +7,7 @@
 import parallel
 import ./fraction { Fraction }
 import ./ratio { Ratio, Store, Stored }
+import ./scale { Scale }
 
 // Short and long codes are kept on separate shelves, so that a short one takes less room. A code's
 // id is twice its position on its shelf, plus the shelf.
@@ -22,8 +23,8 @@ type EdgeId = u32
 
 type Link { parent: GroupId, edge: EdgeId }
 
-// `earlier` is the next in its item's list of members.
-type Leaf { link: Link, earlier: CodeId }
+// `earlier` is the next in its item's list of members. `rank` is how many were there when it came.
+type Leaf { link: Link, earlier: CodeId, company: ProofOnly<u32>, rank: ProofOnly<u32> }
 
 // Its members are a list from `last` to `first`. Their companies' bits are in halves, since a u64's
 // alignment would make each group a third larger.
@@ -32,6 +33,8 @@ pub type Item { company_bits: [u32; 2], pub readonly code_count: u32, first: Cod
 inline fn halves(bits: u64) -> [u32; 2] { [u32.wrap(bits), u32(bits >> 32)] }
 
 inline fn Item.of(code: CodeId, company: u32) -> Item {
+  claim result.companies() == company_bit(company)
+
   Item { company_bits: halves(company_bit(company)), code_count: 1, first: code, last: code }
 }
 
@@ -61,14 +64,30 @@ pub type Forest {
   groups: List<Group> = [],
   edges: List<Edge> = [],
   quantities: Set<(Fraction, Fraction)> = Set(),
-  ratios: Store = Store(),
+  pub readonly ratios: Store = Store(),
+  standings: ProofOnly<List<Standing>> = proof_only([]),
 }
+  claim @standings.size == @groups.size
+  claim every group in 0..@groups.size { @stands_right(group) }
+  claim every root in 0..@groups.size { @has_right_ends(root) }
+  claim every code: CodeId {
+    if @has(code) { @is_listed(code) and @is_marked(code) }
+  }
+  claim every a: CodeId {
+    every b: CodeId {
+      if @has(a) and @has(b) and @root_of(a) == @root_of(b) and @rank(a) == @rank(b) { a == b }
+    }
+  }
 
-pub fn Forest.new() -> Forest { Forest {} }
+pub fn Forest.new() -> Forest {
+  claim every code: CodeId { not result.has(code) }
+
+  Forest {}
+}
 
 pub fn Forest.group_count(self) -> Size { @groups.size }
 
-inline fn Forest.leaf(self, code: CodeId) -> edit Leaf {
+inline fn Forest.leaf(self, code: CodeId) -> read Leaf {
   @leaves[shelf_of(code)][position_of(code)]
 }
 
@@ -87,16 +106,34 @@ pub data Place { code: CodeId, root: GroupId, size: Ratio }
 
 // Climbs from a code's group, given its pack size there.
 pub inline fn Forest.place_of(self, code: CodeId, group: GroupId, pack_size: Stored) -> Place {
+  claim result.code == code
+  claim if @has(code) and group == @first_group(code) {
+    result.root == @root_of(code)
+      and result.size.value() == @ratios.value_of(pack_size).times(@unit_of(code))
+  }
+
   var root = group, size = @ratios.get(pack_size)
   while @groups[root] is :joined(link, unit) {
+    invariant @standing(root).root == @standing(group).root
+    invariant size.value().times(@standing(root).unit)
+      == @ratios.value_of(pack_size).times(@standing(group).unit)
+
+    proof scale.regroup(size.value(), @ratios.value_of(unit), @standing(link.parent).unit)
     size = size.times(@ratios.get(unit))
     root = link.parent
   }
 
+  proof scale.times_one(size.value())
   Place { code, root, size }
 }
 
-pub inline fn Forest.store(edit self, size: Ratio) -> Stored { @ratios.put(size) }
+pub inline fn Forest.store(edit self, size: Ratio) -> Stored {
+  claim @ratios.has(result), @ratios.value_of(result) == size.value()
+  claim @ratios.keeps_all_of(old @ratios)
+  claim every code: CodeId { @member(code) == (old self).member(code) }
+
+  @ratios.put(size)
+}
 
 pub inline fn Forest.item(self, root: GroupId) -> read Item {
   :root(item) = @groups[root] else panic("only a root has an item")
@@ -104,14 +141,37 @@ pub inline fn Forest.item(self, root: GroupId) -> read Item {
 }
 
 pub fn Forest.members(self, root: GroupId) -> List<CodeId> {
-  var code = @item(root).last
-  List.filled_by(@item(root).code_count, _ => replace(edit code, @leaf(code).earlier))
+  claim every code: CodeId { result.has(code) == @is_in(code, root) }
+
+  var code = @item(root).last, members = List<CodeId>()
+  members.reserve(@item(root).code_count)
+  for passed in 0..@item(root).code_count {
+    invariant passed == @count_of(root) or @is_at(code, root, @count_of(root) - 1 - passed)
+    invariant every other: CodeId {
+      members.has(other) == (@is_in(other, root) and @rank(other) >= @count_of(root) - passed)
+    }
+
+    members.push(code)
+    code = @leaf(code).earlier
+  }
+
+  members
 }
 
 // Returns the first member that passes a test, without reading the rest.
-pub fn Forest.find_member(self, root: GroupId, is_wanted: fn(CodeId) -> Bool) -> CodeId? {
+pub fn Forest.find_member(self, root: GroupId, is_wanted: pure fn(CodeId) -> Bool) -> CodeId? {
+  claim if result is some(found) { @is_in(found, root) and is_wanted(found) }
+  claim if result is none {
+    every code: CodeId { not @is_in(code, root) or not is_wanted(code) }
+  }
+
   var code = @item(root).last
-  for _ in 0..@item(root).code_count {
+  for passed in 0..@item(root).code_count {
+    invariant passed == @count_of(root) or @is_at(code, root, @count_of(root) - 1 - passed)
+    invariant every other: CodeId {
+      if @is_in(other, root) and @rank(other) >= @count_of(root) - passed { not is_wanted(other) }
+    }
+
     if is_wanted(code) { return code }
     code = @leaf(code).earlier
   }
@@ -134,33 +194,121 @@ pub fn Forest.number_items(self) -> (List<u32>, Size) {
 
 // Adds a code as an item of its own. Each shelf's codes have to be added in order.
 pub inline fn Forest.plant(edit self, code: CodeId, company: u32) -> GroupId {
+  require position_of(code) == @leaves[shelf_of(code)].size
+
+  claim result == (old self).group_count(), identical(@ratios, old @ratios)
+  claim every other: CodeId { not (old self).is_in(other, result) }
+  claim @has_gained(old self, code, company, result)
+
   root = u32(@groups.size)
   @groups.push(:root(Item.of(code, company)))
+  @standings = proof_only(@standings + [Standing { root, unit: Scale.one(), earlier_codes: 0 }])
 
   // This link stands for no statement, so it counts as older than any other in its group.
-  @leaves[shelf_of(code)].push(Leaf { link: Link { parent: root, edge: 0 }, earlier: code })
+  link = Link { parent: root, edge: 0 }
+  @leaves[shelf_of(code)].push(Leaf {
+    link,
+    earlier: code,
+    company: proof_only(company),
+    rank: proof_only(0),
+  })
+
   root
 }
 
 // Adds a code to an item. The next edge has to be the statement that says so.
 pub inline fn Forest.attach(edit self, code: CodeId, company: u32, root: GroupId) {
+  require position_of(code) == @leaves[shelf_of(code)].size
+
+  claim @has_gained(old self, code, company, root), identical(@ratios, old @ratios)
+
   link = Link { parent: root, edge: @next_edge() }
-  @leaves[shelf_of(code)].push(Leaf { link, earlier: code })
-  @absorb(root, Item.of(code, company))
+  rank: ProofOnly<u32> = proof_only(@count_of(root))
+  earlier = @groups[root].absorb(Item.of(code, company))
+  @leaves[shelf_of(code)].push(Leaf { link, earlier, company: proof_only(company), rank })
 }
 
 // Puts one root, whose unit is `size`, under another. The next edge has to be the statement that
 // says so.
 pub inline fn Forest.join(edit self, child: GroupId, root: GroupId, size: Ratio) {
-  @absorb(root, copy @item(child))
-  @groups[child] = :joined(Link { parent: root, edge: @next_edge() }, @ratios.put(size))
+  require child != root
+
+  claim @ratios.keeps_all_of(old @ratios)
+  claim every code: CodeId {
+    if (old self).member(code) is some(was) and was.root == child {
+      @member(code) == Member { ..was, root, unit: was.unit.times(size.value()) }
+    } else {
+      @member(code) == (old self).member(code)
+    }
+  }
+
+  proof scale.times_one(size.value())
+  spec under = Standing { root, unit: size.value(), earlier_codes: @count_of(root) }
+  link = Link { parent: root, edge: @next_edge() }
+  item = copy @item(child)
+  @leaves[shelf_of(item.first)][position_of(item.first)].earlier = @groups[root].absorb(item)
+  @groups[child] = :joined(link, @ratios.put(size))
+  @standings = proof_only(@standings.map(standing => standing.after_join(child, under)))
+  prove every group in 0..@groups.size {
+    @standing(group) == (old self).standing(group).after_join(child, under)
+  }
+
+  prove (old self).stands_right(child), (old self).stands_right(root)
+  prove @stands_right(child)
+  prove every group in 0..@groups.size { @stands_right(group) } by {
+    prove (old self).stands_right(group)
+    if (old @groups)[group] is :joined(up, unit) {
+      prove @ratios.value_of(unit) == (old @ratios).value_of(unit)
+      scale.regroup(@ratios.value_of(unit), (old self).standing(up.parent).unit, size.value())
+    }
+  }
+
+  prove (old self).has_right_ends(child), (old self).has_right_ends(root)
+  prove every code: CodeId {
+    @has(code) == (old self).has(code)
+      and if @has(code) {
+        @first_group(code) == (old self).first_group(code)
+          and @leaf_of(code).company == (old self).leaf_of(code).company
+          and (code == item.first or @leaf_of(code).earlier == (old self).leaf_of(code).earlier)
+          and if (old self).root_of(code) == child {
+            @is_at(code, root, (old self).rank(code) + under.earlier_codes)
+          } else {
+            @is_at(code, (old self).root_of(code), (old self).rank(code))
+          }
+      }
+  }
+
+  prove every code: CodeId {
+    if @has(code) { @is_listed(code) }
+  } by {
+    prove (old self).is_listed(code)
+    cases code == item.first, (old self).root_of(code) == child
+  }
+
+  prove every code: CodeId {
+    if @has(code) { @is_marked(code) }
+  } by {
+    prove (old self).is_marked(code)
+  }
 }
 
-inline fn Forest.absorb(edit self, root: GroupId, other: Item) {
-  :root(item) = edit @groups[root] else panic("only a root has an item")
+// Returns the code that was last in the root's list, which the other's first has to link to.
+inline fn Group.absorb(edit self, other: Item) -> CodeId {
+  claim old self is :root(was)
+    and self is :root(now)
+    and result == was.last
+    and now.first == was.first
+    and now.last == other.last
+    and now.code_count == was.code_count + other.code_count
+    and every bit in 0..64 {
+      has_bit(now.companies(), bit)
+        == (has_bit(was.companies(), bit) or has_bit(other.companies(), bit))
+    }
+
+  :root(item) = edit self else panic("only a root has an item")
   item.company_bits = halves(item.companies() | other.companies())
   item.code_count += other.code_count
-  @leaf(other.first).earlier = replace(edit item.last, other.last)
+  replace(edit item.last, other.last)
 }
 
 // Edges are numbered from 1.
@@ -173,6 +321,9 @@ pub inline fn Forest.add_edge(
   right: CodeId,
   right_quantity: Fraction,
 ) {
+  claim identical(@ratios, old @ratios)
+  claim every code: CodeId { @member(code) == (old self).member(code) }
+
   var quantities: u32 = 0
   if left_quantity.small_terms() is some((a, 1))
       and right_quantity.small_terms() is some((b, 1))
@@ -228,7 +379,7 @@ pub fn Forest.chain(self, start: CodeId, end: CodeId) -> List<Quote> {
 // Links get newer toward the root, so it's the last one passed on the way to where the codes meet.
 fn Forest.connection(self, a: CodeId, b: CodeId) -> EdgeId {
   if a == b { return 0 }
-  var left = @leaf(a).link, right = @leaf(b).link
+  var left = copy @leaf(a).link, right = copy @leaf(b).link
   while left.parent != right.parent {
     if @joining_edge(left.parent) > @joining_edge(right.parent) { swap(edit left, edit right) }
     :joined(link, _) = @groups[left.parent] else panic("codes of one item have one root")
@@ -241,4 +392,120 @@ fn Forest.connection(self, a: CodeId, b: CodeId) -> EdgeId {
 // A root has yet to be joined, so it counts as the newest of all.
 fn Forest.joining_edge(self, group: GroupId) -> EdgeId {
   if @groups[group] is :joined(link, _) { link.edge } else { u32.max_value() }
+}
+
+// The claims are written in terms of these definitions, which are never compiled.
+
+// What a climb from a group would find: its root, the size of its unit in the root's, and how many
+// codes its joins have put before its own in the root's list.
+spec data Standing { root: Int, unit: Scale, earlier_codes: Int }
+
+spec fn Standing.after_join(self, child: Int, under: Standing) -> Standing {
+  if @root != child { return self }
+  Standing {
+    root: under.root,
+    unit: @unit.times(under.unit),
+    earlier_codes: @earlier_codes + under.earlier_codes,
+  }
+}
+
+spec fn Forest.standing(self, group: Int) -> Standing {
+  if 0 <= group < @standings.size {
+    @standings[group]
+  } else {
+    Standing { root: -1, unit: Scale.one(), earlier_codes: 0 }
+  }
+}
+
+spec fn Forest.stands_right(self, group: Int) -> Bool {
+  require 0 <= group < @groups.size
+
+  here = @standing(group)
+  0 <= here.root < @groups.size and @groups[here.root] is :root(_) and match @groups[group] {
+    :root(_) => here == Standing { root: group, unit: Scale.one(), earlier_codes: 0 }
+    :joined(link, unit) => link.parent < @groups.size
+      and @ratios.has(unit)
+      and here.root == @standing(link.parent).root
+      and here.unit == @ratios.value_of(unit).times(@standing(link.parent).unit)
+  }
+}
+
+spec fn Forest.has_right_ends(self, root: Int) -> Bool {
+  require 0 <= root < @groups.size
+
+  :root(item) = @groups[root] else return true
+  @is_at(item.first, root, 0) and @is_at(item.last, root, item.code_count - 1)
+}
+
+spec fn Forest.is_listed(self, code: CodeId) -> Bool {
+  require @has(code)
+
+  @first_group(code) < @groups.size
+    and 0 <= @rank(code) < @count_of(@root_of(code))
+    and (@rank(code) == 0 or @is_at(@leaf_of(code).earlier, @root_of(code), @rank(code) - 1))
+}
+
+spec fn Forest.is_marked(self, code: CodeId) -> Bool {
+  require @has(code)
+
+  @groups.get(@root_of(code)) is some(:root(item))
+    and has_bit(item.companies(), min(@leaf_of(code).company, 63))
+}
+
+pub spec fn Forest.has(self, code: CodeId) -> Bool { code / 2 < @leaves[code % 2].size }
+
+spec fn Forest.leaf_of(self, code: CodeId) -> Leaf {
+  require @has(code)
+
+  @leaves[code % 2][code / 2]
+}
+
+pub spec fn Forest.first_group(self, code: CodeId) -> Int {
+  if @has(code) { @leaf_of(code).link.parent } else { -1 }
+}
+
+pub spec fn Forest.root_of(self, code: CodeId) -> Int { @standing(@first_group(code)).root }
+pub spec fn Forest.unit_of(self, code: CodeId) -> Scale { @standing(@first_group(code)).unit }
+
+pub spec fn Forest.is_in(self, code: CodeId, root: Int) -> Bool {
+  @has(code) and @root_of(code) == root
+}
+
+// How many codes come after this one in its item's list.
+spec fn Forest.rank(self, code: CodeId) -> Int {
+  require @has(code)
+
+  @leaf_of(code).rank + @standing(@first_group(code)).earlier_codes
+}
+
+spec fn Forest.is_at(self, code: CodeId, root: Int, rank: Int) -> Bool {
+  @is_in(code, root) and @rank(code) == rank
+}
+
+spec fn Forest.count_of(self, root: Int) -> u32 {
+  if @groups.get(root) is some(:root(item)) { item.code_count } else { 0 }
+}
+
+// All that the forest knows of a code. `unit` is the size of its first group's, in its root's.
+pub spec data Member { company: Int, group: Int, root: Int, unit: Scale }
+
+pub spec fn Forest.member(self, code: CodeId) -> Member? {
+  if not @has(code) { return none }
+  Member {
+    company: @leaf_of(code).company,
+    group: @first_group(code),
+    root: @root_of(code),
+    unit: @unit_of(code),
+  }
+}
+
+pub spec fn Forest.has_gained(
+  self,
+  earlier: Forest,
+  code: CodeId,
+  company: Int,
+  root: Int,
+) -> Bool {
+  @member(code) == Member { company, group: root, root, unit: Scale.one() }
+    and every other: CodeId { other == code or @member(other) == earlier.member(other) }
 }

@@ -107,7 +107,7 @@ proof fn is_of_its_terms(x: Scale) { claim Scale.of(x.top, x.bottom) == x }
 pub proof fn commute(x: Scale, y: Scale) { claim x.times(y) == y.times(x) }
 
 pub proof fn times_one(x: Scale) {
-  claim x.times(Scale.one()) == x
+  claim x.times(Scale.one()) == x, Scale.one().times(x) == x
 
   is_of_its_terms(x)
   multiply(x.top, x.bottom, 1, 1)
