@@ -34,9 +34,25 @@ pub type CodeTable {
   shelf_counts: [Size; 2] = [0, 0],
   long_codes: List<List<u8>> = [],
   pub readonly counts: List<Size> = [],  // How many codes each company has.
+  added: ProofOnly<SpecMap<CodeId, Added>> = proof_only(SpecMap()),
 }
+  claim every shelf in 0..2 {
+    @shelves[shelf].size == @shelf_counts[shelf] * record_sizes[shelf]
+  }
+  claim every code: CodeId { @added.has(code) == (code / 2 < @shelf_counts[code % 2]) }
+  claim every code: CodeId {
+    if @added.get(code) is some(added) {
+      record_has(@record_of(code), @long_codes, added.company, added.text, added.pack_size)
+    }
+  }
+  claim every slot in @slots { slot.hash == 0 or @is_right(slot) }
+  claim every key, entry in @crowded_out { @is_entry_for(entry, key.0, key.1) }
 
-pub fn CodeTable.new() -> CodeTable { CodeTable {} }
+pub fn CodeTable.new() -> CodeTable {
+  claim result.finds_all(), every code: CodeId { result.get(code) is none }
+
+  CodeTable {}
+}
 
 pub inline fn CodeTable.size(self) -> Size { @shelf_counts[0] + @shelf_counts[1] }
 
@@ -49,7 +65,11 @@ pub inline fn CodeTable.each_code(self, f: fn(CodeId)) {
 // This takes the hash of the company's name, so that a slot can be fetched before that's looked up.
 pub inline fn hash_of(company: u64, code: Str) -> u32 { u32(hashing.hash(code, company) >> 32) | 1 }
 
-inline fn CodeTable.home_of(self, hash: u32) -> Int { Int((u64(hash) * u64(@home_count)) >> 32) }
+inline fn CodeTable.home_of(self, hash: u32) -> Int {
+  claim result == home_among(hash, @home_count)
+
+  Int((u64(hash) * u64(@home_count)) >> 32)
+}
 
 pub inline fn CodeTable.prefetch_slots(self, hash: u32) {
   @slots.prefetch(@home_of(hash))
@@ -68,15 +88,21 @@ pub inline fn CodeTable.prefetch(self, code: CodeId) {
 }
 
 pub inline fn CodeTable.company_of(self, code: CodeId) -> u32 {
+  claim if @get(code) is some(added) { result == added.company }
+
   @record(code).load_le32(company_at)
 }
 
 // Returns a code's pack size, in the unit of the group that it was first put in.
 pub inline fn CodeTable.pack_size(self, code: CodeId) -> Stored {
+  claim if @get(code) is some(added) { result == added.pack_size }
+
   Stored { top: @record(code).load_le32(0), bottom: @record(code).load_le32(4) }
 }
 
 inline fn CodeTable.text_of(self, code: CodeId) -> [u8] {
+  claim if @get(code) is some(added) { result == added.text }
+
   record = @record(code)
   if record[size_at] == too_long { return @long_codes[record.load_le32(text_at)] }
   record[text_at..][..record[size_at]]
@@ -97,6 +123,16 @@ pub inline fn CodeTable.likely_entry(self, hash: u32) -> Entry? {
 }
 
 pub inline fn CodeTable.find(self, hash: u32, company: u32, code: [u8]) -> Entry? {
+  claim if result is some(entry) { @is_entry_for(entry, company, code) }
+  claim if result is none and @finds_all() {
+    every id: CodeId {
+      not (@get(id) is some(added)
+        and added.hash == hash
+        and added.company == company
+        and added.text == code)
+    }
+  }
+
   for slot in @slots[@home_of(hash)..].first_items(@search_limit) {
     if slot.hash == 0 { break }
     if slot.hash == hash
@@ -118,6 +154,12 @@ pub inline fn CodeTable.add(
   group: GroupId,
   pack_size: Stored,
 ) -> CodeId {
+  proved require hash != 0
+  claim (old self).get(result) is none, @size() == (old self).size() + 1
+  claim @get(result) == Added { hash, company, text: code, group, pack_size }
+  claim every other: CodeId { other == result or @get(other) == (old self).get(other) }
+  claim if (old self).finds_all() { @finds_all() }
+
   if 3 * @size() >= 2 * @home_count { @grow() }
   shelf = Int(text_at + code.size > record_sizes[0])
   entry = Entry { code: u32(2 * @shelf_counts[shelf] + shelf), group }
@@ -128,7 +170,27 @@ pub inline fn CodeTable.add(
   start = records.size
   records.extend([u8(0); record_sizes[1]])
   records.truncate(start + record_sizes[shelf])
-  edit record = records[start..]
+  write_record(edit records[start..], edit @long_codes, company, code, pack_size)
+  @added =
+    proof_only(@added.with_entry(entry.code, Added { hash, company, text: code, group, pack_size }))
+
+  if company >= @counts.size { @counts.grow_to(Int(company) + 1, 0) }
+  @counts[company] += 1
+  @place(Slot { hash, entry })
+  entry.code
+}
+
+inline fn write_record(
+  edit record: [u8],
+  edit long_codes: List<List<u8>>,
+  company: u32,
+  code: [u8],
+  pack_size: Stored,
+) {
+  proved require record_sizes[0] <= record.size <= record_sizes[1]
+  claim record_has(record, long_codes, company, code, pack_size),
+    (old long_codes).is_prefix_of(long_codes)
+
   record.store_le32(0, pack_size.top)
   record.store_le32(4, pack_size.bottom)
   record.store_le32(company_at, company)
@@ -137,17 +199,18 @@ pub inline fn CodeTable.add(
     record[text_at..][..code.size].copy_from(code)
   } else {
     record[size_at] = too_long
-    record.store_le32(text_at, u32(@long_codes.size))
-    @long_codes.push(code.list())
+    record.store_le32(text_at, u32(long_codes.size))
+    long_codes.push(code.list())
   }
-
-  if company >= @counts.size { @counts.grow_to(Int(company) + 1, 0) }
-  @counts[company] += 1
-  @place(Slot { hash, entry })
-  entry.code
 }
 
 inline fn CodeTable.place(edit self, slot: Slot) {
+  proved require slot.hash != 0, @is_right(slot)
+  claim identical(@added, old @added), @can_find(slot.entry.code)
+  claim every code: CodeId {
+    if (old self).can_find(code) { @can_find(code) }
+  }
+
   for edit other in @slots[@home_of(slot.hash)..].first_items(@search_limit) {
     if other.hash == 0 {
       other = slot
@@ -161,9 +224,109 @@ inline fn CodeTable.place(edit self, slot: Slot) {
 
 // A home is the hash's high bits, so this reads and writes in order.
 fn CodeTable.grow(edit self) {
+  claim identical(@added, old @added)
+  claim every code: CodeId {
+    if (old self).can_find(code) { @can_find(code) }
+  }
+
   @home_count = max(16, 2 * @home_count)
   size = @home_count + min(@home_count, @search_limit)
-  for slot in replace(edit @slots, List.filled(size, free)) {
+  earlier = replace(edit @slots, List.filled(size, free))
+  for at, slot in earlier {
+    invariant identical(@added, old @added)
+    invariant every other in earlier[..at] { other.hash == 0 or @can_find(other.entry.code) }
+    invariant every code: CodeId {
+      if (old self).is_crowded_out(code) { @can_find(code) }
+    }
+
     if slot.hash != 0 { @place(slot) }
   }
+}
+
+// The claims are written in terms of these definitions, which are never compiled.
+
+// What `add` was given for a code.
+pub data Added { hash: u32, company: u32, text: List<u8>, group: GroupId, pack_size: Stored }
+
+pub spec fn CodeTable.get(self, code: CodeId) -> Added? { @added.get(code) }
+
+pub spec fn CodeTable.is_entry_for(self, entry: Entry, company: u32, code: [u8]) -> Bool {
+  @get(entry.code) is some(added)
+    and added.group == entry.group
+    and added.company == company
+    and added.text == code
+}
+
+pub spec fn CodeTable.finds_all(self) -> Bool {
+  opaque
+
+  every code: CodeId {
+    if @added.has(code) { @can_find(code) }
+  }
+}
+
+spec fn CodeTable.can_find(self, code: CodeId) -> Bool {
+  @is_crowded_out(code)
+    or any at in 0..@slots.size { @slots[at].entry.code == code and @is_reached(at) }
+}
+
+spec fn CodeTable.is_crowded_out(self, code: CodeId) -> Bool {
+  @get(code) is some(added) and @crowded_out.has((added.company, added.text))
+}
+
+// Whether a search for a slot's hash gets as far as that slot.
+spec fn CodeTable.is_reached(self, at: Int) -> Bool {
+  require 0 <= at < @slots.size
+
+  home = home_among(@slots[at].hash, @home_count)
+  home <= at < home + @search_limit and every passed in home..=at { @slots[passed].hash != 0 }
+}
+
+spec fn home_among(hash: u32, home_count: Size) -> Int {
+  opaque
+
+  claim result >= 0
+
+  (hash * home_count) >> 32
+}
+
+spec fn CodeTable.is_right(self, slot: Slot) -> Bool {
+  @get(slot.entry.code) is some(added)
+    and added.hash == slot.hash
+    and added.group == slot.entry.group
+}
+
+spec fn CodeTable.record_of(self, code: CodeId) -> [u8] {
+  if code % 2 == 0 {
+    chunk_of(@shelves[0], code / 2, record_sizes[0])
+  } else {
+    chunk_of(@shelves[1], code / 2, record_sizes[1])
+  }
+}
+
+spec fn chunk_of(bytes: [u8], position: Int, size: Int) -> [u8] {
+  start = position * size
+  if 0 <= start <= start + size <= bytes.size { bytes[start..start + size] } else { [] }
+}
+
+spec fn record_has(
+  record: [u8],
+  long_codes: [List<u8>],
+  company: u32,
+  code: [u8],
+  pack_size: Stored,
+) -> Bool {
+  opaque
+
+  record_sizes[0] <= record.size <= record_sizes[1]
+    and record.load_le32(0) == pack_size.top
+    and record.load_le32(4) == pack_size.bottom
+    and record.load_le32(company_at) == company
+    and if record[size_at] == too_long {
+      long_codes.get(record.load_le32(text_at)) is some(long) and long == code
+    } else {
+      record[size_at] == code.size
+        and text_at + code.size <= record.size
+        and record[text_at..text_at + code.size] == code
+    }
 }

@@ -41,15 +41,32 @@ fn mix_long(bytes: [u8], seed: u64) -> u64 {
 // This is `==`, but its branches depend only on the size of `known`. So the processor can carry on
 // while `other` is still on its way from memory.
 pub inline fn is_same(known: [u8], other: [u8]) -> Bool {
+  claim result == (known == other)
+
   size = known.size
   if size != other.size { return false }
   if not 8 <= size <= 32 { return known == other }
   last = size - 8
-  differs(known, other, 0)
-      | differs(known, other, min(8, last))
-      | differs(known, other, max(0, last - 8))
-      | differs(known, other, last)
-    == 0
+  first_half = differs(known, other, 0) | differs(known, other, min(8, last))
+  second_half = differs(known, other, max(0, last - 8)) | differs(known, other, last)
+  prove if first_half == 0 {
+    every at in 0..min(16, size) { known[at] == other[at] }
+  }
+
+  prove if second_half == 0 {
+    every at in max(0, size - 16)..size { known[at] == other[at] }
+  }
+
+  first_half | second_half == 0
 }
 
-inline fn differs(a: [u8], b: [u8], at: Size) -> u64 { a.load_le64(at) ^ b.load_le64(at) }
+inline fn differs(a: [u8], b: [u8], at: Size) -> u64 {
+  require at + 8 <= a.size, at + 8 <= b.size
+
+  claim if result == 0 {
+    every n in at..at + 8 { a[n] == b[n] }
+  }
+
+  proof loads_same(a, at, b, at)
+  a.load_le64(at) ^ b.load_le64(at)
+}

@@ -6,6 +6,7 @@ import ./hashing { is_same }
 const slots_per_name = 16
 
 pub type Names { names: Set<Text> = Set(), slots: List<u32> = [] }
+  claim @slots.size >= @names.size
 
 pub fn Names.new() -> Names { Names {} }
 
@@ -13,26 +14,53 @@ pub inline fn Names.size(self) -> Size { @names.size }
 
 pub inline fn Names.at(self, position: Int) -> Str { @names.key_at(position) }
 
+pub spec fn Names.position_of(self, name: Str) -> Int? {
+  claim if result is some(position) { 0 <= position < @size() and @at(position) == name }
+
+  @names.position(name)
+}
+
 pub inline fn hash_of(name: Str) -> u64 { hashing.hash(name) }
 
-inline fn Names.slot_for(self, hash: u64) -> Int { Int(hash.mul_high(u64(@slots.size))) }
+inline fn slot_for(hash: u64, slot_count: Size) -> Int {
+  claim 0 <= result < max(slot_count, 1)
 
-pub inline fn Names.position(self, name: Str) -> u32? { @find(name, hash_of(name)) }
+  Int(hash.mul_high(u64(slot_count)))
+}
+
+pub inline fn Names.position(self, name: Str) -> u32? {
+  claim result == @position_of(name)
+
+  @find(name, hash_of(name))
+}
 
 pub inline fn Names.find(self, name: Str, hash: u64) -> u32? {
-  guess = try @slots.get(@slot_for(hash))
+  claim result == @position_of(name)
+
+  guess = try @slots.get(slot_for(hash, @slots.size))
   if is_same(name, @at(guess)) { guess } else { u32(try @names.position(name)) }
 }
 
 // Adds a name that isn't there yet, and returns its position.
 pub fn Names.add(edit self, name: Str) -> u32 {
+  claim if (old self).position_of(name) is none {
+    result == (old self).size() and @position_of(name) == result and @size() == result + 1
+  }
+
+  claim every other: Text {
+    other == name or @position_of(other) == (old self).position_of(other)
+  }
+
   var unplaced = @size()
   @names.add(name)
-  if @slots.size < slots_per_name * @size() {
-    @slots = List.filled(2 * slots_per_name * @size(), u32(0))
+  if @slots.size < slots_per_name * @names.size {
+    @slots = List.filled(2 * slots_per_name * @names.size, u32(0))
     unplaced = 0
   }
 
-  for position in unplaced..@size() { @slots[@slot_for(hash_of(@at(position)))] = u32(position) }
+  for position in unplaced..@size() {
+    @slots[slot_for(hash_of(@at(position)), @slots.size)] = u32(position)
+  }
+
   u32(@size() - 1)
 }
