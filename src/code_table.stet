@@ -154,7 +154,8 @@ pub inline fn CodeTable.add(
   group: GroupId,
   pack_size: Stored,
 ) -> CodeId {
-  proved require hash != 0
+  require hash != 0
+
   claim (old self).get(result) is none, @size() == (old self).size() + 1
   claim @get(result) == Added { hash, company, text: code, group, pack_size }
   claim every other: CodeId { other == result or @get(other) == (old self).get(other) }
