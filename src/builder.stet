@@ -3,28 +3,78 @@
 // A statement is judged from the roots of its two codes' trees, without following a chain. Only
 // then is anything changed.
 
+part proofs/builder
+
 import ./forest { CodeId, Place }
 import ./image
 import ./ledger { Ledger }
 import ./numbering
 import ./ratio { Ratio }
-import ./statement { Amount, Rejection, Statement, TwoCodes, WrongRatio }
+import ./scale { Scale }
+import ./statement { Amount, Code, Rejection, Statement, TwoCodes, WrongRatio }
 
 // With no more codes than this, a code's link and pack size fit in one packed number.
 pub const max_codes = 1 << 31
 
 pub type Builder { ledger: Ledger = Ledger(), capacity: Size = max_codes }
+  // No company ever has two codes for one item.
+  claim every a: Code {
+    every b: Code {
+      if @links(a, b) and a.company == b.company { a == b }
+    }
+  }
 
-pub fn Builder.new() -> Builder { Builder {} }
+  // Whatever the statements imply, they go on implying. So no two of them disagree on a ratio.
+  claim every pub method { @implies_all_of(old self) }
+
+  claim every pub method { @capacity == old @capacity }
+  claim @ledger.is_valid()
+
+pub fn Builder.new() -> Builder {
+  claim result.capacity == max_codes
+  claim every a: Code {
+    every b: Code { result.links(a, b) == (a == b) }
+  }
+
+  Builder {}
+}
 
 pub fn Builder.code_count(self) -> Size { @ledger.code_count() }
 
 // States that two amounts are the same goods. Companies and codes that are new are added.
 pub fn Builder.add(edit self, left: Amount, right: Amount) fails Rejection {
-  claim if fails { identical(self, old self) }
+  spec was = old self
+
+  // A statement is accepted if it's sound and there's room, and only if it's sound.
+  claim if succeeds { was.is_sound(left, right) }
+  claim if was.is_sound(left, right) {
+    succeeds or (fails :full and was.code_count() + 2 > @capacity)
+  }
+
   claim if succeeds { left.quantity.top() > 0 and right.quantity.top() > 0 }
 
-  (left_side, right_side) = @ledger.look_up(left, right, () => check_alone(left, right))
+  // One that's accepted holds from then on, and links its two items and nothing else.
+  claim if succeeds { @implies(left, right) }
+  claim if succeeds {
+    every a: Code {
+      every b: Code {
+        @links(a, b)
+          == (was.links(a, b)
+            or was.are_across(a, b, left, right)
+            or was.are_across(b, a, left, right))
+      }
+    }
+  }
+
+  claim if fails { identical(self, old self) }
+
+  spec (of_left, of_right) = (left.quantity.value(), right.quantity.value())
+
+  // The statement is checked alone while the searches wait for memory.
+  (left_search, right_search) = (@ledger.start_search(left), @ledger.start_search(right))
+  proof is_sound_alone(self, left, right)
+  check_alone(left, right)
+  (left_side, right_side) = @ledger.look_up(left, left_search, right, right_search)
 
   // This is how many of the left's packs make one of the right's.
   packs = Ratio.of(left.quantity).over(Ratio.of(right.quantity))
@@ -32,12 +82,16 @@ pub fn Builder.add(edit self, left: Amount, right: Amount) fails Rejection {
   match (left_side.place, right_side.place) {
     (some(a), some(b)) => {
       size = a.size.times(packs)
+      proof scale.balance(of_left, of_right, a.size.value(), b.size.value())
       if a.root == b.root {
         if not size.has_value_of(b.size) { fail @wrong_ratio(left, a, right, b) }
         return
       }
 
       if @ledger.rivals(a.root, b.root) is some((first, second)) {
+        prove @ledger.key_of(first) is some(x)
+          and @ledger.key_of(second) is some(y)
+          and @are_across(x, y, left, right)
         fail two_codes(
           @ledger.company_name(first),
           @ledger.code_of(first),
@@ -47,11 +101,20 @@ pub fn Builder.add(edit self, left: Amount, right: Amount) fails Rejection {
         )
       }
 
+      proof scale.meet(of_left, of_right, a.size.value(), b.size.value())
       @ledger.join(a.root, b.root, size.over(b.size))
+      proof {
+        units = size.value().over(b.size.value())
+        keeps_ratios(was, self, b.root, a.root, units)
+        keeps_ratios(was, self, a.root, b.root, Scale.one().over(units))
+      }
+
+      prove @implies_all_of(was)
       ends = (a.code, b.code)
     }
     (some(a), none) => {
       if @ledger.rival(right_side.company, a.root) is some(first) {
+        prove @ledger.key_of(first) is some(x) and @are_across(x, right.key(), left, right)
         fail two_codes(
           right.company,
           @ledger.code_of(first),
@@ -61,10 +124,13 @@ pub fn Builder.add(edit self, left: Amount, right: Amount) fails Rejection {
       }
 
       @check_room(1)
+      proof scale.balance(of_left, of_right, a.size.value(), a.size.value().times(packs.value()))
       ends = (a.code, @ledger.attach(right, right_side, a.root, a.size.times(packs)))
+      proof keeps_sizes(was, self)
     }
     (none, some(b)) => {
       if @ledger.rival(left_side.company, b.root) is some(second) {
+        prove @ledger.key_of(second) is some(y) and @are_across(left.key(), y, left, right)
         fail two_codes(
           left.company,
           left.code,
@@ -74,27 +140,42 @@ pub fn Builder.add(edit self, left: Amount, right: Amount) fails Rejection {
       }
 
       @check_room(1)
+      proof scale.cancel(b.size.value(), packs.value())
+      proof scale.balance(of_left, of_right, b.size.value().over(packs.value()), b.size.value())
       ends = (@ledger.attach(left, left_side, b.root, b.size.over(packs)), b.code)
+      proof keeps_sizes(was, self)
     }
     (none, none) => {
       // A new code that's stated equal to itself is an item with no other codes yet.
       is_alone = left.company == right.company
       @check_room(if is_alone { 1 } else { 2 })
+      proof scale.times_one(packs.value())
+      proof scale.balance(of_left, of_right, Scale.one(), packs.value())
       (a, root) = @ledger.plant(left, left_side)
+      proof keeps_sizes(was, self)
       if is_alone { return }
       ends = (a, @ledger.attach(right, right_side, root, packs))
+      proof keeps_sizes(was, self)
     }
   }
 
+  prove @implies_all_of(was)
   @ledger.note(ends, left, right)
 }
 
 // Rejects a statement that's wrong whatever came before it.
 fn check_alone(left: Amount, right: Amount) fails Rejection {
+  spec is_itself = left.code == right.code and left.quantity.value() == right.quantity.value()
+
+  claim succeeds
+    == (left.quantity.top() > 0
+      and right.quantity.top() > 0
+      and (left.company != right.company or is_itself))
+
   if not left.quantity.is_positive() or not right.quantity.is_positive() { fail :not_positive }
   if left.company != right.company { return }
   if left.code != right.code { fail two_codes(left.company, left.code, right.code) }
-  if left.quantity != right.quantity {
+  if not Ratio.of(left.quantity).has_value_of(Ratio.of(right.quantity)) {
     fail :wrong_ratio(WrongRatio { implied: Statement { left, right: left }, chain: [] })
   }
 }
@@ -123,4 +204,43 @@ inline fn Builder.check_room(self, new_codes: Int) fails Rejection {
 pub fn Builder.build(self) -> List<u8> {
   (catalogs, order) = numbering.sort_codes(@ledger.companies, @ledger.codes)
   image.encode(catalogs, numbering.find_items(@ledger.codes, @ledger.forest, order))
+}
+
+// The claims are written in terms of these definitions, which are never compiled.
+
+// Whether two codes are for the same item.
+spec fn Builder.links(self, a: Code, b: Code) -> Bool {
+  a == b or (@ledger.get(a) is some(listing) and @ledger.is_in(b, listing.item))
+}
+
+// How much of its item an amount is. Each code has just one pack size, so ratios can't disagree.
+spec fn Builder.goods(self, amount: Amount) -> Scale {
+  amount.quantity.value().times(@size_of(amount.key()))
+}
+
+spec fn Builder.size_of(self, code: Code) -> Scale { @ledger.get(code)?.size else Scale.one() }
+
+spec fn Builder.implies(self, left: Amount, right: Amount) -> Bool {
+  @links(left.key(), right.key()) and @goods(left) == @goods(right)
+}
+
+spec fn Builder.implies_all_of(self, was: Builder) -> Bool {
+  every pair: Statement {
+    if was.implies(pair.left, pair.right) { @implies(pair.left, pair.right) }
+  }
+}
+
+// Whether `a` is for the item on a statement's left, and `b` for the one on its right.
+spec fn Builder.are_across(self, a: Code, b: Code, left: Amount, right: Amount) -> Bool {
+  @links(a, left.key()) and @links(b, right.key())
+}
+
+spec fn Builder.is_sound(self, left: Amount, right: Amount) -> Bool {
+  if left.quantity.top() <= 0 or right.quantity.top() <= 0 { return false }
+  if @links(left.key(), right.key()) { return @implies(left, right) }
+  every a: Code {
+    every b: Code {
+      if @are_across(a, b, left, right) { a.company != b.company }
+    }
+  }
 }

@@ -39,7 +39,7 @@ inline fn Item.of(code: CodeId, company: u32) -> Item {
 }
 
 // Returns each member's `company_bit`.
-pub inline fn Item.companies(self) -> u64 { (u64(@company_bits[1]) << 32) | @company_bits[0] }
+inline fn Item.companies(self) -> u64 { (u64(@company_bits[1]) << 32) | @company_bits[0] }
 
 // A group that has joined another has the size of its unit, in its parent's.
 type Group = root(Item) | joined(Link, Stored)
@@ -52,9 +52,10 @@ const small_quantity = 1 << 15
 const listed: u32 = 1 << 31
 
 // The first companies have a bit each, and all the rest share the last.
-pub const shared_bit: u64 = 1 << 63
+pub const own_bits = 63
+pub const shared_bit: u64 = 1 << own_bits
 
-pub inline fn company_bit(company: u32) -> u64 { u64(1) << min(company, 63) }
+pub inline fn company_bit(company: u32) -> u64 { u64(1) << min(company, own_bits) }
 
 // A statement as it was given.
 pub data Quote { left: CodeId, right: CodeId, left_quantity: Fraction, right_quantity: Fraction }
@@ -140,8 +141,19 @@ pub inline fn Forest.item(self, root: GroupId) -> read Item {
   item
 }
 
+// Returns the `company_bit` of each of an item's members.
+pub inline fn Forest.companies(self, root: GroupId) -> u64 {
+  claim every code: CodeId {
+    if @member(code) is some(member) and member.root == root {
+      has_bit(result, min(member.company, own_bits))
+    }
+  }
+
+  @item(root).companies()
+}
+
 pub fn Forest.members(self, root: GroupId) -> List<CodeId> {
-  claim every code: CodeId { result.has(code) == @is_in(code, root) }
+  claim every code: CodeId { result.has(code) == (@member(code)?.root == root) }
 
   var code = @item(root).last, members = List<CodeId>()
   members.reserve(@item(root).code_count)
@@ -197,7 +209,7 @@ pub inline fn Forest.plant(edit self, code: CodeId, company: u32) -> GroupId {
   require position_of(code) == @leaves[shelf_of(code)].size
 
   claim result == (old self).group_count(), identical(@ratios, old @ratios)
-  claim every other: CodeId { not (old self).is_in(other, result) }
+  claim every other: CodeId { (old self).member(other)?.root != result }
   claim @has_gained(old self, code, company, result)
 
   root = u32(@groups.size)
@@ -398,7 +410,7 @@ fn Forest.joining_edge(self, group: GroupId) -> EdgeId {
 
 // What a climb from a group would find: its root, the size of its unit in the root's, and how many
 // codes its joins have put before its own in the root's list.
-spec data Standing { root: Int, unit: Scale, earlier_codes: Int }
+spec data Standing { root: GroupId, unit: Scale, earlier_codes: Int }
 
 spec fn Standing.after_join(self, child: Int, under: Standing) -> Standing {
   if @root != child { return self }
@@ -413,7 +425,7 @@ spec fn Forest.standing(self, group: Int) -> Standing {
   if 0 <= group < @standings.size {
     @standings[group]
   } else {
-    Standing { root: -1, unit: Scale.one(), earlier_codes: 0 }
+    Standing { root: 0, unit: Scale.one(), earlier_codes: 0 }
   }
 }
 
@@ -422,7 +434,7 @@ spec fn Forest.stands_right(self, group: Int) -> Bool {
 
   here = @standing(group)
   0 <= here.root < @groups.size and @groups[here.root] is :root(_) and match @groups[group] {
-    :root(_) => here == Standing { root: group, unit: Scale.one(), earlier_codes: 0 }
+    :root(_) => here.root == group and here.unit == Scale.one() and here.earlier_codes == 0
     :joined(link, unit) => link.parent < @groups.size
       and @ratios.has(unit)
       and here.root == @standing(link.parent).root
@@ -449,7 +461,7 @@ spec fn Forest.is_marked(self, code: CodeId) -> Bool {
   require @has(code)
 
   @groups.get(@root_of(code)) is some(:root(item))
-    and has_bit(item.companies(), min(@leaf_of(code).company, 63))
+    and has_bit(item.companies(), min(@leaf_of(code).company, own_bits))
 }
 
 pub spec fn Forest.has(self, code: CodeId) -> Bool { code / 2 < @leaves[code % 2].size }
@@ -464,7 +476,7 @@ pub spec fn Forest.first_group(self, code: CodeId) -> Int {
   if @has(code) { @leaf_of(code).link.parent } else { -1 }
 }
 
-pub spec fn Forest.root_of(self, code: CodeId) -> Int { @standing(@first_group(code)).root }
+pub spec fn Forest.root_of(self, code: CodeId) -> GroupId { @standing(@first_group(code)).root }
 pub spec fn Forest.unit_of(self, code: CodeId) -> Scale { @standing(@first_group(code)).unit }
 
 pub spec fn Forest.is_in(self, code: CodeId, root: Int) -> Bool {
@@ -487,9 +499,11 @@ spec fn Forest.count_of(self, root: Int) -> u32 {
 }
 
 // All that the forest knows of a code. `unit` is the size of its first group's, in its root's.
-pub spec data Member { company: Int, group: Int, root: Int, unit: Scale }
+pub spec data Member { company: u32, group: Int, root: GroupId, unit: Scale }
 
 pub spec fn Forest.member(self, code: CodeId) -> Member? {
+  opaque
+
   if not @has(code) { return none }
   Member {
     company: @leaf_of(code).company,
@@ -503,9 +517,24 @@ pub spec fn Forest.has_gained(
   self,
   earlier: Forest,
   code: CodeId,
-  company: Int,
-  root: Int,
+  company: u32,
+  root: GroupId,
 ) -> Bool {
   @member(code) == Member { company, group: root, root, unit: Scale.one() }
     and every other: CodeId { other == code or @member(other) == earlier.member(other) }
+}
+
+pub spec fn Forest.is_code_for(self, code: CodeId, root: GroupId, company: u32) -> Bool {
+  @member(code) is some(member) and member.root == root and member.company == company
+}
+
+// Whether no company, from the `first` on, has a code in both of two items.
+pub spec fn Forest.share_no_company_from(self, first: Int, left: GroupId, right: GroupId) -> Bool {
+  every a: CodeId {
+    every b: CodeId {
+      if @member(a) is some(x) and @member(b) is some(y) and x.root == left and y.root == right {
+        x.company != y.company or x.company < first
+      }
+    }
+  }
 }

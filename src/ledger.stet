@@ -1,12 +1,15 @@
 // What a builder knows: each code's item and pack size, and the statements that linked them. It's
 // for the builder to judge a statement before it changes anything here.
 
-import ./code_table { CodeTable, hash_of }
-import ./forest { CodeId, Forest, GroupId, Place, company_bit, shared_bit }
+part proofs/ledger
+
+import ./code_table { Added, CodeTable, hash_of }
+import ./forest { CodeId, Forest, GroupId, Place, company_bit, own_bits, shared_bit }
 import ./fraction { Fraction }
 import ./names { Names }
 import ./ratio { Ratio, Stored }
-import ./statement { Amount, Statement }
+import ./scale { Scale }
+import ./statement { Amount, Code, Statement }
 
 // What's known of one side of a statement.
 pub data Side { hash: u32, company: u32?, place: Place? }
@@ -18,9 +21,15 @@ pub type Ledger {
 
   // Each item's code from each of the companies that have no bit of their own.
   later_codes: Map<(GroupId, u32), CodeId> = Map(),
+  ids: ProofOnly<SpecMap<Code, CodeId>> = proof_only(SpecMap()),
+  keys: ProofOnly<SpecMap<CodeId, Code>> = proof_only(SpecMap()),
 }
 
-pub fn Ledger.new() -> Ledger { Ledger {} }
+pub fn Ledger.new() -> Ledger {
+  claim result.is_valid(), every code: Code { result.get(code) is none }
+
+  Ledger {}
+}
 
 pub fn Ledger.code_count(self) -> Size { @codes.size() }
 
@@ -28,31 +37,40 @@ pub fn Ledger.company_name(self, code: CodeId) -> Str { @companies.at(@codes.com
 
 pub fn Ledger.code_of(self, code: CodeId) -> Str { @codes.code_of(code) }
 
+// A search that has been started, so that its first slots are on their way from memory.
+pub type Search { name_hash: u64, hash: u32 }
+
+pub inline fn Ledger.start_search(self, amount: Amount) -> Search {
+  claim result.is_for(amount.key())
+
+  name_hash = names.hash_of(amount.company)
+  hash = hash_of(name_hash, amount.code)
+  @codes.prefetch_slots(hash)
+  Search { name_hash, hash }
+}
+
 // Most of a statement's time is spent waiting for memory. So each step starts to fetch what the
-// next will need, for both sides at once, and `meanwhile` is called during the first wait.
-pub inline fn Ledger.look_up<E>(
+// next will need, for both sides at once.
+pub inline fn Ledger.look_up(
   self,
   left: Amount,
+  left_search: Search,
   right: Amount,
-  meanwhile: fn() fails E,
-) -> (Side, Side) fails E {
-  (left_name, right_name) = (names.hash_of(left.company), names.hash_of(right.company))
-  left_hash = hash_of(left_name, left.code)
-  @codes.prefetch_slots(left_hash)
-  right_hash = hash_of(right_name, right.code)
-  @codes.prefetch_slots(right_hash)
+  right_search: Search,
+) -> (Side, Side) {
+  proved require @is_valid(), left_search.is_for(left.key()), right_search.is_for(right.key())
+  claim @is_side_of(result.0, left.key()), @is_side_of(result.1, right.key())
 
-  meanwhile()
-  left_company = @companies.find(left.company, left_name)
-  right_company = @companies.find(right.company, right_name)
-  left_group = @prefetch_entry(left_hash)
-  right_group = @prefetch_entry(right_hash)
+  left_company = @companies.find(left.company, left_search.name_hash)
+  right_company = @companies.find(right.company, right_search.name_hash)
+  left_group = @prefetch_entry(left_search.hash)
+  right_group = @prefetch_entry(right_search.hash)
   if left_group is some(a) and right_group is some(b) {
     @forest.prefetch(@forest.parent_of(a))
     @forest.prefetch(@forest.parent_of(b))
   }
 
-  (@side(left_hash, left_company, left.code), @side(right_hash, right_company, right.code))
+  (@side(left_search.hash, left_company, left), @side(right_search.hash, right_company, right))
 }
 
 inline fn Ledger.prefetch_entry(self, hash: u32) -> GroupId? {
@@ -62,8 +80,13 @@ inline fn Ledger.prefetch_entry(self, hash: u32) -> GroupId? {
   entry.group
 }
 
-inline fn Ledger.side(self, hash: u32, company: u32?, code: Str) -> Side {
-  if company is some(known) and @codes.find(hash, known, code) is some(entry) {
+inline fn Ledger.side(self, hash: u32, company: u32?, amount: Amount) -> Side {
+  proved require @is_valid(),
+    hash == hash_for(amount.key()),
+    company == @companies.position_of(amount.company)
+  claim @is_side_of(result, amount.key())
+
+  if company is some(known) and @codes.find(hash, known, amount.code) is some(entry) {
     return Side { hash, company, place: @place_of(entry.code, entry.group) }
   }
 
@@ -76,18 +99,46 @@ inline fn Ledger.place_of(self, code: CodeId, group: GroupId) -> Place {
 
 // Returns the code that a company already has for an item.
 pub inline fn Ledger.rival(self, company: u32?, root: GroupId) -> CodeId? {
+  proved require @is_valid()
+  claim every name: Text {
+    if company == @companies.position_of(name) {
+      if result is some(id) {
+        @key_of(id) is some(code) and @is_in(code, root) and code.company == name
+      } else {
+        @lacks(root, name)
+      }
+    }
+  }
+
   known = try company
-  if @forest.item(root).companies() & company_bit(known) == 0 { none } else { @member(root, known) }
+  if @forest.companies(root) & company_bit(known) == 0 { none } else { @member(root, known) }
 }
 
 fn Ledger.member(self, root: GroupId, company: u32) -> CodeId? {
+  proved require @is_valid()
+  claim if result is some(id) { @forest.is_code_for(id, root, company) }
+  claim if result is none {
+    every id: CodeId { not @forest.is_code_for(id, root, company) }
+  }
+
   if company_bit(company) == shared_bit { return @later_codes.get((root, company)) }
   @forest.find_member(root, code => @codes.company_of(code) == company)
 }
 
 // Returns a code from each of two items, for the first company that has one in both.
 pub inline fn Ledger.rivals(self, left: GroupId, right: GroupId) -> (CodeId, CodeId)? {
-  common = @forest.item(left).companies() & @forest.item(right).companies()
+  proved require @is_valid()
+  claim if result is some((a, b)) {
+    @key_of(a) is some(first)
+      and @key_of(b) is some(second)
+      and @is_in(first, left)
+      and @is_in(second, right)
+      and first.company == second.company
+  }
+
+  claim if result is none { @are_apart(left, right) }
+
+  common = @forest.companies(left) & @forest.companies(right)
   if common == 0 { return none }
   company = if common == shared_bit {
     try @later_company_in_both(left, right)
@@ -101,9 +152,20 @@ pub inline fn Ledger.rivals(self, left: GroupId, right: GroupId) -> (CodeId, Cod
 }
 
 fn Ledger.later_company_in_both(self, left: GroupId, right: GroupId) -> u32? {
+  proved require @is_valid()
+  claim if result is none { @forest.share_no_company_from(own_bits, left, right) }
+
   (smaller, larger) = if @is_smaller(left, right) { (left, right) } else { (right, left) }
   companies = @forest.members(smaller).map(code => @codes.company_of(code))
-  companies.filter(company => @later_codes.has((larger, company))).min()
+  prove every id: CodeId {
+    if @forest.member(id) is some(member) and member.root == smaller {
+      companies.has(member.company)
+    }
+  }
+
+  in_both = companies.filter(company => @later_codes.has((larger, company)))
+  prove every company in companies { in_both.size > 0 or not @later_codes.has((larger, company)) }
+  in_both.min()
 }
 
 inline fn Ledger.is_smaller(self, root: GroupId, other: GroupId) -> Bool {
@@ -112,8 +174,17 @@ inline fn Ledger.is_smaller(self, root: GroupId, other: GroupId) -> Bool {
 
 // Adds a new code, as an item of its own.
 pub inline fn Ledger.plant(edit self, amount: Amount, side: Side) -> (CodeId, GroupId) {
+  proved require @is_valid(), @is_side_of(side, amount.key()), side.place is none
+  claim @is_valid(), @has_gained(old self, amount.key(), result.1, Scale.one())
+  claim every code: Code { not (old self).is_in(code, result.1) }
+  claim every other: Text {
+    other == amount.company or @companies.position_of(other) == (old @companies).position_of(other)
+  }
+
   (code, company) = @enter(amount, side, u32(@forest.group_count()), ratio.one)
-  (code, @forest.plant(code, company))
+  root = @forest.plant(code, company)
+  proof gains_code(old self, self, amount.key(), code, company, root, ratio.one)
+  (code, root)
 }
 
 pub inline fn Ledger.attach(
@@ -123,8 +194,14 @@ pub inline fn Ledger.attach(
   root: GroupId,
   size: Ratio,
 ) -> CodeId {
-  (code, company) = @enter(amount, side, root, @forest.store(size))
+  proved require @is_valid(), @is_side_of(side, amount.key()), side.place is none
+  proved require @lacks(root, amount.company)
+  claim @is_valid(), @has_gained(old self, amount.key(), root, size.value())
+
+  stored = @forest.store(size)
+  (code, company) = @enter(amount, side, root, stored)
   @forest.attach(code, company, root)
+  proof gains_code(old self, self, amount.key(), code, company, root, stored)
   code
 }
 
@@ -136,26 +213,77 @@ inline fn Ledger.enter(
   root: GroupId,
   size: Stored,
 ) -> (CodeId, u32) {
+  proved require side.hash == hash_for(amount.key()),
+    side.company == @companies.position_of(amount.company)
+  claim identical(@forest, old @forest)
+  claim @has_entered(old self, amount.key(), result.0, result.1, root, size)
+
   company = side.company else @companies.add(amount.company)
   code = @codes.add(side.hash, company, amount.code, root, size)
   if company_bit(company) == shared_bit { @later_codes[(root, company)] = code }
+  @ids = proof_only(@ids.with_entry(amount.key(), code))
+  @keys = proof_only(@keys.with_entry(code, amount.key()))
   (code, company)
 }
 
 // Joins two items that have no company in common. `units` is the right's unit in the left's.
 pub inline fn Ledger.join(edit self, left: GroupId, right: GroupId, units: Ratio) {
+  proved require @is_valid(), @are_apart(left, right), left != right
+  claim @is_valid()
+  claim @has_moved(old self, right, left, units.value())
+    or @has_moved(old self, left, right, Scale.one().over(units.value()))
+
   (child, root, size) = if @is_smaller(left, right) {
     (left, right, Ratio.small(1, 1).over(units))
   } else {
     (right, left, copy units)
   }
 
-  if @forest.item(child).companies() & shared_bit != 0 { @move_later_codes(child, root) }
+  proof members_are_listed(self)
+  prove @forest.share_no_company_from(0, child, root)
+  if @forest.companies(child) & shared_bit != 0 { @move_later_codes(child, root) }
+  prove @has_later_codes_for(child, root)
   @forest.join(child, root, size)
+  prove @has_right_later_codes()
+  prove @has_right_members()
+  prove @has_right_ids()
+  prove every code: Code {
+    if (old self).get(code) is some(was) and was.item == child {
+      @get(code) == Listing { item: root, size: was.size.times(size.value()) }
+    }
+  } by {
+    if @ids.get(code) is some(id)
+        and (old @forest).member(id) is some(member)
+        and @codes.get(id) is some(added) {
+      scale.regroup(@forest.ratios.value_of(added.pack_size), member.unit, size.value())
+    }
+  }
+
+  prove @has_moved(old self, child, root, size.value())
 }
 
 fn Ledger.move_later_codes(edit self, child: GroupId, root: GroupId) {
-  for code in @forest.members(child) {
+  proved require @is_valid(), @forest.share_no_company_from(0, child, root), child != root
+  claim identical(self, Ledger { ..old self, later_codes: @later_codes })
+  claim @has_later_codes_for(child, root)
+
+  members = @forest.members(child)
+  for done, code in members {
+    invariant identical(self, Ledger { ..old self, later_codes: @later_codes })
+    invariant every id: CodeId {
+      if @forest.member(id) is some(member) and member.company >= own_bits {
+        @later_codes.get((if members[..done].has(id) { root } else { member.root }, member.company))
+          == id
+      }
+    }
+
+    invariant every key, id in @later_codes {
+      @forest.member(id) is some(member)
+        and key.1 == member.company
+        and key.1 >= own_bits
+        and key.0 == if members[..done].has(id) { root } else { member.root }
+    }
+
     company = @codes.company_of(code)
     if @later_codes.swap_remove((child, company)) is not none {
       @later_codes[(root, company)] = code
@@ -165,6 +293,9 @@ fn Ledger.move_later_codes(edit self, child: GroupId, root: GroupId) {
 
 // Keeps the statement behind the last `attach` or `join`, for chains to quote.
 pub inline fn Ledger.note(edit self, ends: (CodeId, CodeId), left: Amount, right: Amount) {
+  proved require @is_valid()
+  claim @is_valid(), every code: Code { @get(code) == (old self).get(code) }
+
   @forest.add_edge(ends.0, left.quantity, ends.1, right.quantity)
 }
 
@@ -179,3 +310,62 @@ pub fn Ledger.chain(self, start: CodeId, end: CodeId) -> List<Statement> {
 fn Ledger.amount_of(self, code: CodeId, quantity: Fraction) -> Amount {
   Amount { company: @company_name(code), code: @codes.code_of(code), quantity }
 }
+
+// The claims are written in terms of these definitions, which are never compiled.
+
+// Codes with the same `item` are the same goods, in packs of their own sizes.
+pub spec data Listing { item: Int, size: Scale }
+
+pub spec fn Ledger.get(self, code: Code) -> Listing? {
+  opaque
+
+  id = try @ids.get(code)
+  (member, added) = (try @forest.member(id), try @codes.get(id))
+  Listing { item: member.root, size: @forest.ratios.value_of(added.pack_size).times(member.unit) }
+}
+
+pub spec fn Ledger.key_of(self, id: CodeId) -> Code? { @keys.get(id) }
+
+pub spec fn Ledger.is_in(self, code: Code, item: Int) -> Bool {
+  @get(code) is some(listing) and listing.item == item
+}
+
+pub spec fn Ledger.lacks(self, item: Int, company: Str) -> Bool {
+  every code: Code { not (@is_in(code, item) and code.company == company) }
+}
+
+// Whether no company has a code for both items.
+pub spec fn Ledger.are_apart(self, left: Int, right: Int) -> Bool {
+  every a: Code {
+    every b: Code {
+      not (@is_in(a, left) and @is_in(b, right) and a.company == b.company)
+    }
+  }
+}
+
+pub spec fn Ledger.has_gained(self, earlier: Ledger, code: Code, item: Int, size: Scale) -> Bool {
+  @get(code) == Listing { item, size }
+    and every other: Code { other == code or @get(other) == earlier.get(other) }
+}
+
+pub spec fn Ledger.has_moved(self, earlier: Ledger, from: Int, to: Int, factor: Scale) -> Bool {
+  every code: Code {
+    if earlier.get(code) is some(was) and was.item == from {
+      @get(code) == Listing { item: to, size: was.size.times(factor) }
+    } else {
+      @get(code) == earlier.get(code)
+    }
+  }
+}
+
+pub spec fn Ledger.is_side_of(self, side: Side, code: Code) -> Bool {
+  side.hash == hash_for(code)
+    and side.company == @companies.position_of(code.company)
+    and if side.place is some(place) {
+      @get(code) == Listing { item: place.root, size: place.size.value() }
+    } else {
+      @get(code) is none
+    }
+}
+
+pub spec fn Search.is_for(self, code: Code) -> Bool { @hash == hash_for(code) }

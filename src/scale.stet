@@ -139,3 +139,54 @@ pub proof fn invert(x: Scale, top: Int, bottom: Int) {
   multiply(x.top, x.bottom, bottom, top)
   divide(x.top, x.bottom, top, bottom)
 }
+
+pub proof fn cancel_factor(x: Scale, y: Scale, factor: Scale) {
+  claim (x.times(factor) == y.times(factor)) == (x == y)
+
+  inverse = Scale.one().over(factor)
+  cancel(Scale.one(), factor)
+  commute(factor, inverse)
+  regroup(x, factor, inverse)
+  regroup(y, factor, inverse)
+  times_one(x)
+  times_one(y)
+}
+
+// These are two ways to say that `m` packs of size `x` are as much as `n` of size `y`.
+pub proof fn balance(m: Scale, n: Scale, x: Scale, y: Scale) {
+  claim (x.times(m.over(n)) == y) == (m.times(x) == n.times(y))
+
+  cancel_factor(x.times(m.over(n)), y, n)
+  regroup(x, m.over(n), n)
+  cancel(m, n)
+  commute(m, x)
+  commute(n, y)
+}
+
+// Rescaling either size makes `m` packs of size `x` as much as `n` of size `y`.
+pub proof fn meet(m: Scale, n: Scale, x: Scale, y: Scale) {
+  spec factor = x.times(m.over(n)).over(y)
+
+  claim m.times(x) == n.times(y.times(factor))
+  claim m.times(x.times(Scale.one().over(factor))) == n.times(y)
+
+  cancel(x.times(m.over(n)), y)
+  commute(y, factor)
+  balance(m, n, x, y.times(factor))
+
+  inverse = Scale.one().over(factor)
+  cancel(Scale.one(), factor)
+  commute(factor, inverse)
+  regroup(m, x, inverse)
+  regroup(n, y.times(factor), inverse)
+  regroup(y, factor, inverse)
+  times_one(y)
+}
+
+// Amounts that are equal stay so when both of their packs are rescaled.
+pub proof fn rescale(m: Scale, n: Scale, x: Scale, y: Scale, factor: Scale) {
+  claim if m.times(x) == n.times(y) { m.times(x.times(factor)) == n.times(y.times(factor)) }
+
+  regroup(m, x, factor)
+  regroup(n, y, factor)
+}

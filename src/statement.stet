@@ -10,6 +10,11 @@ pub fn Amount.new(company: Str, code: Str, quantity: Int) -> Amount {
   Amount { company, code, quantity: Fraction(quantity) }
 }
 
+// A company's code. Only claims use this.
+pub data Code { company: Text, text: Text }
+
+internal spec fn Amount.key(self) -> Code { Code { company: @company, text: @code } }
+
 pub Amount is Shown {
   fn text(self) -> Text { "{@quantity} of {@company}'s {@code}" }
 }

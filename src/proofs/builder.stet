@@ -1,0 +1,46 @@
+// Lemmas for the builder's claims.
+
+part of builder
+
+proof fn keeps_ratios(was: Builder, now: Builder, from: Int, to: Int, factor: Scale) {
+  claim if now.ledger.has_moved(was.ledger, from, to, factor) { now.implies_all_of(was) }
+
+  if not now.ledger.has_moved(was.ledger, from, to, factor) { return }
+  prove every pair: Statement {
+    if was.implies(pair.left, pair.right) { now.implies(pair.left, pair.right) }
+  } by {
+    (a, b) = (pair.left, pair.right)
+    scale.rescale(
+      a.quantity.value(),
+      b.quantity.value(),
+      was.size_of(a.key()),
+      was.size_of(b.key()),
+      factor,
+    )
+  }
+}
+
+proof fn keeps_sizes(was: Builder, now: Builder) {
+  require every code: Code {
+    was.ledger.get(code) is none or now.ledger.get(code) == was.ledger.get(code)
+  }
+
+  claim now.implies_all_of(was)
+
+  prove every pair: Statement {
+    if was.implies(pair.left, pair.right) { now.implies(pair.left, pair.right) }
+  } by {
+    scale.times_one(pair.left.quantity.value())
+    scale.times_one(pair.right.quantity.value())
+  }
+}
+
+proof fn is_sound_alone(builder: Builder, left: Amount, right: Amount) {
+  claim if builder.is_sound(left, right) and left.company == right.company {
+    left.code == right.code and left.quantity.value() == right.quantity.value()
+  }
+
+  prove builder.are_across(left.key(), right.key(), left, right)
+
+  scale.cancel_factor(left.quantity.value(), right.quantity.value(), builder.size_of(left.key()))
+}
