@@ -66,7 +66,11 @@ pub fn Builder.add(edit self, left: Amount, right: Amount) fails Rejection {
     }
   }
 
+  // A rejection changes nothing, and gives a true reason. Its chains are only tested.
   claim if fails { identical(self, old self) }
+  claim if fails :not_positive { left.quantity.top() <= 0 or right.quantity.top() <= 0 }
+  claim if fails :two_codes(conflict) { was.would_link(conflict, left, right) }
+  claim if fails :wrong_ratio(conflict) { was.corrects(conflict.implied, left, right) }
 
   spec (of_left, of_right) = (left.quantity.value(), right.quantity.value())
 
@@ -171,6 +175,17 @@ fn check_alone(left: Amount, right: Amount) fails Rejection {
     == (left.quantity.top() > 0
       and right.quantity.top() > 0
       and (left.company != right.company or is_itself))
+  claim if fails :not_positive { left.quantity.top() <= 0 or right.quantity.top() <= 0 }
+  claim if fails :two_codes(conflict) {
+    conflict.first() == left.key() and conflict.second() == right.key() and left.code != right.code
+  }
+
+  claim if fails :wrong_ratio(conflict) {
+    left.key() == right.key()
+      and left.quantity.top() > 0
+      and left.quantity.value() != right.quantity.value()
+      and conflict.implied == Statement { left, right: left }
+  }
 
   if not left.quantity.is_positive() or not right.quantity.is_positive() { fail :not_positive }
   if left.company != right.company { return }
@@ -181,7 +196,16 @@ fn check_alone(left: Amount, right: Amount) fails Rejection {
 }
 
 fn Builder.wrong_ratio(self, left: Amount, a: Place, right: Amount, b: Place) -> Rejection {
-  quantity = left.quantity.scaled(a.size.fraction(), b.size.fraction())
+  proved require left.quantity.top() > 0
+  claim result is :wrong_ratio(conflict)
+    and conflict.implied.left == left
+    and conflict.implied.right.key() == right.key()
+    and conflict.implied.right.quantity.top() > 0
+    and conflict.implied.right.quantity.value().times(b.size.value())
+      == left.quantity.value().times(a.size.value())
+
+  quantity = ratio.scaled(left.quantity, a.size.fraction(), b.size.fraction())
+  proof scale.cancel(left.quantity.value().times(a.size.value()), b.size.value())
   implied = Statement { left, right: Amount { ..right, quantity } }
   :wrong_ratio(WrongRatio { implied, chain: @ledger.chain(a.code, b.code) })
 }
@@ -243,4 +267,20 @@ spec fn Builder.is_sound(self, left: Amount, right: Amount) -> Bool {
       if @are_across(a, b, left, right) { a.company != b.company }
     }
   }
+}
+
+// Whether a statement would make a conflict's two codes, which differ, the same item.
+spec fn Builder.would_link(self, conflict: TwoCodes, left: Amount, right: Amount) -> Bool {
+  conflict.first() != conflict.second()
+    and @are_across(conflict.first(), conflict.second(), left, right)
+}
+
+// Whether `implied` follows from the earlier statements, and only differs from one that doesn't in
+// the quantity on its right.
+spec fn Builder.corrects(self, implied: Statement, left: Amount, right: Amount) -> Bool {
+  implied.left == left
+    and implied.right.key() == right.key()
+    and implied.right.quantity.top() > 0
+    and @implies(left, implied.right)
+    and not @implies(left, right)
 }

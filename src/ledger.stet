@@ -33,9 +33,17 @@ pub fn Ledger.new() -> Ledger {
 
 pub fn Ledger.code_count(self) -> Size { @codes.size() }
 
-pub fn Ledger.company_name(self, code: CodeId) -> Str { @companies.at(@codes.company_of(code)) }
+pub fn Ledger.company_name(self, code: CodeId) -> Str {
+  claim if @is_valid() and @key_of(code) is some(key) { result == key.company }
 
-pub fn Ledger.code_of(self, code: CodeId) -> Str { @codes.code_of(code) }
+  @companies.at(@codes.company_of(code))
+}
+
+pub fn Ledger.code_of(self, code: CodeId) -> Str {
+  claim if @is_valid() and @key_of(code) is some(key) { result == key.text }
+
+  @codes.code_of(code)
+}
 
 // A search that has been started, so that its first slots are on their way from memory.
 pub type Search { name_hash: u64, hash: u32 }
@@ -324,7 +332,9 @@ pub spec fn Ledger.get(self, code: Code) -> Listing? {
   Listing { item: member.root, size: @forest.ratios.value_of(added.pack_size).times(member.unit) }
 }
 
-pub spec fn Ledger.key_of(self, id: CodeId) -> Code? { @keys.get(id) }
+pub spec fn Ledger.key_of(self, id: CodeId) -> Code? {
+  if @codes.get(id) is none { none } else { @keys.get(id) }
+}
 
 pub spec fn Ledger.is_in(self, code: Code, item: Int) -> Bool {
   @get(code) is some(listing) and listing.item == item

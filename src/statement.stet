@@ -41,6 +41,9 @@ pub data TwoCodes {
   after: List<Statement>,
 }
 
+internal spec fn TwoCodes.first(self) -> Code { Code { company: @company, text: @first_code } }
+internal spec fn TwoCodes.second(self) -> Code { Code { company: @company, text: @second_code } }
+
 // The chain leads from the statement's left code to its right code. `implied` is the statement with
 // the right quantity that the chain gives.
 pub data WrongRatio { implied: Statement, chain: List<Statement> }
