@@ -10,6 +10,7 @@ import ./fraction { Fraction }
 import ./names { Names }
 import ./ratio { Ratio }
 import ./rings { Cycles, Ring, lookahead }
+import ./scale { Scale }
 import ./sorting
 
 const rings_in_batch = 4096
@@ -139,8 +140,7 @@ fn label_batch(
       sizes.push(forest.place_of(members[at], groups[at], codes.pack_size(members[at])).size)
     }
 
-    unit = unit_for(sizes)
-    for place, size in sizes { members[start + place] = labels.label_ratio(size.over(unit)) }
+    labels.label_ring(sizes, edit members[start..])
     start += ring.size
   }
 
@@ -168,14 +168,46 @@ fn common_denominator(sizes: [Ratio]) -> Int? {
 // Numbers distinct pack sizes in the order that they come. `small` has 1 more than the label of
 // each small whole size that has come.
 type Labels { sizes: Set<Fraction> = Set(), small: [u32; 256] = [0; 256] }
+  claim every whole in 1..256 {
+    @small[whole] == 0 or @size_of(@small[whole] - 1) == Scale.of(whole, 1)
+  }
+  claim every method {
+    every label in 0..old @sizes.size { @size_of(label) == (old self).size_of(label) }
+  }
+
+spec fn Labels.size_of(self, label: Int) -> Scale? {
+  if 0 <= label < @sizes.size { @sizes.key_at(label).value() } else { none }
+}
+
+inline fn Labels.label_ring(edit self, sizes: [Ratio], edit labels: [u32]) {
+  // Whatever unit is chosen, the labels' sizes are in the same proportions as the given ones.
+  claim any unit: Scale {
+    every place, size in sizes {
+      place < labels.size and @size_of(labels[place]) == size.value().over(unit)
+    }
+  }
+
+  unit = unit_for(sizes)
+  for place, size in sizes {
+    invariant every done in 0..place {
+      done < labels.size and @size_of(labels[done]) == sizes[done].value().over(unit.value())
+    }
+
+    labels[place] = @label_ratio(size.over(unit))
+  }
+}
 
 fn Labels.label(edit self, size: Fraction) -> u32 {
+  claim @size_of(result) == size.value()
+
   position = @sizes.position(size) else @sizes.size
   if position == @sizes.size { @sizes.add(size) }
   u32(position)
 }
 
 inline fn Labels.label_ratio(edit self, size: Ratio) -> u32 {
+  claim @size_of(result) == size.value()
+
   whole = size.to_int() else return @label(size.fraction())
   if whole >= @small.size { return @label(Fraction(whole)) }
   if @small[whole] == 0 { @small[whole] = @label(Fraction(whole)) + 1 }
