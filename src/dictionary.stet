@@ -9,6 +9,8 @@
 // in as few bytes as any could need. Its low bits are the tail's size, and its high bits are the
 // stem's position. Then comes the tail, padded with zeros.
 
+part proofs/dictionary
+
 import cursor { Cursor }
 import leb128
 import ./damage { Damaged }
@@ -23,6 +25,7 @@ type BitCount = Int where 0 <= it < 64
 
 // The sizes of an entry's parts.
 type Shape { size_bits: BitCount, head_bits: BitCount, head_size: Size, entry_size: Size }
+  claim 1 <= @head_size <= @entry_size
 
 fn Shape.new(stem_count: Size, tail_width: Size) -> Shape? {
   size_bits = tail_width.bit_width()
@@ -32,6 +35,7 @@ fn Shape.new(stem_count: Size, tail_width: Size) -> Shape? {
 }
 
 pub type Dictionary { pub readonly count: u32, shape: Shape, stems: List<Str>, entries: [u8] }
+  claim @entries.size == @count * @shape.entry_size + padding
 
 pub data Parts { stem: Str, tail: [u8] }
 
@@ -130,8 +134,14 @@ pub fn Dictionary.read(edit input: Cursor) -> Dictionary {
 
 // Checks all that a lookup relies on.
 pub fn Dictionary.check(self) fails Damaged {
+  claim if succeeds { @is_sound() }
+
   var previous_stem = 0, previous_tail: [u8] = []
   for number in 0..Int(@count) {
+    invariant @is_sound_below(number)
+    invariant number == 0
+      or (previous_stem == @head_of(number - 1).0 and previous_tail == @tail_of(number - 1))
+
     (stem, tail_size) = @head(number)
     if stem >= @stems.size or tail_size > @shape.entry_size - @shape.head_size {
       fail :malformed("a dictionary's entry leads nowhere")
@@ -146,6 +156,11 @@ pub fn Dictionary.check(self) fails Damaged {
         stem == previous_stem + 1 and @code_at(number - 1) < @code_at(number)
       }
 
+    proof less_past(
+      @stems[stem].bytes + previous_tail,
+      @stems[stem].bytes + tail,
+      @stems[stem].size,
+    )
     if not is_in_order { fail :malformed("a dictionary is out of order") }
     (previous_stem, previous_tail) = (stem, tail)
   }
@@ -153,12 +168,27 @@ pub fn Dictionary.check(self) fails Damaged {
 
 // Returns the position of a code's stem, and the size of its tail.
 inline fn Dictionary.head(self, number: Int) -> (Int, Int) {
-  head = Int(@entries.load_le64(number * @shape.entry_size) & ((u64(1) << @shape.head_bits) - 1))
-  stem = head >> @shape.size_bits
-  (stem, head - (stem << @shape.size_bits))
+  require 0 <= number < @count
+
+  claim never panics
+  claim result == @head_of(number)
+
+  proof entry_is_inside(self, number)
+  @shape.split(@entries.load_le64(number * @shape.entry_size))
+}
+
+inline fn Shape.split(self, word: u64) -> (Int, Int) {
+  claim never panics
+  claim result.0 >= 0, result.1 >= 0
+
+  head = word & ((u64(1) << @head_bits) - 1)
+  (Int(head >> @size_bits), Int(head & ((u64(1) << @size_bits) - 1)))
 }
 
 pub inline fn Dictionary.parts(self, number: Int) -> Parts {
+  claim result.stem.bytes + result.tail == @code(number), result.tail == @tail_of(number)
+  claim result.stem == @stems[@head_of(number).0]
+
   (stem, tail_size) = @head(number)
   start = number * @shape.entry_size + @shape.head_size
   Parts { stem: @stems[stem], tail: @entries[start..start + tail_size] }
@@ -170,24 +200,43 @@ pub inline fn Dictionary.prefetch(self, number: Int) {
 }
 
 pub inline fn Dictionary.code_at(self, number: Int) -> Text {
+  claim result.bytes == @code(number)
+
   Parts { stem, tail } = @parts(number)
   stem + (tail.utf8() else panic("the codes were checked when the image was opened"))
 }
 
 // Returns a result for each code in order. It copies each stem only once.
-pub fn Dictionary.map<R: Owned>(self, f: fn([u8]) -> R) -> List<R> {
-  var code = List<u8>(), last_stem = -1
-  List.filled_by(@count, number => {
+pub fn Dictionary.map<R: Owned>(self, f: pure fn([u8]) -> R) -> List<R> {
+  claim result.size == @count
+  claim if @is_sound() {
+    every number, each in result { identical(each, f(@code(number))) }
+  }
+
+  var code = List<u8>(), last_stem = -1, results = List<R>()
+  results.reserve(@count)
+  for number in 0..Int(@count) {
+    invariant results.size == number
+    invariant last_stem == -1
+      or (0 <= last_stem < @stems.size and @stems[last_stem].bytes.is_prefix_of(code))
+    invariant if @is_sound() {
+      every done, each in results { identical(each, f(@code(done))) }
+    }
+
     Parts { stem, tail } = @parts(number)
     position = @head(number).0
     if replace(edit last_stem, position) != position { code = copy stem.bytes }
     code.truncate(stem.size)
     code.extend(tail)
-    f(code)
-  })
+    results.push(f(code))
+  }
+
+  results
 }
 
 pub inline fn Dictionary.has_at(self, number: Int, code: [u8]) -> Bool {
+  claim result == (code == @code(number))
+
   Parts { stem, tail } = @parts(number)
   code.size == stem.size + tail.size
     and code[..stem.size] == stem.bytes
@@ -196,6 +245,40 @@ pub inline fn Dictionary.has_at(self, number: Int, code: [u8]) -> Bool {
 
 // Returns a code's number, which is how many codes come before it.
 pub fn Dictionary.find(self, code: Str) -> Int? {
+  claim if @is_sound() { result == @number_of(code) }
+
   number = Int(@count).partition_point(other => @code_at(other) < code)
+  proof if @is_sound() and @number_of(code) is some(wanted) {
+    is_in_order(self)
+    prove number == 0 or @code(number - 1).less(code)
+    prove number == @count or not @code(number).less(code)
+    prove wanted == number
+  }
+
   if number < @count and @has_at(number, code) { number } else { none }
 }
+
+// The claims are written in terms of these definitions, which are never compiled.
+
+pub spec fn Dictionary.code(self, number: Int) -> [u8] {
+  opaque
+
+  if @stems.get(@head_of(number).0) is some(stem) { stem.bytes + @tail_of(number) } else { [] }
+}
+
+pub spec fn Dictionary.number_of(self, code: [u8]) -> Int? {
+  opaque
+
+  claim if result is some(number) { 0 <= number < @count and @code(number) == code }
+  claim if result is none {
+    every number in 0..@count { @code(number) != code }
+  }
+
+  for number in 0..Int(@count) {
+    if @code(number) == code { return number }
+  }
+
+  none
+}
+
+pub spec fn Dictionary.is_sound(self) -> Bool { @is_sound_below(@count) }
