@@ -11,6 +11,7 @@ import ./damage { Damaged }
 type Width = Int where 1 <= it <= 63
 
 pub type Table { words: [u8], pub readonly count: u32, width: Width }
+  claim @words.size == byte_size(@count, @width)
 
 // Appends a table of numbers, none of which may be negative.
 pub fn write(edit image: List<u8>, numbers: [Int]) {
@@ -50,9 +51,26 @@ pub fn Table.read(edit input: Cursor) -> Table {
 pub inline fn Table.get(self, index: Int) -> Int {
   require 0 <= index < @count
 
+  claim never panics
+  claim result == @at(index)
+
+  prove index * @width < @count * @width
+  number_at(@words, index * @width, @width)
+}
+
+// This is `get`, for claims to use.
+pub spec fn Table.at(self, index: Int) -> Int {
+  opaque
+
+  claim 0 <= result <= Int.max_value()
+
   bit = index * @width
+  if 0 <= bit and bit / 64 * 8 + 16 <= @words.size { number_at(@words, bit, @width) } else { 0 }
+}
+
+inline fn number_at(words: [u8], bit: Int, width: Width) -> Int {
   at = bit / 64 * 8
-  Int(extract(@words.load_le64(at), @words.load_le64(at + 8), bit % 64, @width))
+  Int(extract(words.load_le64(at), words.load_le64(at + 8), bit % 64, width))
 }
 
 pub inline fn Table.prefetch(self, index: u32) { @words.prefetch(Int(index) * @width / 8) }

@@ -15,6 +15,8 @@
 // bits for the log of a quarter's width, and where its run starts. For a short ring it's a 0 bit,
 // and a filter with a bit set for each of its companies. If there are many, they share those bits.
 
+part proofs/rings
+
 import cursor { Cursor }
 import ./damage { Damaged }
 import ./packed { Table }
@@ -38,8 +40,20 @@ inline fn Span.has(self, number: Int) -> Bool { (@start <= number) & (number < @
 
 // Numbers the codes of companies that have so many each.
 pub fn spans_for(counts: [Int], width: ShortcutWidth) -> List<Span> {
+  require every count in counts { count >= 0 }
+
+  claim result.size == counts.size, are_consecutive(result)
+  claim every company, span in result {
+    span.end - span.start == counts[company] and span.company == company and span.fits(width)
+  }
+
   var spans = List<Span>(), start = 0
   for company, count in counts {
+    invariant spans.size == company, are_consecutive(spans), start == (spans.last()?.end else 0)
+    invariant every done, span in spans {
+      span.end - span.start == counts[done] and span.company == done and span.fits(width)
+    }
+
     filter_bit = u64(2) << (company % (width - 1))
     spans.push(Span { company: u32(company), start, end: start + count, filter_bit })
     start += count
@@ -53,7 +67,7 @@ pub data Ring { lowest: u32, size: u32 }
 // The rings in order of their lowest codes, and the position of each code's ring.
 pub data Cycles { rings: List<Ring>, ring_of: List<u32> }
 
-pub type Shortcuts { of_ring: List<u64>, ring_of: List<u32> }
+pub type Shortcuts { of_ring: List<u64>, pub readonly ring_of: List<u32> }
 
 pub inline fn Shortcuts.get(self, number: Int) -> u64 { @of_ring[@ring_of[number]] }
 
@@ -61,7 +75,9 @@ pub inline fn Shortcuts.prefetch(self, number: Int) {
   if @ring_of.get(number) is some(ring) { @of_ring.prefetch(ring) }
 }
 
-pub type Rings { cells: Table, skips: Table, link_width: Int }
+type LinkWidth = Int where 0 <= it <= 32
+
+pub type Rings { cells: Table, skips: Table, link_width: LinkWidth }
 
 // Appends the rings. `labels` has the first ring's labels in order, then the second's, and so on.
 pub fn write(
@@ -111,6 +127,8 @@ fn plan_shortcuts(
   spans: [Span],
   width: ShortcutWidth,
 ) -> (Shortcuts, List<Int>) {
+  claim result.0.ring_of == old cycles.ring_of
+
   var skip_count = 0
   var of_ring = cycles.rings.map(ring => {
     // Only with hundreds of millions of codes could a run start too late for a shortcut to say.
@@ -162,6 +180,9 @@ pub fn Rings.read(edit input: Cursor) -> Rings {
 // Checks all that a walk relies on, and returns the only shortcuts that it may be given.
 pub fn Rings.check(self, spans: [Span], label_count: Size, width: ShortcutWidth) -> Shortcuts
     fails Damaged {
+  proved require are_consecutive(spans)
+  claim if succeeds { @are_sound(result.ring_of, spans, label_count) }
+
   if @cells.count != (spans.last()?.end else 0) { fail :malformed("the cells are miscounted") }
   (shortcuts, skips) = plan_shortcuts(@trace(spans, label_count), spans, width)
   if @skips.count != skips.size or skips.size.any_below(n => @skips.get(n) != skips[n]) {
@@ -171,44 +192,74 @@ pub fn Rings.check(self, spans: [Span], label_count: Size, width: ShortcutWidth)
   shortcuts
 }
 
+const unreached = u32.max_value()
+
 // Finds the rings by sweeping the cells once in order, which is much quicker than walking each.
 // Every code hands its ring on to the next.
 fn Rings.trace(self, spans: [Span], label_count: Size) -> Cycles fails Damaged {
-  unreached = u32.max_value()
-  var rings = List<Ring>(), ring_of = List.filled(@cells.count, unreached)
-  for span in spans {
+  proved require are_consecutive(spans), @cells.count == (spans.last()?.end else 0)
+  claim if succeeds { @are_sound(result.ring_of, spans, label_count) }
+
+  var cycles = Cycles { rings: [], ring_of: List.filled(@cells.count, unreached) }
+  for company, span in spans {
+    invariant @is_traced(cycles, if company == 0 { 0 } else { spans[company - 1].end }, label_count)
+    invariant every done in 0..company { @all_leave(spans[done], spans[done].end) }
+
     for number in span.start..span.end {
-      if number + lookahead < ring_of.size {
-        ring_of.prefetch(@link(number + lookahead))
-        rings.prefetch(ring_of[number + lookahead])
-      }
+      invariant @is_traced(cycles, number, label_count), @all_leave(span, number)
 
-      if @label(number) >= label_count { fail :malformed("a code has no pack size") }
-      if ring_of[number] == unreached {
-        ring_of[number] = u32(rings.size)
-        rings.push(Ring { lowest: u32(number), size: 0 })
-      }
-
-      (ring, next) = (ring_of[number], @link(number))
-      rings[ring].size += 1
-      if next >= ring_of.size { fail :malformed("a link leads nowhere") }
-      if next >= span.end {
-        if ring_of[next] != unreached { fail :malformed("two links lead to one code") }
-        ring_of[next] = ring
-      } else if next != rings[ring].lowest {
-        fail :malformed("a ring doesn't go through the companies in order")
-      }
+      @hand_on(edit cycles, number, span, label_count)
     }
   }
 
-  Cycles { rings, ring_of }
+  proof traced_rings_are_sound(self, cycles, spans, label_count)
+  cycles
+}
+
+inline fn Rings.hand_on(self, edit cycles: Cycles, number: Int, span: Span, label_count: Size)
+    fails Damaged {
+  proved require @is_traced(cycles, number, label_count), 0 <= number < span.end
+  claim if succeeds {
+    @is_traced(cycles, number + 1, label_count) and @leaves(span, number)
+  }
+
+  edit rings = cycles.rings
+  edit ring_of = cycles.ring_of
+  if number + lookahead < ring_of.size {
+    ring_of.prefetch(@link(number + lookahead))
+    rings.prefetch(ring_of[number + lookahead])
+  }
+
+  if @label(number) >= label_count { fail :malformed("a code has no pack size") }
+  if ring_of[number] == unreached {
+    ring_of[number] = u32(rings.size)
+    rings.push(Ring { lowest: u32(number), size: 0 })
+  }
+
+  (ring, next) = (ring_of[number], @link(number))
+  rings[ring].size += 1
+  if next >= ring_of.size { fail :malformed("a link leads nowhere") }
+  if next >= span.end {
+    if ring_of[next] != unreached { fail :malformed("two links lead to one code") }
+    ring_of[next] = ring
+  } else if next != rings[ring].lowest {
+    fail :malformed("a ring doesn't go through the companies in order")
+  }
 }
 
 pub inline fn Rings.prefetch(self, number: Int) { @cells.prefetch(u32(number)) }
 
-pub inline fn Rings.label(self, number: Int) -> Int { @cells.get(number) >> @link_width }
+pub inline fn Rings.label(self, number: Int) -> Int {
+  claim result == @label_of(number)
 
-inline fn Rings.link(self, number: Int) -> Int { @cells.get(number) & ((1 << @link_width) - 1) }
+  @cells.get(number) >> @link_width
+}
+
+inline fn Rings.link(self, number: Int) -> Int {
+  claim result == @next(number)
+
+  @cells.get(number) & ((1 << @link_width) - 1)
+}
 
 // Returns the code in a span that's on the same ring as `start`, if there is one.
 pub inline fn Rings.find(self, start: Int, shortcut: u64, goal: Span) -> Int? {
@@ -238,4 +289,45 @@ inline fn Rings.step(self, here: Int, goal: Span) -> Int? {
   ends_sooner = goal.end <= next
   passes_over = if here < next { starts_later & ends_sooner } else { starts_later | ends_sooner }
   if passes_over { none } else { next }
+}
+
+// The claims are written in terms of these definitions, which are never compiled.
+
+pub spec fn are_consecutive(spans: [Span]) -> Bool {
+  every company, span in spans {
+    span.start == (if company == 0 { 0 } else { spans[company - 1].end })
+      and span.start <= span.end <= spans[spans.size - 1].end
+  }
+}
+
+// Whether a span has a bit in a filter, which doesn't make a shortcut long or too wide.
+pub spec fn Span.fits(self, width: ShortcutWidth) -> Bool {
+  @filter_bit != 0 and @filter_bit & 1 == 0 and @filter_bit >> width == 0
+}
+
+pub spec fn Rings.label_of(self, number: Int) -> Int {
+  opaque
+
+  claim result >= 0
+
+  @cells.at(number) >> @link_width
+}
+
+// Whether the links make the rings that `ring_of` gives, with no two codes from one company.
+pub spec fn Rings.are_sound(self, ring_of: [u32], spans: [Span], label_count: Int) -> Bool {
+  @go_round(ring_of)
+    and (every number in 0..ring_of.size { @label_of(number) < label_count })
+    and every span in spans { span.has_no_ring_twice(ring_of) }
+}
+
+pub spec fn Span.has_no_ring_twice(self, ring_of: [u32]) -> Bool {
+  opaque
+
+  @end <= ring_of.size and every b in @start..@end {
+    every a in @start..b { ring_of[a] != ring_of[b] }
+  }
+}
+
+pub spec fn Rings.go_round(self, ring_of: [u32]) -> Bool {
+  ring_of.size == @cells.count and every number in 0..ring_of.size { @links_right(ring_of, number) }
 }
