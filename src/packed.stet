@@ -69,6 +69,10 @@ pub spec fn Table.at(self, index: Int) -> Int {
 }
 
 inline fn number_at(words: [u8], bit: Int, width: Width) -> Int {
+  require 0 <= bit, bit / 64 * 8 + 16 <= words.size
+
+  claim never panics
+
   at = bit / 64 * 8
   Int(extract(words.load_le64(at), words.load_le64(at + 8), bit % 64, width))
 }

@@ -42,17 +42,13 @@ inline fn Span.has(self, number: Int) -> Bool { (@start <= number) & (number < @
 pub fn spans_for(counts: [Int], width: ShortcutWidth) -> List<Span> {
   require every count in counts { count >= 0 }
 
-  claim result.size == counts.size, are_consecutive(result)
-  claim every company, span in result {
-    span.end - span.start == counts[company] and span.company == company and span.fits(width)
-  }
+  claim result.size == counts.size, are_laid_out(result, width)
+  claim every company, span in result { span.end - span.start == counts[company] }
 
   var spans = List<Span>(), start = 0
   for company, count in counts {
-    invariant spans.size == company, are_consecutive(spans), start == (spans.last()?.end else 0)
-    invariant every done, span in spans {
-      span.end - span.start == counts[done] and span.company == done and span.fits(width)
-    }
+    invariant spans.size == company, are_laid_out(spans, width), start == (spans.last()?.end else 0)
+    invariant every done, span in spans { span.end - span.start == counts[done] }
 
     filter_bit = u64(2) << (company % (width - 1))
     spans.push(Span { company: u32(company), start, end: start + count, filter_bit })
@@ -69,7 +65,11 @@ pub data Cycles { rings: List<Ring>, ring_of: List<u32> }
 
 pub type Shortcuts { of_ring: List<u64>, pub readonly ring_of: List<u32> }
 
-pub inline fn Shortcuts.get(self, number: Int) -> u64 { @of_ring[@ring_of[number]] }
+pub inline fn Shortcuts.get(self, number: Int) -> u64 {
+  claim result == @of(number)
+
+  @of_ring[@ring_of[number]]
+}
 
 pub inline fn Shortcuts.prefetch(self, number: Int) {
   if @ring_of.get(number) is some(ring) { @of_ring.prefetch(ring) }
@@ -87,6 +87,8 @@ pub fn write(
   spans: [Span],
   width: ShortcutWidth,
 ) -> Shortcuts {
+  proved require are_laid_out(spans, width)
+
   write_cells(edit image, cycles, labels)
   (shortcuts, skips) = plan_shortcuts(cycles, spans, width)
   packed.write(edit image, skips)
@@ -127,23 +129,36 @@ fn plan_shortcuts(
   spans: [Span],
   width: ShortcutWidth,
 ) -> (Shortcuts, List<Int>) {
-  claim result.0.ring_of == old cycles.ring_of
+  proved require are_laid_out(spans, width)
+  claim result.0.ring_of == old cycles.ring_of, result.0.all_fit(width)
+  claim every span in spans { result.0.all_lead_to(span, result.1) }
 
-  var skip_count = 0
-  var of_ring = cycles.rings.map(ring => {
-    // Only with hundreds of millions of codes could a run start too late for a shortcut to say.
-    if ring.size <= longest_plain_ring or skip_count.bit_width() > width - 6 { return u64(0) }
-    var quarter_bits = 0
-    while spans.size.ceil_div(4 << quarter_bits) > ring.size / 2 { quarter_bits += 1 }
-    shortcut = u64((skip_count << 6) | (quarter_bits << 1) | 1)
-    skip_count += spans.size.ceil_div(4 << quarter_bits)
-    shortcut
-  })
-
+  var runs = plan_runs(cycles.rings, spans.size, width)
+  spec planned = runs.of_ring
+  spec owners = runs.owners
   ring_of = take cycles.ring_of
-  var skips = List.filled(skip_count, 0)
-  for span in spans {
+  var of_ring = take runs.of_ring, skips = List.filled(runs.skip_count, 0)
+  for company, span in spans {
+    invariant are_like(of_ring, planned, width)
+    invariant stay_on_rings(
+      skips,
+      owners,
+      ring_of,
+      if company == 0 { 0 } else { spans[company - 1].end },
+    )
+    invariant every done in 0..company {
+      are_covered(of_ring, skips, ring_of, spans[done], spans[done].end)
+    }
+
     for number in span.start..span.end {
+      invariant are_like(of_ring, planned, width)
+      invariant stay_on_rings(skips, owners, ring_of, number)
+      invariant every done in 0..company {
+        are_covered(of_ring, skips, ring_of, spans[done], spans[done].end)
+      }
+
+      invariant are_covered(of_ring, skips, ring_of, span, number)
+
       if number + 2 * lookahead < ring_of.size {
         of_ring.prefetch(ring_of[number + 2 * lookahead])
         coming = of_ring[ring_of[number + lookahead]]
@@ -151,23 +166,137 @@ fn plan_shortcuts(
       }
 
       edit shortcut = of_ring[ring_of[number]]
-      if is_long(shortcut) {
-        edit skip = skips[skip_position(shortcut, span)]
-        skip = (if skip == 0 { number << 4 } else { skip }) | quarter_bit(shortcut, span)
-      } else {
-        shortcut |= span.filter_bit
+      spec (was, earlier) = (shortcut, skips)
+      prove has_own_run(was, ring_of[number], owners, spans.size)
+      cover(edit shortcut, edit skips, span, number)
+      prove stay_on_rings(skips, owners, ring_of, number + 1)
+    }
+  }
+
+  shortcuts = Shortcuts { of_ring, ring_of }
+  prove every span in spans { shortcuts.all_lead_to(span, skips) } by {
+    prove are_covered(shortcuts.of_ring, skips, shortcuts.ring_of, span, span.end)
+  }
+
+  (shortcuts, skips)
+}
+
+// Each ring's shortcut, with its filter still empty. `owners` has each skip link's ring.
+type Runs { of_ring: List<u64>, skip_count: Size, owners: ProofOnly<List<Int>> }
+
+fn plan_runs(rings: [Ring], company_count: Size, width: ShortcutWidth) -> Runs {
+  claim result.owners.size == result.skip_count, result.of_ring.size == rings.size
+  claim every ring, shortcut in result.of_ring {
+    fits(shortcut, width) and has_own_run(shortcut, ring, result.owners, company_count)
+  }
+
+  var runs = Runs {
+    of_ring: List.filled(rings.size, u64(0)),
+    skip_count: 0,
+    owners: proof_only([]),
+  }
+
+  for position, ring in rings {
+    invariant runs.owners.size == runs.skip_count
+    invariant every other, shortcut in runs.of_ring {
+      fits(shortcut, width) and has_own_run(shortcut, other, runs.owners, company_count)
+    }
+
+    // Only with hundreds of millions of codes could a run start too late for a shortcut to say.
+    if ring.size <= longest_plain_ring or runs.skip_count >> (width - 6) != 0 { continue }
+    var quarter_bits = 0
+    while company_count.ceil_div(4 << quarter_bits) > ring.size / 2 { quarter_bits += 1 }
+    size = company_count.ceil_div(4 << quarter_bits)
+    runs.of_ring[position] = long_shortcut(runs.skip_count, quarter_bits, width)
+    prove every span: Span {
+      if span.company < company_count { stretch_of(span.company, quarter_bits) < size }
+    } by {
+      stretch_is_in_run(span.company, company_count, quarter_bits)
+    }
+
+    runs.skip_count += size
+    runs.owners = proof_only(runs.owners + range_list(0, size).map(_ => position))
+  }
+
+  runs
+}
+
+inline fn long_shortcut(run_start: Size, quarter_bits: Int, width: ShortcutWidth) -> u64 {
+  require 0 <= quarter_bits < 32, run_start >> (width - 6) == 0
+
+  claim is_long(result), fits(result, width)
+  claim every span: Span {
+    skip_of(result, span) == run_start + stretch_of(span.company, quarter_bits)
+  }
+
+  shortcut = (u64(run_start) << 6) | (u64(quarter_bits) << 1) | 1
+  prove shortcut >> 6 == run_start, (shortcut >> 1) & 31 == quarter_bits
+  prove shortcut >> width == 0 by bits
+  shortcut
+}
+
+// Has a ring's shortcut lead to one more code, which is later than those that it leads to already.
+inline fn cover(edit shortcut: u64, edit skips: [Int], span: Span, number: Size) {
+  proved require span.filter_bit != 0, span.filter_bit & 1 == 0
+  proved require every skip in skips { skip >= 0 and skip / 16 <= number }
+  claim covers(shortcut, skips, span, number)
+  claim every other: Span {
+    every code: Int {
+      if covers(old shortcut, old skips, other, code) { covers(shortcut, skips, other, code) }
+    }
+  }
+
+  claim every known: u64 {
+    every other: Span {
+      every code: Int {
+        if covers(known, old skips, other, code) { covers(known, skips, other, code) }
       }
     }
   }
 
-  (Shortcuts { of_ring, ring_of }, skips)
+  claim if is_long(old shortcut) { shortcut == old shortcut } else { not is_long(shortcut) }
+  claim every width: ShortcutWidth {
+    if fits(old shortcut, width) and span.fits(width) { fits(shortcut, width) }
+  }
+
+  claim every at, skip in skips {
+    skip == (old skips)[at]
+      or (is_long(shortcut)
+        and at == skip_of(shortcut, span)
+        and skip >= 0
+        and skip / 16 == if (old skips)[at] == 0 { number } else { (old skips)[at] / 16 })
+  }
+
+  if is_long(shortcut) {
+    edit skip = skips[skip_position(shortcut, span)]
+    skip = with_quarter(if skip == 0 { number << 4 } else { skip }, quarter_bit(shortcut, span))
+  } else {
+    shortcut |= span.filter_bit
+  }
+}
+
+inline fn with_quarter(skip: Int, bit: Int) -> Int {
+  proved require skip >= 0, 0 < bit < 16
+  claim result >= 0, result / 16 == skip / 16, result & bit != 0
+  claim every other in 0..16 {
+    if skip & other != 0 { result & other != 0 }
+  }
+
+  skip | bit
 }
 
 inline fn is_long(shortcut: u64) -> Bool { shortcut & 1 == 1 }
 inline fn quarter_of(shortcut: u64, span: Span) -> Int { span.company >> Int((shortcut >> 1) & 31) }
-inline fn quarter_bit(shortcut: u64, span: Span) -> Int { 1 << (quarter_of(shortcut, span) & 3) }
+
+inline fn quarter_bit(shortcut: u64, span: Span) -> Int {
+  claim result == bit_of(shortcut, span)
+
+  1 << (quarter_of(shortcut, span) & 3)
+}
 
 inline fn skip_position(shortcut: u64, span: Span) -> Int {
+  claim result == skip_of(shortcut, span)
+
   Int(shortcut >> 6) + (quarter_of(shortcut, span) >> 2)
 }
 
@@ -180,8 +309,14 @@ pub fn Rings.read(edit input: Cursor) -> Rings {
 // Checks all that a walk relies on, and returns the only shortcuts that it may be given.
 pub fn Rings.check(self, spans: [Span], label_count: Size, width: ShortcutWidth) -> Shortcuts
     fails Damaged {
-  proved require are_consecutive(spans)
-  claim if succeeds { @are_sound(result.ring_of, spans, label_count) }
+  proved require are_laid_out(spans, width)
+  claim if succeeds {
+    @are_sound(result.ring_of, spans, label_count) and result.all_fit(width)
+  }
+
+  claim if succeeds {
+    every span in spans { result.all_lead_to(span, @skip_links()) }
+  }
 
   if @cells.count != (spans.last()?.end else 0) { fail :malformed("the cells are miscounted") }
   (shortcuts, skips) = plan_shortcuts(@trace(spans, label_count), spans, width)
@@ -189,6 +324,7 @@ pub fn Rings.check(self, spans: [Span], label_count: Size, width: ShortcutWidth)
     fail :malformed("the skip links don't match their rings")
   }
 
+  prove @skip_links() == skips
   shortcuts
 }
 
@@ -302,7 +438,7 @@ pub spec fn are_consecutive(spans: [Span]) -> Bool {
 
 // Whether a span has a bit in a filter, which doesn't make a shortcut long or too wide.
 pub spec fn Span.fits(self, width: ShortcutWidth) -> Bool {
-  @filter_bit != 0 and @filter_bit & 1 == 0 and @filter_bit >> width == 0
+  @filter_bit != 0 and @filter_bit & 1 == 0 and fits(@filter_bit, width)
 }
 
 pub spec fn Rings.label_of(self, number: Int) -> Int {
@@ -331,3 +467,37 @@ pub spec fn Span.has_no_ring_twice(self, ring_of: [u32]) -> Bool {
 pub spec fn Rings.go_round(self, ring_of: [u32]) -> Bool {
   ring_of.size == @cells.count and every number in 0..ring_of.size { @links_right(ring_of, number) }
 }
+
+pub spec fn are_laid_out(spans: [Span], width: ShortcutWidth) -> Bool {
+  are_consecutive(spans)
+    and every company, span in spans { span.company == company and span.fits(width) }
+}
+
+pub spec fn fits(shortcut: u64, width: ShortcutWidth) -> Bool {
+  opaque
+
+  shortcut >> width == 0
+}
+
+pub spec fn Shortcuts.of(self, number: Int) -> u64 {
+  ring = @ring_of.get(number) else return 0
+  @of_ring.get(ring) else 0
+}
+
+pub spec fn Shortcuts.all_fit(self, width: ShortcutWidth) -> Bool {
+  every number: Int { fits(@of(number), width) }
+}
+
+// Whether each code's shortcut stays on its ring, and misses no code that the ring has in a span.
+pub spec fn Shortcuts.all_lead_to(self, span: Span, skips: [Int]) -> Bool {
+  opaque
+
+  are_covered(@of_ring, skips, @ring_of, span, span.end) and every ring, shortcut in @of_ring {
+    if is_long(shortcut) {
+      skips.get(skip_of(shortcut, span)) is some(skip)
+        and (skip == 0 or @ring_of.get(skip / 16) == ring)
+    }
+  }
+}
+
+pub spec fn Rings.skip_links(self) -> [Int] { range_list(0, @skips.count).map(at => @skips.at(at)) }

@@ -69,3 +69,71 @@ proof fn traced_rings_are_sound(rings: Rings, cycles: Cycles, spans: [Span], lab
     }
   }
 }
+
+spec fn stretch_of(company: u32, quarter_bits: Int) -> Int {
+  opaque
+
+  require 0 <= quarter_bits < 32
+  claim result >= 0
+
+  company >> quarter_bits >> 2
+}
+
+spec fn skip_of(shortcut: u64, span: Span) -> Int {
+  opaque
+
+  (shortcut >> 6) + stretch_of(span.company, (shortcut >> 1) & 31)
+}
+
+spec fn bit_of(shortcut: u64, span: Span) -> Int {
+  opaque
+
+  claim 0 < result < 16
+
+  1 << (quarter_of(shortcut, span) & 3)
+}
+
+proof fn stretch_is_in_run(company: u32, company_count: Size, quarter_bits: Int) {
+  require 0 <= quarter_bits < 32, company < company_count
+  claim stretch_of(company, quarter_bits) < company_count.ceil_div(4 << quarter_bits)
+
+  cases quarter_bits
+}
+
+spec fn has_own_run(shortcut: u64, ring: Int, owners: [Int], company_count: Int) -> Bool {
+  not is_long(shortcut) or every span: Span {
+    if span.company < company_count { owners.get(skip_of(shortcut, span)) == ring }
+  }
+}
+
+// Whether the shortcuts are the planned ones, apart from their filters.
+spec fn are_like(of_ring: [u64], planned: [u64], width: ShortcutWidth) -> Bool {
+  of_ring.size == planned.size and every ring, shortcut in of_ring {
+    fits(shortcut, width) and (shortcut == planned[ring] or not is_long(shortcut))
+  }
+}
+
+spec fn stay_on_rings(skips: [Int], owners: [Int], ring_of: [u32], end: Int) -> Bool {
+  skips.size == owners.size and every at, skip in skips {
+    skip == 0 or (skip > 0 and skip / 16 < end and ring_of.get(skip / 16) == owners[at])
+  }
+}
+
+spec fn are_covered(of_ring: [u64], skips: [Int], ring_of: [u32], span: Span, end: Int) -> Bool {
+  every number in span.start..end {
+    number < ring_of.size
+      and ring_of[number] < of_ring.size
+      and covers(of_ring[ring_of[number]], skips, span, number)
+  }
+}
+
+// Whether a shortcut lets a walk reach a code, which is in a span.
+spec fn covers(shortcut: u64, skips: [Int], span: Span, number: Int) -> Bool {
+  opaque
+
+  if not is_long(shortcut) { return shortcut & span.filter_bit != 0 }
+  skips.get(skip_of(shortcut, span)) is some(skip)
+    and 0 <= skip <= Int.max_value()
+    and skip & bit_of(shortcut, span) != 0
+    and skip / 16 <= number
+}
