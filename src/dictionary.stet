@@ -210,7 +210,9 @@ pub inline fn Dictionary.code_at(self, number: Int) -> Text {
 pub fn Dictionary.map<R: Owned>(self, f: pure fn([u8]) -> R) -> List<R> {
   claim result.size == @count
   claim if @is_sound() {
-    every number, each in result { identical(each, f(@code(number))) }
+    every number, each in result {
+      @code(number).size <= Size.max_items() and identical(each, f(@code(number)))
+    }
   }
 
   var code = List<u8>(), last_stem = -1, results = List<R>()
@@ -220,7 +222,9 @@ pub fn Dictionary.map<R: Owned>(self, f: pure fn([u8]) -> R) -> List<R> {
     invariant last_stem == -1
       or (0 <= last_stem < @stems.size and @stems[last_stem].bytes.is_prefix_of(code))
     invariant if @is_sound() {
-      every done, each in results { identical(each, f(@code(done))) }
+      every done, each in results {
+        @code(done).size <= Size.max_items() and identical(each, f(@code(done)))
+      }
     }
 
     Parts { stem, tail } = @parts(number)
@@ -235,7 +239,7 @@ pub fn Dictionary.map<R: Owned>(self, f: pure fn([u8]) -> R) -> List<R> {
 }
 
 pub inline fn Dictionary.has_at(self, number: Int, code: [u8]) -> Bool {
-  claim result == (code == @code(number))
+  claim 0 <= number < @count, result == (code == @code(number))
 
   Parts { stem, tail } = @parts(number)
   code.size == stem.size + tail.size
