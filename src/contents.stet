@@ -17,8 +17,9 @@ import ./fraction { Fraction }
 import ./index { Hit, Index, PositionWidth, shortcut_width }
 import ./names { Names }
 import ./pack_sizes
-import ./rings { Cycles, Rings, Span }
-import ./statement { Amount, Unknown }
+import ./rings { Cycles, Rings, Shortcuts, Span }
+import ./statement { Amount, Code, Unknown }
+import ./translation { Entry, are_same_goods, is_translation }
 
 // A company's name, and its encoded dictionary.
 pub data Catalog { company: Str, dictionary: List<u8> }
@@ -61,7 +62,11 @@ fn reread(written: [u8]) -> List<Dictionary> {
   listed.map(pair => pair.1)
 }
 
-fn position_width(counts: [Int]) -> PositionWidth { (counts.max() else 0).bit_width() }
+fn position_width(counts: [Int]) -> PositionWidth {
+  claim every count in counts { count < 0 or count >> result == 0 }
+
+  (counts.max() else 0).bit_width()
+}
 
 fn read_dictionaries(edit input: Cursor) -> List<(Str, Dictionary)> {
   var listed = List<(Str, Dictionary)>()
@@ -80,7 +85,13 @@ pub type Contents {
   companies: List<Company>,
   pack_sizes: List<Fraction>,
   rings: Rings,
+  shortcuts: ProofOnly<Shortcuts>,
 }
+  claim @names.size() == @companies.size
+  claim every company in @companies { company.is_sound(@rings, @shortcuts) }
+  claim every size in @pack_sizes { size.top() > 0 }
+  claim @rings.go_round(@shortcuts.ring_of)
+  claim every number in 0..@shortcuts.ring_of.size { @rings.label_of(number) < @pack_sizes.size }
 
 // Reads the contents at a cursor, and checks all that a query relies on.
 pub fn Contents.read(edit input: Cursor) -> Contents {
@@ -93,6 +104,13 @@ pub fn Contents.read(edit input: Cursor) -> Contents {
 
   var named = Names(), companies = List<Company>()
   for position, (name, codes) in listed {
+    invariant named.size() == position, companies.size == position
+    invariant every done, company in companies {
+      company.numbers == spans[done]
+        and company.index.width == width
+        and company.codes.count == counts[done]
+    }
+
     if named.position(name) is not none { fail Damaged.malformed("two companies have one name") }
     _ = named.add(name)
     slots = input.bytes(index.byte_size(codes.count))
@@ -101,17 +119,55 @@ pub fn Contents.read(edit input: Cursor) -> Contents {
 
   (shortcuts, _) = parallel.both_complete(
     () => links.check(spans, sizes.size, shortcut_width(width)),
-    () => parallel.each_index(companies.size, position => companies[position].codes.check()),
+    () => check_dictionaries(companies),
   )
 
-  parallel.each_index(companies.size, position => {
-    company = companies[position]
-    if not company.index.is_right(company.codes, company.numbers.start, shortcuts) {
-      fail Damaged.malformed("an index doesn't match its codes")
+  check_indexes(companies, shortcuts)
+  Contents {
+    names: named,
+    companies,
+    pack_sizes: sizes,
+    rings: links,
+    shortcuts: proof_only(shortcuts),
+  }
+}
+
+// Each pass returns its verdict, since a proof can't follow parallel passes that fail.
+fn check_dictionaries(companies: [Company]) fails Damaged {
+  claim if succeeds {
+    every company in companies { company.codes.is_sound() }
+  }
+
+  faults = parallel.filled_by(companies.size, position => fault_in(companies[position].codes))
+  for fault in faults {
+    if fault is some(damage) { fail damage }
+  }
+}
+
+fn fault_in(codes: Dictionary) -> Damaged? {
+  claim result is not none or codes.is_sound()
+
+  codes.check() catch damage { return damage }
+  none
+}
+
+fn check_indexes(companies: [Company], shortcuts: Shortcuts) fails Damaged {
+  proved require every company in companies {
+    index.can_index(company.codes, shortcuts, company.index.width)
+  }
+
+  claim if succeeds {
+    every company in companies {
+      company.index.is_sound(company.codes, company.numbers.start, shortcuts)
     }
+  }
+
+  verdicts = parallel.filled_by(companies.size, position => {
+    company = companies[position]
+    company.index.is_right(company.codes, company.numbers.start, shortcuts)
   })
 
-  Contents { names: named, companies, pack_sizes: sizes, rings: links }
+  if verdicts.has(false) { fail :malformed("an index doesn't match its codes") }
 }
 
 pub fn Contents.code_count(self) -> Size { @companies.last()?.numbers.end else 0 }
@@ -119,9 +175,13 @@ pub fn Contents.code_count(self) -> Size { @companies.last()?.numbers.end else 0
 // Most of a query's time is spent waiting for memory. So this walks from the index's first guess
 // while that code is still being fetched, and only then sees whether the guess was right.
 pub fn Contents.translate(self, amount: Amount, to: Str) -> Amount? fails Unknown {
+  claim succeeds == (@entry_for(amount.key()) is not none and @has_company(to))
+  claim if succeeds { is_translation(result, amount, to, code => @entry_for(code)) }
+
   source = @companies[@names.position(amount.company) else fail :company(amount.company)]
   search = source.index.start_search(amount.code)
   target = @companies[@names.position(to) else fail :company(to)]
+  proof dictionary.is_in_order(source.codes)
 
   if source.index.guess(search) is some(hit) {
     source.codes.prefetch(hit.position)
@@ -136,6 +196,17 @@ pub fn Contents.translate(self, amount: Amount, to: Str) -> Amount? fails Unknow
 }
 
 inline fn Contents.walk(self, source: Company, hit: Hit, target: Company) -> Int? {
+  proved require source.is_sound(@rings, @shortcuts), target.is_sound(@rings, @shortcuts)
+  proved require source.index.has(hit)
+    or (0 <= hit.position < source.codes.count and hit.shortcut == rings.no_shortcut)
+  claim rings.is_found(
+    result,
+    @shortcuts.ring_of,
+    source.numbers.start + hit.position,
+    target.numbers,
+  )
+  claim if result is some(found) { target.numbers.start <= found < target.numbers.end }
+
   found = try @rings.find(source.numbers.start + hit.position, hit.shortcut, target.numbers)
   target.codes.prefetch(found - target.numbers.start)
   @rings.prefetch(found)
@@ -150,6 +221,16 @@ inline fn Contents.convert(
   to: Str,
   target: Company,
 ) -> Amount {
+  proved require target.is_sound(@rings, @shortcuts),
+    target.numbers.start <= found < target.numbers.end
+  proved require 0 <= start < @shortcuts.ring_of.size
+  claim result.company == to, target.codes.number_of(result.code) == found - target.numbers.start
+  claim @entry_at(start) is some(first)
+    and @entry_at(found) is some(second)
+    and are_same_goods(amount.quantity, first.pack_size, result.quantity, second.pack_size)
+
+  proof dictionary.is_in_order(target.codes)
+
   Amount {
     company: to,
     code: target.codes.code_at(found - target.numbers.start),
@@ -159,4 +240,31 @@ inline fn Contents.convert(
 
 inline fn Contents.pack_size(self, number: Int) -> read Fraction {
   @pack_sizes[@rings.label(number)]
+}
+
+// The claims are written in terms of these definitions, which are never compiled.
+
+pub spec fn Contents.has_company(self, name: Str) -> Bool { @names.position_of(name) is not none }
+
+// This reads the dictionaries and the rings, and owes nothing to an index or a skip link.
+pub spec fn Contents.entry_for(self, code: Code) -> Entry? {
+  position = try @names.position_of(code.company)
+  company = try @companies.get(position)
+  number = try company.codes.number_of(code.text)
+  @entry_at(company.numbers.start + number)
+}
+
+spec fn Contents.entry_at(self, number: Int) -> Entry? {
+  ring = try @shortcuts.ring_of.get(number)
+  pack_size = try @pack_sizes.get(@rings.label_of(number))
+  Entry { ring, pack_size }
+}
+
+spec fn Company.is_sound(self, links: Rings, shortcuts: Shortcuts) -> Bool {
+  @numbers.start + @codes.count == @numbers.end
+    and @numbers.end <= shortcuts.ring_of.size
+    and @codes.is_sound()
+    and @index.is_sound(@codes, @numbers.start, shortcuts)
+    and @numbers.has_no_ring_twice(shortcuts.ring_of)
+    and links.lead_to(shortcuts, @numbers)
 }

@@ -16,6 +16,10 @@ pub fn write(edit image: List<u8>, pack_sizes: [Fraction]) {
 }
 
 pub fn read_all(edit input: Cursor) -> List<Fraction> {
+  claim if succeeds {
+    every size in result { size.top() > 0 }
+  }
+
   var pack_sizes = List<Fraction>()
   for _ in 0..input.varint_size() {
     numerator = read_positive(edit input)
@@ -27,6 +31,8 @@ pub fn read_all(edit input: Cursor) -> List<Fraction> {
 }
 
 fn read_positive(edit input: Cursor) -> Integer {
+  claim if succeeds { result.value() > 0 }
+
   number = Nat.from_bytes(input.length_prefixed())
   if number.is_zero() { fail Damaged.malformed("a pack size has a zero in it") }
   number.to_integer()

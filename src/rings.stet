@@ -400,14 +400,28 @@ inline fn Rings.link(self, number: Int) -> Int {
 // Returns the code in a span that's on the same ring as `start`, if there is one.
 pub inline fn Rings.find(self, start: Int, shortcut: u64, goal: Span) -> Int? {
   claim if result is some(number) { goal.start <= number < goal.end }
+  claim every known: Shortcuts {
+    if @can_walk(known, start, shortcut, goal) { is_found(result, known.ring_of, start, goal) }
+  }
 
   var here = try @set_out(start, shortcut, goal)
-  while not goal.has(here) { here = try @step(here, goal) }
+  while not goal.has(here) {
+    invariant every known: Shortcuts {
+      if @can_walk(known, start, shortcut, goal) { is_found(here, known.ring_of, start, goal) }
+    }
+
+    here = try @step(here, goal)
+  }
+
   here
 }
 
 // Returns the code to walk from, or none if the shortcut shows that the ring misses a span.
 inline fn Rings.set_out(self, start: Int, shortcut: u64, goal: Span) -> Int? {
+  claim every known: Shortcuts {
+    if @can_walk(known, start, shortcut, goal) { is_found(result, known.ring_of, start, goal) }
+  }
+
   if not is_long(shortcut) and shortcut & goal.filter_bit == 0 { return none }
   @prefetch(start)
   if not is_long(shortcut) { return start }
@@ -420,6 +434,11 @@ inline fn Rings.set_out(self, start: Int, shortcut: u64, goal: Span) -> Int? {
 
 // Moves on toward a span. Returns none if all of it lies between this code and the next.
 inline fn Rings.step(self, here: Int, goal: Span) -> Int? {
+  proved require not goal.start <= here < goal.end
+  claim every known: Shortcuts {
+    if @go_round(known.ring_of) { is_found(result, known.ring_of, here, goal) }
+  }
+
   next = @link(here)
   starts_later = here < goal.start
   ends_sooner = goal.end <= next
@@ -501,3 +520,24 @@ pub spec fn Shortcuts.all_lead_to(self, span: Span, skips: [Int]) -> Bool {
 }
 
 pub spec fn Rings.skip_links(self) -> [Int] { range_list(0, @skips.count).map(at => @skips.at(at)) }
+
+pub spec fn Rings.lead_to(self, known: Shortcuts, goal: Span) -> Bool {
+  goal.filter_bit & no_shortcut != 0 and known.all_lead_to(goal, @skip_links())
+}
+
+pub spec fn Rings.can_walk(self, known: Shortcuts, start: Int, shortcut: u64, goal: Span) -> Bool {
+  @go_round(known.ring_of)
+    and @lead_to(known, goal)
+    and 0 <= start < known.ring_of.size
+    and (shortcut == known.of(start) or shortcut == no_shortcut)
+}
+
+// Whether a code is on the same ring as `start`, or if there's none, the ring misses a span.
+pub spec fn is_found(found: Int?, ring_of: [u32], start: Int, goal: Span) -> Bool {
+  ring = ring_of.get(start) else return false
+  if found is some(number) {
+    ring_of.get(number) == ring
+  } else {
+    every number in goal.start..goal.end { ring_of.get(number) != ring }
+  }
+}
