@@ -13,7 +13,7 @@ import leb128
 import parallel
 import ./damage { Damaged }
 import ./dictionary { Dictionary }
-import ./fraction { Fraction }
+import ./fraction { Fraction, exact_quotient }
 import ./index { Hit, Index, PositionWidth, shortcut_width }
 import ./names { Names }
 import ./pack_sizes
@@ -177,6 +177,8 @@ pub fn Contents.code_count(self) -> Size { @companies.last()?.numbers.end else 0
 pub fn Contents.translate(self, amount: Amount, to: Str) -> Amount? fails Unknown {
   claim succeeds == (@entry_for(amount.key()) is not none and @has_company(to))
   claim if succeeds { is_translation(result, amount, to, code => @entry_for(code)) }
+  claim never panics except [exact_quotient, "deep recursion"]
+  claim terminates
 
   source = @companies[@names.position(amount.company) else fail :company(amount.company)]
   search = source.index.start_search(amount.code)
@@ -224,6 +226,7 @@ inline fn Contents.convert(
   proved require target.is_sound(@rings, @shortcuts),
     target.numbers.start <= found < target.numbers.end
   proved require 0 <= start < @shortcuts.ring_of.size
+  claim never panics except [exact_quotient, "deep recursion"]
   claim result.company == to, target.codes.number_of(result.code) == found - target.numbers.start
   claim @entry_at(start) is some(first)
     and @entry_at(found) is some(second)
@@ -239,6 +242,12 @@ inline fn Contents.convert(
 }
 
 inline fn Contents.pack_size(self, number: Int) -> read Fraction {
+  proved require 0 <= number < @shortcuts.ring_of.size
+  claim never panics
+  claim @entry_at(number)?.pack_size == result
+
+  prove @rings.label_of(number) < @pack_sizes.size
+
   @pack_sizes[@rings.label(number)]
 }
 

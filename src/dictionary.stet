@@ -190,16 +190,24 @@ pub inline fn Dictionary.parts(self, number: Int) -> Parts {
   claim result.stem == @stems[@head_of(number).0]
 
   (stem, tail_size) = @head(number)
+  proof entry_is_inside(self, number)
   start = number * @shape.entry_size + @shape.head_size
   Parts { stem: @stems[stem], tail: @entries[start..start + tail_size] }
 }
 
 pub inline fn Dictionary.prefetch(self, number: Int) {
+  proved require 0 <= number < @count
+  claim never panics
+
+  proof entry_is_inside(self, number)
+
   @entries.prefetch(number * @shape.entry_size)
   @entries.prefetch((number + 1) * @shape.entry_size - 1)
 }
 
 pub inline fn Dictionary.code_at(self, number: Int) -> Text {
+  proved require @has_code(number)
+  claim never panics
   claim result.bytes == @code(number)
 
   Parts { stem, tail } = @parts(number)
@@ -239,7 +247,9 @@ pub fn Dictionary.map<R: Owned>(self, f: pure fn([u8]) -> R) -> List<R> {
 }
 
 pub inline fn Dictionary.has_at(self, number: Int, code: [u8]) -> Bool {
-  claim 0 <= number < @count, result == (code == @code(number))
+  proved require @has_code(number)
+  claim never panics
+  claim result == (code == @code(number))
 
   Parts { stem, tail } = @parts(number)
   code.size == stem.size + tail.size
@@ -249,10 +259,12 @@ pub inline fn Dictionary.has_at(self, number: Int, code: [u8]) -> Bool {
 
 // Returns a code's number, which is how many codes come before it.
 pub fn Dictionary.find(self, code: Str) -> Int? {
-  claim if @is_sound() { result == @number_of(code) }
+  proved require @is_sound()
+  claim never panics
+  claim result == @number_of(code)
 
   number = Int(@count).partition_point(other => @code_at(other) < code)
-  proof if @is_sound() and @number_of(code) is some(wanted) {
+  proof if @number_of(code) is some(wanted) {
     is_in_order(self)
     prove number == 0 or @code(number - 1).less(code)
     prove number == @count or not @code(number).less(code)

@@ -56,7 +56,7 @@ pub fn Fraction.of_big(numerator: Integer, denominator: Integer) -> Fraction {
 }
 
 // The library doesn't prove its big gcd, so this checks that dividing by one loses nothing.
-fn exact_quotient(number: Integer, divisor: Integer) -> Integer {
+internal fn exact_quotient(number: Integer, divisor: Integer) -> Integer {
   claim result.value() * divisor.value() == number.value()
 
   division = number.div_rem_truncated(divisor) else panic("a common divisor isn't zero")

@@ -44,7 +44,7 @@ inline fn home_of(hash: u64, size: Size) -> Int {
 }
 
 inline fn after(at: Int, size: Size) -> Int {
-  if at + slot_size < size { at + slot_size } else { 0 }
+  if at < size - slot_size { at + slot_size } else { 0 }
 }
 
 inline fn check_of(hash: u64) -> u64 { hash <<% (64 - check_bits) }
@@ -185,7 +185,8 @@ pub inline fn Index.start_search(self, code: Str) -> Search {
 
 // Returns the first hit whose check matches. That's nearly always the code, if it's there at all.
 pub inline fn Index.guess(self, search: Search) -> Hit? {
-  proved require is_slot(search.home, @slots.size)
+  proved require has_whole_slots(@slots.size), is_slot(search.home, @slots.size)
+  claim never panics
   claim if result is some(hit) { @has(hit) }
 
   var at = search.home
@@ -203,13 +204,17 @@ pub inline fn Index.guess(self, search: Search) -> Hit? {
 }
 
 pub fn Index.find(self, search: Search, codes: Dictionary, code: Str) -> Hit? {
-  proved require @is_search_for(search, code)
-  claim if result is some(hit) { @has(hit) or hit.shortcut == no_shortcut }
-  claim if codes.is_sound() and has_all_codes(@slots, @width, codes) {
-    result?.position == codes.number_of(code)
+  proved require @is_search_for(search, code), codes.is_sound(), has_whole_slots(@slots.size)
+  proved require has_all_codes(@slots, @width, codes)
+  proved require every hit: Hit {
+    if @has(hit) { 0 <= hit.position < codes.count }
   }
 
-  proof if codes.is_sound() { dictionary.is_in_order(codes) }
+  claim never panics
+  claim result?.position == codes.number_of(code)
+  claim if result is some(hit) { @has(hit) or hit.shortcut == no_shortcut }
+
+  proof dictionary.is_in_order(codes)
   var at = search.home
   for step in 0..longest_search {
     invariant at == probe(search.hash, @slots.size, step)

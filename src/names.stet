@@ -6,7 +6,7 @@ import ./hashing { is_same }
 const slots_per_name = 16
 
 pub type Names { names: Set<Text> = Set(), slots: List<u32> = [] }
-  claim @slots.size >= @names.size
+  claim @slots.size >= @names.size, every position in @slots { position < @names.size }
 
 pub fn Names.new() -> Names { Names {} }
 

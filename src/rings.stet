@@ -399,6 +399,9 @@ inline fn Rings.link(self, number: Int) -> Int {
 
 // Returns the code in a span that's on the same ring as `start`, if there is one.
 pub inline fn Rings.find(self, start: Int, shortcut: u64, goal: Span) -> Int? {
+  proved require any known: Shortcuts { @can_walk(known, start, shortcut, goal) }
+  claim never panics
+  claim terminates
   claim if result is some(number) { goal.start <= number < goal.end }
   claim every known: Shortcuts {
     if @can_walk(known, start, shortcut, goal) { is_found(result, known.ring_of, start, goal) }
@@ -409,6 +412,8 @@ pub inline fn Rings.find(self, start: Int, shortcut: u64, goal: Span) -> Int? {
     invariant every known: Shortcuts {
       if @can_walk(known, start, shortcut, goal) { is_found(here, known.ring_of, start, goal) }
     }
+
+    decreases (Int(here >= goal.end), @cells.count - here)
 
     here = try @step(here, goal)
   }
@@ -435,6 +440,10 @@ inline fn Rings.set_out(self, start: Int, shortcut: u64, goal: Span) -> Int? {
 // Moves on toward a span. Returns none if all of it lies between this code and the next.
 inline fn Rings.step(self, here: Int, goal: Span) -> Int? {
   proved require not goal.start <= here < goal.end
+  claim if result is some(next) {
+    if here < goal.end { here < next < goal.end } else { here < next or next < goal.end }
+  }
+
   claim every known: Shortcuts {
     if @go_round(known.ring_of) { is_found(result, known.ring_of, here, goal) }
   }
