@@ -13,30 +13,40 @@ import ../fraction { Fraction }
 import ../pack_sizes
 import ../statement { Amount, Unknown }
 import ./dictionary { Dictionary }
-import ./rings { Rings, Span }
+import ./rings { Rings, Span, are_consecutive }
 
 type Company { numbers: Span, codes: Dictionary }
 
 pub type Contents { companies: Map<Text, Company>, pack_sizes: List<Fraction>, rings: Rings }
+  claim @rings.is_sound(), @rings.has_labels_below(@pack_sizes.size)
+  claim every _, company in @companies {
+    company.is_sound() and company.numbers.has_no_ring_twice(@rings.lowest)
+  }
 
 pub fn Contents.read(edit input: Cursor) -> Contents {
-  companies = read_companies(edit input)
+  (companies, spans) = read_companies(edit input)
   sizes = pack_sizes.read_all(edit input)
-  links = Rings.read(edit input, companies.map((_, company) => company.numbers), sizes.size)
+  links = Rings.read(edit input, spans, sizes.size)
   Contents { companies, pack_sizes: sizes, rings: links }
 }
 
-fn read_companies(edit input: Cursor) -> Map<Text, Company> {
-  var companies = Map<Text, Company>(), start: Size = 0
+fn read_companies(edit input: Cursor) -> (Map<Text, Company>, List<Span>) {
+  claim if succeeds { are_listed(result.0, result.1) }
+
+  var companies = Map<Text, Company>(), spans = List<Span>()
   for _ in 0..input.varint_size() {
+    invariant are_listed(companies, spans)
+
     name = input.length_prefixed().utf8() else fail Damaged.malformed("a name isn't UTF-8")
     if companies.has(name) { fail Damaged.malformed("two companies have one name") }
     codes = Dictionary.read(edit input)
-    companies[name] = Company { numbers: Span { start, end: start + codes.count }, codes }
-    start += codes.count
+    start = spans.last()?.end else 0
+    numbers = Span { start, end: start + codes.count }
+    companies[name] = Company { numbers, codes }
+    spans.push(numbers)
   }
 
-  companies
+  (companies, spans)
 }
 
 pub fn Contents.code_count(self) -> Size {
@@ -58,3 +68,12 @@ pub fn Contents.translate(self, amount: Amount, to: Str) -> Amount? fails Unknow
 }
 
 fn Contents.pack_size(self, number: Int) -> read Fraction { @pack_sizes[@rings.label(number)] }
+
+// The claims are written in terms of these definitions, which are never compiled.
+
+spec fn Company.is_sound(self) -> Bool { @numbers.end == @numbers.start + @codes.count }
+
+spec fn are_listed(companies: Map<Text, Company>, spans: [Span]) -> Bool {
+  are_consecutive(spans)
+    and every _, company in companies { company.is_sound() and spans.has(company.numbers) }
+}

@@ -102,6 +102,8 @@ fn follows(previous: [u8], entry: Entry) -> Bool {
 
 // Returns a code's number, which is how many codes come before it.
 pub fn Dictionary.find(self, code: Str) -> Int? {
+  claim if result is some(number) { 0 <= number < @count }
+
   tail = try code.bytes.strip_prefix(@prefix)
   block = try @block_for(tail)
 
