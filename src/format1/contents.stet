@@ -71,7 +71,9 @@ fn Contents.pack_size(self, number: Int) -> read Fraction { @pack_sizes[@rings.l
 
 // The claims are written in terms of these definitions, which are never compiled.
 
-spec fn Company.is_sound(self) -> Bool { @numbers.end == @numbers.start + @codes.count }
+spec fn Company.is_sound(self) -> Bool {
+  @numbers.end == @numbers.start + @codes.count and @codes.is_sound()
+}
 
 spec fn are_listed(companies: Map<Text, Company>, spans: [Span]) -> Bool {
   are_consecutive(spans)
