@@ -9,7 +9,9 @@ import cursor
 import ./contents { Catalog, Contents, Items }
 import ./damage { Damaged }
 import ./format1/contents as format1
-import ./statement { Amount, Unknown }
+import ./fraction { exact_quotient }
+import ./statement { Amount, Code, Unknown }
+import ./translation { Entry, is_translation }
 
 const magic = "XWLK"
 const version: u8 = 2
@@ -64,8 +66,35 @@ pub fn Image.code_count(self) -> Size {
 
 // Returns the same goods in another company's terms, or none if it has no code for the item.
 pub fn Image.translate(self, amount: Amount, to: Str) -> Amount? fails Unknown {
+  // It answers for each code that the image has, with the other company's one code on that ring,
+  // and exactly the same goods.
+  claim succeeds == (@entry_for(amount.key()) is not none and @has_company(to))
+  claim if succeeds { is_translation(result, amount, to, code => @entry_for(code)) }
+
+  // No image that opens can crash or hang a query. The exceptions are in the big integers.
+  claim never panics except [exact_quotient, "deep recursion"]
+  claim terminates
+
   match @format {
     :current(current) => current.translate(amount, to)
     :first(first) => first.translate(amount, to)
+  }
+}
+
+// The claims are written in terms of these definitions, which are never compiled.
+
+spec fn Image.has_company(self, name: Str) -> Bool {
+  match @format {
+    :current(current) => current.has_company(name)
+    :first(first) => first.has_company(name)
+  }
+}
+
+spec fn Image.entry_for(self, code: Code) -> Entry? {
+  claim result is none or @has_company(code.company)
+
+  match @format {
+    :current(current) => current.entry_for(code)
+    :first(first) => first.entry_for(code)
   }
 }

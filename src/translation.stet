@@ -39,3 +39,21 @@ pub spec fn are_same_goods(m: Fraction, x: Fraction, n: Fraction, y: Fraction) -
     and y.top() > 0
     and m.top() * x.top() * n.bottom() * y.bottom() == n.top() * y.top() * m.bottom() * x.bottom()
 }
+
+// Counting goods in other packs, and then in the first ones again, neither gains nor loses any.
+proof fn ratios_cancel(
+  start: Fraction,
+  middle: Fraction,
+  back: Fraction,
+  here: Fraction,
+  there: Fraction,
+) {
+  require are_same_goods(start, here, middle, there), are_same_goods(middle, there, back, here)
+
+  about are_same_goods(start, here, middle, there), are_same_goods(middle, there, back, here)
+
+  claim back.has_value(start.top(), start.bottom())
+
+  factor = middle.bottom() * here.top() * there.bottom()
+  prove back.top() * start.bottom() * factor == start.top() * back.bottom() * factor
+}
