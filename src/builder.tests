@@ -79,3 +79,19 @@ test "a full builder takes no new code, but still joins old ones" {
   expect builder.offer(each("1 C:c = 1 D:d", "1 D:d = 1 D:d")) == :full
   expect builder.offer("1 C:c = 1 A:a") is none
 }
+
+test "a chain quotes quantities as they were given, on either side of what fits in an edge" {
+  (left, right) = (each(1, 32_767, 32_768, 65_536), each(1, 32_767, 32_768, 65_536))
+  line = "{left} A:a = {right} B:b"
+  var builder = accepting([line])
+  expect builder.offer("1 A:a = 3 B:b")?.chain() == [parse(line)]
+}
+
+test "a rejection with no chain is explained too" {
+  (rejection, reason) = each(
+    (Rejection.not_positive, "both quantities have to be above zero"),
+    (Rejection.full, "the crosswalk can't number any more codes"),
+  )
+
+  expect "{rejection}" == reason and rejection.chain().is_empty()
+}

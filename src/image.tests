@@ -35,6 +35,11 @@ test "an item that a company lacks is told apart from an unknown name" {
   expect image.translate(Amount("Kobe", "NUT", 1), to: "Oslo") fails :company("Kobe")
 }
 
+test "an unknown name is explained" {
+  expect "{Unknown.company("Kobe")}" == "the crosswalk has no company called Kobe"
+  expect "{Unknown.code("nut")}" == "the crosswalk has no code nut for that company"
+}
+
 test "an image may be empty" {
   image = Image.open(Builder().build())
   expect image.code_count() == 0
