@@ -237,6 +237,7 @@ pub inline fn Forest.attach(edit self, code: CodeId, company: u32, root: GroupId
   link = Link { parent: root, edge: @next_edge() }
   rank: ProofOnly<u32> = proof_only(@count_of(root))
   earlier = @groups[root].absorb(Item.of(code, company))
+  prove (old self).stands_right(root)  // So the new code is measured in the root's own unit.
   @leaves[shelf_of(code)].push(Leaf { link, earlier, company: proof_only(company), rank })
 }
 
