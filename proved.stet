@@ -11,7 +11,6 @@ pub fn there_and_back(image: Image, amount: Amount, to: Str) -> ProofOnly<Bool> 
   there = (image.translate(amount, to) catch Unknown(_) { none }) else return proof_only(true)
   back = (image.translate(there, to: amount.company) catch Unknown(_) { none })
     else return proof_only(false)
-  prove back.company == amount.company and back.code == amount.code
   proof_only(
     back.company == amount.company
       and back.code == amount.code

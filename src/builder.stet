@@ -93,9 +93,6 @@ pub fn Builder.add(edit self, left: Amount, right: Amount) fails Rejection {
       }
 
       if @ledger.rivals(a.root, b.root) is some((first, second)) {
-        prove @ledger.key_of(first) is some(x)
-          and @ledger.key_of(second) is some(y)
-          and @are_across(x, y, left, right)
         fail two_codes(
           @ledger.company_name(first),
           @ledger.code_of(first),
@@ -113,12 +110,10 @@ pub fn Builder.add(edit self, left: Amount, right: Amount) fails Rejection {
         keeps_ratios(was, self, a.root, b.root, Scale.one().over(units))
       }
 
-      prove @implies_all_of(was)
       ends = (a.code, b.code)
     }
     (some(a), none) => {
       if @ledger.rival(right_side.company, a.root) is some(first) {
-        prove @ledger.key_of(first) is some(x) and @are_across(x, right.key(), left, right)
         fail two_codes(
           right.company,
           @ledger.code_of(first),
@@ -134,7 +129,6 @@ pub fn Builder.add(edit self, left: Amount, right: Amount) fails Rejection {
     }
     (none, some(b)) => {
       if @ledger.rival(left_side.company, b.root) is some(second) {
-        prove @ledger.key_of(second) is some(y) and @are_across(left.key(), y, left, right)
         fail two_codes(
           left.company,
           left.code,
@@ -163,7 +157,6 @@ pub fn Builder.add(edit self, left: Amount, right: Amount) fails Rejection {
     }
   }
 
-  prove @implies_all_of(was)
   @ledger.note(ends, left, right)
 }
 

@@ -234,7 +234,6 @@ fn CodeTable.grow(edit self) {
   size = @home_count + min(@home_count, @search_limit)
   earlier = replace(edit @slots, List.filled(size, free))
   for at, slot in earlier {
-    invariant identical(@added, old @added)
     invariant every other in earlier[..at] { other.hash == 0 or @can_find(other.entry.code) }
     invariant every code: CodeId {
       if (old self).is_crowded_out(code) { @can_find(code) }

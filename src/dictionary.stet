@@ -156,11 +156,6 @@ pub fn Dictionary.check(self) fails Damaged {
         stem == previous_stem + 1 and @code_at(number - 1) < @code_at(number)
       }
 
-    proof less_past(
-      @stems[stem].bytes + previous_tail,
-      @stems[stem].bytes + tail,
-      @stems[stem].size,
-    )
     if not is_in_order { fail :malformed("a dictionary is out of order") }
     (previous_stem, previous_tail) = (stem, tail)
   }
@@ -226,14 +221,8 @@ pub fn Dictionary.map<R: Owned>(self, f: pure fn([u8]) -> R) -> List<R> {
   var code = List<u8>(), last_stem = -1, results = List<R>()
   results.reserve(@count)
   for number in 0..Int(@count) {
-    invariant results.size == number
     invariant last_stem == -1
       or (0 <= last_stem < @stems.size and @stems[last_stem].bytes.is_prefix_of(code))
-    invariant if @is_sound() {
-      every done, each in results {
-        @code(done).size <= Size.max_items() and identical(each, f(@code(done)))
-      }
-    }
 
     Parts { stem, tail } = @parts(number)
     position = @head(number).0

@@ -255,7 +255,6 @@ pub inline fn Forest.join(edit self, child: GroupId, root: GroupId, size: Ratio)
     }
   }
 
-  proof scale.times_one(size.value())
   spec under = Standing { root, unit: size.value(), earlier_codes: @count_of(root) }
   link = Link { parent: root, edge: @next_edge() }
   item = copy @item(child)
@@ -269,9 +268,7 @@ pub inline fn Forest.join(edit self, child: GroupId, root: GroupId, size: Ratio)
   prove (old self).stands_right(child), (old self).stands_right(root)
   prove @stands_right(child)
   prove every group in 0..@groups.size { @stands_right(group) } by {
-    prove (old self).stands_right(group)
     if (old @groups)[group] is :joined(up, unit) {
-      prove @ratios.value_of(unit) == (old @ratios).value_of(unit)
       scale.regroup(@ratios.value_of(unit), (old self).standing(up.parent).unit, size.value())
     }
   }
@@ -295,13 +292,10 @@ pub inline fn Forest.join(edit self, child: GroupId, root: GroupId, size: Ratio)
     if @has(code) { @is_listed(code) }
   } by {
     prove (old self).is_listed(code)
-    cases code == item.first, (old self).root_of(code) == child
   }
 
   prove every code: CodeId {
     if @has(code) { @is_marked(code) }
-  } by {
-    prove (old self).is_marked(code)
   }
 }
 

@@ -152,7 +152,6 @@ pub fn Index.is_right(self, codes: Dictionary, first: Size, shortcuts: Shortcuts
   claim if result and can_index(codes, shortcuts, @width) { @is_sound(codes, first, shortcuts) }
 
   var expected = List.filled(byte_size(codes.count), u8(0))
-  proof zeros_are_blank(expected)
   fill(edit expected, codes, first, shortcuts, @width)
   @slots == expected
 }
@@ -194,7 +193,6 @@ pub inline fn Index.guess(self, search: Search) -> Hit? {
     invariant is_slot(at, @slots.size)
 
     slot = @slots.load_le64(at)
-    prove slot == slot_at(@slots, at)
     if slot == 0 { break }
     if matches(slot, search.hash) { return hit_in(slot, @width) }
     at = after(at, @slots.size)

@@ -248,13 +248,9 @@ pub inline fn Ledger.join(edit self, left: GroupId, right: GroupId, units: Ratio
   }
 
   proof members_are_listed(self)
-  prove @forest.share_no_company_from(0, child, root)
   if @forest.companies(child) & shared_bit != 0 { @move_later_codes(child, root) }
   prove @has_later_codes_for(child, root)
   @forest.join(child, root, size)
-  prove @has_right_later_codes()
-  prove @has_right_members()
-  prove @has_right_ids()
   prove every code: Code {
     if (old self).get(code) is some(was) and was.item == child {
       @get(code) == Listing { item: root, size: was.size.times(size.value()) }

@@ -54,7 +54,6 @@ pub inline fn Table.get(self, index: Int) -> Int {
   claim never panics
   claim result == @at(index)
 
-  prove index * @width < @count * @width
   number_at(@words, index * @width, @width)
 }
 

@@ -77,7 +77,6 @@ proof fn cancel_across(a: Int, b: Int, c: Int, d: Int, first: Int, second: Int) 
     == Scale.of(a * c, b * d)
 
   scale.multiply(a * first, b * second, c * second, d * first)
-  scale.compare((a * first) * (c * second), (b * second) * (d * first), a * c, b * d)
 }
 
 // Returns quantity × by ÷ over.
@@ -99,8 +98,6 @@ pub fn scaled(quantity: Fraction, by: Fraction, over: Fraction) -> Fraction {
 proof fn fraction_has_value(fraction: Fraction, top: Int, bottom: Int) {
   require top > 0, bottom > 0, fraction.has_value(top, bottom)
   claim fraction.top() > 0, fraction.value() == Scale.of(top, bottom)
-
-  scale.compare(fraction.top(), fraction.bottom(), top, bottom)
 }
 
 pub inline fn Ratio.over(self, other: Ratio) -> Ratio {

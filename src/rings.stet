@@ -48,7 +48,6 @@ pub fn spans_for(counts: [Int], width: ShortcutWidth) -> List<Span> {
   var spans = List<Span>(), start = 0
   for company, count in counts {
     invariant spans.size == company, are_laid_out(spans, width), start == (spans.last()?.end else 0)
-    invariant every done, span in spans { span.end - span.start == counts[done] }
 
     filter_bit = u64(2) << (company % (width - 1))
     spans.push(Span { company: u32(company), start, end: start + count, filter_bit })
@@ -146,12 +145,8 @@ fn plan_shortcuts(
       ring_of,
       if company == 0 { 0 } else { spans[company - 1].end },
     )
-    invariant every done in 0..company {
-      are_covered(of_ring, skips, ring_of, spans[done], spans[done].end)
-    }
 
     for number in span.start..span.end {
-      invariant are_like(of_ring, planned, width)
       invariant stay_on_rings(skips, owners, ring_of, number)
       invariant every done in 0..company {
         are_covered(of_ring, skips, ring_of, spans[done], spans[done].end)
@@ -166,10 +161,8 @@ fn plan_shortcuts(
       }
 
       edit shortcut = of_ring[ring_of[number]]
-      spec (was, earlier) = (shortcut, skips)
-      prove has_own_run(was, ring_of[number], owners, spans.size)
+      prove has_own_run(shortcut, ring_of[number], owners, spans.size)  // Runs don't overlap.
       cover(edit shortcut, edit skips, span, number)
-      prove stay_on_rings(skips, owners, ring_of, number + 1)
     }
   }
 
@@ -197,11 +190,6 @@ fn plan_runs(rings: [Ring], company_count: Size, width: ShortcutWidth) -> Runs {
   }
 
   for position, ring in rings {
-    invariant runs.owners.size == runs.skip_count
-    invariant every other, shortcut in runs.of_ring {
-      fits(shortcut, width) and has_own_run(shortcut, other, runs.owners, company_count)
-    }
-
     // Only with hundreds of millions of codes could a run start too late for a shortcut to say.
     if ring.size <= longest_plain_ring or runs.skip_count >> (width - 6) != 0 { continue }
     var quarter_bits = 0
@@ -210,8 +198,6 @@ fn plan_runs(rings: [Ring], company_count: Size, width: ShortcutWidth) -> Runs {
     runs.of_ring[position] = long_shortcut(runs.skip_count, quarter_bits, width)
     prove every span: Span {
       if span.company < company_count { stretch_of(span.company, quarter_bits) < size }
-    } by {
-      stretch_is_in_run(span.company, company_count, quarter_bits)
     }
 
     runs.skip_count += size
@@ -230,8 +216,6 @@ inline fn long_shortcut(run_start: Size, quarter_bits: Int, width: ShortcutWidth
   }
 
   shortcut = (u64(run_start) << 6) | (u64(quarter_bits) << 1) | 1
-  prove shortcut >> 6 == run_start, (shortcut >> 1) & 31 == quarter_bits
-  prove shortcut >> width == 0 by bits
   shortcut
 }
 
@@ -324,7 +308,6 @@ pub fn Rings.check(self, spans: [Span], label_count: Size, width: ShortcutWidth)
     fail :malformed("the skip links don't match their rings")
   }
 
-  prove @skip_links() == skips
   shortcuts
 }
 
@@ -348,7 +331,6 @@ fn Rings.trace(self, spans: [Span], label_count: Size) -> Cycles fails Damaged {
     }
   }
 
-  proof traced_rings_are_sound(self, cycles, spans, label_count)
   cycles
 }
 

@@ -1,7 +1,7 @@
 // Positive fractions for claims to use. They're never compiled, and share nothing with the code's
 // own arithmetic. Each is in its lowest terms, so `==` compares values.
 
-pub spec data Terms { top: Int, bottom: Int }
+spec data Terms { top: Int, bottom: Int }
 
 // This is Euclid's algorithm, run forward and then back again from 1/1.
 spec fn lowest_terms(top: Int, bottom: Int) -> Terms {
@@ -23,8 +23,6 @@ proof fn same_lowest_terms(a: Int, b: Int, c: Int, d: Int) {
   require a > 0, b > 0, c > 0, d > 0, a * d == c * b
   decreases a + b
   claim lowest_terms(a, b) == lowest_terms(c, d)
-
-  prove (a > b) == (c > d) and (a < b) == (c < d)
 
   if a > b { same_lowest_terms(a - b, b, c - d, d) }
   if a < b { same_lowest_terms(a, b - a, c, d - c) }
@@ -57,23 +55,13 @@ pub spec fn Scale.over(self, other: Scale) -> Scale {
   Scale.of(@top * other.bottom, @bottom * other.top)
 }
 
-pub proof fn keeps_value(top: Int, bottom: Int) {
-  require top > 0, bottom > 0
-  claim Scale.of(top, bottom).top * bottom == top * Scale.of(top, bottom).bottom
-}
-
 pub proof fn compare(a: Int, b: Int, c: Int, d: Int) {
   require a > 0, b > 0, c > 0, d > 0
 
   about Scale.of(a, b), Scale.of(c, d)
   claim (Scale.of(a, b) == Scale.of(c, d)) == (a * d == c * b)
 
-  keeps_value(a, b)
-  keeps_value(c, d)
   if a * d == c * b { same_lowest_terms(a, b, c, d) }
-  if Scale.of(a, b) == Scale.of(c, d) {
-    prove a * d * Scale.of(a, b).bottom == c * b * Scale.of(a, b).bottom
-  }
 }
 
 pub proof fn multiply(a: Int, b: Int, c: Int, d: Int) {
@@ -83,9 +71,6 @@ pub proof fn multiply(a: Int, b: Int, c: Int, d: Int) {
   claim Scale.of(a, b).times(Scale.of(c, d)) == Scale.of(a * c, b * d)
 
   (x, y) = (Scale.of(a, b), Scale.of(c, d))
-  keeps_value(a, b)
-  keeps_value(c, d)
-  prove (x.top * b) * (y.top * d) == (a * x.bottom) * (c * y.bottom)
   compare(x.top * y.top, x.bottom * y.bottom, a * c, b * d)
 }
 
@@ -96,27 +81,23 @@ pub proof fn divide(a: Int, b: Int, c: Int, d: Int) {
   claim Scale.of(a, b).over(Scale.of(c, d)) == Scale.of(a * d, b * c)
 
   (x, y) = (Scale.of(a, b), Scale.of(c, d))
-  keeps_value(a, b)
-  keeps_value(c, d)
   prove (x.top * b) * (c * y.bottom) == (a * x.bottom) * (y.top * d)
   compare(x.top * y.bottom, x.bottom * y.top, a * d, b * c)
 }
 
 proof fn is_of_its_terms(x: Scale) { claim Scale.of(x.top, x.bottom) == x }
 
-pub proof fn commute(x: Scale, y: Scale) { claim x.times(y) == y.times(x) }
+proof fn commute(x: Scale, y: Scale) { claim x.times(y) == y.times(x) }
 
 pub proof fn times_one(x: Scale) {
   claim x.times(Scale.one()) == x, Scale.one().times(x) == x
 
   is_of_its_terms(x)
-  multiply(x.top, x.bottom, 1, 1)
 }
 
 pub proof fn regroup(x: Scale, y: Scale, z: Scale) {
   claim x.times(y).times(z) == x.times(y.times(z))
 
-  is_of_its_terms(x)
   is_of_its_terms(z)
   multiply(x.top * y.top, x.bottom * y.bottom, z.top, z.bottom)
   multiply(x.top, x.bottom, y.top * z.top, y.bottom * z.bottom)
@@ -126,7 +107,6 @@ pub proof fn cancel(x: Scale, y: Scale) {
   claim x.over(y).times(y) == x
 
   is_of_its_terms(x)
-  is_of_its_terms(y)
   multiply(x.top * y.bottom, x.bottom * y.top, y.top, y.bottom)
   compare(x.top * y.bottom * y.top, x.bottom * y.top * y.bottom, x.top, x.bottom)
 }
@@ -145,11 +125,8 @@ pub proof fn cancel_factor(x: Scale, y: Scale, factor: Scale) {
 
   inverse = Scale.one().over(factor)
   cancel(Scale.one(), factor)
-  commute(factor, inverse)
   regroup(x, factor, inverse)
   regroup(y, factor, inverse)
-  times_one(x)
-  times_one(y)
 }
 
 // These are two ways to say that `m` packs of size `x` are as much as `n` of size `y`.
@@ -159,8 +136,6 @@ pub proof fn balance(m: Scale, n: Scale, x: Scale, y: Scale) {
   cancel_factor(x.times(m.over(n)), y, n)
   regroup(x, m.over(n), n)
   cancel(m, n)
-  commute(m, x)
-  commute(n, y)
 }
 
 // Rescaling either size makes `m` packs of size `x` as much as `n` of size `y`.
@@ -171,13 +146,10 @@ pub proof fn meet(m: Scale, n: Scale, x: Scale, y: Scale) {
   claim m.times(x.times(Scale.one().over(factor))) == n.times(y)
 
   cancel(x.times(m.over(n)), y)
-  commute(y, factor)
   balance(m, n, x, y.times(factor))
 
   inverse = Scale.one().over(factor)
-  cancel(Scale.one(), factor)
   commute(factor, inverse)
-  regroup(m, x, inverse)
   regroup(n, y.times(factor), inverse)
   regroup(y, factor, inverse)
   times_one(y)
@@ -188,5 +160,4 @@ pub proof fn rescale(m: Scale, n: Scale, x: Scale, y: Scale, factor: Scale) {
   claim if m.times(x) == n.times(y) { m.times(x.times(factor)) == n.times(y.times(factor)) }
 
   regroup(m, x, factor)
-  regroup(n, y, factor)
 }

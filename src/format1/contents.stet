@@ -37,8 +37,6 @@ fn read_companies(edit input: Cursor) -> (Map<Text, Company>, List<Span>) {
 
   var companies = Map<Text, Company>(), spans = List<Span>()
   for _ in 0..input.varint_size() {
-    invariant are_listed(companies, spans)
-
     name = input.length_prefixed().utf8() else fail Damaged.malformed("a name isn't UTF-8")
     if companies.has(name) { fail Damaged.malformed("two companies have one name") }
     codes = Dictionary.read(edit input)

@@ -69,9 +69,6 @@ pub fn Dictionary.read(edit input: Cursor) -> Dictionary {
   dictionary = Dictionary { count, prefix, keys, starts, entries }
   decoded = dictionary.check_entries()
   checked = Dictionary { ..dictionary, decoded }
-  prove every number in 0..count { checked.is_decoded(decoded, number) } by {
-    prove dictionary.is_decoded(decoded, number)
-  }
 
   checked
 }
@@ -97,7 +94,6 @@ fn Dictionary.check_entries(self) -> ProofOnly<List<Decoded>> fails Damaged {
       tail: previous.tail[..entry.kept] + entry.added,
     }
 
-    prove code == @prefix + this.tail
     prove @comes_next(previous, this, number)
     decoded = proof_only(decoded + [this])
     at = entry.end
@@ -136,17 +132,10 @@ inline fn advance(edit code: List<u8>, kept: Size, added: [u8], is_first: Bool) 
   // The whole characters that a code keeps were checked with the code before.
   var checked = if is_first { 0 } else { kept }
   while 0 < checked < code.size and 0x80 <= code[checked] < 0xc0 { checked -= 1 }
-  proof if checked > 0 {
-    utf8_rest(code)
-    utf8_part(code, 0, checked)
-  }
-
-  prove is_utf8(code[..checked])
 
   code.truncate(kept)
   code.extend(added)
   if code[checked..].utf8() is none { fail :malformed("a code isn't UTF-8") }
-  prove code == (old code)[..checked] + code[checked..]
   proof utf8_join((old code)[..checked], code[checked..])
 }
 
@@ -167,12 +156,7 @@ pub fn Dictionary.find(self, code: Str) -> Int? {
   claim terminates
   claim result == @number_of(code)
 
-  prove if @number_of(code) is some(number) {
-    @prefix.is_prefix_of(code) and code.bytes[@prefix.size..] == @tail(number)
-  }
-
   tail = try code.bytes.strip_prefix(@prefix)
-  prove code.bytes == @prefix + tail
   proof is_in_order(self)
   @find_in_block(try @block_for(tail), tail)
 }
@@ -196,8 +180,6 @@ inline fn Dictionary.find_in_block(self, block: Int, tail: [u8]) -> Int? {
     } else {
       is_less_at(@tail(number - 1), tail, matched)
     }
-
-    invariant every passed in 0..number { @tail(passed) != tail }
 
     entry = @entry(at, proof_only(number))
     proof compare_entry(before(@decoded, number).tail, entry.kept, entry.added, tail, matched)

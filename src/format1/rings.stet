@@ -108,7 +108,6 @@ inline fn Rings.hand_on(self, edit lowest: [u32], number: Int, span: Span) fails
   }
 
   next = @follow(link)
-  prove next == @next(number)
   if next >= span.end {
     if lowest[next] != next { fail :malformed("two links lead to one code") }
     lowest[next] = lowest[number]
@@ -124,8 +123,6 @@ fn Rings.check_skips(self, lowest: [u32]) {
   }
 
   for skip in 0..Int(@skips.count) {
-    invariant every done in 0..skip { @is_sound_skip(lowest, done) }
-
     code = @skip_target(skip)
     is_sound = code < lowest.size
       and if @starts_run(skip) {
@@ -175,7 +172,7 @@ pub fn Rings.find(self, start: Int, goal: Span) -> Int? {
 
   var here = start
   while not goal.has(here) {
-    invariant @is_found(here, start, goal)
+    invariant @is_found(here, start, goal)  // The walk stays on its ring.
     decreases (Int(here >= goal.end), @cells.count - here)
 
     here = try @step(here, goal)

@@ -44,7 +44,5 @@ proof fn is_sound_alone(builder: Builder, left: Amount, right: Amount) {
     builder.implies(left, right) == (left.quantity.value() == right.quantity.value())
   }
 
-  prove builder.are_across(left.key(), right.key(), left, right)
-
   scale.cancel_factor(left.quantity.value(), right.quantity.value(), builder.size_of(left.key()))
 }

@@ -64,8 +64,5 @@ proof fn rises(codes: Dictionary, end: Int) {
   if end > 1 {
     rises(codes, end - 1)
     prove codes.follows(end - 1)
-    prove every a in 0..end - 1 { codes.code(a).less(codes.code(end - 1)) } by {
-      less_order(codes.code(a), codes.code(end - 1), codes.code(end - 2))
-    }
   }
 }

@@ -75,8 +75,3 @@ spec fn has_whole_slots(size: Int) -> Bool { size > 0 and size % slot_size == 0 
 spec fn is_blank(slots: [u8]) -> Bool {
   has_whole_slots(slots.size) and every at: Int { slot_at(slots, at) == 0 }
 }
-
-proof fn zeros_are_blank(slots: [u8]) {
-  require has_whole_slots(slots.size), every byte in slots { byte == 0 }
-  claim is_blank(slots)
-}

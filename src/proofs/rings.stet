@@ -53,23 +53,6 @@ spec fn Rings.is_traced(self, cycles: Cycles, end: Int, label_count: Int) -> Boo
     }
 }
 
-proof fn traced_rings_are_sound(rings: Rings, cycles: Cycles, spans: [Span], label_count: Int) {
-  require rings.is_traced(cycles, rings.cells.count, label_count)
-  require every span in spans {
-    span.end <= rings.cells.count and rings.all_leave(span, span.end)
-  }
-
-  claim rings.are_sound(cycles.ring_of, spans, label_count)
-
-  prove every span in spans { span.has_no_ring_twice(cycles.ring_of) } by {
-    prove every a in span.start..span.end {
-      every b in a + 1..span.end { cycles.ring_of[a] != cycles.ring_of[b] }
-    } by {
-      prove rings.links_right(cycles.ring_of, a), rings.leaves(span, a)
-    }
-  }
-}
-
 spec fn stretch_of(company: u32, quarter_bits: Int) -> Int {
   opaque
 
@@ -91,13 +74,6 @@ spec fn bit_of(shortcut: u64, span: Span) -> Int {
   claim 0 < result < 16
 
   1 << (quarter_of(shortcut, span) & 3)
-}
-
-proof fn stretch_is_in_run(company: u32, company_count: Size, quarter_bits: Int) {
-  require 0 <= quarter_bits < 32, company < company_count
-  claim stretch_of(company, quarter_bits) < company_count.ceil_div(4 << quarter_bits)
-
-  cases quarter_bits
 }
 
 spec fn has_own_run(shortcut: u64, ring: Int, owners: [Int], company_count: Int) -> Bool {

@@ -93,17 +93,12 @@ proof fn compare_rest(a: [u8], b: [u8], matched: Int, common: Int) {
   claim if at == a.size and at == b.size { a == b }
   claim if at < b.size and (at == a.size or a[at] < b[at]) { is_less_at(a, b, at) }
   claim if at < a.size and (at == b.size or b[at] < a[at]) { is_less_at(b, a, at) }
-
-  prove every n in matched..at { a[n] == b[n] } by {
-    prove a[matched..][n - matched] == b[matched..][n - matched]
-  }
-
-  prove a[..at] == b[..at]
 }
 
 proof fn keys_are_in_order(a: [u8], b: [u8]) {
   claim if key_of(a) != key_of(b) { a.less(b) == (key_of(a) < key_of(b)) }
 
+  // Either may have the lower key.
   if key_of(a) < key_of(b) { has_lower_key(a, b) }
   if key_of(b) < key_of(a) { has_lower_key(b, a) }
 }
@@ -116,7 +111,6 @@ proof fn has_lower_key(a: [u8], b: [u8]) {
   key_has_bytes(b)
   at = first_difference(key_of(a), key_of(b))
   prove every n in 0..at { (a.get(n) else 0) == (b.get(n) else 0) }
-  prove (a.get(at) else 0) < (b.get(at) else 0)
   prove is_less_at(a, b, min(at, a.size))
 }
 
@@ -126,12 +120,6 @@ spec fn key_byte(key: u64, at: Int) -> u8 {
 
 proof fn key_has_bytes(tail: [u8]) {
   claim every at in 0..key_size { key_byte(key_of(tail), at) == (tail.get(at) else 0) }
-
-  swaps_bytes(tail.first_items(key_size).load_le64_padded())
-}
-
-proof fn swaps_bytes(word: u64) {
-  claim every at in 0..8 { key_byte(word.swap_bytes(), at) == u8.wrap(word >> (8 * at)) } by bits
 }
 
 spec fn first_difference(a: u64, b: u64) -> Int {
@@ -161,7 +149,6 @@ proof fn rises(codes: Dictionary, end: Int) {
 
   if end > 1 {
     rises(codes, end - 1)
-    prove codes.is_decoded(codes.decoded, end - 1)
     prove (end - 1) % block_size == 0
       or is_less_at(codes.tail(end - 2), codes.tail(end - 1), codes.decoded[end - 1].kept)
     prove every a in 0..end - 1 { codes.tail(a).less(codes.tail(end - 1)) } by {

@@ -75,12 +75,4 @@ proof fn no_ring_stays(rings: Rings, lowest: [u32], spans: [Span]) {
   }
 
   claim every span in spans { span.has_no_ring_twice(lowest) }
-
-  prove every span in spans { span.has_no_ring_twice(lowest) } by {
-    prove every a in span.start..span.end {
-      every b in a + 1..span.end { lowest[a] != lowest[b] }
-    } by {
-      prove rings.links_right(lowest, a), rings.leaves(span, a)
-    }
-  }
 }
