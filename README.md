@@ -68,17 +68,27 @@ Adding and translating run on the caller's core, and mostly wait for memory. Bui
 bench/main.stet has longer rings and any number of items. A query there takes 0.2 µs among 96,000 codes, 0.6 µs among a million and 1 µs among ten million. bench/unusual.stet times other shapes, such as thousands of companies. Building and opening cost a few microseconds even for a handful of codes.
 
 ## What's proved
-These hold for every call that returns.
-- Converting a quantity from one pack size to another is exact, and converting it back gives the same value (proved.stet). Finding the right code and pack sizes is only tested, and so is the builder's arithmetic on ratios.
-- A rejected statement leaves the builder exactly as it was.
-- No statement is accepted with a quantity of zero or less.
-- If a walk round a ring finds a code, its number is in the range that was asked for. That it's on the same ring is only tested.
-- A number that's packed into a pair of words reads back the same, and leaves the bits below it alone. Placing it in a whole table is only tested.
+The builder's verdicts and an image's queries are proved. The step between them isn't: that `build` writes what the builder knows, as an image that opens, is only tested.
+
+**The builder** (src/builder.stet), for every call that returns or is rejected:
+- No company ever has two codes for one item.
+- A statement is accepted exactly when its quantities are positive, it gives no company a second code, and it agrees with any ratio that's already implied. The one exception is a builder that's full, and its count of codes is only tested.
+- An accepted statement holds from then on, with no rounding, so no two of them disagree. It links its two items, and nothing else.
+- A rejected statement leaves the builder exactly as it was. The two codes or the ratio that the rejection gives are right. Its chains are only tested.
+- When a ring's pack sizes are put in a common unit and labeled, they keep their proportions (src/numbering.stet). Gathering them, merging the labels and writing them are only tested.
+
+**Any image that opens,** in either format and whoever wrote it (src/image.stet and proved.stet):
+- Whatever can be translated can be translated back, to the same code and a quantity of the same value. That the two are also `==` rests on fractions being in their lowest terms, which is only tested.
+- A query fails just when the image lacks the code or a company. Otherwise it returns the other company's one code on the same ring, or none if there's none, and converts the quantity exactly by those two codes' pack sizes. So no index or skip link can hide a code, or lead to a wrong one. That the bytes are decoded as the layout says is only tested.
+- No query hangs or crashes, as long as memory lasts. The proof leaves out two things in the big integers: the check on their division that's described below, and running out of stack. It doesn't say how long a query takes.
+
+A number that's packed into a pair of words is also proved to read back the same, and to leave the bits below it alone. Placing it in a whole table is only tested.
 
 ## What's only tested or checked
-- tests/model.tests compares the package with a plain version of the spec. That covers which statements are accepted, that each rejection's chain shows a real conflict, each translation and its way back, and that the order of statements leaves no trace in an image.
+- tests/model.tests compares the package with a plain version of the spec. That covers each translation from a built image, that each rejection's chain shows a real conflict, and that the order of statements leaves no trace in an image.
 - tests/same_as_plain.tests expects the very same rejections, chains and translations as from the first, plain builder and its images of format 1. It has up to 200 companies, and ratios beyond 64 bits.
-- On sample images of both formats, every cut and every flipped bit is refused. If the checksum is put right after a flip, the image is still refused, or else its translations all go there and back.
-- Tests also cover the length of a walk, codes whose hashes collide, that fractions are in their lowest terms, the trading house at its full size, and installing the package in another program.
-- `Image.open` checks at run time that the dictionaries are in order, that each ring closes with at most one code from each company, and that skip links stay on their rings. It also makes each hash index afresh, and compares it with the one in the image. That this rules out a panic or an endless walk isn't proved.
-- Each time that a fraction beyond 64 bits is reduced, the division is checked to be exact.
+- tests/saved_images.tests opens images that earlier versions saved, in both formats, and checks every answer. They have codes of every size up to 300 bytes, codes whose hashes collide, rings of up to 130 codes and huge ratios. Never save them again to make a test pass.
+- That `Image.open` refuses damage, and doesn't itself crash or hang, is only tested. tests/refusals.tests and the rings' own tests have a case for each reason that it gives. On sample images, every cut and every flipped bit is refused. tests/forged.tests makes odd and damaged images whose indexes and checksums are right.
+- Tests also cover the length of a walk, that `add` and `build` don't crash, the trading house at its full size, and installing the package in another program.
+- `Image.open` checks at run time that the dictionaries are in order, and that each ring closes with at most one code from each company. It makes the skip links and indexes of format 2 afresh, and compares them with the image's. It's proved that these checks are enough for all that's said of queries above.
+- Each time that a fraction beyond 64 bits is reduced, the division is checked to be exact, since the library's big gcd is only tested. If it weren't exact, the call would panic.
