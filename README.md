@@ -1,7 +1,7 @@
 # crosswalk
 A Stet package that translates product codes and quantities among many companies. Tell it which codes mean the same item, and in what ratio. It builds one image, of about 23 bytes a code, that answers for every pair of companies.
 
-Add it to a project with `stet add PATH/TO/crosswalk house/crosswalk`.
+Add it to a project with `stet add PATH/TO/crosswalk house/crosswalk`. Your first `stet prove` or release then checks some of its proofs again, which takes about half a minute on four cores.
 
 ```stet
 import house/crosswalk { Amount, Builder, Image }

@@ -13,3 +13,6 @@ stet add "$package" house/crosswalk
 sed 's#^import crosswalk#import house/crosswalk#' "$package/demo/main.stet" > src/main.stet
 stet build --dev -o tmp/demo
 tmp/demo | grep "5 of Oslo's BOLT-BOX is 3/5 of Pune's 8841"
+
+# A user's proof checks the package's `proved require` lines again, and is stricter than our own.
+stet prove --time-limit none

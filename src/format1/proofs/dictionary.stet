@@ -96,6 +96,7 @@ proof fn compare_rest(a: [u8], b: [u8], matched: Int, common: Int) {
 }
 
 proof fn keys_are_in_order(a: [u8], b: [u8]) {
+  require a.size <= Size.max_items(), b.size <= Size.max_items()
   claim if key_of(a) != key_of(b) { a.less(b) == (key_of(a) < key_of(b)) }
 
   // Either may have the lower key.
@@ -104,7 +105,7 @@ proof fn keys_are_in_order(a: [u8], b: [u8]) {
 }
 
 proof fn has_lower_key(a: [u8], b: [u8]) {
-  require key_of(a) < key_of(b)
+  require a.size <= Size.max_items(), b.size <= Size.max_items(), key_of(a) < key_of(b)
   claim a.less(b)
 
   key_has_bytes(a)
@@ -119,6 +120,7 @@ spec fn key_byte(key: u64, at: Int) -> u8 {
 }
 
 proof fn key_has_bytes(tail: [u8]) {
+  require tail.size <= Size.max_items()
   claim every at in 0..key_size { key_byte(key_of(tail), at) == (tail.get(at) else 0) }
 }
 
