@@ -72,9 +72,9 @@ The builder's verdicts and an image's queries are proved. The step between them 
 
 **The builder** (src/builder.stet), for every call that returns or is rejected:
 - No company ever has two codes for one item.
-- A statement is accepted exactly when its quantities are positive, it gives no company a second code, and it agrees with any ratio that's already implied. The one exception is a builder that's full, and its count of codes is only tested.
-- An accepted statement holds from then on, with no rounding, so no two of them disagree. It links its two items, and nothing else.
-- A rejected statement leaves the builder exactly as it was. The two codes or the ratio that the rejection gives are right. Its chains are only tested.
+- A statement is accepted exactly when its quantities are positive, it gives no company a second code, it agrees with any ratio that's already implied, and it leaves no more than 2^31 codes.
+- An accepted statement holds from then on, with no rounding, so no two of them disagree. It adds its own codes and links their two items, and nothing else.
+- A rejected statement leaves the builder exactly as it was. The two codes or the ratio that the rejection gives are right, and a conflict is never reported as `:full`. Its chains are only tested.
 - When a ring's pack sizes are put in a common unit and labeled, they keep their proportions (src/numbering.stet). Gathering them, merging the labels and writing them are only tested.
 
 **Any image that opens,** in either format and whoever wrote it (src/image.stet and proved.stet):

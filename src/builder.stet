@@ -28,10 +28,12 @@ pub type Builder { ledger: Ledger = Ledger(), capacity: Size = max_codes }
   claim every pub method { @implies_all_of(old self) }
 
   claim every pub method { @capacity == old @capacity }
+  claim @code_count() <= @capacity
   claim @ledger.is_valid()
 
 pub fn Builder.new() -> Builder {
-  claim result.capacity == max_codes
+  claim result.capacity == 2_147_483_648  // README.md promises room for 2^31 codes.
+  claim result.code_count() == 0, every code: Code { not result.has(code) }
   claim every a: Code {
     every b: Code { result.links(a, b) == (a == b) }
   }
@@ -44,13 +46,10 @@ pub fn Builder.code_count(self) -> Size { @ledger.code_count() }
 // States that two amounts are the same goods. Companies and codes that are new are added.
 pub fn Builder.add(edit self, left: Amount, right: Amount) fails Rejection {
   spec was = old self
+  spec needed = was.code_count() + was.count_new(left.key(), right.key())
 
-  // A statement is accepted if it's sound and there's room, and only if it's sound.
-  claim if succeeds { was.is_sound(left, right) }
-  claim if was.is_sound(left, right) {
-    succeeds or (fails :full and was.code_count() + 2 > @capacity)
-  }
-
+  // A statement is accepted just when it's sound and there's room for its new codes.
+  claim succeeds == (was.is_sound(left, right) and needed <= @capacity)
   claim if succeeds { left.quantity.top() > 0 and right.quantity.top() > 0 }
 
   // One that's accepted holds from then on, and links its two items and nothing else.
@@ -66,11 +65,19 @@ pub fn Builder.add(edit self, left: Amount, right: Amount) fails Rejection {
     }
   }
 
+  // It adds its own codes and no others, and each is counted once.
+  claim if succeeds {
+    @code_count() == needed and every code: Code {
+      @has(code) == (was.has(code) or code == left.key() or code == right.key())
+    }
+  }
+
   // A rejection changes nothing, and gives a true reason. Its chains are only tested.
   claim if fails { identical(self, old self) }
   claim if fails :not_positive { left.quantity.top() <= 0 or right.quantity.top() <= 0 }
   claim if fails :two_codes(conflict) { was.would_link(conflict, left, right) }
   claim if fails :wrong_ratio(conflict) { was.corrects(conflict.implied, left, right) }
+  claim if fails :full { was.is_sound(left, right) }  // So this never hides a conflict.
 
   spec (of_left, of_right) = (left.quantity.value(), right.quantity.value())
 
@@ -224,6 +231,12 @@ pub fn Builder.build(self) -> List<u8> {
 }
 
 // The claims are written in terms of these definitions, which are never compiled.
+
+spec fn Builder.has(self, code: Code) -> Bool { @ledger.get(code) is not none }
+
+spec fn Builder.count_new(self, a: Code, b: Code) -> Int {
+  Int(not @has(a)) + Int(not @has(b) and b != a)
+}
 
 // Whether two codes are for the same item.
 spec fn Builder.links(self, a: Code, b: Code) -> Bool {

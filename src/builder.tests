@@ -80,6 +80,21 @@ test "a full builder takes no new code, but still joins old ones" {
   expect builder.offer("1 C:c = 1 A:a") is none
 }
 
+test "a builder's last place can be taken from either side, and no more" {
+  var builder = Builder { capacity: 3 }
+  expect builder.offer("1 A:a = 1 B:b") is none
+  expect builder.offer(each("1 A:a = 1 C:c", "1 C:c = 1 A:a")) is none
+  expect builder.offer(each("1 A:a = 1 D:d", "1 D:d = 1 A:a")) == :full
+  expect builder.code_count() == 3
+}
+
+test "a full builder still rejects a conflict with its chain" {
+  var builder = Builder { capacity: 2 }
+  expect builder.offer("1 A:a = 1 B:b") is none
+  rejection = builder.offer(each("1 A:a = 1 B:new", "1 B:new = 1 A:a", "1 A:a = 2 B:b"))
+  expect rejection?.chain() == [parse("1 A:a = 1 B:b")]
+}
+
 test "a chain quotes quantities as they were given, on either side of what fits in an edge" {
   (left, right) = (each(1, 32_767, 32_768, 65_536), each(1, 32_767, 32_768, 65_536))
   line = "{left} A:a = {right} B:b"

@@ -26,7 +26,7 @@ pub type Ledger {
 }
 
 pub fn Ledger.new() -> Ledger {
-  claim result.is_valid(), every code: Code { result.get(code) is none }
+  claim result.is_valid(), every code: Code { result.get(code) is none }, result.code_count() == 0
 
   Ledger {}
 }
@@ -184,6 +184,7 @@ inline fn Ledger.is_smaller(self, root: GroupId, other: GroupId) -> Bool {
 pub inline fn Ledger.plant(edit self, amount: Amount, side: Side) -> (CodeId, GroupId) {
   proved require @is_valid(), @is_side_of(side, amount.key()), side.place is none
   claim @is_valid(), @has_gained(old self, amount.key(), result.1, Scale.one())
+  claim @code_count() == (old self).code_count() + 1
   claim every code: Code { not (old self).is_in(code, result.1) }
   claim every other: Text {
     other == amount.company or @companies.position_of(other) == (old @companies).position_of(other)
@@ -205,6 +206,7 @@ pub inline fn Ledger.attach(
   proved require @is_valid(), @is_side_of(side, amount.key()), side.place is none
   proved require @lacks(root, amount.company)
   claim @is_valid(), @has_gained(old self, amount.key(), root, size.value())
+  claim @code_count() == (old self).code_count() + 1
 
   stored = @forest.store(size)
   (code, company) = @enter(amount, side, root, stored)
@@ -223,7 +225,7 @@ inline fn Ledger.enter(
 ) -> (CodeId, u32) {
   proved require side.hash == hash_for(amount.key()),
     side.company == @companies.position_of(amount.company)
-  claim identical(@forest, old @forest)
+  claim identical(@forest, old @forest), @code_count() == (old self).code_count() + 1
   claim @has_entered(old self, amount.key(), result.0, result.1, root, size)
 
   company = side.company else @companies.add(amount.company)
@@ -237,7 +239,7 @@ inline fn Ledger.enter(
 // Joins two items that have no company in common. `units` is the right's unit in the left's.
 pub inline fn Ledger.join(edit self, left: GroupId, right: GroupId, units: Ratio) {
   proved require @is_valid(), @are_apart(left, right), left != right
-  claim @is_valid()
+  claim @is_valid(), @code_count() == (old self).code_count()
   claim @has_moved(old self, right, left, units.value())
     or @has_moved(old self, left, right, Scale.one().over(units.value()))
 
@@ -299,6 +301,7 @@ fn Ledger.move_later_codes(edit self, child: GroupId, root: GroupId) {
 pub inline fn Ledger.note(edit self, ends: (CodeId, CodeId), left: Amount, right: Amount) {
   proved require @is_valid()
   claim @is_valid(), every code: Code { @get(code) == (old self).get(code) }
+  claim @code_count() == (old self).code_count()
 
   @forest.add_edge(ends.0, left.quantity, ends.1, right.quantity)
 }
