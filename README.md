@@ -82,13 +82,15 @@ The builder's verdicts and an image's queries are proved. The step between them 
 - A query fails just when the image lacks the code or a company. Otherwise it returns the other company's one code on the same ring, or none if there's none, and converts the quantity exactly by those two codes' pack sizes. So no index or skip link can hide a code, or lead to a wrong one. That the bytes are decoded as the layout says is only tested.
 - No query hangs or crashes, as long as memory lasts. The proof leaves out two things in the big integers: the check on their division that's described below, and running out of stack. It doesn't say how long a query takes.
 
+**Opening any bytes:** checking the header and checksum, reading and checking a dictionary, reading the pack sizes and tracing the rings can't crash or hang, in either format. The same two things are left out. The rest of `Image.open` is only tested: numbering the companies and codes, and making format 2's skip links and indexes afresh.
+
 A number that's packed into a pair of words is also proved to read back the same, and to leave the bits below it alone. Placing it in a whole table is only tested.
 
 ## What's only tested or checked
 - tests/model.tests compares the package with a plain version of the spec. That covers each translation from a built image, that each rejection's chain shows a real conflict, and that the order of statements leaves no trace in an image.
 - tests/same_as_plain.tests expects the very same rejections, chains and translations as from the first, plain builder and its images of format 1. It has up to 200 companies, and ratios beyond 64 bits.
 - tests/saved_images.tests opens images that earlier versions saved, in both formats, and checks every answer. They have codes of every size up to 300 bytes, codes whose hashes collide, rings of up to 130 codes and huge ratios. Never save them again to make a test pass.
-- That `Image.open` refuses damage, and doesn't itself crash or hang, is only tested. tests/refusals.tests and the rings' own tests have a case for each reason that it gives. On sample images, every cut and every flipped bit is refused. tests/forged.tests makes odd and damaged images whose indexes and checksums are right.
+- That `Image.open` refuses damage is only tested. tests/refusals.tests and the rings' own tests have a case for each reason that it gives. On sample images, every cut and every flipped bit is refused. tests/forged.tests makes odd and damaged images whose indexes and checksums are right.
 - Tests also cover the length of a walk, that `add` and `build` don't crash, the trading house at its full size, and installing the package in another program.
 - `Image.open` checks at run time that the dictionaries are in order, and that each ring closes with at most one code from each company. It makes the skip links and indexes of format 2 afresh, and compares them with the image's. It's proved that these checks are enough for all that's said of queries above.
 - Each time that a fraction beyond 64 bits is reduced, the division is checked to be exact, since the library's big gcd is only tested. If it weren't exact, the call would panic.

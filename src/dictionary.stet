@@ -117,6 +117,9 @@ fn split_into_runs(sizes: [Int], shared: [Int], tail_width: Int, budget: Int) ->
 
 // Reads the dictionary at a cursor. If it comes from outside, call `check` before anything else.
 pub fn Dictionary.read(edit input: Cursor) -> Dictionary {
+  claim never panics
+  claim terminates
+
   count = input.le32()
   tail_width = input.varint_size()
   var stems = List<Str>()
@@ -135,6 +138,8 @@ pub fn Dictionary.read(edit input: Cursor) -> Dictionary {
 // Checks all that a lookup relies on.
 pub fn Dictionary.check(self) fails Damaged {
   claim if succeeds { @is_sound() }
+  claim never panics
+  claim terminates
 
   var previous_stem = 0, previous_tail: [u8] = []
   for number in 0..Int(@count) {

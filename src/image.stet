@@ -38,6 +38,9 @@ pub fn Image.open(bytes: [u8]) -> Image fails Damaged {
 
 // Checks the header and the checksum, and returns all that comes before the checksum.
 fn unsealed(bytes: [u8]) -> [u8] fails Damaged {
+  claim never panics
+  claim terminates
+
   if bytes.size < header_size + checksum_size or not bytes.starts_with(magic) { fail :not_an_image }
   if not 1 <= bytes[magic.size] <= version { fail :unknown_version(bytes[magic.size]) }
   body = bytes[..bytes.size - checksum_size]

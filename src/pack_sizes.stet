@@ -5,7 +5,7 @@ import big { Integer, Nat }
 import cursor { Cursor }
 import leb128
 import ./damage { Damaged }
-import ./fraction { Fraction }
+import ./fraction { Fraction, exact_quotient }
 
 pub fn write(edit image: List<u8>, pack_sizes: [Fraction]) {
   leb128.put(edit image, u64(pack_sizes.size))
@@ -19,6 +19,9 @@ pub fn read_all(edit input: Cursor) -> List<Fraction> {
   claim if succeeds {
     every size in result { size.top() > 0 }
   }
+
+  claim never panics except [exact_quotient, "deep recursion"]
+  claim terminates
 
   var pack_sizes = List<Fraction>()
   for _ in 0..input.varint_size() {

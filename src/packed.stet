@@ -43,6 +43,9 @@ pub inline fn Blank.put(self, edit image: [u8], index: Int, number: Int) {
 }
 
 pub fn Table.read(edit input: Cursor) -> Table {
+  claim never panics
+  claim terminates
+
   count = input.le32()
   width = Width.of(input.u8()) else fail Damaged.malformed("a table has an impossible width")
   Table { words: input.bytes(byte_size(count, width)), count, width }

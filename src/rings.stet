@@ -286,6 +286,9 @@ inline fn skip_position(shortcut: u64, span: Span) -> Int {
 
 // Reads the rings at a cursor. If they come from outside, call `check` before anything else.
 pub fn Rings.read(edit input: Cursor) -> Rings {
+  claim never panics
+  claim terminates
+
   cells = Table.read(edit input)
   Rings { cells, skips: Table.read(edit input), link_width: Int(cells.count).bit_width() }
 }
@@ -318,6 +321,8 @@ const unreached = u32.max_value()
 fn Rings.trace(self, spans: [Span], label_count: Size) -> Cycles fails Damaged {
   proved require are_consecutive(spans), @cells.count == (spans.last()?.end else 0)
   claim if succeeds { @are_sound(result.ring_of, spans, label_count) }
+  claim never panics
+  claim terminates
 
   var cycles = Cycles { rings: [], ring_of: List.filled(@cells.count, unreached) }
   for company, span in spans {
@@ -336,7 +341,7 @@ fn Rings.trace(self, spans: [Span], label_count: Size) -> Cycles fails Damaged {
 
 inline fn Rings.hand_on(self, edit cycles: Cycles, number: Int, span: Span, label_count: Size)
     fails Damaged {
-  proved require @is_traced(cycles, number, label_count), 0 <= number < span.end
+  proved require @is_traced(cycles, number, label_count), 0 <= number < span.end <= @cells.count
   claim if succeeds {
     @is_traced(cycles, number + 1, label_count) and @leaves(span, number)
   }

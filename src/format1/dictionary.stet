@@ -55,6 +55,8 @@ pub fn key_of(tail: [u8]) -> u64 { tail.first_items(key_size).load_le64_padded()
 // Reads the dictionary at a cursor, and checks all that a lookup relies on.
 pub fn Dictionary.read(edit input: Cursor) -> Dictionary {
   claim if succeeds { result.is_sound() }
+  claim never panics
+  claim terminates
 
   count = input.le32()
   block_count = Int(count).ceil_div(block_size)

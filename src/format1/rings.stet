@@ -47,6 +47,9 @@ pub fn Rings.read(edit input: Cursor, spans: [Span], label_count: Size) -> Rings
     every span in spans { span.has_no_ring_twice(result.lowest) }
   }
 
+  claim never panics
+  claim terminates
+
   skips = Table.read(edit input)
   cells = Table.read(edit input)
   if cells.count != (spans.last()?.end else 0) {

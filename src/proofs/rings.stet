@@ -44,7 +44,9 @@ spec fn Rings.is_traced(self, cycles: Cycles, end: Int, label_count: Int) -> Boo
       ring_of[number] != unreached and @label_of(number) < label_count
     })
     and (every number in 0..end { @links_right(ring_of, number) })
-    and (every position, ring in rings { ring.lowest < end and ring_of[ring.lowest] == position })
+    and (every position, ring in rings {
+      ring.size <= end and ring.lowest < end and ring_of[ring.lowest] == position
+    })
     and (every number, ring in ring_of {
       ring == unreached or (ring < rings.size and rings[ring].lowest <= number)
     })
