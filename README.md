@@ -79,7 +79,7 @@ The builder's verdicts and an image's queries are proved. The step between them 
 
 **Any image that opens,** in either format and whoever wrote it (src/image.stet and proved.stet):
 - Whatever can be translated can be translated back, to the same code and a quantity of the same value. That the two are also `==` rests on fractions being in their lowest terms, which is only tested.
-- A query fails just when the image lacks the code or a company. Otherwise it returns the other company's one code on the same ring, or none if there's none, and converts the quantity exactly by those two codes' pack sizes. So no index or skip link can hide a code, or lead to a wrong one. That the bytes are decoded as the layout says is only tested.
+- A query fails just when the image lacks the code or a company, and names one that it lacks. Otherwise it returns the other company's one code on the same ring, or none if there's none, and converts the quantity exactly by those two codes' pack sizes. So no index or skip link can hide a code, or lead to a wrong one. That the bytes are decoded as the layout says is only tested.
 - No query hangs or crashes, as long as memory lasts. The proof leaves out two things in the big integers: the check on their division that's described below, and running out of stack. It doesn't say how long a query takes.
 
 **Opening any bytes:** checking the header and checksum, reading and checking a dictionary, reading the pack sizes and tracing the rings can't crash or hang, in either format. The same two things are left out. The rest of `Image.open` is only tested: numbering the companies and codes, and making format 2's skip links and indexes afresh.

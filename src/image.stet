@@ -73,6 +73,11 @@ pub fn Image.translate(self, amount: Amount, to: Str) -> Amount? fails Unknown {
   // and exactly the same goods.
   claim succeeds == (@entry_for(amount.key()) is not none and @has_company(to))
   claim if succeeds { is_translation(result, amount, to, code => @entry_for(code)) }
+  claim if fails :company(name) {
+    not @has_company(name) and (name == amount.company or name == to)
+  }
+
+  claim if fails :code(code) { code == amount.code and @entry_for(amount.key()) is none }
 
   // No image that opens can crash or hang a query. The exceptions are in the big integers.
   claim never panics except [exact_quotient, "deep recursion"]

@@ -56,6 +56,11 @@ pub fn Contents.code_count(self) -> Size {
 pub fn Contents.translate(self, amount: Amount, to: Str) -> Amount? fails Unknown {
   claim succeeds == (@entry_for(amount.key()) is not none and @has_company(to))
   claim if succeeds { is_translation(result, amount, to, code => @entry_for(code)) }
+  claim if fails :company(name) {
+    not @has_company(name) and (name == amount.company or name == to)
+  }
+
+  claim if fails :code(code) { code == amount.code and @entry_for(amount.key()) is none }
   claim never panics except [exact_quotient, "deep recursion"]
   claim terminates
 
