@@ -110,3 +110,13 @@ test "a rejection with no chain is explained too" {
 
   expect "{rejection}" == reason and rejection.chain().is_empty()
 }
+
+// This runs out of time if each rejection searches the item.
+test "a second code is quickly rejected, however many companies sell the item" {
+  company_count = 100_000
+  var builder = Builder()
+  for n in 0..company_count { builder.add(Amount("hub", "old", 1), Amount("{n}", "x", 1)) }
+  for n in 0..company_count {
+    expect builder.offer("1 hub:new = 1 {n}:x")?.chain() == [parse("1 hub:old = 1 {n}:x")]
+  }
+}
