@@ -75,6 +75,7 @@ The builder's verdicts and an image's queries are proved. The step between them 
 - A statement is accepted exactly when its quantities are positive, it gives no company a second code, it agrees with any ratio that's already implied, and it leaves no more than 2^31 codes.
 - An accepted statement holds from then on, with no rounding, so no two of them disagree. It adds its own codes and links their two items, and nothing else.
 - A rejected statement leaves the builder exactly as it was. The two codes or the ratio that the rejection gives are right, and a conflict is never reported as `:full`. Its chains are only tested.
+- Finding the code that a company already has for an item takes at most a thousand steps, however many companies sell it. That counts a hash lookup as the size of its key. Nothing is proved of the rest of a statement's time.
 - When a ring's pack sizes are put in a common unit and labeled, they keep their proportions (src/numbering.stet). Gathering them, merging the labels and writing them are only tested.
 
 **Any image that opens,** in either format and whoever wrote it (src/image.stet and proved.stet):
@@ -88,7 +89,7 @@ A number that's packed into a pair of words is also proved to read back the same
 
 ## What's only tested or checked
 - tests/model.tests compares the package with a plain version of the spec. That covers each translation from a built image, that each rejection's chain shows a real conflict, and that the order of statements leaves no trace in an image.
-- tests/same_as_plain.tests expects the very same rejections, chains and translations as from the first, plain builder and its images of format 1. It has up to 200 companies, and ratios beyond 64 bits.
+- tests/same_as_plain.tests expects the very same rejections, chains and translations as from the first, plain builder and its images of format 1. It has up to 514 companies, and ratios beyond 64 bits.
 - tests/saved_images.tests opens images that earlier versions saved, in both formats, and checks every answer. They have codes of every size up to 300 bytes, codes whose hashes collide, rings of up to 130 codes and huge ratios. Never save them again to make a test pass.
 - That `Image.open` refuses damage is only tested. tests/refusals.tests and the rings' own tests have a case for each reason that it gives. On sample images, every cut and every flipped bit is refused. tests/forged.tests makes odd and damaged images whose indexes and checksums are right.
 - Tests also cover the length of a walk, that `add` and `build` don't crash, the trading house at its full size, and installing the package in another program.

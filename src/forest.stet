@@ -132,6 +132,7 @@ pub inline fn Forest.store(edit self, size: Ratio) -> Stored {
   claim @ratios.has(result), @ratios.value_of(result) == size.value()
   claim @ratios.keeps_all_of(old @ratios)
   claim every code: CodeId { @member(code) == (old self).member(code) }
+  claim identical(@groups, old @groups)
 
   @ratios.put(size)
 }
@@ -255,6 +256,11 @@ pub inline fn Forest.join(edit self, child: GroupId, root: GroupId, size: Ratio)
     }
   }
 
+  claim @count_of(root) == (old self).count_of(root) + (old self).count_of(child)
+  claim every other: GroupId {
+    other == root or other == child or @count_of(other) == (old self).count_of(other)
+  }
+
   spec under = Standing { root, unit: size.value(), earlier_codes: @count_of(root) }
   link = Link { parent: root, edge: @next_edge() }
   item = copy @item(child)
@@ -330,6 +336,7 @@ pub inline fn Forest.add_edge(
 ) {
   claim identical(@ratios, old @ratios)
   claim every code: CodeId { @member(code) == (old self).member(code) }
+  claim identical(@groups, old @groups)
 
   var quantities: u32 = 0
   if left_quantity.small_terms() is some((a, 1))
@@ -489,7 +496,7 @@ spec fn Forest.is_at(self, code: CodeId, root: Int, rank: Int) -> Bool {
   @is_in(code, root) and @rank(code) == rank
 }
 
-spec fn Forest.count_of(self, root: Int) -> u32 {
+pub spec fn Forest.count_of(self, root: Int) -> u32 {
   if @groups.get(root) is some(:root(item)) { item.code_count } else { 0 }
 }
 
@@ -517,6 +524,9 @@ pub spec fn Forest.has_gained(
 ) -> Bool {
   @member(code) == Member { company, group: root, root, unit: Scale.one() }
     and every other: CodeId { other == code or @member(other) == earlier.member(other) }
+    and every group: GroupId {
+      @count_of(group) == earlier.count_of(group) + Int(group == root)
+    }
 }
 
 pub spec fn Forest.is_code_for(self, code: CodeId, root: GroupId, company: u32) -> Bool {

@@ -12,6 +12,14 @@ import ./ratio { Ratio, Stored }
 import ./scale { Scale }
 import ./statement { Amount, Code, Statement }
 
+// An item of up to this many codes is quick enough to search for one that it's known to have.
+const longest_search = 256
+
+// A code is filed if its company has no bit of its own, or its item has too many codes to search.
+inline fn is_filed(company: u32, count: Size) -> Bool {
+  company >= own_bits or count > longest_search
+}
+
 // What's known of one side of a statement.
 pub data Side { hash: u32, company: u32?, place: Place? }
 
@@ -20,8 +28,8 @@ pub type Ledger {
   pub readonly codes: CodeTable = CodeTable(),
   pub readonly forest: Forest = Forest(),
 
-  // Each item's code from each of the companies that have no bit of their own.
-  later_codes: Map<(GroupId, u32), CodeId> = Map(),
+  // The codes that `is_filed` picks, by their root and company.
+  filed: Map<(GroupId, u32), CodeId> = Map(),
   ids: ProofOnly<SpecMap<Code, CodeId>> = proof_only(SpecMap()),
   keys: ProofOnly<SpecMap<CodeId, Code>> = proof_only(SpecMap()),
 }
@@ -133,7 +141,7 @@ fn Ledger.member(self, root: GroupId, company: u32) -> CodeId? {
   // However many companies sell an item, there's a limit on the search for one's code.
   claim cost.steps() <= 1000
 
-  if company_bit(company) == shared_bit { return @later_codes.get((root, company)) }
+  if is_filed(company, @count_of(root)) { return @filed.get((root, company)) }
   @forest.find_member(root, code => @codes.company_of(code) == company)
 }
 
@@ -175,14 +183,16 @@ fn Ledger.later_company_in_both(self, left: GroupId, right: GroupId) -> u32? {
     }
   }
 
-  in_both = companies.filter(company => @later_codes.has((larger, company)))
-  prove every company in companies { in_both.size > 0 or not @later_codes.has((larger, company)) }
+  in_both = companies.filter(company => @filed.has((larger, company)))
+  prove every company in companies { in_both.size > 0 or not @filed.has((larger, company)) }
   in_both.min()
 }
 
 inline fn Ledger.is_smaller(self, root: GroupId, other: GroupId) -> Bool {
-  @forest.item(root).code_count < @forest.item(other).code_count
+  @count_of(root) < @count_of(other)
 }
+
+inline fn Ledger.count_of(self, root: GroupId) -> Int { @forest.item(root).code_count }
 
 // Adds a new code, as an item of its own.
 pub inline fn Ledger.plant(edit self, amount: Amount, side: Side) -> (CodeId, GroupId) {
@@ -194,7 +204,7 @@ pub inline fn Ledger.plant(edit self, amount: Amount, side: Side) -> (CodeId, Gr
     other == amount.company or @companies.position_of(other) == (old @companies).position_of(other)
   }
 
-  (code, company) = @enter(amount, side, u32(@forest.group_count()), ratio.one)
+  (code, company) = @enter(amount, side, u32(@forest.group_count()), ratio.one, count: 1)
   root = @forest.plant(code, company)
   proof gains_code(old self, self, amount.key(), code, company, root, ratio.one)
   (code, root)
@@ -212,29 +222,33 @@ pub inline fn Ledger.attach(
   claim @is_valid(), @has_gained(old self, amount.key(), root, size.value())
   claim @code_count() == (old self).code_count() + 1
 
+  count = @count_of(root) + 1
+  @prepare_to_grow(root, count)
+  spec prepared = self
   stored = @forest.store(size)
-  (code, company) = @enter(amount, side, root, stored)
+  (code, company) = @enter(amount, side, root, stored, count)
   @forest.attach(code, company, root)
-  proof gains_code(old self, self, amount.key(), code, company, root, stored)
+  proof gains_code(prepared, self, amount.key(), code, company, root, stored)
   code
 }
 
-// Enters a new code that will go under a root. Returns it and its company.
+// Enters a new code that will be one of `count` under a root. Returns it and its company.
 inline fn Ledger.enter(
   edit self,
   amount: Amount,
   side: Side,
   root: GroupId,
   size: Stored,
+  count: Size,
 ) -> (CodeId, u32) {
   proved require side.hash == hash_for(amount.key()),
     side.company == @companies.position_of(amount.company)
   claim identical(@forest, old @forest), @code_count() == (old self).code_count() + 1
-  claim @has_entered(old self, amount.key(), result.0, result.1, root, size)
+  claim @has_entered(old self, amount.key(), result.0, result.1, root, size, count)
 
   company = side.company else @companies.add(amount.company)
   code = @codes.add(side.hash, company, amount.code, root, size)
-  if company_bit(company) == shared_bit { @later_codes[(root, company)] = code }
+  if is_filed(company, count) { @filed[(root, company)] = code }
   @ids = proof_only(@ids.with_entry(amount.key(), code))
   @keys = proof_only(@keys.with_entry(code, amount.key()))
   (code, company)
@@ -254,8 +268,13 @@ pub inline fn Ledger.join(edit self, left: GroupId, right: GroupId, units: Ratio
   }
 
   proof members_are_listed(self)
-  if @forest.companies(child) & shared_bit != 0 { @move_later_codes(child, root) }
-  prove @has_later_codes_for(child, root)
+  count = @count_of(child) + @count_of(root)
+  @prepare_to_grow(root, count)
+  if @forest.companies(child) & shared_bit != 0 or count > longest_search {
+    @refile(child, root, count)
+  }
+
+  prove @is_filed_for(child, root, count)
   @forest.join(child, root, size)
   prove every code: Code {
     if (old self).get(code) is some(was) and was.item == child {
@@ -272,32 +291,29 @@ pub inline fn Ledger.join(edit self, left: GroupId, right: GroupId, units: Ratio
   prove @has_moved(old self, child, root, size.value())
 }
 
-fn Ledger.move_later_codes(edit self, child: GroupId, root: GroupId) {
-  proved require @is_valid(), @forest.share_no_company_from(0, child, root), child != root
-  claim identical(self, Ledger { ..old self, later_codes: @later_codes })
-  claim @has_later_codes_for(child, root)
+// Files all of an item's codes, if having so many would make it too large to search.
+inline fn Ledger.prepare_to_grow(edit self, root: GroupId, count: Size) {
+  proved require @is_valid(), count >= @forest.count_of(root)
+  claim identical(self, Ledger { ..old self, filed: @filed })
+  claim @is_filed_for(root, root, count)
 
-  members = @forest.members(child)
+  if @count_of(root) <= longest_search < count { @refile(root, root, count) }
+}
+
+// Files an item's codes again, as members of one that has so many codes and is under `root`.
+fn Ledger.refile(edit self, item: GroupId, root: GroupId, count: Size) {
+  proved require @has_right_members(), @files_only_members()
+  claim identical(self, Ledger { ..old self, filed: @filed })
+  claim @has_refiled(old self, item, root, count, id => @forest.member(id)?.root == item)
+
+  members = @forest.members(item)
   for done, code in members {
-    invariant identical(self, Ledger { ..old self, later_codes: @later_codes })
-    invariant every id: CodeId {
-      if @forest.member(id) is some(member) and member.company >= own_bits {
-        @later_codes.get((if members[..done].has(id) { root } else { member.root }, member.company))
-          == id
-      }
-    }
-
-    invariant every key, id in @later_codes {
-      @forest.member(id) is some(member)
-        and key.1 == member.company
-        and key.1 >= own_bits
-        and key.0 == if members[..done].has(id) { root } else { member.root }
-    }
+    invariant identical(self, Ledger { ..old self, filed: @filed })
+    invariant @has_refiled(old self, item, root, count, id => members[..done].has(id))
 
     company = @codes.company_of(code)
-    if @later_codes.swap_remove((child, company)) is not none {
-      @later_codes[(root, company)] = code
-    }
+    _ = @filed.swap_remove((item, company))
+    if is_filed(company, count) { @filed[(root, company)] = code }
   }
 }
 

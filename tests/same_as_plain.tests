@@ -120,6 +120,29 @@ test "mostly true statements, among few or many companies" (seed: Int) {
   expect_same(draw_statements(edit rng, company_count, item_count))
 }
 
+// The builder stops searching an item once it has over 256 codes, and files them instead.
+test "items that grow large, by one code or by a join" {
+  (first, second) = (each(2, 128, 255, 256, 257), each(1, 129, 257))
+  total = first + second
+
+  // This puts the companies that the builder met first in one item, or else in both.
+  stride = each(1, 97)
+  members = List.filled_by(total, n => few(n * stride % total, 0, 1))
+  var statements = List.filled_by(total, n => Statement { left: few(n, 1, 1), right: few(n, 1, 1) })
+  for n, right in members {
+    statements.push(Statement { left: members[if n < first { 0 } else { first }], right })
+  }
+
+  statements.push(Statement { left: members[0], right: members[first] })
+
+  // Each company then tries a second code that the builder knows, and one that it doesn't.
+  for n in 0..2 * total {
+    statements.push(Statement { left: few(n / 2, 1 + n % 2, 1), right: members[n / 2] })
+  }
+
+  expect_same(statements)
+}
+
 test "more items than are built in one batch" {
   statements = List.filled_by(9000, n => {
     (item, company) = (n % 4500, n / 4500)

@@ -12,7 +12,11 @@ spec fn hash_for(code: Code) -> u32 {
 pub spec fn Ledger.is_valid(self) -> Bool {
   opaque
 
-  @codes.finds_all() and @has_right_ids() and @has_right_members() and @has_right_later_codes()
+  @has_right_codes() and @has_right_files()
+}
+
+spec fn Ledger.has_right_codes(self) -> Bool {
+  @codes.finds_all() and @has_right_ids() and @has_right_members()
 }
 
 spec fn Ledger.has_right_ids(self) -> Bool {
@@ -43,27 +47,62 @@ spec fn Ledger.has_right_members(self) -> Bool {
   }
 }
 
-spec fn Ledger.has_right_later_codes(self) -> Bool {
-  (every key, id in @later_codes { key.1 >= own_bits and @forest.is_code_for(id, key.0, key.1) })
+spec fn Ledger.has_right_files(self) -> Bool {
+  @files_only_members()
+    and (every key, _ in @filed { is_filed(key.1, @forest.count_of(key.0)) })
     and every id: CodeId {
-      if @forest.member(id) is some(member) and member.company >= own_bits {
-        @later_codes.get((member.root, member.company)) == id
+      if @forest.member(id) is some(member)
+          and is_filed(member.company, @forest.count_of(member.root)) {
+        @filed.has((member.root, member.company))
       }
     }
 }
 
-// Whether `later_codes` will be right once one root has gone under another.
-spec fn Ledger.has_later_codes_for(self, child: GroupId, root: GroupId) -> Bool {
-  (every key, id in @later_codes {
-    @forest.member(id) is some(member)
-      and key.1 == member.company
-      and key.1 >= own_bits
-      and key.0 == if member.root == child { root } else { member.root }
+spec fn Ledger.files_only_members(self) -> Bool {
+  every key, id in @filed { @forest.is_code_for(id, key.0, key.1) }
+}
+
+// Whether `filed` will be right once a root has so many codes, which include any child's.
+spec fn Ledger.is_filed_for(self, child: GroupId, root: GroupId, count: Size) -> Bool {
+  (every key, id in @filed { @next_key(id, child, root, count) == key }) and every id: CodeId {
+    if @next_key(id, child, root, count) is some(key) { @filed.has(key) }
+  }
+}
+
+// Where a code will then be filed, if it is.
+spec fn Ledger.next_key(
+  self,
+  id: CodeId,
+  child: GroupId,
+  root: GroupId,
+  count: Size,
+) -> (GroupId, u32)? {
+  member = try @forest.member(id)
+  group = if member.root == child { root } else { member.root }
+  size: Size = if group == root { count } else { @forest.count_of(group) }
+  if is_filed(member.company, size) { (group, member.company) } else { none }
+}
+
+// Whether some of an item's codes have been filed again, and all other codes left where they were.
+spec fn Ledger.has_refiled(
+  self,
+  was: Ledger,
+  item: GroupId,
+  root: GroupId,
+  count: Size,
+  is_done: fn(CodeId) -> Bool,
+) -> Bool {
+  (every key, id in @filed {
+    if is_done(id) {
+      key.0 == root and @forest.is_code_for(id, item, key.1) and is_filed(key.1, count)
+    } else {
+      was.filed.get(key) == id
+    }
   })
+    and (every key, _ in was.filed { key.0 == item or @filed.has(key) })
     and every id: CodeId {
-      if @forest.member(id) is some(member) and member.company >= own_bits {
-        @later_codes.get((if member.root == child { root } else { member.root }, member.company))
-          == id
+      if is_done(id) and @forest.member(id) is some(member) and is_filed(member.company, count) {
+        @filed.has((root, member.company))
       }
     }
 }
@@ -77,6 +116,7 @@ spec fn Ledger.has_entered(
   company: u32,
   group: GroupId,
   pack_size: Stored,
+  count: Size,
 ) -> Bool {
   @companies.position_of(code.company) == company
     and (was.companies.position_of(code.company) else was.companies.size()) == company
@@ -91,17 +131,17 @@ spec fn Ledger.has_entered(
     and identical(@ids, was.ids.with_entry(code, id))
     and identical(@keys, was.keys.with_entry(id, code))
     and every key: (GroupId, u32) {
-      @later_codes.get(key)
-        == if key == (group, company) and company >= own_bits {
+      @filed.get(key)
+        == if key == (group, company) and is_filed(company, count) {
           some(id)
         } else {
-          was.later_codes.get(key)
+          was.filed.get(key)
         }
     }
 }
 
 proof fn members_are_listed(ledger: Ledger) {
-  require ledger.is_valid()
+  require ledger.has_right_codes()
   claim every id: CodeId {
     if ledger.forest.member(id) is some(member) {
       ledger.keys.get(id) is some(code)
@@ -120,17 +160,23 @@ proof fn gains_code(
   root: GroupId,
   size: Stored,
 ) {
-  require was.is_valid(), was.get(code) is none, was.lacks(root, code.company)
-  require now.has_entered(was, code, id, company, root, size)
+  require was.is_filed_for(root, root, now.forest.count_of(root))
+  require was.has_right_codes(), was.get(code) is none, was.lacks(root, code.company)
+  require now.has_entered(was, code, id, company, root, size, now.forest.count_of(root))
   require now.forest.has_gained(was.forest, id, company, root)
   require now.forest.ratios.has(size), now.forest.ratios.keeps_all_of(was.forest.ratios)
   claim now.is_valid(), now.has_gained(was, code, root, now.forest.ratios.value_of(size))
 
   members_are_listed(was)
   scale.times_one(now.forest.ratios.value_of(size))
-  prove was.has_right_ids(), was.has_right_members(), was.has_right_later_codes()
+  prove was.has_right_ids(), was.has_right_members()
   prove was.ids.get(code) is none
   prove now.has_right_ids()
   prove now.has_right_members()
-  prove now.has_right_later_codes()
+  prove was.forest.member(id) is none
+  prove every key, other in now.filed {
+    other == id or was.next_key(other, root, root, now.forest.count_of(root)) == key
+  }
+
+  prove now.has_right_files()
 }
