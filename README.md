@@ -85,6 +85,8 @@ The builder's verdicts and an image's queries are proved. The step between them 
 
 **Opening any bytes:** checking the header and checksum, reading and checking a dictionary, reading the pack sizes and tracing the rings can't crash or hang, in either format. The same two things are left out. The rest of `Image.open` is only tested: numbering the companies and codes, and making format 2's skip links and indexes afresh.
 
+**Reading a quantity:** `numerator()`, `denominator()` and any answer from `to_int()` are exact. That a whole quantity always has a denominator of 1 rests on lowest terms again, and printing is only tested.
+
 A number that's packed into a pair of words is also proved to read back the same, and to leave the bits below it alone. Placing it in a whole table is only tested.
 
 ## What's only tested or checked

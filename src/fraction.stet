@@ -88,6 +88,8 @@ internal inline fn Fraction.small_terms(self) -> (Int, Int)? {
 }
 
 pub fn Fraction.is_whole(self) -> Bool {
+  claim result == (@bottom() == 1)
+
   match @form {
     :small(_, denominator) => denominator == 1
     :large(large) => large.denominator.to_int() == 1
@@ -96,6 +98,9 @@ pub fn Fraction.is_whole(self) -> Bool {
 
 // Returns none unless the fraction is a whole number that fits in an Int.
 pub fn Fraction.to_int(self) -> Int? {
+  claim (result is not none) == (@bottom() == 1 and Int.min_value() <= @top() <= Int.max_value())
+  claim if result is some(whole) { @has_value(whole, 1) }
+
   if @is_whole() { @numerator().to_int() } else { none }
 }
 

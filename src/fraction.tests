@@ -1,3 +1,5 @@
+import big { Nat }
+
 test "a fraction is in its lowest terms" {
   expect Fraction(6, 8) == Fraction(3, 4) and Fraction(0, 7) == Fraction(0)
   expect "{Fraction(-6, 8)} {Fraction(24, 2)} {Fraction(0, 5)}" == "-3/4 12 0"
@@ -26,6 +28,19 @@ test "small and big numbers make equal fractions" (numerator: Int, denominator: 
   factor = Integer.from_int(10).pow(30)
   expect Fraction.of_big(factor.mul_int(numerator), factor.mul_int(denominator))
     == Fraction(numerator, denominator)
+}
+
+// This is Euclid's algorithm. The library proves its division, but only tests its gcd.
+fn are_coprime(first: Nat, second: Nat) -> Bool {
+  var a = copy first, b = copy second
+  while a.div_rem(b) is some(division) { a = replace(edit b, division.remainder) }
+  a.to_u64() == 1
+}
+
+test "a fraction of any size is in its lowest terms" (limbs: [List<u64>; 3]) {
+  numbers = limbs.map(digits => Nat.from_limbs(digits).to_integer().add_int(1))
+  fraction = Fraction.of_big(numbers[0].mul(numbers[2]), numbers[1].mul(numbers[2]))
+  expect are_coprime(fraction.numerator().magnitude, fraction.denominator().magnitude)
 }
 
 test "scaling there and back gives an equal fraction" (
