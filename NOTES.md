@@ -5,6 +5,7 @@
 - Should `ab-1` and `AB-1 ` be one code? Names and codes are compared byte for byte, since only each subsidiary knows its own rules. Callers tidy them first.
 - Should an image take more statements? It doesn't, because it leaves out the statements that a rejection has to quote. Callers keep their statements, and build a new image.
 - Is an image that's twice as large a fair price for queries that are nearly four times as fast? The ticket put time before memory, so an image has a hash index of about 11 bytes a code, beside the dictionaries, rings and skip links that the spec calls for.
+- Should there be a limit on a ratio's length? There's none, since the spec asks for exact fractions. So a hostile image of 1 MB can open at once, and then take 18 s for a query, which may look like a hang (rule 6). A limit would stop that, but could refuse an image that was saved earlier (rule 7).
 
 ## Rules that must always hold
 1. If I translate a code and quantity there and back, I get the same code and exactly the same quantity.
@@ -17,7 +18,7 @@
 
 ## Other rules
 - A statement that only repeats what's implied is accepted but not kept. So a chain quotes the statements that first linked its codes, which may not be the shortest way.
-- If a statement would give several companies two codes, the rejection names the one that the builder met first.
+- If a statement between two companies would give several companies two codes, the rejection names the one that the builder met first.
 - A statement that's wrong by itself, such as one between two codes of one company, has an empty chain.
 - Stating that an amount equals itself adds its code with no equivalents.
 - Any text is a name or a code, even an empty one.

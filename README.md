@@ -30,7 +30,7 @@ demo/main.stet also handles rejections. Build it with `stet build demo/main.stet
 | `Image.open(bytes)` | Checks all of an image, or fails with `Damaged`. The result borrows the bytes. Open it once, and keep it. |
 | `image.translate(amount, to)` | Returns the amount in that company's terms, or none if it has no code for the item. Fails with `Unknown` if no accepted statement named the code or one of the companies. |
 
-A `Fraction` may be of any size, so nothing rounds or overflows. Print it, or read it with `to_int()`, `is_whole()`, `numerator()` and `denominator()`.
+A `Fraction` may be of any size, so nothing rounds or overflows. Making one panics unless its denominator is above zero, so check any that comes from outside. Print it, or read it with `to_int()`, `is_whole()`, `numerator()` and `denominator()`.
 
 | Rejection | Why |
 |-|-|
@@ -44,12 +44,12 @@ A `Fraction` may be of any size, so nothing rounds or overflows. Print it, or re
 ## The image
 - Each company's codes are in a sorted dictionary, which numbers them. A code is a shared stem and a short tail, so one read finds a number's code (src/dictionary.stet).
 - Each code has one packed number. That holds its link to the next code on its item's ring, and its place in a table of distinct pack sizes (src/rings.stet). A translation needs only the pack sizes at its two ends.
-- A ring of over twelve codes has skip links, one for every four or more companies. With forty companies a walk takes at most 11 steps, or 3 on a ring of twenty or more, where it could take 39 without them.
+- A ring of over twelve codes has skip links, one for every four or more companies. With forty companies a walk takes at most 11 steps, or 3 on a ring of twenty or more, where it could take 39 without them. A code that the index has no room for does walk the long way. That's rare, unless hundreds of a company's codes have the same size and the same 128 bytes at each end.
 - A hash index over each dictionary saves searching it. With a code's number, it gives where its ring's skip links are, or else a filter of the ring's companies (src/index.stet). It's nearly half of the image.
 
 `build` writes format 2, whose layout is at the top of src/image.stet and src/contents.stet. Images of format 1 still open, and are queried at their old speed. Versions of the package that wrote format 1 refuse format 2.
 
-An image's checksum catches accidents, and isn't a signature. The time for arithmetic grows with the square of a fraction's length, so limit the size of images and ratios that come from strangers.
+An image's checksum catches accidents, and isn't a signature. The time for arithmetic grows with the square of a fraction's length, so limit the size of images and ratios that come from strangers. With an image of 1 MB that's nearly all ratios, one query took 18 s.
 
 ## Speed
 bench/trading_house.stet makes up forty subsidiaries and 400,000 items, with 4.8 million codes of 6 to 30 bytes. Build it with `stet build bench/trading_house.stet -o tmp/trading_house`, and run `tmp/trading_house 400000`. These are the medians of three runs on a shared machine with four cores, whose times drift by a third:
@@ -65,7 +65,7 @@ bench/trading_house.stet makes up forty subsidiaries and 400,000 items, with 4.8
 
 Adding and translating run on the caller's core, and mostly wait for memory. Building and opening use all cores, and take 1.2 s and 0.24 s on one. A builder and its image take about 130 bytes for each code.
 
-bench/main.stet has longer rings and any number of items. A query there takes 0.2 µs among 96,000 codes, 0.6 µs among a million and 1 µs among ten million. bench/unusual.stet times other shapes, such as thousands of companies. Building and opening cost a few microseconds even for a handful of codes.
+bench/main.stet has longer rings and any number of items. A query there takes 0.2 µs among 96,000 codes, 0.6 µs among a million and 1 µs among ten million. bench/unusual.stet times other shapes, such as thousands of companies. Building and opening cost a few microseconds even for a handful of codes. A statement that links two items may read all of the smaller one, if both have companies beyond the first 63, and does so each time that it's rejected.
 
 ## What's proved
 The builder's verdicts and an image's queries are proved. The step between them isn't: that `build` writes what the builder knows, as an image that opens, is only tested.

@@ -31,7 +31,8 @@ type Format = current(Contents) | first(format1.Contents)
 // distinct pack sizes are decoded, so it keeps nothing for each code.
 pub type Image { format: Format }
 
-// Checks every part of an image, which takes time in proportion to its size. So open it once.
+// Checks every part of an image, so open it once. That takes time in proportion to its size, and to
+// the square of each pack size's length.
 pub fn Image.open(bytes: [u8]) -> Image fails Damaged {
   read_parts(unsealed(bytes)) catch cursor.Error(_) { fail :malformed("a part runs past the end") }
 }

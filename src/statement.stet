@@ -49,7 +49,7 @@ internal spec fn TwoCodes.second(self) -> Code { Code { company: @company, text:
 pub data WrongRatio { implied: Statement, chain: List<Statement> }
 
 // Returns the earlier statements that the rejected one conflicts with. There are none if it's wrong
-// all by itself.
+// all by itself. For two codes, the rejected statement is the missing link between the two chains.
 pub fn Rejection.chain(self) -> List<Statement> {
   match self {
     :two_codes(conflict) => conflict.before + conflict.after
