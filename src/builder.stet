@@ -157,7 +157,6 @@ pub fn Builder.add(edit self, left: Amount, right: Amount) fails Rejection {
       proof scale.times_one(packs.value())
       proof scale.balance(of_left, of_right, Scale.one(), packs.value())
       (a, root) = @ledger.plant(left, left_side)
-      proof keeps_sizes(was, self)
       if is_alone { return }
       ends = (a, @ledger.attach(right, right_side, root, packs))
       proof keeps_sizes(was, self)

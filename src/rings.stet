@@ -147,6 +147,7 @@ fn plan_shortcuts(
     )
 
     for number in span.start..span.end {
+      // Each skip link that has been set leads to an earlier code of its own ring.
       invariant stay_on_rings(skips, owners, ring_of, number)
       invariant every done in 0..company {
         are_covered(of_ring, skips, ring_of, spans[done], spans[done].end)

@@ -151,7 +151,6 @@ pub proof fn meet(m: Scale, n: Scale, x: Scale, y: Scale) {
   inverse = Scale.one().over(factor)
   commute(factor, inverse)
   regroup(n, y.times(factor), inverse)
-  regroup(y, factor, inverse)
   times_one(y)
 }
 
