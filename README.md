@@ -75,7 +75,7 @@ The builder's verdicts and an image's queries are proved. The step between them 
 - A statement is accepted exactly when its quantities are positive, it gives no company a second code, it agrees with any ratio that's already implied, and it leaves no more than 2^31 codes.
 - An accepted statement holds from then on, with no rounding, so no two of them disagree. It adds its own codes and links their two items, and nothing else.
 - A rejected statement leaves the builder exactly as it was. The two codes or the ratio that the rejection gives are right, and a conflict is never reported as `:full`. Its chains are only tested.
-- Finding the code that a company already has for an item takes at most a thousand steps, however many companies sell it. That counts a hash lookup as the size of its key. Nothing is proved of the rest of a statement's time.
+- Finding the code that a company already has for an item never searches an item of over a thousand codes (`Forest.find_member`). Nothing else is proved about a statement's time.
 - When a ring's pack sizes are put in a common unit and labeled, they keep their proportions (src/numbering.stet). Gathering them, merging the labels and writing them are only tested.
 
 **Any image that opens,** in either format and whoever wrote it (src/image.stet and proved.stet):

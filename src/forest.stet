@@ -173,6 +173,9 @@ pub fn Forest.members(self, root: GroupId) -> List<CodeId> {
 
 // Returns the first member that passes a test, without reading the rest.
 pub fn Forest.find_member(self, root: GroupId, is_wanted: pure fn(CodeId) -> Bool) -> CodeId? {
+  // A rejection can come again and again, so no caller may search a large item for it.
+  proved require @count_of(root) <= 1000
+
   claim if result is some(found) { @is_in(found, root) and is_wanted(found) }
   claim if result is none {
     every code: CodeId { not @is_in(code, root) or not is_wanted(code) }

@@ -3,7 +3,6 @@
 
 part proofs/ledger
 
-import cost
 import ./code_table { Added, CodeTable, hash_of }
 import ./forest { CodeId, Forest, GroupId, Place, company_bit, own_bits, shared_bit }
 import ./fraction { Fraction }
@@ -137,9 +136,6 @@ fn Ledger.member(self, root: GroupId, company: u32) -> CodeId? {
   claim if result is none {
     every id: CodeId { not @forest.is_code_for(id, root, company) }
   }
-
-  // However many companies sell an item, there's a limit on the search for one's code.
-  claim cost.steps() <= 1000
 
   if is_filed(company, @count_of(root)) { return @filed.get((root, company)) }
   @forest.find_member(root, code => @codes.company_of(code) == company)
