@@ -1,7 +1,7 @@
 # crosswalk
 A Stet package that translates product codes and quantities among many companies. Tell it which codes mean the same item, and in what ratio. It builds one image, of about 23 bytes a code, that answers for every pair of companies.
 
-Add it to a project with `stet add PATH/TO/crosswalk house/crosswalk`. Your first `stet prove` or release then checks some of its proofs again, which takes about half a minute on four cores.
+Add it to a project with `stet add PATH/TO/crosswalk house/crosswalk`. Your first `stet prove` or release then checks some of its proofs again, which can take two minutes on four cores.
 
 ```stet
 import house/crosswalk { Amount, Builder, Image }
@@ -94,6 +94,6 @@ A number that's packed into a pair of words is also proved to read back the same
 - tests/same_as_plain.tests expects the very same rejections, chains and translations as from the first, plain builder and its images of format 1. It has up to 514 companies, and ratios beyond 64 bits.
 - tests/saved_images.tests opens images that earlier versions saved, in both formats, and checks every answer. They have codes of every size up to 300 bytes, codes whose hashes collide, rings of up to 130 codes and huge ratios. Never save them again to make a test pass.
 - That `Image.open` refuses damage is only tested. tests/refusals.tests and the rings' own tests have a case for each reason that it gives. On sample images, every cut and every flipped bit is refused. tests/forged.tests makes odd and damaged images whose indexes and checksums are right.
-- Tests also cover the length of a walk, that `add` and `build` don't crash, the trading house at its full size, and installing the package in another program.
+- Tests also cover the length of a walk, that `add` and `build` don't crash, the trading house at its full size, and installing the package in another program. slow/installed_proof.sh proves that program too. The gate doesn't run it, so run it after changing a claim or a proof.
 - `Image.open` checks at run time that the dictionaries are in order, and that each ring closes with at most one code from each company. It makes the skip links and indexes of format 2 afresh, and compares them with the image's. It's proved that these checks are enough for all that's said of queries above.
 - Each time that a fraction beyond 64 bits is reduced, the division is checked to be exact, since the library's big gcd is only tested. If it weren't exact, the call would panic.

@@ -14,5 +14,5 @@ sed 's#^import crosswalk#import house/crosswalk#' "$package/demo/main.stet" > sr
 stet build --dev -o tmp/demo
 tmp/demo | grep "5 of Oslo's BOLT-BOX is 3/5 of Pune's 8841"
 
-# A user's proof checks the package's `proved require` lines again, and is stricter than our own.
-stet prove --time-limit none
+# Any arguments are one more command to run in that program.
+"$@"
