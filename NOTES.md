@@ -1,26 +1,37 @@
 # Notes
 
 ## Open questions about the spec
-- May a subsidiary have one code for a box and another for a single piece of the same item? The spec refuses "two codes for an item", so that's rejected, whatever the pack sizes.
-- Should `ab-1` and `AB-1 ` be one code? Names and codes are compared byte for byte, since only each subsidiary knows its own rules. Callers tidy them first.
-- Should an image take more statements? It doesn't, because it leaves out the statements that a rejection has to quote. Callers keep their statements, and build a new image.
-- Is an image that's twice as large a fair price for queries that are nearly four times as fast? The ticket put time before memory, so an image has a hash index of about 11 bytes a code, beside the dictionaries, rings and skip links that the spec calls for.
-- Should there be a limit on a ratio's length? There's none, since the spec asks for exact fractions. So a hostile image of 1 MB can open at once, and then take 18 s for a query, which may look like a hang (rule 6). A limit would stop that, but could refuse an image that was saved earlier (rule 7).
+- May a saved builder keep the name of a company whose statements were all withdrawn? It does, though it keeps none of that company's codes. A rejection for two codes names the company that the builder met first, and a restored builder has to name the same one (rule 10), even if that company comes back. No call shows the name, and no image has it.
 
 ## Rules that must always hold
 1. If I translate a code and quantity there and back, I get the same code and exactly the same quantity.
-2. A translation is what the accepted statements imply, with no rounding. If they don't link my code to that subsidiary, I get no answer.
-3. No subsidiary ever has two codes for one item, and no two accepted statements disagree on a ratio.
-4. A statement that conflicts comes back with the chain of earlier statements that it conflicts with. A sound one is accepted.
-5. A rejected statement changes nothing.
-6. A damaged image is refused when I open it, and no image that opens can crash or hang a query.
+2. A translation is what the standing statements implied when its image was built, with no rounding. If they don't link my code to that subsidiary, I get no answer.
+3. No subsidiary ever has two codes for one item, and no two standing statements disagree on a ratio.
+4. A statement that conflicts comes back with the chain of standing statements that it conflicts with. A sound one is accepted.
+5. A rejected statement changes nothing, and no withdrawal revives it.
+6. A damaged image is refused when I open it, and no image that opens can crash or hang a query. A query that's slow only for the length of its ratios isn't a hang.
 7. An image that an earlier version of the package saved still opens, and gives the same answers.
+8. A withdrawn statement leaves no trace. After any adds and withdrawals, my builder accepts and rejects just what a new one given only the standing statements would, and builds the same image, byte for byte.
+9. A withdrawal takes out that one statement and no other, and one that fails changes nothing.
+10. A restored builder answers every later call just as the one that I saved would have.
+11. Bytes that are cut, altered or an image are refused by a restore, with a reason, and so are any whose statements conflict. No bytes crash a restore. A saved builder doesn't open as an image.
+12. A builder that an earlier version of the package saved can still be restored.
+13. The time to withdraw or list depends on that item, and not on the size of the crosswalk.
+14. A program that installs the package passes its own proof.
 
 ## Other rules
-- A statement that only repeats what's implied is accepted but not kept. So a chain quotes the statements that first linked its codes, which may not be the shortest way.
-- If a statement between two companies would give several companies two codes, the rejection names the one that the builder met first.
+- An accepted statement stands until it's withdrawn, even if it only repeats what others imply. But one between the same two codes as a standing statement, either way round, is accepted and changes nothing.
+- Stating that an amount equals itself adds its code, and stands like any other statement.
+- A withdrawal needs the two codes and the ratio of a standing statement, either way round and however scaled, with quantities above zero. It returns that statement as first given.
+- A withdrawal splits an item if the remaining statements don't link it. A code or company that no standing statement names is unknown again, and such a code doesn't count toward the limit.
+- A withdrawn statement that's added again is judged afresh, and is the newest.
+- A list has every standing statement about any code of the item, as first given, oldest first. An unknown company or code fails as it does in a translation.
+- A chain is the one that a new builder would give, fed the standing statements oldest first. It quotes those that first linked its codes, which may not be the shortest way.
+- If a statement between two companies would give several companies two codes, the rejection names the one that the builder met first. That may have been in a statement that has since been withdrawn.
 - A statement that's wrong by itself, such as one between two codes of one company, has an empty chain.
-- Stating that an amount equals itself adds its code with no equivalents.
-- Any text is a name or a code, even an empty one.
+- A company can't have one code for a box and another for a piece of the same item.
+- Any text is a name or a code, even an empty one, and they're compared byte for byte.
+- An image takes no statements.
+- A ratio may be of any length.
 - A query's quantity may be zero or negative, as for a return.
 - Translating an amount to its own company returns it unchanged.
