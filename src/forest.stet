@@ -5,7 +5,7 @@
 // so a join rewrites no code, and each link still stands for the statement that made it.
 
 import parallel
-import ./fraction { Fraction }
+import ./journal { EdgeId, Journal }
 import ./ratio { Ratio, Store, Stored }
 import ./scale { Scale }
 
@@ -17,9 +17,6 @@ pub inline fn shelf_of(code: CodeId) -> Int { code & 1 }
 pub inline fn position_of(code: CodeId) -> Int { code >> 1 }
 
 pub type GroupId = u32
-
-// A statement's position among those that were kept, so a later one has a higher number.
-type EdgeId = u32
 
 type Link { parent: GroupId, edge: EdgeId }
 
@@ -44,27 +41,15 @@ inline fn Item.companies(self) -> u64 { (u64(@company_bits[1]) << 32) | @company
 // A group that has joined another has the size of its unit, in its parent's.
 type Group = root(Item) | joined(Link, Stored)
 
-// A statement that joined two items, or brought a new code.
-type Edge { left: CodeId, right: CodeId, quantities: u32 }
-
-// Quantities below this are kept in the edge. Others are in `quantities`, and have the top bit set.
-const small_quantity = 1 << 15
-const listed: u32 = 1 << 31
-
 // The first companies have a bit each, and all the rest share the last.
 pub const own_bits = 63
 pub const shared_bit: u64 = 1 << own_bits
 
 pub inline fn company_bit(company: u32) -> u64 { u64(1) << min(company, own_bits) }
 
-// A statement as it was given.
-pub data Quote { left: CodeId, right: CodeId, left_quantity: Fraction, right_quantity: Fraction }
-
 pub type Forest {
   leaves: [List<Leaf>; 2] = [[], []],
   groups: List<Group> = [],
-  edges: List<Edge> = [],
-  quantities: Set<(Fraction, Fraction)> = Set(),
   pub readonly ratios: Store = Store(),
   standings: ProofOnly<List<Standing>> = proof_only([]),
 }
@@ -232,22 +217,21 @@ pub inline fn Forest.plant(edit self, code: CodeId, company: u32) -> GroupId {
   root
 }
 
-// Adds a code to an item. The next edge has to be the statement that says so.
-pub inline fn Forest.attach(edit self, code: CodeId, company: u32, root: GroupId) {
+// Adds a code to an item, as the statement `edge` says to.
+pub inline fn Forest.attach(edit self, code: CodeId, company: u32, root: GroupId, edge: EdgeId) {
   require position_of(code) == @leaves[shelf_of(code)].size
 
   claim @has_gained(old self, code, company, root), identical(@ratios, old @ratios)
 
-  link = Link { parent: root, edge: @next_edge() }
+  link = Link { parent: root, edge }
   rank: ProofOnly<u32> = proof_only(@count_of(root))
   earlier = @groups[root].absorb(Item.of(code, company))
   prove (old self).stands_right(root)  // So the new code is measured in the root's own unit.
   @leaves[shelf_of(code)].push(Leaf { link, earlier, company: proof_only(company), rank })
 }
 
-// Puts one root, whose unit is `size`, under another. The next edge has to be the statement that
-// says so.
-pub inline fn Forest.join(edit self, child: GroupId, root: GroupId, size: Ratio) {
+// Puts one root, whose unit is `size`, under another, as the statement `edge` says to.
+pub inline fn Forest.join(edit self, child: GroupId, root: GroupId, size: Ratio, edge: EdgeId) {
   require child != root
 
   claim @ratios.keeps_all_of(old @ratios)
@@ -265,7 +249,7 @@ pub inline fn Forest.join(edit self, child: GroupId, root: GroupId, size: Ratio)
   }
 
   spec under = Standing { root, unit: size.value(), earlier_codes: @count_of(root) }
-  link = Link { parent: root, edge: @next_edge() }
+  link = Link { parent: root, edge }
   item = copy @item(child)
   @leaves[shelf_of(item.first)][position_of(item.first)].earlier = @groups[root].absorb(item)
   @groups[child] = :joined(link, @ratios.put(size))
@@ -327,67 +311,23 @@ inline fn Group.absorb(edit self, other: Item) -> CodeId {
   replace(edit item.last, other.last)
 }
 
-// Edges are numbered from 1.
-inline fn Forest.next_edge(self) -> EdgeId { u32(@edges.size + 1) }
-
-pub inline fn Forest.add_edge(
-  edit self,
-  left: CodeId,
-  left_quantity: Fraction,
-  right: CodeId,
-  right_quantity: Fraction,
-) {
-  claim identical(@ratios, old @ratios)
-  claim every code: CodeId { @member(code) == (old self).member(code) }
-  claim identical(@groups, old @groups)
-
-  var quantities: u32 = 0
-  if left_quantity.small_terms() is some((a, 1))
-      and right_quantity.small_terms() is some((b, 1))
-      and a < small_quantity
-      and b < small_quantity {
-    quantities = u32(a * small_quantity + b)
-  } else {
-    quantities = listed | @list_quantities((left_quantity, right_quantity))
-  }
-
-  @edges.push(Edge { left, right, quantities })
-}
-
-fn Forest.list_quantities(edit self, pair: (Fraction, Fraction)) -> u32 {
-  position = @quantities.position(pair) else @quantities.size
-  if position == @quantities.size { @quantities.add(pair) }
-  u32(position)
-}
-
-fn Forest.quote(self, id: EdgeId) -> Quote {
-  Edge { left, right, quantities } = @edges[id - 1]
-  (left_quantity, right_quantity) = if quantities < listed {
-    (Fraction(quantities / small_quantity), Fraction(quantities % small_quantity))
-  } else {
-    copy @quantities.key_at(quantities - listed)
-  }
-
-  Quote { left, right, left_quantity, right_quantity }
-}
-
 // Returns the statements that lead from one code to another of the same item.
 //
 // The statement that first connected two codes is on the chain between them, and splits it into two
 // shorter ones. `pending` has the parts that lie ahead, each with the statement that leads to it.
-pub fn Forest.chain(self, start: CodeId, end: CodeId) -> List<Quote> {
-  var quotes = List<Quote>(), pending = List<(EdgeId, CodeId, CodeId)>(), from = start, to = end
+pub fn Forest.chain(self, start: CodeId, end: CodeId, journal: Journal) -> List<EdgeId> {
+  var edges = List<EdgeId>(), pending = List<(EdgeId, CodeId, CodeId)>(), from = start, to = end
   loop {
     while from != to {
       id = @connection(from, to)
-      Edge { left, right, .. } = @edges[id - 1]
+      (left, right) = journal.ends(id)
       (near, far) = if @connection(from, left) < id { (left, right) } else { (right, left) }
       pending.push((id, far, to))
       to = near
     }
 
-    (id, far, goal) = pending.pop() else return quotes
-    quotes.push(@quote(id))
+    (id, far, goal) = pending.pop() else return edges
+    edges.push(id)
     (from, to) = (far, goal)
   }
 }

@@ -6,6 +6,7 @@ part proofs/ledger
 import ./code_table { Added, CodeTable, hash_of }
 import ./forest { CodeId, Forest, GroupId, Place, company_bit, own_bits, shared_bit }
 import ./fraction { Fraction }
+import ./journal { EdgeId, Journal }
 import ./names { Names }
 import ./ratio { Ratio, Stored }
 import ./scale { Scale }
@@ -26,6 +27,7 @@ pub type Ledger {
   pub readonly companies: Names = Names(),
   pub readonly codes: CodeTable = CodeTable(),
   pub readonly forest: Forest = Forest(),
+  pub readonly journal: Journal = Journal(),
 
   // The codes that `is_filed` picks, by their root and company.
   filed: Map<(GroupId, u32), CodeId> = Map(),
@@ -223,7 +225,7 @@ pub inline fn Ledger.attach(
   spec prepared = self
   stored = @forest.store(size)
   (code, company) = @enter(amount, side, root, stored, count)
-  @forest.attach(code, company, root)
+  @forest.attach(code, company, root, @journal.next_edge())
   proof gains_code(prepared, self, amount.key(), code, company, root, stored)
   code
 }
@@ -271,7 +273,7 @@ pub inline fn Ledger.join(edit self, left: GroupId, right: GroupId, units: Ratio
   }
 
   prove @is_filed_for(child, root, count)
-  @forest.join(child, root, size)
+  @forest.join(child, root, size, @journal.next_edge())
   prove every code: Code {
     if (old self).get(code) is some(was) and was.item == child {
       @get(code) == Listing { item: root, size: was.size.times(size.value()) }
@@ -319,15 +321,20 @@ pub inline fn Ledger.note(edit self, ends: (CodeId, CodeId), left: Amount, right
   claim @is_valid(), every code: Code { @get(code) == (old self).get(code) }
   claim @code_count() == (old self).code_count()
 
-  @forest.add_edge(ends.0, left.quantity, ends.1, right.quantity)
+  @journal.add(ends.0, left.quantity, ends.1, right.quantity)
 }
 
 // Returns the statements that lead from one code to another of the same item.
 pub fn Ledger.chain(self, start: CodeId, end: CodeId) -> List<Statement> {
-  @forest.chain(start, end).map(quote => Statement {
+  @forest.chain(start, end, @journal).map(edge => @statement(edge))
+}
+
+fn Ledger.statement(self, edge: EdgeId) -> Statement {
+  quote = @journal.quote(edge)
+  Statement {
     left: @amount_of(quote.left, quote.left_quantity),
     right: @amount_of(quote.right, quote.right_quantity),
-  })
+  }
 }
 
 fn Ledger.amount_of(self, code: CodeId, quantity: Fraction) -> Amount {
