@@ -11,7 +11,7 @@ import ./ledger { Ledger }
 import ./numbering
 import ./ratio { Ratio }
 import ./scale { Scale }
-import ./statement { Amount, Code, Rejection, Statement, TwoCodes, WrongRatio }
+import ./statement { Amount, Code, Rejection, Statement, TwoCodes, Unknown, WrongRatio }
 
 // With no more codes than this, a code's link and pack size fit in one packed number.
 pub const max_codes = 1 << 31
@@ -96,6 +96,7 @@ pub fn Builder.add(edit self, left: Amount, right: Amount) fails Rejection {
       proof scale.balance(of_left, of_right, a.size.value(), b.size.value())
       if a.root == b.root {
         if not size.has_value_of(b.size) { fail @wrong_ratio(left, a, right, b) }
+        @ledger.note_repeat((a.code, b.code), left, right)
         return
       }
 
@@ -157,7 +158,11 @@ pub fn Builder.add(edit self, left: Amount, right: Amount) fails Rejection {
       proof scale.times_one(packs.value())
       proof scale.balance(of_left, of_right, Scale.one(), packs.value())
       (a, root) = @ledger.plant(left, left_side)
-      if is_alone { return }
+      if is_alone {
+        @ledger.note_repeat((a, a), left, right)
+        return
+      }
+
       ends = (a, @ledger.attach(right, right_side, root, packs))
       proof keeps_sizes(was, self)
     }
@@ -221,6 +226,18 @@ fn two_codes(
 
 inline fn Builder.check_room(self, new_codes: Int) fails Rejection {
   if new_codes > @capacity - @code_count() { fail :full }
+}
+
+// Returns every standing statement about any code of an item, as first given and oldest first.
+pub fn Builder.list(self, company: Str, code: Str) -> List<Statement> fails Unknown {
+  claim succeeds == @has(Code { company, text: code })
+  claim if fails :company(name) { name == company }
+  claim if fails :code(text) { text == code }
+
+  side = @ledger.side_of(Amount(company, code, 1))
+  if side.place is some(place) { return @ledger.statements(place.root) }
+  if side.company is none { fail :company(company) }
+  fail :code(code)
 }
 
 // Returns the bytes of an image. They depend on what the statements imply, and not on their order.

@@ -111,6 +111,44 @@ test "a rejection with no chain is explained too" {
   expect "{rejection}" == reason and rejection.chain().is_empty()
 }
 
+test "a list has all of an item's statements, even those that are implied" {
+  lines = [
+    "1 A:a = 2 B:b", "3 C:c = 3 C:c", "1 C:c = 1 D:d", "1 B:b = 1 D:d", "2 C:c = 1 A:a",
+    "1 A:a = 2 D:d", "5 A:a = 5 A:a",
+  ]
+
+  builder = accepting(lines[..2] + ["1 A:other = 1 B:other"] + lines[2..])
+  (company, code) = each(("A", "a"), ("B", "b"), ("C", "c"), ("D", "d"))
+  expect builder.list(company, code) == lines.map(line => parse(line))
+}
+
+test "a second statement between two codes isn't kept" {
+  lines = ["1 A:a = 2 B:b", "1 B:b = 1 C:c", "1 A:a = 2 C:c", "1 A:a = 1 A:a"]
+  var builder = accepting(lines)
+  again = each("1 A:a = 2 B:b", "3 C:c = 3 B:b", "4 C:c = 2 A:a", "1 A:a = 2 C:c", "7 A:a = 7 A:a")
+  expect builder.offer(again) is none
+  expect builder.list("A", "a") == lines.map(line => parse(line))
+}
+
+test "a list fails for a name that no accepted statement has" {
+  var builder = accepting(["1 A:a = 2 B:b"])
+  expect builder.offer("0 A:new = 1 C:c") == :not_positive
+  expect builder.list("C", "c") fails :company("C")
+  expect builder.list("A", "new") fails :code("new")
+  expect builder.list("A", "b") fails :code("b")
+}
+
+// This runs out of time if each statement searches the others that name its codes.
+test "a statement is quickly known to stand already, however many name its codes" {
+  company_count = 50_000
+  var builder = accepting(["1 hub:a = 1 twin:a"])
+  for hub in ["hub", "twin", "hub", "twin"] {
+    for n in 0..company_count { builder.add(Amount(hub, "a", 1), Amount("{n}", "x", 1)) }
+  }
+
+  expect builder.list("hub", "a").size == 2 * company_count + 1
+}
+
 // This runs out of time if each rejection searches the item.
 test "a second code is quickly rejected, however many companies sell the item" {
   company_count = 100_000

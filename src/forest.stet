@@ -5,7 +5,7 @@
 // so a join rewrites no code, and each link still stands for the statement that made it.
 
 import parallel
-import ./journal { EdgeId, Journal }
+import ./journal { EdgeId, Journal, no_edge }
 import ./ratio { Ratio, Store, Stored }
 import ./scale { Scale }
 
@@ -206,7 +206,7 @@ pub inline fn Forest.plant(edit self, code: CodeId, company: u32) -> GroupId {
   @standings = proof_only(@standings + [Standing { root, unit: Scale.one(), earlier_codes: 0 }])
 
   // This link stands for no statement, so it counts as older than any other in its group.
-  link = Link { parent: root, edge: 0 }
+  link = Link { parent: root, edge: no_edge }
   @leaves[shelf_of(code)].push(Leaf {
     link,
     earlier: code,
@@ -311,6 +311,16 @@ inline fn Group.absorb(edit self, other: Item) -> CodeId {
   replace(edit item.last, other.last)
 }
 
+// Returns the statements that linked the codes of an item. Each group has one code that no
+// statement put there, which stands for the group's own link.
+pub fn Forest.edges(self, members: [CodeId]) -> List<EdgeId> {
+  members.filter_map(code => {
+    link = @leaf(code).link
+    if link.edge != no_edge { return link.edge }
+    if @groups[link.parent] is :joined(up, _) { up.edge } else { none }
+  })
+}
+
 // Returns the statements that lead from one code to another of the same item.
 //
 // The statement that first connected two codes is on the chain between them, and splits it into two
@@ -332,10 +342,11 @@ pub fn Forest.chain(self, start: CodeId, end: CodeId, journal: Journal) -> List<
   }
 }
 
-// Returns the statement that first connected two codes of one item, or 0 for a code and itself.
-// Links get newer toward the root, so it's the last one passed on the way to where the codes meet.
-fn Forest.connection(self, a: CodeId, b: CodeId) -> EdgeId {
-  if a == b { return 0 }
+// Returns the statement that first connected two codes of one item, or `no_edge` for a code and
+// itself. Links get newer toward the root, so it's the last one passed on the way to where the
+// codes meet.
+pub fn Forest.connection(self, a: CodeId, b: CodeId) -> EdgeId {
+  if a == b { return no_edge }
   var left = copy @leaf(a).link, right = copy @leaf(b).link
   while left.parent != right.parent {
     if @joining_edge(left.parent) > @joining_edge(right.parent) { swap(edit left, edit right) }

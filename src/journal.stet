@@ -1,4 +1,7 @@
 // The statements that a builder keeps, as they were given and in the order that they came.
+//
+// The forest can find those that linked two items or brought a second code. The rest are repeats,
+// which say only what's implied, and are found from here.
 
 import ./forest { CodeId }
 import ./fraction { Fraction }
@@ -6,7 +9,14 @@ import ./fraction { Fraction }
 // A statement's position, counted from 1, so a later one has a higher number.
 pub type EdgeId = u32
 
+pub const no_edge: EdgeId = 0
+
 type Edge { left: CodeId, right: CodeId, quantities: u32 }
+
+// Two codes, whichever way round they were given.
+type Pair { low: CodeId, high: CodeId }
+
+inline fn Pair.of(a: CodeId, b: CodeId) -> Pair { Pair { low: min(a, b), high: max(a, b) } }
 
 // Quantities below this are kept in the edge. Others are in `quantities`, and have the top bit set.
 const small_quantity = 1 << 15
@@ -15,7 +25,15 @@ const listed: u32 = 1 << 31
 // A statement as it was given.
 pub data Quote { left: CodeId, right: CodeId, left_quantity: Fraction, right_quantity: Fraction }
 
-pub type Journal { edges: List<Edge> = [], quantities: Set<(Fraction, Fraction)> = Set() }
+pub type Journal {
+  edges: List<Edge> = [],
+  quantities: Set<(Fraction, Fraction)> = Set(),
+
+  // A repeat is in a list that belongs to the lower of its two codes. These have the last in each
+  // code's list, and the one before each repeat.
+  last_repeats: Map<CodeId, EdgeId> = Map(),
+  earlier_repeats: Map<Pair, EdgeId> = Map(),
+}
 
 pub fn Journal.new() -> Journal { Journal {} }
 
@@ -39,6 +57,40 @@ pub inline fn Journal.add(
   }
 
   @edges.push(Edge { left, right, quantities })
+}
+
+// Adds a statement that's already implied, unless there's one between its codes. `connection` is
+// the one that first connected them, so no other that the forest has can be between them.
+pub fn Journal.add_repeat(
+  edit self,
+  left: CodeId,
+  left_quantity: Fraction,
+  right: CodeId,
+  right_quantity: Fraction,
+  connection: EdgeId,
+) {
+  pair = Pair.of(left, right)
+  if @earlier_repeats.has(pair) or (connection != no_edge and @pair(connection) == pair) { return }
+  @earlier_repeats[pair] = @last_repeats.put(pair.low, @next_edge()) else no_edge
+  @add(left, left_quantity, right, right_quantity)
+}
+
+// Returns the repeats among the codes of an item.
+pub fn Journal.repeats(self, members: [CodeId]) -> List<EdgeId> {
+  var repeats = List<EdgeId>()
+  for code in members {
+    var id = @last_repeats.get(code) else continue
+    while id != no_edge {
+      repeats.push(id)
+      id = @earlier_repeats[@pair(id)]
+    }
+  }
+
+  repeats
+}
+
+inline fn Journal.pair(self, id: EdgeId) -> Pair {
+  Pair.of(@edges[id - 1].left, @edges[id - 1].right)
 }
 
 fn Journal.list_quantities(edit self, pair: (Fraction, Fraction)) -> u32 {

@@ -1,4 +1,4 @@
-// What a builder knows: each code's item and pack size, and the statements that linked them. It's
+// What a builder knows: each code's item and pack size, and the statements that stand. It's
 // for the builder to judge a statement before it changes anything here.
 
 part proofs/ledger
@@ -89,6 +89,14 @@ pub inline fn Ledger.look_up(
   }
 
   (@side(left_search.hash, left_company, left), @side(right_search.hash, right_company, right))
+}
+
+// This is `look_up`, for one code.
+pub fn Ledger.side_of(self, amount: Amount) -> Side {
+  proved require @is_valid()
+  claim @is_side_of(result, amount.key())
+
+  @side(@start_search(amount).hash, @companies.position(amount.company), amount)
 }
 
 inline fn Ledger.prefetch_entry(self, hash: u32) -> GroupId? {
@@ -315,13 +323,33 @@ fn Ledger.refile(edit self, item: GroupId, root: GroupId, count: Size) {
   }
 }
 
-// Keeps the statement behind the last `attach` or `join`, for chains to quote.
+// Keeps the statement behind the last `attach` or `join`, for chains and lists to quote.
 pub inline fn Ledger.note(edit self, ends: (CodeId, CodeId), left: Amount, right: Amount) {
   proved require @is_valid()
   claim @is_valid(), every code: Code { @get(code) == (old self).get(code) }
   claim @code_count() == (old self).code_count()
 
   @journal.add(ends.0, left.quantity, ends.1, right.quantity)
+}
+
+// Keeps a statement that's already implied, unless one stands between the same two codes.
+pub fn Ledger.note_repeat(edit self, ends: (CodeId, CodeId), left: Amount, right: Amount) {
+  proved require @is_valid()
+  claim @is_valid(), every code: Code { @get(code) == (old self).get(code) }
+  claim @code_count() == (old self).code_count()
+
+  connection = @forest.connection(ends.0, ends.1)
+  @journal.add_repeat(ends.0, left.quantity, ends.1, right.quantity, connection)
+}
+
+// Returns the statements about an item, oldest first.
+pub fn Ledger.statements(self, root: GroupId) -> List<Statement> {
+  @edges_of(root).map(edge => @statement(edge))
+}
+
+fn Ledger.edges_of(self, root: GroupId) -> List<EdgeId> {
+  members = @forest.members(root)
+  (@forest.edges(members) + @journal.repeats(members)).sorted()
 }
 
 // Returns the statements that lead from one code to another of the same item.

@@ -73,7 +73,7 @@ pub Rejection is Shown {
   }
 }
 
-// A query named something that no accepted statement did.
+// A translation or a list named something that no standing statement does.
 pub type Unknown = company(Text) | code(Text)
 
 pub Unknown is Shown {
