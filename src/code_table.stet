@@ -15,12 +15,13 @@ type Slot { hash: u32, entry: Entry }
 const free = Slot { hash: 0, entry: Entry { code: 0, group: 0 } }
 
 // A record has its code's pack size in 8 bytes, its company in 4, its size in 1, and then its text.
-// For a code that's too long for either shelf, the text is its position in `long_codes`.
+// A code that's too long for either shelf has its text in `long_codes`, at its record's position.
 const company_at = 8
 const size_at = 12
 const text_at = 13
 const record_sizes = [28, 44]
 const too_long: u8 = 0xff
+const vacant: u8 = 0xfe
 
 // Only codes that were made to collide get this far from their first slot.
 const longest_search = 1024
@@ -32,19 +33,33 @@ pub type CodeTable {
   crowded_out: Map<(u32, List<u8>), Entry> = Map(),
   shelves: [List<u8>; 2] = [[], []],
   shelf_counts: [Size; 2] = [0, 0],
+  vacancies: [List<CodeId>; 2] = [[], []],  // Removed codes, whose records the next ones take.
   long_codes: List<List<u8>> = [],
-  pub readonly counts: List<Size> = [],  // How many codes each company has.
+  counts: List<Size> = [],  // How many codes each company has.
   added: ProofOnly<SpecMap<CodeId, Added>> = proof_only(SpecMap()),
 }
   claim every shelf in 0..2 {
     @shelves[shelf].size == @shelf_counts[shelf] * record_sizes[shelf]
   }
-  claim every code: CodeId { @added.has(code) == (code / 2 < @shelf_counts[code % 2]) }
   claim every code: CodeId {
     if @added.get(code) is some(added) {
-      record_has(@record_of(code), @long_codes, added.company, added.text, added.pack_size)
+      @has_record(code)
+        and record_has(
+          @record_of(code),
+          @long_text(code),
+          added.company,
+          added.text,
+          added.pack_size,
+        )
     }
   }
+  claim every shelf in 0..2 {
+    every code in @vacancies[shelf] {
+      code % 2 == shelf and @has_record(code) and not @added.has(code)
+    }
+  }
+  claim every shelf in 0..2 { are_distinct(@vacancies[shelf]) }
+  claim have_no_code_twice(@slots)
   claim every slot in @slots { slot.hash == 0 or @is_right(slot) }
   claim every key, entry in @crowded_out { @is_entry_for(entry, key.0, key.1) }
 
@@ -54,11 +69,20 @@ pub fn CodeTable.new() -> CodeTable {
   CodeTable {}
 }
 
-pub inline fn CodeTable.size(self) -> Size { @shelf_counts[0] + @shelf_counts[1] }
+pub inline fn CodeTable.size(self) -> Size {
+  @shelf_counts[0] + @shelf_counts[1] - @vacancies[0].size - @vacancies[1].size
+}
+
+pub inline fn CodeTable.count_for(self, company: Int) -> Size {
+  if company < @counts.size { @counts[company] } else { 0 }
+}
 
 pub inline fn CodeTable.each_code(self, f: fn(CodeId)) {
   for shelf, count in @shelf_counts {
-    for position in 0..count { f(u32(2 * position + shelf)) }
+    for position in 0..count {
+      code = u32(2 * position + shelf)
+      if @record(code)[size_at] != vacant { f(code) }
+    }
   }
 }
 
@@ -104,7 +128,7 @@ inline fn CodeTable.text_of(self, code: CodeId) -> [u8] {
   claim if @get(code) is some(added) { result == added.text }
 
   record = @record(code)
-  if record[size_at] == too_long { return @long_codes[record.load_le32(text_at)] }
+  if record[size_at] == too_long { return @long_codes[position_of(code)] }
   record[text_at..][..record[size_at]]
 }
 
@@ -163,15 +187,15 @@ pub inline fn CodeTable.add(
 
   if 3 * @size() >= 2 * @home_count { @grow() }
   shelf = Int(text_at + code.size > record_sizes[0])
-  entry = Entry { code: u32(2 * @shelf_counts[shelf] + shelf), group }
-  @shelf_counts[shelf] += 1
+  entry = Entry { code: @take_record(shelf), group }
+  position = position_of(entry.code)
+  size = record_sizes[shelf]
+  write_record(edit @shelves[shelf][position * size..][..size], company, code, pack_size)
+  if text_at + code.size > size {
+    if position >= @long_codes.size { @long_codes.grow_to(position + 1, []) }
+    @long_codes[position] = code.list()
+  }
 
-  // Growing by a fixed size is quicker, so this adds the larger and then cuts it down.
-  edit records = @shelves[shelf]
-  start = records.size
-  records.extend([u8(0); record_sizes[1]])
-  records.truncate(start + record_sizes[shelf])
-  write_record(edit records[start..], edit @long_codes, company, code, pack_size)
   @added =
     proof_only(@added.with_entry(entry.code, Added { hash, company, text: code, group, pack_size }))
 
@@ -181,16 +205,22 @@ pub inline fn CodeTable.add(
   entry.code
 }
 
-inline fn write_record(
-  edit record: [u8],
-  edit long_codes: List<List<u8>>,
-  company: u32,
-  code: [u8],
-  pack_size: Stored,
-) {
+// Returns the id of a record that no code has.
+inline fn CodeTable.take_record(edit self, shelf: Int) -> CodeId {
+  if @vacancies[shelf].pop() is some(code) { return code }
+
+  // Growing by a fixed size is quicker, so this adds the larger and then cuts it down.
+  edit records = @shelves[shelf]
+  start = records.size
+  records.extend([u8(0); record_sizes[1]])
+  records.truncate(start + record_sizes[shelf])
+  @shelf_counts[shelf] += 1
+  u32(2 * (@shelf_counts[shelf] - 1) + shelf)
+}
+
+inline fn write_record(edit record: [u8], company: u32, code: [u8], pack_size: Stored) {
   proved require record_sizes[0] <= record.size <= record_sizes[1]
-  claim record_has(record, long_codes, company, code, pack_size),
-    (old long_codes).is_prefix_of(long_codes)
+  claim record_has(record, code, company, code, pack_size)
 
   record.store_le32(0, pack_size.top)
   record.store_le32(4, pack_size.bottom)
@@ -200,8 +230,6 @@ inline fn write_record(
     record[text_at..][..code.size].copy_from(code)
   } else {
     record[size_at] = too_long
-    record.store_le32(text_at, u32(long_codes.size))
-    long_codes.push(code.list())
   }
 }
 
@@ -241,6 +269,41 @@ fn CodeTable.grow(edit self) {
 
     if slot.hash != 0 { @place(slot) }
   }
+}
+
+// Removes a code, given the hash that it was added with. A later code may get its id.
+pub fn CodeTable.remove(edit self, hash: u32, code: CodeId) {
+  company = @company_of(code)
+  if not @crowded_out.is_empty() {
+    _ = @crowded_out.swap_remove((company, @text_of(code).list()))
+  }
+
+  home = @home_of(hash)
+  nearby = @slots[home..].first_items(@search_limit)
+  if nearby.find_where(slot => slot.hash == hash and slot.entry.code == code) is some(offset) {
+    @free_slot(home + offset)
+  }
+
+  (shelf, position) = (shelf_of(code), position_of(code))
+  if @record(code)[size_at] == too_long { @long_codes[position] = [] }
+  @added = proof_only(@added.without(code))
+  @shelves[shelf][position * record_sizes[shelf] + size_at] = vacant
+  @vacancies[shelf].push(code)
+  @counts[company] -= 1
+}
+
+// A search stops at a free slot, so each code whose search passes this one is moved back first.
+fn CodeTable.free_slot(edit self, start: Int) {
+  var gap = start
+  for at in start + 1..@slots.size {
+    if @slots[at].hash == 0 or at >= gap + @search_limit { break }
+    if @home_of(@slots[at].hash) <= gap {
+      @slots[gap] = @slots[at]
+      gap = at
+    }
+  }
+
+  @slots[gap] = free
 }
 
 // The claims are written in terms of these definitions, which are never compiled.
@@ -296,6 +359,26 @@ spec fn CodeTable.is_right(self, slot: Slot) -> Bool {
     and added.group == slot.entry.group
 }
 
+spec fn have_no_code_twice(slots: [Slot]) -> Bool {
+  every j in 0..slots.size {
+    every i in 0..j {
+      slots[i].hash == 0 or slots[j].hash == 0 or slots[i].entry.code != slots[j].entry.code
+    }
+  }
+}
+
+spec fn are_distinct(codes: [CodeId]) -> Bool {
+  every j in 0..codes.size {
+    every i in 0..j { codes[i] != codes[j] }
+  }
+}
+
+spec fn CodeTable.has_record(self, code: CodeId) -> Bool { code / 2 < @shelf_counts[code % 2] }
+
+spec fn CodeTable.long_text(self, code: CodeId) -> [u8] {
+  if code % 2 == 1 and code / 2 < @long_codes.size { @long_codes[code / 2] } else { [] }
+}
+
 spec fn CodeTable.record_of(self, code: CodeId) -> [u8] {
   if code % 2 == 0 {
     chunk_of(@shelves[0], code / 2, record_sizes[0])
@@ -311,7 +394,7 @@ spec fn chunk_of(bytes: [u8], position: Int, size: Int) -> [u8] {
 
 spec fn record_has(
   record: [u8],
-  long_codes: [List<u8>],
+  long_text: [u8],
   company: u32,
   code: [u8],
   pack_size: Stored,
@@ -323,7 +406,7 @@ spec fn record_has(
     and record.load_le32(4) == pack_size.bottom
     and record.load_le32(company_at) == company
     and if record[size_at] == too_long {
-      long_codes.get(record.load_le32(text_at)) is some(long) and long == code
+      text_at + code.size > record.size and long_text == code
     } else {
       record[size_at] == code.size
         and text_at + code.size <= record.size

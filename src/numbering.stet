@@ -21,7 +21,7 @@ pub fn sort_codes(companies: Names, codes: CodeTable) -> (List<Catalog>, List<Co
   var bounds: List<Int> = [0], places = List.filled(companies.size(), 0)
   for rank, company in by_name {
     places[company] = bounds[rank]
-    bounds.push(bounds[rank] + codes.counts[company])
+    bounds.push(bounds[rank] + codes.count_for(company))
   }
 
   var order = List.filled(codes.size(), CodeId(0))
