@@ -1,7 +1,7 @@
 // Collects statements into items, and rejects those that conflict.
 //
 // A statement is judged from the roots of its two codes' trees, without following a chain. Only
-// then is anything changed.
+// then is anything changed. A withdrawal erases its item, and adds the other statements again.
 
 part proofs/builder
 
@@ -11,7 +11,9 @@ import ./ledger { Ledger }
 import ./numbering
 import ./ratio { Ratio }
 import ./scale { Scale }
-import ./statement { Amount, Code, Rejection, Statement, TwoCodes, Unknown, WrongRatio }
+import ./statement {
+  Amount, Code, NotStanding, Rejection, Statement, TwoCodes, Unknown, WrongRatio,
+}
 
 // With no more codes than this, a code's link and pack size fit in one packed number.
 pub const max_codes = 1 << 31
@@ -24,8 +26,9 @@ pub type Builder { ledger: Ledger = Ledger(), capacity: Size = max_codes }
     }
   }
 
-  // Whatever the statements imply, they go on implying. So no two of them disagree on a ratio.
-  claim every pub method { @implies_all_of(old self) }
+  // Whatever the statements imply, they go on implying until one is withdrawn. So no two of them
+  // disagree on a ratio.
+  claim every pub method except [withdraw] { @implies_all_of(old self) }
 
   claim every pub method { @capacity == old @capacity }
   claim @code_count() <= @capacity
@@ -52,7 +55,7 @@ pub fn Builder.add(edit self, left: Amount, right: Amount) fails Rejection {
   claim succeeds == (was.is_sound(left, right) and needed <= @capacity)
   claim if succeeds { left.quantity.top() > 0 and right.quantity.top() > 0 }
 
-  // One that's accepted holds from then on, and links its two items and nothing else.
+  // One that's accepted now holds, and links its two items and nothing else.
   claim if succeeds { @implies(left, right) }
   claim if succeeds {
     every a: Code {
@@ -87,8 +90,7 @@ pub fn Builder.add(edit self, left: Amount, right: Amount) fails Rejection {
   check_alone(left, right)
   (left_side, right_side) = @ledger.look_up(left, left_search, right, right_search)
 
-  // This is how many of the left's packs make one of the right's.
-  packs = Ratio.of(left.quantity).over(Ratio.of(right.quantity))
+  packs = packs_in(left, right)
   var ends = (CodeId(0), CodeId(0))
   match (left_side.place, right_side.place) {
     (some(a), some(b)) => {
@@ -228,6 +230,39 @@ inline fn Builder.check_room(self, new_codes: Int) fails Rejection {
   if new_codes > @capacity - @code_count() { fail :full }
 }
 
+// Withdraws the statement that stands between two codes in this ratio, either way round and however
+// scaled. Returns it as it was first given.
+pub fn Builder.withdraw(edit self, left: Amount, right: Amount) -> Statement fails NotStanding {
+  if not left.quantity.is_positive() or not right.quantity.is_positive() { fail NotStanding {} }
+  root = @ledger.side_of(left).place?.root else fail NotStanding {}
+  var statements = @ledger.statements(root)
+  at = statements.find_where(
+    given => is_scaled(given, left, right) or is_scaled(given, right, left)
+  ) else fail NotStanding {}
+
+  withdrawn = statements.remove(at)
+  @ledger.erase(root, at)
+  for kept in statements {
+    @add(kept.left, kept.right) catch _ { panic("statements that stood together can't conflict") }
+  }
+
+  withdrawn
+}
+
+// Whether two amounts are a statement's own, in that order, but for a common factor.
+fn is_scaled(given: Statement, left: Amount, right: Amount) -> Bool {
+  has_same_code(given.left, left)
+    and has_same_code(given.right, right)
+    and packs_in(given.left, given.right).has_value_of(packs_in(left, right))
+}
+
+fn has_same_code(a: Amount, b: Amount) -> Bool { a.company == b.company and a.code == b.code }
+
+// Returns how many of the left's packs make one of the right's.
+inline fn packs_in(left: Amount, right: Amount) -> Ratio {
+  Ratio.of(left.quantity).over(Ratio.of(right.quantity))
+}
+
 // Returns every standing statement about any code of an item, as first given and oldest first.
 pub fn Builder.list(self, company: Str, code: Str) -> List<Statement> fails Unknown {
   claim succeeds == @has(Code { company, text: code })
@@ -236,8 +271,8 @@ pub fn Builder.list(self, company: Str, code: Str) -> List<Statement> fails Unkn
 
   side = @ledger.side_of(Amount(company, code, 1))
   if side.place is some(place) { return @ledger.statements(place.root) }
-  if side.company is none { fail :company(company) }
-  fail :code(code)
+  if side.company is some(met) and @ledger.codes.count_for(met) > 0 { fail :code(code) }
+  fail :company(company)
 }
 
 // Returns the bytes of an image. They depend on what the statements imply, and not on their order.

@@ -95,6 +95,15 @@ test "a full builder still rejects a conflict with its chain" {
   expect rejection?.chain() == [parse("1 A:a = 1 B:b")]
 }
 
+test "a code that's no longer named doesn't count toward the limit" {
+  var builder = Builder { capacity: 3 }
+  expect builder.offer("1 A:a = 1 B:b") is none and builder.offer("1 A:a = 1 C:c") is none
+  expect builder.offer("1 A:a = 1 D:d") == :full
+  _ = builder.withdraw(Amount("A", "a", 1), Amount("B", "b", 1))
+  expect builder.offer("1 A:a = 1 D:d") is none
+  expect builder.offer("1 A:a = 1 B:b") == :full
+}
+
 test "a chain quotes quantities as they were given, on either side of what fits in an edge" {
   (left, right) = (each(1, 32_767, 32_768, 65_536), each(1, 32_767, 32_768, 65_536))
   line = "{left} A:a = {right} B:b"

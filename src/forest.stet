@@ -2,7 +2,8 @@
 //
 // This is a union-find forest whose leaves are codes. A new code goes under its item's root group,
 // and when two items join, the smaller's root goes under the larger's. Nothing is ever moved again,
-// so a join rewrites no code, and each link still stands for the statement that made it.
+// so a join rewrites no code, and each link still stands for the statement that made it. An item
+// can't be split, but only erased as a whole.
 
 import parallel
 import ./journal { EdgeId, Journal, no_edge }
@@ -38,8 +39,9 @@ inline fn Item.of(code: CodeId, company: u32) -> Item {
 // Returns each member's `company_bit`.
 inline fn Item.companies(self) -> u64 { (u64(@company_bits[1]) << 32) | @company_bits[0] }
 
-// A group that has joined another has the size of its unit, in its parent's.
-type Group = root(Item) | joined(Link, Stored)
+// A group that has joined another has the size of its unit, in its parent's. A spare one's item was
+// erased.
+type Group = root(Item) | joined(Link, Stored) | spare
 
 // The first companies have a bit each, and all the rest share the last.
 pub const own_bits = 63
@@ -50,6 +52,7 @@ pub inline fn company_bit(company: u32) -> u64 { u64(1) << min(company, own_bits
 pub type Forest {
   leaves: [List<Leaf>; 2] = [[], []],
   groups: List<Group> = [],
+  spares: List<GroupId> = [],
   pub readonly ratios: Store = Store(),
   standings: ProofOnly<List<Standing>> = proof_only([]),
 }
@@ -71,7 +74,8 @@ pub fn Forest.new() -> Forest {
   Forest {}
 }
 
-pub fn Forest.group_count(self) -> Size { @groups.size }
+// Returns the group that `plant` will use.
+pub inline fn Forest.next_group(self) -> GroupId { @spares.last() else u32(@groups.size) }
 
 inline fn Forest.leaf(self, code: CodeId) -> read Leaf {
   @leaves[shelf_of(code)][position_of(code)]
@@ -193,21 +197,21 @@ pub fn Forest.number_items(self) -> (List<u32>, Size) {
   (roots.map(root => items[root]), count)
 }
 
-// Adds a code as an item of its own. Each shelf's codes have to be added in order.
+// Adds a code as an item of its own. A code whose id has never been used has to be the next on its
+// shelf.
 pub inline fn Forest.plant(edit self, code: CodeId, company: u32) -> GroupId {
-  require position_of(code) == @leaves[shelf_of(code)].size
-
-  claim result == (old self).group_count(), identical(@ratios, old @ratios)
+  claim result == (old self).next_group(), identical(@ratios, old @ratios)
   claim every other: CodeId { (old self).member(other)?.root != result }
   claim @has_gained(old self, code, company, result)
 
-  root = u32(@groups.size)
-  @groups.push(:root(Item.of(code, company)))
+  root = @next_group()
+  _ = @spares.pop()
+  put(edit @groups, root, :root(Item.of(code, company)))
   @standings = proof_only(@standings + [Standing { root, unit: Scale.one(), earlier_codes: 0 }])
 
   // This link stands for no statement, so it counts as older than any other in its group.
   link = Link { parent: root, edge: no_edge }
-  @leaves[shelf_of(code)].push(Leaf {
+  put(edit @leaves[shelf_of(code)], position_of(code), Leaf {
     link,
     earlier: code,
     company: proof_only(company),
@@ -219,15 +223,31 @@ pub inline fn Forest.plant(edit self, code: CodeId, company: u32) -> GroupId {
 
 // Adds a code to an item, as the statement `edge` says to.
 pub inline fn Forest.attach(edit self, code: CodeId, company: u32, root: GroupId, edge: EdgeId) {
-  require position_of(code) == @leaves[shelf_of(code)].size
-
   claim @has_gained(old self, code, company, root), identical(@ratios, old @ratios)
 
   link = Link { parent: root, edge }
   rank: ProofOnly<u32> = proof_only(@count_of(root))
   earlier = @groups[root].absorb(Item.of(code, company))
   prove (old self).stands_right(root)  // So the new code is measured in the root's own unit.
-  @leaves[shelf_of(code)].push(Leaf { link, earlier, company: proof_only(company), rank })
+  put(edit @leaves[shelf_of(code)], position_of(code), Leaf {
+    link,
+    earlier,
+    company: proof_only(company),
+    rank,
+  })
+}
+
+// Replaces an entry, or adds the next one.
+inline fn put<T>(edit entries: List<T>, at: Int, take entry: T) {
+  if at == entries.size { entries.push(entry) } else { entries[at] = entry }
+}
+
+// Removes all of an item's codes, and makes its groups spare.
+pub fn Forest.erase(edit self, root: GroupId) {
+  for code in @members(root) {
+    group = @leaves[shelf_of(code)][position_of(code)].link.parent
+    if replace(edit @groups[group], :spare) is not :spare { @spares.push(group) }
+  }
 }
 
 // Puts one root, whose unit is `size`, under another, as the statement `edge` says to.
@@ -395,6 +415,7 @@ spec fn Forest.stands_right(self, group: Int) -> Bool {
       and @ratios.has(unit)
       and here.root == @standing(link.parent).root
       and here.unit == @ratios.value_of(unit).times(@standing(link.parent).unit)
+    :spare => true
   }
 }
 

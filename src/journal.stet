@@ -21,6 +21,7 @@ inline fn Pair.of(a: CodeId, b: CodeId) -> Pair { Pair { low: min(a, b), high: m
 // Quantities below this are kept in the edge. Others are in `quantities`, and have the top bit set.
 const small_quantity = 1 << 15
 const listed: u32 = 1 << 31
+const erased: u32 = 0  // No statement has a quantity of zero.
 
 // A statement as it was given.
 pub data Quote { left: CodeId, right: CodeId, left_quantity: Fraction, right_quantity: Fraction }
@@ -28,6 +29,7 @@ pub data Quote { left: CodeId, right: CodeId, left_quantity: Fraction, right_qua
 pub type Journal {
   edges: List<Edge> = [],
   quantities: Set<(Fraction, Fraction)> = Set(),
+  held: List<EdgeId> = [],  // The places of statements that are to be added again, oldest last.
 
   // A repeat is in a list that belongs to the lower of its two codes. These have the last in each
   // code's list, and the one before each repeat.
@@ -37,7 +39,7 @@ pub type Journal {
 
 pub fn Journal.new() -> Journal { Journal {} }
 
-pub inline fn Journal.next_edge(self) -> EdgeId { u32(@edges.size + 1) }
+pub inline fn Journal.next_edge(self) -> EdgeId { @held.last() else u32(@edges.size + 1) }
 
 pub inline fn Journal.add(
   edit self,
@@ -56,7 +58,8 @@ pub inline fn Journal.add(
     quantities = listed | @list_quantities((left_quantity, right_quantity))
   }
 
-  @edges.push(Edge { left, right, quantities })
+  edge = Edge { left, right, quantities }
+  if @held.pop() is some(id) { @edges[id - 1] = edge } else { @edges.push(edge) }
 }
 
 // Adds a statement that's already implied, unless there's one between its codes. `connection` is
@@ -73,6 +76,18 @@ pub fn Journal.add_repeat(
   if @earlier_repeats.has(pair) or (connection != no_edge and @pair(connection) == pair) { return }
   @earlier_repeats[pair] = @last_repeats.put(pair.low, @next_edge()) else no_edge
   @add(left, left_quantity, right, right_quantity)
+}
+
+// Erases all of an item's statements, which are given oldest first. Their places are held for the
+// next ones that are added, apart from that of the one at `withdrawn`.
+pub fn Journal.erase(edit self, edges: [EdgeId], withdrawn: Int) {
+  for at, id in reverse edges {
+    pair = @pair(id)
+    _ = @earlier_repeats.swap_remove(pair)
+    _ = @last_repeats.swap_remove(pair.low)
+    @edges[id - 1].quantities = erased
+    if at != withdrawn { @held.push(id) }
+  }
 }
 
 // Returns the repeats among the codes of an item.

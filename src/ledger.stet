@@ -24,7 +24,7 @@ inline fn is_filed(company: u32, count: Size) -> Bool {
 pub data Side { hash: u32, company: u32?, place: Place? }
 
 pub type Ledger {
-  pub readonly companies: Names = Names(),
+  pub readonly companies: Names = Names(),  // One that has lost its last code keeps its number.
   pub readonly codes: CodeTable = CodeTable(),
   pub readonly forest: Forest = Forest(),
   pub readonly journal: Journal = Journal(),
@@ -210,7 +210,7 @@ pub inline fn Ledger.plant(edit self, amount: Amount, side: Side) -> (CodeId, Gr
     other == amount.company or @companies.position_of(other) == (old @companies).position_of(other)
   }
 
-  (code, company) = @enter(amount, side, u32(@forest.group_count()), ratio.one, count: 1)
+  (code, company) = @enter(amount, side, @forest.next_group(), ratio.one, count: 1)
   root = @forest.plant(code, company)
   proof gains_code(old self, self, amount.key(), code, company, root, ratio.one)
   (code, root)
@@ -340,6 +340,18 @@ pub fn Ledger.note_repeat(edit self, ends: (CodeId, CodeId), left: Amount, right
 
   connection = @forest.connection(ends.0, ends.1)
   @journal.add_repeat(ends.0, left.quantity, ends.1, right.quantity, connection)
+}
+
+// Forgets an item's codes and statements. All but the one at `withdrawn` in `statements` have to be
+// added again next, in order, and then take their old places among the other items'.
+pub fn Ledger.erase(edit self, root: GroupId, withdrawn: Int) {
+  @journal.erase(@edges_of(root), withdrawn)
+  for code in @forest.members(root) {
+    _ = @filed.swap_remove((root, @codes.company_of(code)))
+    @codes.remove(hash_of(names.hash_of(@company_name(code)), @code_of(code)), code)
+  }
+
+  @forest.erase(root)
 }
 
 // Returns the statements about an item, oldest first.

@@ -17,7 +17,8 @@ const rings_in_batch = 4096
 
 // Sorts the codes by company and then by code. Returns the catalogs, and the codes in that order.
 pub fn sort_codes(companies: Names, codes: CodeTable) -> (List<Catalog>, List<CodeId>) {
-  by_name = List.filled_by(companies.size(), n => n).sorted_by(n => companies.at(n))
+  with_codes = List.filled_by(companies.size(), n => n).filter(n => codes.count_for(n) > 0)
+  by_name = with_codes.sorted_by(n => companies.at(n))
   var bounds: List<Int> = [0], places = List.filled(companies.size(), 0)
   for rank, company in by_name {
     places[company] = bounds[rank]

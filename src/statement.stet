@@ -73,6 +73,13 @@ pub Rejection is Shown {
   }
 }
 
+// A withdrawal matched no statement.
+pub data NotStanding {}
+
+pub NotStanding is Shown {
+  fn text(self) -> Text { "no statement stands between those two codes in that ratio" }
+}
+
 // A translation or a list named something that no standing statement does.
 pub type Unknown = company(Text) | code(Text)
 

@@ -1,0 +1,111 @@
+// Examples of withdrawing and listing, as the owner gave them.
+
+import crosswalk { Amount, Builder, Fraction, Image, NotStanding, Rejection, Statement }
+
+fn box(quantity: Int) -> Amount { Amount("Oslo", "BOX", quantity) }
+fn piece(quantity: Int) -> Amount { Amount("Lima", "P-17", quantity) }
+fn carton(quantity: Int) -> Amount { Amount("Pune", "8841", quantity) }
+fn bag(quantity: Int) -> Amount { Amount("Kobe", "K-9", quantity) }
+
+fn part_of(amount: Amount, parts: Int) -> Amount {
+  Amount { ..amount, quantity: amount.quantity.scaled(Fraction(1), Fraction(parts)) }
+}
+
+fn equal(left: Amount, right: Amount) -> Statement { Statement { left, right } }
+
+fn a() -> Statement { equal(box(1), piece(12)) }
+fn b() -> Statement { equal(carton(1), piece(100)) }
+fn c() -> Statement { equal(box(25), carton(3)) }
+fn w() -> Statement { equal(box(1), piece(10)) }
+
+fn accepting(statements: [Statement]) -> Builder {
+  var builder = Builder()
+  for statement in statements { expect offer(edit builder, statement) is none }
+  builder
+}
+
+fn offer(edit builder: Builder, statement: Statement) -> Rejection? {
+  builder.add(statement.left, statement.right) catch rejection { return rejection }
+  none
+}
+
+fn take_out(edit builder: Builder, statement: Statement) -> Statement {
+  builder.withdraw(statement.left, statement.right)
+}
+
+fn translate(builder: Builder, amount: Amount, to: Str) -> Amount? {
+  Image.open(builder.build()).translate(amount, to)
+}
+
+test "withdrawing a wrong statement lets the right one in, and leaves an earlier image alone" {
+  var builder = accepting([w(), b()])
+  earlier = builder.build()
+  expect offer(edit builder, a()) is some(:wrong_ratio(conflict)) and conflict.chain == [w()]
+  expect take_out(edit builder, w()) == w()
+  expect offer(edit builder, a()) is none
+  expect translate(builder, box(5), to: "Pune") == part_of(carton(3), 5)
+  expect Image.open(earlier).translate(box(5), to: "Pune") == part_of(carton(1), 2)
+}
+
+test "a statement that was only a repeat holds its item together" {
+  var builder = accepting([a(), b(), c()])
+  expect take_out(edit builder, a()) == a()
+  expect translate(builder, box(1), to: "Lima") == piece(12)
+  expect offer(edit builder, w()) is some(:wrong_ratio(conflict)) and conflict.chain == [c(), b()]
+}
+
+test "a statement stands once, and is withdrawn either way round and however scaled" {
+  var builder = accepting([a(), equal(piece(24), box(2))])
+  expect builder.list("Lima", "P-17") == [a()]
+  expect builder.withdraw(piece(6), part_of(box(1), 2)) == a()
+  expect take_out(edit builder, a()) fails NotStanding {}
+  expect builder.code_count() == 0 and builder.build() == Builder().build()
+}
+
+test "only a standing statement can be withdrawn" {
+  var builder = accepting([a(), b()])
+  for other in [
+    c(),
+    w(),
+    equal(box(-1), piece(-12)),
+    equal(box(0), piece(0)),
+    equal(box(1), bag(1)),
+    equal(bag(1), box(1)),
+    equal(box(12), piece(1)),
+    equal(box(1), box(1)),
+  ] {
+    expect take_out(edit builder, other) fails NotStanding {}
+  }
+
+  expect builder.list("Oslo", "BOX") == [a(), b()]
+  expect builder.list("Kobe", "K-9") fails :company("Kobe")
+  expect builder.list("Lima", "P-18") fails :code("P-18")
+  expect "{NotStanding {}}" == "no statement stands between those two codes in that ratio"
+}
+
+test "an item splits, and a part takes a code that it had to refuse" {
+  (d, e) = (equal(carton(1), bag(4)), equal(carton(1), Amount("Lima", "P-18", 50)))
+  var builder = accepting([a(), b(), d])
+  expect offer(edit builder, e) is some(:two_codes(_))
+  expect take_out(edit builder, b()) == b()
+  expect translate(builder, box(1), to: "Kobe") is none
+  expect translate(builder, carton(1), to: "Kobe") == bag(4)
+  expect builder.list("Kobe", "K-9") == [d]
+  expect offer(edit builder, e) is none
+
+  rejection = try offer(edit builder, b())
+  expect rejection.chain() == [e]
+  expect "{rejection}".starts_with("Lima would have both P-18 and P-17 for one item")
+}
+
+test "an amount that's stated equal to itself keeps its code, and the other company is unknown" {
+  var builder = accepting([a(), equal(box(1), box(1))])
+  expect take_out(edit builder, a()) == a()
+  expect builder.code_count() == 1
+  expect translate(builder, box(2), to: "Oslo") == box(2)
+  expect translate(builder, box(2), to: "Lima") fails :company("Lima")
+  expect builder.list("Lima", "P-17") fails :company("Lima")
+
+  expect builder.withdraw(box(1), box(2)) fails NotStanding {}
+  expect builder.withdraw(box(3), box(3)) == equal(box(1), box(1))
+}
