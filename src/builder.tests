@@ -158,6 +158,36 @@ test "a statement is quickly known to stand already, however many name its codes
   expect builder.list("hub", "a").size == 2 * company_count + 1
 }
 
+// An item of over 256 codes has them all filed, and its parts may be on either side of that.
+test "a large item splits, and each part refuses just its own companies" {
+  (size, cut) = (each(257, 600), each(1, 70, 256))
+  lines = List.filled_by(size - 1, n => "1 {n}:x = 1 {n + 1}:x")
+  var builder = accepting(lines)
+  _ = builder.withdraw(Amount("{cut - 1}", "x", 1), Amount("{cut}", "x", 1))
+  expect builder.offer("1 0:x = 1 0:x") is none and builder.offer("1 {cut}:x = 1 {cut}:x") is none
+  for n in 0..size {
+    (own, other) = if n < cut { (0, cut) } else { (cut, 0) }
+    expect builder.offer("1 {own}:x = 1 {n}:new") is some(:two_codes(_))
+    expect builder.offer("1 {other}:x = 1 {n}:new") is none
+  }
+}
+
+// This runs out of time if a withdrawal or a list reads the other items.
+test "withdrawing and listing are quick among many items" {
+  item_count = 50_000
+  var builder = Builder()
+  for n in 0..item_count {
+    for line in ["1 A:{n} = 1 B:{n}", "1 B:{n} = 1 C:{n}", "1 C:{n} = 1 A:{n}"] {
+      expect builder.offer(line) is none
+    }
+  }
+
+  for n in 0..item_count {
+    _ = builder.withdraw(Amount("A", "{n}", 1), Amount("B", "{n}", 1))
+    expect builder.list("A", "{n}").size == 2
+  }
+}
+
 // This runs out of time if each rejection searches the item.
 test "a second code is quickly rejected, however many companies sell the item" {
   company_count = 100_000

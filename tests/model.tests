@@ -1,9 +1,10 @@
-// Compares the package with a plain version of the spec, which keeps a list of the accepted
+// Compares the package with a plain version of the spec, which keeps a list of the standing
 // statements and searches it afresh for every question. It does its own arithmetic.
 
 import big { Integer }
-import crosswalk { Amount, Builder, Fraction, Image, Rejection, Statement }
-import random
+import crosswalk { Amount, Builder, Fraction, Image, NotStanding, Rejection, Statement }
+import random { Rng }
+import ./plain_builder
 
 // An amount whose quantity is never reduced.
 data Goods { company: Text, code: Text, top: Integer, bottom: Integer }
@@ -167,4 +168,165 @@ test "large groups among forty companies, with some mistakes" {
   })
 
   expect_like_model(statements, Fraction(7, 3))
+}
+
+fn Goods.is_named_by(self, statement: Statement) -> Bool {
+  @has_code_of(statement.left) or @has_code_of(statement.right)
+}
+
+fn have_same_codes(a: Statement, b: Statement) -> Bool {
+  (left, right) = (goods(a.left), goods(a.right))
+  (left.has_code_of(b.left) and right.has_code_of(b.right))
+    or (left.has_code_of(b.right) and right.has_code_of(b.left))
+}
+
+// A builder, and the statements that should stand in it, oldest first.
+type Trial {
+  builder: Builder = Builder(),
+  standing: List<Statement> = [],
+  has_withdrawn: Bool = false,
+}
+
+fn Trial.add(edit self, statement: Statement) {
+  @builder.add(statement.left, statement.right) catch rejection {
+    expect not is_sound(@standing, statement)
+    expect_justified(@standing, statement, rejection)
+    @expect_as_if_new(statement, rejection)
+    return
+  }
+
+  expect is_sound(@standing, statement)
+  if not @standing.any(other => have_same_codes(other, statement)) { @standing.push(statement) }
+}
+
+// Expects the very rejection that the first, plain builder gives when it's fed the standing
+// statements. If it names another company, the chains still have to be that builder's.
+fn Trial.expect_as_if_new(self, statement: Statement, rejection: Rejection) {
+  var plain = plain_builder.Builder()
+  for given in @standing { plain.add(given.left, given.right) }
+  plain.add(statement.left, statement.right) catch expected {
+    if @has_withdrawn
+        and rejection is :two_codes(ours)
+        and expected is :two_codes(theirs)
+        and ours.company != theirs.company {
+      expect ours.before
+        == chain_in(plain, Amount(ours.company, ours.first_code, 1), statement.left)
+      expect ours.after
+        == chain_in(plain, statement.right, Amount(ours.company, ours.second_code, 1))
+    } else {
+      expect rejection == expected
+    }
+
+    return
+  }
+
+  panic("a new builder accepts the statement")
+}
+
+// At least one of two ratios is wrong, and so comes back with the chain between its codes.
+fn chain_in(take plain: plain_builder.Builder, from: Amount, to: Amount) -> List<Statement> {
+  for quantity in 1..=2 {
+    plain.add(from, Amount(to.company, to.code, quantity)) catch wrong { return wrong.chain() }
+  }
+
+  panic("two ratios were accepted")
+}
+
+fn Trial.withdraw(edit self, statement: Statement) {
+  Statement { left, right } = statement
+  position = @standing.find_where(given => {
+    have_same_codes(given, statement)
+      and goods(left).top.sign() > 0
+      and goods(left).across(given) is some(other)
+      and other.equals(right)
+  })
+
+  if position is some(at) {
+    expect @builder.withdraw(left, right) == @standing.remove(at)
+    @has_withdrawn = true
+  } else {
+    expect @builder.withdraw(left, right) fails NotStanding {}
+  }
+}
+
+fn Trial.expect_list(self, amount: Amount) {
+  Amount { company, code, .. } = amount
+  item = equivalents(@standing, amount)
+  expected = @standing.filter(given => item.any(member => member.is_named_by(given)))
+  if not expected.is_empty() {
+    expect @builder.list(company, code) == expected
+  } else if @standing.any(
+    given => company == given.left.company or company == given.right.company
+  ) {
+    expect @builder.list(company, code) fails :code(name) and name == code
+  } else {
+    expect @builder.list(company, code) fails :company(name) and name == company
+  }
+}
+
+fn Trial.expect_no_trace(self) {
+  var fresh = Builder()
+  for given in @standing { fresh.add(given.left, given.right) }
+  expect @builder.code_count() == fresh.code_count() and @builder.build() == fresh.build()
+}
+
+// Most drawn withdrawals match nothing, so `withdraw_standing` picks one that does.
+type Step = add([Few; 6]) | withdraw([Few; 6]) | withdraw_standing(u8)
+
+fn few_statement(n: [Few; 6]) -> Statement {
+  Statement { left: few(n[0], n[1] / 2, 1 + n[2] / 3), right: few(n[3], n[4] / 2, n[5]) }
+}
+
+test "any adds and withdrawals among a few codes" (steps: List<Step>) {
+  var trial = Trial {}
+  for step in steps {
+    match step {
+      :add(drawn) => trial.add(few_statement(drawn))
+      :withdraw(drawn) => trial.withdraw(few_statement(drawn))
+      :withdraw_standing(n) => if not trial.standing.is_empty() {
+        trial.withdraw(trial.standing[n % trial.standing.size])
+      }
+    }
+
+    for n in 0..8 { trial.expect_list(few(n / 2, n % 2, 1)) }
+    trial.expect_no_trace()
+  }
+}
+
+// The codes are short, long and very long, and so are the items' pack sizes.
+fn draw_statement(edit rng: Rng, company_count: Int, item_count: Int) -> Statement {
+  (item, a, b) = (rng.below(item_count), rng.below(company_count), rng.below(company_count))
+  other = if rng.chance(0.05) { rng.below(item_count) } else { item }
+  unit = Fraction([1, 1 << 20, Int.max_value()][item % 3])
+  left = Fraction(1 + (item + b) % 7).scaled(unit, Fraction(1 + Int(rng.chance(0.05))))
+  right = Fraction(1 + (item + a) % 7).scaled(unit, Fraction(1))
+  Statement {
+    left: Amount { company: "{a}", code: "{item}".pad_end(a % 5 * 10), quantity: left },
+    right: Amount { company: "{b}", code: "{other}".pad_end(b % 5 * 10), quantity: right },
+  }
+}
+
+fn turned_and_scaled(statement: Statement, by: Fraction) -> Statement {
+  Statement { left, right } = statement
+  Statement {
+    left: Amount { ..right, quantity: right.quantity.scaled(by, Fraction(1)) },
+    right: Amount { ..left, quantity: left.quantity.scaled(by, Fraction(1)) },
+  }
+}
+
+test "items that grow and are then taken apart, among few or many companies" {
+  (company_count, item_count) = each((3, 12), (8, 3), (30, 2), (90, 1))
+  var rng = random.new(each(0..4)), trial = Trial {}
+  for turn in 0..400 {
+    statement = draw_statement(edit rng, company_count, item_count)
+    if rng.chance([0.1, 0.7][turn / 130 % 2]) {
+      chosen = rng.choice(trial.standing) else statement
+      trial.withdraw(turned_and_scaled(chosen, Fraction(rng.between(-1, 9), 7)))
+      trial.expect_no_trace()
+      trial.expect_list(chosen.left)
+      trial.expect_list(chosen.right)
+    } else {
+      trial.add(statement)
+    }
+  }
 }
