@@ -128,3 +128,12 @@ pub fn Journal.quote(self, id: EdgeId) -> Quote {
 
   Quote { left, right, left_quantity, right_quantity }
 }
+
+pub fn Journal.count(self) -> Size { @edges.count(edge => edge.quantities != erased) }
+
+// Visits the standing statements, oldest first.
+pub inline fn Journal.each_quote(self, f: fn(Quote)) {
+  for at, edge in @edges {
+    if edge.quantities != erased { f(@quote(u32(at + 1))) }
+  }
+}

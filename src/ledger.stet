@@ -35,10 +35,11 @@ pub type Ledger {
   keys: ProofOnly<SpecMap<CodeId, Code>> = proof_only(SpecMap()),
 }
 
-pub fn Ledger.new() -> Ledger {
+// Starts with no codes, having met any companies that are given.
+pub fn Ledger.new(take companies: Names = Names()) -> Ledger {
   claim result.is_valid(), every code: Code { result.get(code) is none }, result.code_count() == 0
 
-  Ledger {}
+  Ledger { companies }
 }
 
 pub fn Ledger.code_count(self) -> Size { @codes.size() }

@@ -1,4 +1,4 @@
-// Examples of withdrawing and listing, as the owner gave them.
+// Examples of withdrawing, listing and saving, as the owner gave them.
 
 import crosswalk { Amount, Builder, Fraction, Image, NotStanding, Rejection, Statement }
 
@@ -108,4 +108,63 @@ test "an amount that's stated equal to itself keeps its code, and the other comp
 
   expect builder.withdraw(box(1), box(2)) fails NotStanding {}
   expect builder.withdraw(box(3), box(3)) == equal(box(1), box(1))
+}
+
+test "a restored builder goes on from where the saved one was, and leaves that alone" {
+  first = accepting([a(), b(), c()])
+  var restored = Builder.restore(first.save())
+  expect take_out(edit restored, b()) == b()
+  expect translate(restored, carton(1), to: "Lima") == piece(100)
+  expect offer(edit restored, b()) is none
+  expect restored.list("Lima", "P-17") == [a(), c(), b()]
+  expect Builder.restore(restored.save()).list("Lima", "P-17") == [a(), c(), b()]
+  expect first.list("Lima", "P-17") == [a(), b(), c()]
+}
+
+test "saved bytes that are cut or altered are refused, and aren't an image" {
+  builder = accepting([a(), b()])
+  saved = builder.save()
+  for size in 0..saved.size { expect Builder.restore(saved[..size]) fails _ }
+  for bit in 0..saved.size * 8 {
+    var bytes = copy saved
+    bytes[bit / 8] ^= u8(1) << (bit % 8)
+    match bit / 8 {
+      0..=3 => expect Builder.restore(bytes) fails :not_a_saved_builder
+      4 => expect Builder.restore(bytes) fails :unknown_version(_)
+      else => expect Builder.restore(bytes) fails :wrong_checksum
+    }
+  }
+
+  for extra in 0..256 {
+    expect Builder.restore(saved + [u8(extra)]) fails :wrong_checksum
+  }
+
+  expect Builder.restore(builder.build()) fails :not_a_saved_builder
+  expect Image.open(saved) fails :not_an_image
+}
+
+test "an empty builder is saved and restored" {
+  var restored = Builder.restore(Builder().save())
+  expect restored.code_count() == 0
+  expect offer(edit restored, a()) is none
+}
+
+test "a restored builder names the same company, even one that had no codes when it was saved" {
+  kobe_first = equal(bag(1), box(1))
+  var first = accepting([kobe_first, a()])
+  _ = take_out(edit first, kobe_first)
+  var builder = each(copy first, Builder.restore(first.save()))
+  expect builder.list("Kobe", "K-9") fails :company("Kobe")
+  expect builder.build() == accepting([a()]).build()
+
+  other_bag = Amount("Kobe", "K-10", 1)
+  for statement in [
+    kobe_first,
+    equal(other_bag, Amount("Lima", "P-18", 1)),
+    equal(other_bag, carton(1)),
+  ] {
+    expect offer(edit builder, statement) is none
+  }
+
+  expect offer(edit builder, c()) is some(:two_codes(conflict)) and conflict.company == "Kobe"
 }

@@ -180,9 +180,11 @@ fn have_same_codes(a: Statement, b: Statement) -> Bool {
     or (left.has_code_of(b.right) and right.has_code_of(b.left))
 }
 
-// A builder, and the statements that should stand in it, oldest first.
+// A builder, and the statements that should stand in it, oldest first. Its twin gets the same
+// calls, but is saved and restored now and then.
 type Trial {
   builder: Builder = Builder(),
+  twin: Builder = Builder(),
   standing: List<Statement> = [],
   has_withdrawn: Bool = false,
 }
@@ -192,9 +194,11 @@ fn Trial.add(edit self, statement: Statement) {
     expect not is_sound(@standing, statement)
     expect_justified(@standing, statement, rejection)
     @expect_as_if_new(statement, rejection)
+    expect @twin.add(statement.left, statement.right) fails same and same == rejection
     return
   }
 
+  @twin.add(statement.left, statement.right)
   expect is_sound(@standing, statement)
   if not @standing.any(other => have_same_codes(other, statement)) { @standing.push(statement) }
 }
@@ -242,25 +246,32 @@ fn Trial.withdraw(edit self, statement: Statement) {
   })
 
   if position is some(at) {
-    expect @builder.withdraw(left, right) == @standing.remove(at)
+    withdrawn = @standing.remove(at)
+    expect @builder.withdraw(left, right) == withdrawn and @twin.withdraw(left, right) == withdrawn
     @has_withdrawn = true
   } else {
     expect @builder.withdraw(left, right) fails NotStanding {}
+    expect @twin.withdraw(left, right) fails NotStanding {}
   }
 }
 
+fn Trial.restore(edit self) { @twin = Builder.restore(@twin.save()) }
+
 fn Trial.expect_list(self, amount: Amount) {
+  expect_list_in(@builder, @standing, amount)
+  expect_list_in(@twin, @standing, amount)
+}
+
+fn expect_list_in(builder: Builder, standing: [Statement], amount: Amount) {
   Amount { company, code, .. } = amount
-  item = equivalents(@standing, amount)
-  expected = @standing.filter(given => item.any(member => member.is_named_by(given)))
+  item = equivalents(standing, amount)
+  expected = standing.filter(given => item.any(member => member.is_named_by(given)))
   if not expected.is_empty() {
-    expect @builder.list(company, code) == expected
-  } else if @standing.any(
-    given => company == given.left.company or company == given.right.company
-  ) {
-    expect @builder.list(company, code) fails :code(name) and name == code
+    expect builder.list(company, code) == expected
+  } else if standing.any(given => company == given.left.company or company == given.right.company) {
+    expect builder.list(company, code) fails :code(name) and name == code
   } else {
-    expect @builder.list(company, code) fails :company(name) and name == company
+    expect builder.list(company, code) fails :company(name) and name == company
   }
 }
 
@@ -268,21 +279,23 @@ fn Trial.expect_no_trace(self) {
   var fresh = Builder()
   for given in @standing { fresh.add(given.left, given.right) }
   expect @builder.code_count() == fresh.code_count() and @builder.build() == fresh.build()
+  expect @twin.code_count() == fresh.code_count() and @twin.build() == fresh.build()
 }
 
 // Most drawn withdrawals match nothing, so `withdraw_standing` picks one that does.
-type Step = add([Few; 6]) | withdraw([Few; 6]) | withdraw_standing(u8)
+type Step = add([Few; 6]) | withdraw([Few; 6]) | withdraw_standing(u8) | restore
 
 fn few_statement(n: [Few; 6]) -> Statement {
   Statement { left: few(n[0], n[1] / 2, 1 + n[2] / 3), right: few(n[3], n[4] / 2, n[5]) }
 }
 
-test "any adds and withdrawals among a few codes" (steps: List<Step>) {
+test "any adds, withdrawals and restores among a few codes" (steps: List<Step>) {
   var trial = Trial {}
   for step in steps {
     match step {
       :add(drawn) => trial.add(few_statement(drawn))
       :withdraw(drawn) => trial.withdraw(few_statement(drawn))
+      :restore => trial.restore()
       :withdraw_standing(n) => if not trial.standing.is_empty() {
         trial.withdraw(trial.standing[n % trial.standing.size])
       }
@@ -318,6 +331,7 @@ test "items that grow and are then taken apart, among few or many companies" {
   (company_count, item_count) = each((3, 12), (8, 3), (30, 2), (90, 1))
   var rng = random.new(each(0..4)), trial = Trial {}
   for turn in 0..400 {
+    if turn % 23 == 0 { trial.restore() }
     statement = draw_statement(edit rng, company_count, item_count)
     if rng.chance([0.1, 0.7][turn / 130 % 2]) {
       chosen = rng.choice(trial.standing) else statement

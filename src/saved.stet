@@ -1,0 +1,134 @@
+// A builder as bytes. They hold its statements and none of its tables, so a restore judges each
+// statement afresh, and later versions are free to keep them another way.
+//
+//   5 bytes     "XWLB" and the format's version
+//   companies   a varint count, and then each one's name, in the order that the builder met them
+//   statements  a varint count, and then each one's left and right amounts, oldest first
+//   4 bytes     the CRC-32C of all the rest, little-endian
+//
+// An amount is its company's position as a varint, its code and its quantity. A quantity is two
+// varints below 2^63, its numerator and denominator. A larger one is a zero, and then those two as
+// big-endian bytes. A name, a code and such bytes each come after a varint size.
+//
+// The companies' order decides which one a rejection names, and the statements alone don't give it
+// once some have been withdrawn.
+
+import big { Integer, Nat }
+import crc
+import cursor { Cursor }
+import leb128
+import ./damage { Unrestorable }
+import ./forest { CodeId }
+import ./fraction { Fraction, exact_quotient }
+import ./ledger { Ledger }
+import ./statement { Amount, Statement }
+
+const magic = "XWLB"
+const version: u8 = 1
+const header_size = 5
+const checksum_size = 4
+
+pub fn encode(ledger: Ledger) -> List<u8> {
+  var bytes = concat([magic, [version]])
+  leb128.put(edit bytes, u64(ledger.companies.size()))
+  for company in 0..ledger.companies.size() {
+    cursor.put_length_prefixed(edit bytes, ledger.companies.at(company))
+  }
+
+  leb128.put(edit bytes, u64(ledger.journal.count()))
+  ledger.journal.each_quote(quote => {
+    put_amount(edit bytes, ledger, quote.left, quote.left_quantity)
+    put_amount(edit bytes, ledger, quote.right, quote.right_quantity)
+  })
+
+  bytes.put_le32(crc.crc32c(0, bytes))
+  bytes
+}
+
+fn put_amount(edit bytes: List<u8>, ledger: Ledger, code: CodeId, quantity: Fraction) {
+  leb128.put(edit bytes, ledger.codes.company_of(code))
+  cursor.put_length_prefixed(edit bytes, ledger.code_of(code))
+  if quantity.small_terms() is some((numerator, denominator)) {
+    leb128.put(edit bytes, u64(numerator))
+    leb128.put(edit bytes, u64(denominator))
+  } else {
+    bytes.push(0)
+    cursor.put_length_prefixed(edit bytes, quantity.numerator().magnitude.bytes())
+    cursor.put_length_prefixed(edit bytes, quantity.denominator().magnitude.bytes())
+  }
+}
+
+// Gives out the statements one at a time, since they take far more room once they're decoded.
+pub type Reader {
+  pub readonly companies: List<Str>,
+  pub readonly statement_count: Size,
+  input: Cursor,
+}
+
+pub fn Reader.open(bytes: [u8]) -> Reader fails Unrestorable | cursor.Error {
+  claim never panics
+  claim terminates
+
+  var input = cursor.new(unsealed(bytes)), companies = List<Str>()
+  for _ in 0..input.varint_size() { companies.push(read_text(edit input)) }
+  statement_count = input.varint_size()
+  Reader { companies, statement_count, input }
+}
+
+// Checks the header and the checksum, and returns what's between them.
+fn unsealed(bytes: [u8]) -> [u8] fails Unrestorable {
+  if bytes.size < header_size + checksum_size or not bytes.starts_with(magic) {
+    fail :not_a_saved_builder
+  }
+
+  if bytes[magic.size] != version { fail :unknown_version(bytes[magic.size]) }
+  end = bytes.size - checksum_size
+  if crc.crc32c(0, bytes[..end]) != bytes.load_le32(end) { fail :wrong_checksum }
+  bytes[header_size..end]
+}
+
+pub fn Reader.is_at_end(self) -> Bool { @input.is_at_end() }
+
+pub fn Reader.statement(edit self) -> Statement fails Unrestorable | cursor.Error {
+  claim never panics except [exact_quotient, "deep recursion"]
+  claim terminates
+
+  left = @amount()
+  Statement { left, right: @amount() }
+}
+
+fn Reader.amount(edit self) -> Amount {
+  company = @companies.get(@input.varint_size())
+    else fail Unrestorable.malformed("a statement's company isn't listed")
+  code = read_text(edit @input)
+  Amount { company, code, quantity: read_quantity(edit @input) }
+}
+
+fn read_text(edit input: Cursor) -> Str {
+  input.length_prefixed().utf8() else fail Unrestorable.malformed("a name or a code isn't UTF-8")
+}
+
+fn read_quantity(edit input: Cursor) -> Fraction {
+  first = input.varint()
+  if first != 0 {
+    return Fraction(small_term(first), small_term(input.varint()))
+  }
+
+  numerator = read_big_term(edit input)
+  Fraction.of_big(numerator, read_big_term(edit input))
+}
+
+fn small_term(number: u64) -> Int {
+  claim if succeeds { result > 0 }
+
+  if not 0 < number < 1 << 63 { fail Unrestorable.malformed("a quantity is out of range") }
+  Int(number)
+}
+
+fn read_big_term(edit input: Cursor) -> Integer {
+  claim if succeeds { result.value() > 0 }
+
+  number = Nat.from_bytes(input.length_prefixed())
+  if number.is_zero() { fail Unrestorable.malformed("a quantity is out of range") }
+  number.to_integer()
+}
