@@ -1,6 +1,6 @@
-// Times a large trading house's full rebuild and day of orders, and checks every answer against how
-// the data was made. The one argument is the number of items. With 400,000 there are about five
-// million statements and ten million translations.
+// Times a large trading house's full rebuild, corrections and day of orders, and checks every
+// answer against how the data was made. The one argument is the number of items. With 400,000 there
+// are about five million statements and ten million translations.
 //
 // The calls' arguments are made a batch at a time with the clock stopped, as if read from a file.
 
@@ -9,6 +9,7 @@ import random { Rng }
 
 const company_count = 40
 const queries_per_item = 25
+const items_per_correction = 4
 const batch_size = 1000
 
 const usual_packs = [1, 1, 1, 1, 2, 4, 6, 10, 12, 12, 20, 24, 48, 50, 100, 144]
@@ -153,8 +154,8 @@ fn House.draw_query(self, edit rng: Rng) -> Query {
   }
 }
 
-// Returns the image, and how many statements got the wrong verdict.
-fn rebuild(house: House) -> (List<u8>, Int) {
+// Returns the builder, its image, and how many statements got the wrong verdict.
+fn rebuild(house: House) -> (Builder, List<u8>, Int) {
   var builder = Builder(), spent = 0s, rejected = 0, quoted = 0, wrong = 0
   for plans in house.plans.chunks(batch_size) {
     statements = plans.map(plan => plan.statement())
@@ -179,7 +180,44 @@ fn rebuild(house: House) -> (List<u8>, Int) {
   bytes = builder.build()
   spent = Clock.monotonic() - started
   Console.print("build      {spent.ms()} ms for {builder.code_count()} codes in {bytes.size} bytes")
-  (bytes, wrong)
+  (builder, bytes, wrong)
+}
+
+// Lists some items, withdraws one statement from each and adds it again. Returns the saved builder,
+// and how many answers were wrong.
+fn correct(house: House, take builder: Builder) -> (List<u8>, Int) {
+  count = house.sellers.size / items_per_correction
+  var rng = random.new(3), listing = 0s, withdrawing = 0s, listed = 0, wrong = 0
+  for _ in 0..count {
+    amount = house.draw_query(edit rng).amount
+    var started = Clock.monotonic()
+    var statements = builder.list(amount.company, amount.code)
+    listing += Clock.monotonic() - started
+    listed += statements.size
+
+    chosen = statements.remove(rng.below(statements.size))
+    started = Clock.monotonic()
+    withdrawn = builder.withdraw(chosen.right, chosen.left)
+    withdrawing += Clock.monotonic() - started
+
+    builder.add(chosen.left, chosen.right)
+    statements.push(withdrawn)
+    wrong += Int(withdrawn != chosen or builder.list(amount.company, amount.code) != statements)
+  }
+
+  Console.print("list       {listing.ms()} ms for {count} items, with {listed} statements")
+  Console.print("withdraw   {withdrawing.ms()} ms for one statement from each")
+  saving = Clock.monotonic()
+  saved = builder.save()
+  Console.print("save       {(Clock.monotonic() - saving).ms()} ms for {saved.size} bytes")
+  (saved, wrong)
+}
+
+fn restores_to(saved: [u8], image: [u8]) -> Bool {
+  started = Clock.monotonic()
+  builder = Builder.restore(saved)
+  Console.print("restore    {(Clock.monotonic() - started).ms()} ms")
+  builder.build() == image
 }
 
 // Returns how many answers were wrong.
@@ -215,8 +253,10 @@ fn main() -> u8 {
   }
 
   house = House(item_count)
-  (bytes, wrong_verdicts) = rebuild(house)
-  wrong = wrong_verdicts + take_orders(house, bytes)
+  (builder, bytes, wrong_verdicts) = rebuild(house)
+  (saved, wrong_corrections) = correct(house, builder)
+  var wrong = wrong_verdicts + wrong_corrections + Int(not restores_to(saved, bytes))
+  wrong += take_orders(house, bytes)
   Console.print("{wrong} wrong")
   if wrong == 0 { 0 } else { 1 }
 }

@@ -34,4 +34,17 @@ fn main() {
   for to in ["Lima", "Pune", "Kobe"] { show(image, order, to) }
   if image.translate(order, to: "Kobe") is some(in_kobe) { show(image, in_kobe, "Oslo") }
   show(image, Amount("Oslo", "NUT", 40), "Kobe")
+
+  // So can these, from which another program can go on.
+  correct(builder.save())
+}
+
+// It turns out that a carton holds 96 pieces, so the ratio that was rejected is the right one.
+fn correct(saved: [u8]) {
+  var builder = Builder.restore(saved)
+  withdrawn = builder.withdraw(Amount("Lima", "P-17", 100), Amount("Pune", "8841", 1))
+  Console.print("Withdrew {withdrawn}")
+  state(edit builder, Amount("Pune", "8841", 1), Amount("Oslo", "BOLT-BOX", 8))
+  for statement in builder.list("Lima", "P-17") { Console.print("  {statement}") }
+  show(Image.open(builder.build()), Amount("Pune", "8841", 1), "Lima")
 }
