@@ -237,6 +237,21 @@ inline fn Builder.check_room(self, new_codes: Int) fails Rejection {
 // Withdraws the statement that stands between two codes in this ratio, either way round and however
 // scaled. Returns it as it was first given.
 pub fn Builder.withdraw(edit self, left: Amount, right: Amount) -> Statement fails NotStanding {
+  spec was = old self
+  spec stood = was.list(left.company, left.code) catch Unknown(_) { [] }
+
+  // It succeeds just when the item's list has such a statement, and otherwise changes nothing.
+  claim succeeds == any given in stood { is_restated(given, left, right) }
+  claim if succeeds { stood.has(result) and is_restated(result, left, right) }
+  claim if fails { identical(self, old self) }
+
+  // The rest of that list still holds, and so does all that was implied about any other item.
+  claim if succeeds {
+    every given in stood { given == result or @implies(given.left, given.right) }
+  }
+
+  claim @implies_all_beside(was, left.key())
+
   if not left.quantity.is_positive() or not right.quantity.is_positive() { fail NotStanding {} }
   root = @ledger.side_of(left).place?.root else fail NotStanding {}
   var statements = @ledger.statements(root)
@@ -246,7 +261,10 @@ pub fn Builder.withdraw(edit self, left: Amount, right: Amount) -> Statement fai
 
   withdrawn = statements.remove(at)
   @ledger.erase(root, at)
-  for kept in statements {
+  for done, kept in statements {
+    invariant @capacity == was.capacity, @implies_all_beside(was, left.key())
+    invariant every given in statements[..done] { @implies(given.left, given.right) }
+
     @add(kept.left, kept.right) catch _ { panic("statements that stood together can't conflict") }
   }
 
@@ -255,6 +273,8 @@ pub fn Builder.withdraw(edit self, left: Amount, right: Amount) -> Statement fai
 
 // Whether two amounts are a statement's own, in that order, but for a common factor.
 fn is_scaled(given: Statement, left: Amount, right: Amount) -> Bool {
+  claim result == says(given, left, right)
+
   has_same_code(given.left, left)
     and has_same_code(given.right, right)
     and packs_in(given.left, given.right).has_value_of(packs_in(left, right))
@@ -349,6 +369,28 @@ spec fn Builder.implies_all_of(self, was: Builder) -> Bool {
   every pair: Statement {
     if was.implies(pair.left, pair.right) { @implies(pair.left, pair.right) }
   }
+}
+
+spec fn Builder.implies_all_beside(self, was: Builder, code: Code) -> Bool {
+  every pair: Statement {
+    if was.implies(pair.left, pair.right) and not was.links(code, pair.left.key()) {
+      @implies(pair.left, pair.right)
+    }
+  }
+}
+
+// Whether two amounts above zero have a statement's codes and ratio, either way round.
+spec fn is_restated(given: Statement, left: Amount, right: Amount) -> Bool {
+  left.quantity.top() > 0
+    and right.quantity.top() > 0
+    and (says(given, left, right) or says(given, right, left))
+}
+
+spec fn says(given: Statement, left: Amount, right: Amount) -> Bool {
+  given.left.key() == left.key()
+    and given.right.key() == right.key()
+    and given.left.quantity.value().over(given.right.quantity.value())
+      == left.quantity.value().over(right.quantity.value())
 }
 
 // Whether `a` is for the item on a statement's left, and `b` for the one on its right.

@@ -3,7 +3,7 @@
 // A lookup waits for memory twice. The slot names the code's record and its group, which are then
 // fetched together.
 
-import ./forest { CodeId, GroupId, position_of, shelf_of }
+import ./forest { CodeId, GroupId, are_distinct, position_of, shelf_of }
 import ./hashing { is_same }
 import ./ratio { Stored }
 
@@ -35,6 +35,7 @@ pub type CodeTable {
   shelf_counts: [Size; 2] = [0, 0],
   vacancies: [List<CodeId>; 2] = [[], []],  // Removed codes, whose records the next ones take.
   long_codes: List<List<u8>> = [],
+  code_count: Size = 0,
   counts: List<Size> = [],  // How many codes each company has.
   added: ProofOnly<SpecMap<CodeId, Added>> = proof_only(SpecMap()),
 }
@@ -59,8 +60,10 @@ pub type CodeTable {
     }
   }
   claim every shelf in 0..2 { are_distinct(@vacancies[shelf]) }
+  claim @code_count == @added.size()
   claim have_no_code_twice(@slots)
   claim every slot in @slots { slot.hash == 0 or @is_right(slot) }
+  claim every at in 0..@slots.size { @slots[at].hash == 0 or @is_reached(at) }
   claim every key, entry in @crowded_out { @is_entry_for(entry, key.0, key.1) }
 
 pub fn CodeTable.new() -> CodeTable {
@@ -69,9 +72,7 @@ pub fn CodeTable.new() -> CodeTable {
   CodeTable {}
 }
 
-pub inline fn CodeTable.size(self) -> Size {
-  @shelf_counts[0] + @shelf_counts[1] - @vacancies[0].size - @vacancies[1].size
-}
+pub inline fn CodeTable.size(self) -> Size { @code_count }
 
 pub inline fn CodeTable.count_for(self, company: Int) -> Size {
   if company < @counts.size { @counts[company] } else { 0 }
@@ -89,10 +90,12 @@ pub inline fn CodeTable.each_code(self, f: fn(CodeId)) {
 // This takes the hash of the company's name, so that a slot can be fetched before that's looked up.
 pub inline fn hash_of(company: u64, code: Str) -> u32 { u32(hashing.hash(code, company) >> 32) | 1 }
 
-inline fn CodeTable.home_of(self, hash: u32) -> Int {
-  claim result == home_among(hash, @home_count)
+inline fn CodeTable.home_of(self, hash: u32) -> Int { home_for(hash, @home_count) }
 
-  Int((u64(hash) * u64(@home_count)) >> 32)
+inline fn home_for(hash: u32, home_count: Size) -> Int {
+  claim result == home_among(hash, home_count)
+
+  Int((u64(hash) * u64(home_count)) >> 32)
 }
 
 pub inline fn CodeTable.prefetch_slots(self, hash: u32) {
@@ -201,6 +204,7 @@ pub inline fn CodeTable.add(
 
   if company >= @counts.size { @counts.grow_to(Int(company) + 1, 0) }
   @counts[company] += 1
+  @code_count += 1
   @place(Slot { hash, entry })
   entry.code
 }
@@ -234,7 +238,11 @@ inline fn write_record(edit record: [u8], company: u32, code: [u8], pack_size: S
 }
 
 inline fn CodeTable.place(edit self, slot: Slot) {
-  proved require slot.hash != 0, @is_right(slot)
+  proved require slot.hash != 0, @is_right(slot), not @has_slot_for(slot.entry.code)
+  claim every code: CodeId {
+    code == slot.entry.code or (old self).has_slot_for(code) or not @has_slot_for(code)
+  }
+
   claim identical(@added, old @added), @can_find(slot.entry.code)
   claim every code: CodeId {
     if (old self).can_find(code) { @can_find(code) }
@@ -263,6 +271,10 @@ fn CodeTable.grow(edit self) {
   earlier = replace(edit @slots, List.filled(size, free))
   for at, slot in earlier {
     invariant every other in earlier[..at] { other.hash == 0 or @can_find(other.entry.code) }
+    invariant every later in at..earlier.size {
+      earlier[later].hash == 0 or not @has_slot_for(earlier[later].entry.code)
+    }
+
     invariant every code: CodeId {
       if (old self).is_crowded_out(code) { @can_find(code) }
     }
@@ -273,6 +285,11 @@ fn CodeTable.grow(edit self) {
 
 // Removes a code, given the hash that it was added with. A later code may get its id.
 pub fn CodeTable.remove(edit self, hash: u32, code: CodeId) {
+  proved require @get(code)?.hash == hash, hash != 0
+  claim @get(code) is none, @size() == (old self).size() - 1
+  claim every other: CodeId { other == code or @get(other) == (old self).get(other) }
+  claim if (old self).finds_all() and not (old self).has_twin(code) { @finds_all() }
+
   company = @company_of(code)
   if not @crowded_out.is_empty() {
     _ = @crowded_out.swap_remove((company, @text_of(code).list()))
@@ -290,14 +307,47 @@ pub fn CodeTable.remove(edit self, hash: u32, code: CodeId) {
   @shelves[shelf][position * record_sizes[shelf] + size_at] = vacant
   @vacancies[shelf].push(code)
   @counts[company] -= 1
+  @code_count -= 1
 }
 
 // A search stops at a free slot, so each code whose search passes this one is moved back first.
 fn CodeTable.free_slot(edit self, start: Int) {
+  proved require 0 <= start < @slots.size, @slots[start].hash != 0
+  spec was = old self
+  spec removed = was.slots[start].entry.code
+  claim identical(self, CodeTable { ..old self, slots: @slots }), not @has_slot_for(removed)
+  claim every code: CodeId {
+    code == removed or not was.has_slot_for(code) or @has_slot_for(code)
+  }
+
   var gap = start
   for at in start + 1..@slots.size {
+    invariant start <= gap < at, @slots.size == was.slots.size
+    invariant every n in 0..@slots.size { (@slots[n].hash == 0) == (was.slots[n].hash == 0) }
+    invariant @slots[gap].hash != 0
+    invariant every slot in @slots { slot.hash == 0 or was.is_right(slot) }
+    invariant every n in 0..@slots.size { @slots[n].hash == 0 or @is_reached(n) }
+    invariant every n in gap + 1..at { home_among(@slots[n].hash, @home_count) > gap }
+    invariant every n in 0..@slots.size {
+      n == gap or @slots[n].hash == 0 or @slots[n].entry.code != removed
+    }
+
+    invariant every j in 0..@slots.size {
+      every i in 0..j {
+        i == gap
+          or j == gap
+          or @slots[i].hash == 0
+          or @slots[j].hash == 0
+          or @slots[i].entry.code != @slots[j].entry.code
+      }
+    }
+
+    invariant every n in 0..@slots.size {
+      n == start or any m in 0..@slots.size { m != gap and @slots[m] == was.slots[n] }
+    }
+
     if @slots[at].hash == 0 or at >= gap + @search_limit { break }
-    if @home_of(@slots[at].hash) <= gap {
+    if home_for(@slots[at].hash, @home_count) <= gap {
       @slots[gap] = @slots[at]
       gap = at
     }
@@ -329,8 +379,22 @@ pub spec fn CodeTable.finds_all(self) -> Bool {
 }
 
 spec fn CodeTable.can_find(self, code: CodeId) -> Bool {
-  @is_crowded_out(code)
-    or any at in 0..@slots.size { @slots[at].entry.code == code and @is_reached(at) }
+  @is_crowded_out(code) or @has_slot_for(code)
+}
+
+spec fn CodeTable.has_slot_for(self, code: CodeId) -> Bool {
+  any slot in @slots { slot.hash != 0 and slot.entry.code == code }
+}
+
+// Whether another id has the same company and text as a code.
+pub spec fn CodeTable.has_twin(self, code: CodeId) -> Bool {
+  any other: CodeId {
+    other != code
+      and @get(code) is some(a)
+      and @get(other) is some(b)
+      and a.company == b.company
+      and a.text == b.text
+  }
 }
 
 spec fn CodeTable.is_crowded_out(self, code: CodeId) -> Bool {
@@ -364,12 +428,6 @@ spec fn have_no_code_twice(slots: [Slot]) -> Bool {
     every i in 0..j {
       slots[i].hash == 0 or slots[j].hash == 0 or slots[i].entry.code != slots[j].entry.code
     }
-  }
-}
-
-spec fn are_distinct(codes: [CodeId]) -> Bool {
-  every j in 0..codes.size {
-    every i in 0..j { codes[i] != codes[j] }
   }
 }
 

@@ -55,10 +55,14 @@ pub type Forest {
   spares: List<GroupId> = [],
   pub readonly ratios: Store = Store(),
   standings: ProofOnly<List<Standing>> = proof_only([]),
+  present: ProofOnly<SpecSet<CodeId>> = proof_only(SpecSet()),  // An erased code keeps its leaf.
 }
   claim @standings.size == @groups.size
   claim every group in 0..@groups.size { @stands_right(group) }
   claim every root in 0..@groups.size { @has_right_ends(root) }
+  claim every group in 0..@groups.size { @is_spare(group) or @has_founder(group) }
+  claim every group in @spares { @is_spare(group) }
+  claim are_distinct(@spares)
   claim every code: CodeId {
     if @has(code) { @is_listed(code) and @is_marked(code) }
   }
@@ -105,6 +109,7 @@ pub inline fn Forest.place_of(self, code: CodeId, group: GroupId, pack_size: Sto
   var root = group, size = @ratios.get(pack_size)
   while @groups[root] is :joined(link, unit) {
     invariant @standing(root).root == @standing(group).root
+    invariant @is_spare(group) or not @is_spare(root)
     invariant size.value().times(@standing(root).unit)
       == @ratios.value_of(pack_size).times(@standing(group).unit)
 
@@ -144,6 +149,7 @@ pub inline fn Forest.companies(self, root: GroupId) -> u64 {
 
 pub fn Forest.members(self, root: GroupId) -> List<CodeId> {
   claim every code: CodeId { result.has(code) == (@member(code)?.root == root) }
+  claim are_distinct(result)
 
   var code = @item(root).last, members = List<CodeId>()
   members.reserve(@item(root).code_count)
@@ -152,6 +158,8 @@ pub fn Forest.members(self, root: GroupId) -> List<CodeId> {
     invariant every other: CodeId {
       members.has(other) == (@is_in(other, root) and @rank(other) >= @count_of(root) - passed)
     }
+
+    invariant are_distinct(members)
 
     members.push(code)
     code = @leaf(code).earlier
@@ -200,6 +208,7 @@ pub fn Forest.number_items(self) -> (List<u32>, Size) {
 // Adds a code as an item of its own. A code whose id has never been used has to be the next on its
 // shelf.
 pub inline fn Forest.plant(edit self, code: CodeId, company: u32) -> GroupId {
+  proved require @member(code) is none
   claim result == (old self).next_group(), identical(@ratios, old @ratios)
   claim every other: CodeId { (old self).member(other)?.root != result }
   claim @has_gained(old self, code, company, result)
@@ -207,7 +216,12 @@ pub inline fn Forest.plant(edit self, code: CodeId, company: u32) -> GroupId {
   root = @next_group()
   _ = @spares.pop()
   put(edit @groups, root, :root(Item.of(code, company)))
-  @standings = proof_only(@standings + [Standing { root, unit: Scale.one(), earlier_codes: 0 }])
+  spec standing = Standing { root, unit: Scale.one(), earlier_codes: 0, founder: code }
+  @standings = proof_only(
+    range_list(0, @groups.size)
+      .map(group => if group == root { standing } else { @standings[group] })
+  )
+  @present = proof_only(@present.with_key(code))
 
   // This link stands for no statement, so it counts as older than any other in its group.
   link = Link { parent: root, edge: no_edge }
@@ -223,12 +237,14 @@ pub inline fn Forest.plant(edit self, code: CodeId, company: u32) -> GroupId {
 
 // Adds a code to an item, as the statement `edge` says to.
 pub inline fn Forest.attach(edit self, code: CodeId, company: u32, root: GroupId, edge: EdgeId) {
+  proved require @member(code) is none
   claim @has_gained(old self, code, company, root), identical(@ratios, old @ratios)
 
   link = Link { parent: root, edge }
   rank: ProofOnly<u32> = proof_only(@count_of(root))
   earlier = @groups[root].absorb(Item.of(code, company))
   prove (old self).stands_right(root)  // So the new code is measured in the root's own unit.
+  @present = proof_only(@present.with_key(code))
   put(edit @leaves[shelf_of(code)], position_of(code), Leaf {
     link,
     earlier,
@@ -244,9 +260,54 @@ inline fn put<T>(edit entries: List<T>, at: Int, take entry: T) {
 
 // Removes all of an item's codes, and makes its groups spare.
 pub fn Forest.erase(edit self, root: GroupId) {
-  for code in @members(root) {
+  claim identical(@ratios, old @ratios)
+  claim every code: CodeId {
+    @member(code)
+      == if (old self).member(code)?.root == root { none } else { (old self).member(code) }
+  }
+
+  claim every other: GroupId {
+    other == root or @count_of(other) == (old self).count_of(other)
+  }
+
+  spec was = self
+  members = @members(root)
+  for done, code in members {
+    invariant @groups.size == was.groups.size
+    invariant every group in 0..@groups.size {
+      @groups[group] == was.groups[group]
+        or (@groups[group] is :spare
+          and not was.is_spare(group)
+          and was.standing(group).root == root)
+    }
+
+    invariant every member in members[..done] {
+      @groups.get(was.first_group(member)) is some(:spare)
+    }
+
+    invariant every group in @spares { @groups.get(group) is some(:spare) }
+    invariant are_distinct(@spares)
+
+    prove was.member(code)?.root == root
+    prove was.is_listed(code)
     group = @leaves[shelf_of(code)][position_of(code)].link.parent
     if replace(edit @groups[group], :spare) is not :spare { @spares.push(group) }
+  }
+
+  @present = proof_only(@present.filter(code => not was.is_in(code, root)))
+  prove every group in 0..@groups.size {
+    @is_spare(group) == (was.is_spare(group) or was.standing(group).root == root)
+  } by {
+    prove was.is_spare(group)
+      or was.member(was.standing(group).founder)?.root == was.standing(group).root
+  }
+
+  prove every code: CodeId { @has(code) == (was.has(code) and was.root_of(code) != root) }
+  prove every group in 0..@groups.size { @stands_right(group) } by { prove was.stands_right(group) }
+  prove every code: CodeId {
+    if @has(code) { @is_listed(code) }
+  } by {
+    prove was.is_listed(code)
   }
 }
 
@@ -268,7 +329,7 @@ pub inline fn Forest.join(edit self, child: GroupId, root: GroupId, size: Ratio,
     other == root or other == child or @count_of(other) == (old self).count_of(other)
   }
 
-  spec under = Standing { root, unit: size.value(), earlier_codes: @count_of(root) }
+  spec under = Standing { root, unit: size.value(), earlier_codes: @count_of(root), founder: 0 }
   link = Link { parent: root, edge }
   item = copy @item(child)
   @leaves[shelf_of(item.first)][position_of(item.first)].earlier = @groups[root].absorb(item)
@@ -385,8 +446,8 @@ fn Forest.joining_edge(self, group: GroupId) -> EdgeId {
 // The claims are written in terms of these definitions, which are never compiled.
 
 // What a climb from a group would find: its root, the size of its unit in the root's, and how many
-// codes its joins have put before its own in the root's list.
-spec data Standing { root: GroupId, unit: Scale, earlier_codes: Int }
+// codes its joins have put before its own in the root's list. `founder` is its first code.
+spec data Standing { root: GroupId, unit: Scale, earlier_codes: Int, founder: CodeId }
 
 spec fn Standing.after_join(self, child: Int, under: Standing) -> Standing {
   if @root != child { return self }
@@ -394,6 +455,7 @@ spec fn Standing.after_join(self, child: Int, under: Standing) -> Standing {
     root: under.root,
     unit: @unit.times(under.unit),
     earlier_codes: @earlier_codes + under.earlier_codes,
+    founder: @founder,
   }
 }
 
@@ -401,21 +463,36 @@ spec fn Forest.standing(self, group: Int) -> Standing {
   if 0 <= group < @standings.size {
     @standings[group]
   } else {
-    Standing { root: 0, unit: Scale.one(), earlier_codes: 0 }
+    Standing { root: 0, unit: Scale.one(), earlier_codes: 0, founder: 0 }
   }
 }
 
 spec fn Forest.stands_right(self, group: Int) -> Bool {
   require 0 <= group < @groups.size
 
+  if @is_spare(group) { return true }
   here = @standing(group)
   0 <= here.root < @groups.size and @groups[here.root] is :root(_) and match @groups[group] {
     :root(_) => here.root == group and here.unit == Scale.one() and here.earlier_codes == 0
     :joined(link, unit) => link.parent < @groups.size
+      and not @is_spare(link.parent)
       and @ratios.has(unit)
       and here.root == @standing(link.parent).root
       and here.unit == @ratios.value_of(unit).times(@standing(link.parent).unit)
     :spare => true
+  }
+}
+
+spec fn Forest.is_spare(self, group: Int) -> Bool { @groups.get(group) is some(:spare) }
+
+// So the groups of an item's codes are all of its groups.
+spec fn Forest.has_founder(self, group: Int) -> Bool {
+  @first_group(@standing(group).founder) == group
+}
+
+pub spec fn are_distinct(ids: [u32]) -> Bool {
+  every j in 0..ids.size {
+    every i in 0..j { ids[i] != ids[j] }
   }
 }
 
@@ -430,6 +507,7 @@ spec fn Forest.is_listed(self, code: CodeId) -> Bool {
   require @has(code)
 
   @first_group(code) < @groups.size
+    and not @is_spare(@first_group(code))
     and 0 <= @rank(code) < @count_of(@root_of(code))
     and (@rank(code) == 0 or @is_at(@leaf_of(code).earlier, @root_of(code), @rank(code) - 1))
 }
@@ -441,7 +519,9 @@ spec fn Forest.is_marked(self, code: CodeId) -> Bool {
     and has_bit(item.companies(), min(@leaf_of(code).company, own_bits))
 }
 
-pub spec fn Forest.has(self, code: CodeId) -> Bool { code / 2 < @leaves[code % 2].size }
+pub spec fn Forest.has(self, code: CodeId) -> Bool {
+  code / 2 < @leaves[code % 2].size and @present.has(code)
+}
 
 spec fn Forest.leaf_of(self, code: CodeId) -> Leaf {
   require @has(code)

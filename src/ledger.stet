@@ -346,13 +346,29 @@ pub fn Ledger.note_repeat(edit self, ends: (CodeId, CodeId), left: Amount, right
 // Forgets an item's codes and statements. All but the one at `withdrawn` in `statements` have to be
 // added again next, in order, and then take their old places among the other items'.
 pub fn Ledger.erase(edit self, root: GroupId, withdrawn: Int) {
+  proved require @is_valid()
+  claim @is_valid(), @code_count() <= (old self).code_count()
+  claim every code: Code {
+    @get(code) == if (old self).is_in(code, root) { none } else { (old self).get(code) }
+  }
+
   @journal.erase(@edges_of(root), withdrawn)
-  for code in @forest.members(root) {
-    _ = @filed.swap_remove((root, @codes.company_of(code)))
-    @codes.remove(hash_of(names.hash_of(@company_name(code)), @code_of(code)), code)
+  members = @forest.members(root)
+  for done, code in members {
+    invariant @has_right_ids(), @codes.finds_all(), @code_count() <= (old self).code_count()
+    invariant @has_dropped(old self, root, id => members[..done].has(id))
+
+    prove not members[..done].has(code), @codes.get(code) is not none
+    company = @codes.company_of(code)
+    _ = @filed.swap_remove((root, company))
+    @codes.remove(hash_of(names.hash_of(@companies.at(company)), @codes.code_of(code)), code)
+    @ids = proof_only(if @keys.get(code) is some(key) { @ids.without(key) } else { @ids })
   }
 
   @forest.erase(root)
+  prove @has_right_ids()
+  prove @has_right_members()
+  prove @has_right_files()
 }
 
 // Returns the statements about an item, oldest first.

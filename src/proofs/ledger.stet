@@ -107,6 +107,19 @@ spec fn Ledger.has_refiled(
     }
 }
 
+// Whether all but the forest have lost some of an item's codes, and kept the rest.
+spec fn Ledger.has_dropped(self, was: Ledger, root: GroupId, is_done: fn(CodeId) -> Bool) -> Bool {
+  (every id: CodeId {
+    @codes.get(id) == if is_done(id) { none } else { was.codes.get(id) }
+  })
+    and (every code: Code {
+      @ids.get(code)
+        == if was.ids.get(code) is some(id) and is_done(id) { none } else { was.ids.get(code) }
+    })
+    and (every key, id in @filed { was.filed.get(key) == id and not is_done(id) })
+    and every key, _ in was.filed { key.0 == root or @filed.has(key) }
+}
+
 // Whether all but the forest have gained a code.
 spec fn Ledger.has_entered(
   self,
