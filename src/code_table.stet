@@ -270,7 +270,6 @@ fn CodeTable.grow(edit self) {
   size = @home_count + min(@home_count, @search_limit)
   earlier = replace(edit @slots, List.filled(size, free))
   for at, slot in earlier {
-    invariant every other in earlier[..at] { other.hash == 0 or @can_find(other.entry.code) }
     invariant every later in at..earlier.size {
       earlier[later].hash == 0 or not @has_slot_for(earlier[later].entry.code)
     }

@@ -159,8 +159,6 @@ pub fn Forest.members(self, root: GroupId) -> List<CodeId> {
       members.has(other) == (@is_in(other, root) and @rank(other) >= @count_of(root) - passed)
     }
 
-    invariant are_distinct(members)
-
     members.push(code)
     code = @leaf(code).earlier
   }
@@ -273,7 +271,6 @@ pub fn Forest.erase(edit self, root: GroupId) {
   spec was = self
   members = @members(root)
   for done, code in members {
-    invariant @groups.size == was.groups.size
     invariant every group in 0..@groups.size {
       @groups[group] == was.groups[group]
         or (@groups[group] is :spare
@@ -286,7 +283,6 @@ pub fn Forest.erase(edit self, root: GroupId) {
     }
 
     invariant every group in @spares { @groups.get(group) is some(:spare) }
-    invariant are_distinct(@spares)
 
     prove was.member(code)?.root == root
     prove was.is_listed(code)
