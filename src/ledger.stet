@@ -114,6 +114,12 @@ inline fn Ledger.side(self, hash: u32, company: u32?, amount: Amount) -> Side {
   claim @is_side_of(result, amount.key())
 
   if company is some(known) and @codes.find(hash, known, amount.code) is some(entry) {
+    // These steps keep the proof quick, in a program that installs the package too.
+    proof {
+      prove @has_right_ids(), @has_right_members()
+      prove @ids.get(amount.key()) == entry.code
+    }
+
     return Side { hash, company, place: @place_of(entry.code, entry.group) }
   }
 
