@@ -19,16 +19,51 @@ fn main() {
 }
 ```
 
-demo/main.stet also handles rejections. Build it with `stet build demo/main.stet -o tmp/demo`.
+## Correcting a mistake
+When a statement is rejected, the mistake is often in the chain that it quotes. Withdraw the wrong statement, add the right one, and build a new image:
+
+```stet
+import house/crosswalk { Amount, Builder, Image }
+
+fn main() {
+  var yesterday = Builder()
+  yesterday.add(Amount("Oslo", "BOX", 1), Amount("Lima", "P-17", 10))  // This should have been 12.
+  yesterday.add(Amount("Pune", "8841", 1), Amount("Lima", "P-17", 100))
+  saved = yesterday.save()  // Keep these bytes, and any program can go on from here.
+
+  var builder = Builder.restore(saved)
+  (left, right) = (Amount("Oslo", "BOX", 25), Amount("Pune", "8841", 3))
+  builder.add(left, right) catch rejection {
+    for quoted in rejection.chain() { Console.print("{quoted}") }  // Both of yesterday's
+
+    // Someone has to decide which is wrong. `builder.list("Oslo", "BOX")` shows the whole item.
+    _ = builder.withdraw(Amount("Oslo", "BOX", 1), Amount("Lima", "P-17", 10))
+    builder.add(left, right)  // A rejected statement is forgotten, so it has to be added again.
+  }
+
+  bytes = builder.build()
+  if Image.open(bytes).translate(Amount("Oslo", "BOX", 1), to: "Lima") is some(theirs) {
+    Console.print("{theirs}")  // 12 of Lima's P-17
+  }
+}
+```
+
+An accepted statement stands until it's withdrawn, even if it only repeats what others imply. So a mistake lasts for as long as any standing statements imply it. One between the same two codes as a standing statement is accepted, and changes nothing. A withdrawal splits an item if nothing else links its parts, and a code or company that no standing statement names is unknown again. Images that were built earlier don't change.
+
+demo/main.stet also handles rejections and makes a correction. Build it with `stet build demo/main.stet -o tmp/demo`.
 
 ## Calls
 | Call | What it does |
 |-|-|
 | `Amount(company, code, 5)` | Makes a whole quantity of a code. For any other, write `Amount { company, code, quantity: Fraction(3, 5) }`. |
 | `builder.add(left, right)` | States that two amounts are the same goods, or fails with a `Rejection`. |
+| `builder.withdraw(left, right)` | Withdraws the statement that stands between those two codes in that ratio, either way round and however scaled, and returns it as first given. Otherwise it fails with `NotStanding`, and changes nothing. |
+| `builder.list(company, code)` | Returns every standing statement about any code of that item, as first given and oldest first. Fails with `Unknown`, as a translation does. |
+| `builder.save()` | Returns the builder as bytes, which aren't an image. |
+| `Builder.restore(bytes)` | Returns a builder that answers just as the saved one would have. Fails with `Unrestorable` if the bytes are cut, altered or an image, or if their statements conflict. |
 | `builder.build()` | Returns an image's bytes. The builder can take more statements afterward. |
 | `Image.open(bytes)` | Checks all of an image, or fails with `Damaged`. The result borrows the bytes. Open it once, and keep it. |
-| `image.translate(amount, to)` | Returns the amount in that company's terms, or none if it has no code for the item. Fails with `Unknown` if no accepted statement named the code or one of the companies. |
+| `image.translate(amount, to)` | Returns the amount in that company's terms, or none if it has no code for the item. Fails with `Unknown` if, when the image was built, no standing statement named the code or one of the companies. |
 
 A `Fraction` may be of any size, so nothing rounds or overflows. Making one panics unless its denominator is above zero, so check any that comes from outside. Print it, or read it with `to_int()`, `is_whole()`, `numerator()` and `denominator()`.
 
@@ -39,7 +74,7 @@ A `Fraction` may be of any size, so nothing rounds or overflows. Making one pani
 | `:not_positive` | A quantity is zero or negative. |
 | `:full` | There would be over 2^31 codes, which is all that the format can number. |
 
-`rejection.chain()` returns the earlier statements as they were given, and `"{rejection}"` explains it in words.
+`rejection.chain()` returns the standing statements that it conflicts with, as they were given, and `"{rejection}"` explains it in words.
 
 ## The image
 - Each company's codes are in a sorted dictionary, which numbers them. A code is a shared stem and a short tail, so one read finds a number's code (src/dictionary.stet).
@@ -51,30 +86,46 @@ A `Fraction` may be of any size, so nothing rounds or overflows. Making one pani
 
 An image's checksum catches accidents, and isn't a signature. The time for arithmetic grows with the square of a fraction's length, so limit the size of images and ratios that come from strangers. With an image of 1 MB that's nearly all ratios, one query took 18 s.
 
+## A saved builder
+It has the standing statements, oldest first, and a checksum. It also has the name of every company that the builder has met, even one with no statements left, since their order decides which a rejection names. The layout is at the top of src/saved.stet, and later versions will restore it.
+
+A restore adds each statement again, so limit the size of bytes that come from strangers. Its time can grow with the square of their size, for long ratios or long names. With 1 MB that was half one company's name, it took 5 s.
+
 ## Speed
 bench/trading_house.stet makes up forty subsidiaries and 400,000 items, with 4.8 million codes of 6 to 30 bytes. Build it with `stet build bench/trading_house.stet -o tmp/trading_house`, and run `tmp/trading_house 400000`. These are the medians of three runs on a shared machine with four cores, whose times drift by a third:
 
-| | Now | With format 1 |
+| | Now | Before it could withdraw |
 |-|-:|-:|
-| Adding 5.3 million statements | 3.7 s | 8.3 s |
-| Building | 0.66 s | 2.2 s |
-| Opening | 0.16 s | 0.18 s |
-| 10 million translations | 7.5 s | 28.7 s |
-| Peak memory | 630 MB | 1,200 MB |
-| The image | 110 MB | 55 MB |
+| Adding 5.3 million statements | 3.4 s | 3.1 s |
+| Building | 0.57 s | 0.58 s |
+| Opening | 0.12 s | 0.13 s |
+| 10 million translations | 6.3 s | 6.3 s |
+| Listing an item, with 23 statements on average | 16 µs | |
+| Withdrawing a statement from an item that was just listed | 13 µs | |
+| Saving | 0.78 s | |
+| Restoring | 2.9 s | |
+| Peak memory to add, build and translate | 690 MB | 660 MB |
+| Peak memory to save and restore as well | 1,000 MB | |
+| The image | 110 MB | 110 MB |
+| The saved builder | 193 MB | |
 
-Adding and translating run on the caller's core, and mostly wait for memory. Building and opening use all cores, and take 1.2 s and 0.24 s on one. A builder and its image take about 130 bytes for each code.
+Building and opening use all cores, and take about twice as long on one. The other calls run on the caller's core, and mostly wait for memory. A builder and its image take about 140 bytes for each code.
+
+A list reads just its own item, and a withdrawal adds that item's other statements again. With a million codes and two million statements in one item, they took 0.6 s and 1.5 s. A withdrawn statement's 12 bytes, and any large ratios that were worked out from it, stay in memory until the builder is saved and restored. A builder can number 2^32 statements, counting those withdrawn since then, and `add` panics beyond that.
 
 bench/main.stet has longer rings and any number of items. A query there takes 0.2 µs among 96,000 codes, 0.6 µs among a million and 1 µs among ten million. bench/unusual.stet times other shapes, such as thousands of companies. Building and opening cost a few microseconds even for a handful of codes. A statement that links two items may read all of the smaller one, if both have companies beyond the first 63, and does so each time that it's rejected.
 
 ## What's proved
-The builder's verdicts and an image's queries are proved. The step between them isn't: that `build` writes what the builder knows, as an image that opens, is only tested.
+The builder's verdicts and an image's queries are proved. The step between them isn't: that `build` writes what the builder knows, as an image that opens, is only tested. So is which statements a builder keeps, lists and saves.
 
-**The builder** (src/builder.stet), for every call that returns or is rejected:
-- No company ever has two codes for one item.
+**The builder** (src/builder.stet), for every call that returns or fails:
+- No company ever has two codes for one item, even after a withdrawal or a restore.
 - A statement is accepted exactly when its quantities are positive, it gives no company a second code, it agrees with any ratio that's already implied, and it leaves no more than 2^31 codes.
-- An accepted statement holds from then on, with no rounding, so no two of them disagree. It adds its own codes and links their two items, and nothing else.
+- An accepted statement holds, with no rounding, and no later `add` undoes that, so no two of them disagree. It adds its own codes and links their two items, and nothing else.
 - A rejected statement leaves the builder exactly as it was. The two codes or the ratio that the rejection gives are right, and a conflict is never reported as `:full`. Its chains are only tested.
+- A withdrawal succeeds exactly when its quantities are positive and the item's list has a statement with its two codes and its ratio, and it returns such a statement. One that fails leaves the builder exactly as it was.
+- After a withdrawal, every other statement that was in that list still holds, and so does all that was implied about other items. That the withdrawn statement leaves no trace, and that the others keep their places in the lists, is only tested. Each withdrawal checks that the rest of the list is accepted again, and would panic if it weren't.
+- A list fails exactly when the builder lacks the code. Whether it blames the code or the company, and what a list has in it, are only tested.
 - Finding the code that a company already has for an item never searches an item of over a thousand codes (`Forest.find_member`). Nothing else is proved about a statement's time.
 - When a ring's pack sizes are put in a common unit and labeled, they keep their proportions (src/numbering.stet). Gathering them, merging the labels and writing them are only tested.
 
@@ -85,15 +136,19 @@ The builder's verdicts and an image's queries are proved. The step between them 
 
 **Opening any bytes:** checking the header and checksum, reading and checking a dictionary, reading the pack sizes and tracing the rings can't crash or hang, in either format. The same two things are left out. The rest of `Image.open` is only tested: numbering the companies and codes, and making format 2's skip links and indexes afresh.
 
+**Restoring any bytes** (src/saved.stet): checking the header and checksum, and reading the names and each statement, can't crash or hang. The same two things are left out. That numbering the companies and adding the statements don't crash is only tested, and so is that the restored builder answers as the saved one would.
+
 **Reading a quantity:** `numerator()`, `denominator()` and any answer from `to_int()` are exact. That a whole quantity always has a denominator of 1 rests on lowest terms again, and printing is only tested.
 
 A number that's packed into a pair of words is also proved to read back the same, and to leave the bits below it alone. Placing it in a whole table is only tested.
 
 ## What's only tested or checked
 - tests/model.tests compares the package with a plain version of the spec. That covers each translation from a built image, that each rejection's chain shows a real conflict, and that the order of statements leaves no trace in an image.
+- It also mixes adds, withdrawals, lists and restores. It expects the lists of the plain version, the rejections and images of a new builder that's given only the standing statements, and the same answers from a twin that's saved and restored along the way. tests/corrections.tests has worked examples, and tries every cut and every flipped bit of a saved builder.
+- tests/saved_builders.tests restores a builder that was saved in format 1, which must never be saved again to make a test pass. It has a case for each reason that a restore gives, and restores altered bytes whose checksums are right.
 - tests/same_as_plain.tests expects the very same rejections, chains and translations as from the first, plain builder and its images of format 1. It has up to 514 companies, and ratios beyond 64 bits.
 - tests/saved_images.tests opens images that earlier versions saved, in both formats, and checks every answer. They have codes of every size up to 300 bytes, codes whose hashes collide, rings of up to 130 codes and huge ratios. Never save them again to make a test pass.
 - That `Image.open` refuses damage is only tested. tests/refusals.tests and the rings' own tests have a case for each reason that it gives. On sample images, every cut and every flipped bit is refused. tests/forged.tests makes odd and damaged images whose indexes and checksums are right.
-- Tests also cover the length of a walk, that `add` and `build` don't crash, the trading house at its full size, and installing the package in another program. slow/installed_proof.sh proves that program too. The gate doesn't run it, so run it after changing a claim or a proof.
+- Tests also cover the length of a walk, that the builder's calls don't crash, that withdrawing and listing stay quick among many items, the trading house at its full size, and installing the package in another program. slow/installed_proof.sh proves that program too. The gate doesn't run it, so run it after changing a claim or a proof.
 - `Image.open` checks at run time that the dictionaries are in order, and that each ring closes with at most one code from each company. It makes the skip links and indexes of format 2 afresh, and compares them with the image's. It's proved that these checks are enough for all that's said of queries above.
 - Each time that a fraction beyond 64 bits is reduced, the division is checked to be exact, since the library's big gcd is only tested. If it weren't exact, the call would panic.

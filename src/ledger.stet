@@ -1,5 +1,5 @@
-// What a builder knows: each code's item and pack size, and the statements that stand. It's
-// for the builder to judge a statement before it changes anything here.
+// What a builder knows: each code's item and pack size, and the statements that stand. It's for the
+// builder to judge a statement before it changes anything here.
 
 part proofs/ledger
 
