@@ -20,14 +20,13 @@
 14. A program that installs the package passes its own proof.
 
 ## Other rules
-- An accepted statement stands until it's withdrawn, even if it only repeats what others imply. But one between the same two codes as a standing statement, either way round, is accepted and changes nothing.
 - Stating that an amount equals itself adds its code, and stands like any other statement.
-- A withdrawal needs the two codes and the ratio of a standing statement, either way round and however scaled, with quantities above zero. It returns that statement as first given.
-- A withdrawal splits an item if the remaining statements don't link it. A code or company that no standing statement names is unknown again, and such a code doesn't count toward the limit.
+- A withdrawal with a quantity that isn't above zero fails, even in the right ratio.
+- A code that no standing statement names doesn't count toward the limit.
 - A withdrawn statement that's added again is judged afresh, and is the newest.
-- A list has every standing statement about any code of the item, as first given, oldest first. An unknown company or code fails as it does in a translation.
 - A chain is the one that a new builder would give, fed the standing statements oldest first. It quotes those that first linked its codes, which may not be the shortest way.
 - If a statement between two companies would give several companies two codes, the rejection names the one that the builder met first. That may have been in a statement that has since been withdrawn.
+- A restore refuses bytes with two statements between the same two codes, which no save writes.
 - A statement that's wrong by itself, such as one between two codes of one company, has an empty chain.
 - A company can't have one code for a box and another for a piece of the same item.
 - Any text is a name or a code, even an empty one, and they're compared byte for byte.
