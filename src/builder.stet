@@ -254,13 +254,13 @@ pub fn Builder.withdraw(edit self, left: Amount, right: Amount) -> Statement fai
 
   if not left.quantity.is_positive() or not right.quantity.is_positive() { fail NotStanding {} }
   root = @ledger.side_of(left).place?.root else fail NotStanding {}
-  var statements = @ledger.statements(root)
+  var statements = @ledger.statements([root])
   at = statements.find_where(
     given => is_scaled(given, left, right) or is_scaled(given, right, left)
   ) else fail NotStanding {}
 
   withdrawn = statements.remove(at)
-  @ledger.erase(root, at)
+  @ledger.erase([root], at)
   for done, kept in statements {
     invariant @capacity == was.capacity, @implies_all_beside(was, left.key())
     invariant every given in statements[..done] { @implies(given.left, given.right) }
@@ -293,8 +293,12 @@ pub fn Builder.list(self, company: Str, code: Str) -> List<Statement> fails Unkn
   claim if fails :company(name) { name == company }
   claim if fails :code(text) { text == code }
 
+  @ledger.statements([@locate(company, code).root])
+}
+
+fn Builder.locate(self, company: Str, code: Str) -> Place fails Unknown {
   side = @ledger.side_of(Amount(company, code, 1))
-  if side.place is some(place) { return @ledger.statements(place.root) }
+  if side.place is some(place) { return place }
   if side.company is some(met) and @ledger.codes.count_for(met) > 0 { fail :code(code) }
   fail :company(company)
 }

@@ -78,9 +78,9 @@ pub fn Journal.add_repeat(
   @add(left, left_quantity, right, right_quantity)
 }
 
-// Erases all of an item's statements, which are given oldest first. Their places are held for the
-// next ones that are added, apart from that of the one at `withdrawn`.
-pub fn Journal.erase(edit self, edges: [EdgeId], withdrawn: Int) {
+// Erases all of some items' statements, which are given oldest first. Their places are held for the
+// next ones that are added, apart from that of any one at `withdrawn`.
+pub fn Journal.erase(edit self, edges: [EdgeId], withdrawn: Int?) {
   for at, id in reverse edges {
     pair = @pair(id)
     _ = @earlier_repeats.swap_remove(pair)

@@ -349,16 +349,24 @@ pub fn Ledger.note_repeat(edit self, ends: (CodeId, CodeId), left: Amount, right
   @journal.add_repeat(ends.0, left.quantity, ends.1, right.quantity, connection)
 }
 
-// Forgets an item's codes and statements. All but the one at `withdrawn` in `statements` have to be
-// added again next, in order, and then take their old places among the other items'.
-pub fn Ledger.erase(edit self, root: GroupId, withdrawn: Int) {
+// Forgets some items' codes and statements. All but any one at `withdrawn` in `statements` have to
+// be added again next, in order, and then take their old places among the other items'.
+pub fn Ledger.erase(edit self, roots: [GroupId], withdrawn: Int? = none) {
+  proved require @is_valid()
+  claim @is_valid(), @code_count() <= (old self).code_count()
+  claim @has_lost(old self, roots)
+
+  @journal.erase(@edges_of(roots), withdrawn)
+  for root in roots { @erase_codes(root) }
+}
+
+fn Ledger.erase_codes(edit self, root: GroupId) {
   proved require @is_valid()
   claim @is_valid(), @code_count() <= (old self).code_count()
   claim every code: Code {
     @get(code) == if (old self).is_in(code, root) { none } else { (old self).get(code) }
   }
 
-  @journal.erase(@edges_of(root), withdrawn)
   members = @forest.members(root)
   for done, code in members {
     invariant @has_right_ids(), @codes.finds_all(), @code_count() <= (old self).code_count()
@@ -377,14 +385,18 @@ pub fn Ledger.erase(edit self, root: GroupId, withdrawn: Int) {
   prove @has_right_files()
 }
 
-// Returns the statements about an item, oldest first.
-pub fn Ledger.statements(self, root: GroupId) -> List<Statement> {
-  @edges_of(root).map(edge => @statement(edge))
+// Returns the statements about some items, oldest first.
+pub fn Ledger.statements(self, roots: [GroupId]) -> List<Statement> {
+  @edges_of(roots).map(edge => @statement(edge))
 }
 
-fn Ledger.edges_of(self, root: GroupId) -> List<EdgeId> {
+fn Ledger.edges_of(self, roots: [GroupId]) -> List<EdgeId> {
+  roots.flat_map(root => @edges_of_item(root)).sorted()
+}
+
+fn Ledger.edges_of_item(self, root: GroupId) -> List<EdgeId> {
   members = @forest.members(root)
-  (@forest.edges(members) + @journal.repeats(members)).sorted()
+  @forest.edges(members) + @journal.repeats(members)
 }
 
 // Returns the statements that lead from one code to another of the same item.
@@ -441,6 +453,13 @@ pub spec fn Ledger.are_apart(self, left: Int, right: Int) -> Bool {
 pub spec fn Ledger.has_gained(self, earlier: Ledger, code: Code, item: Int, size: Scale) -> Bool {
   @get(code) == Listing { item, size }
     and every other: Code { other == code or @get(other) == earlier.get(other) }
+}
+
+pub spec fn Ledger.has_lost(self, earlier: Ledger, items: [GroupId]) -> Bool {
+  every code: Code {
+    @get(code)
+      == if items.any(item => earlier.is_in(code, item)) { none } else { earlier.get(code) }
+  }
 }
 
 pub spec fn Ledger.has_moved(self, earlier: Ledger, from: Int, to: Int, factor: Scale) -> Bool {
