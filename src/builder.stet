@@ -1,13 +1,14 @@
 // Collects statements into items, and rejects those that conflict.
 //
 // A statement is judged from the roots of its two codes' trees, without following a chain. Only
-// then is anything changed. A withdrawal erases its item, and adds the other statements again.
+// then is anything changed. A withdrawal erases its item, and adds the other statements again. A
+// rename does the same with its one or two items, and the statements as they now read.
 
 part proofs/builder
 
 import cursor
 import ./damage { Unrestorable }
-import ./forest { CodeId, Place }
+import ./forest { CodeId, GroupId, Place }
 import ./image
 import ./ledger { Ledger }
 import ./names { Names }
@@ -30,9 +31,9 @@ pub type Builder { ledger: Ledger = Ledger(), capacity: Size = max_codes }
     }
   }
 
-  // Whatever the statements imply, they go on implying until one is withdrawn. So no two of them
-  // disagree on a ratio.
-  claim every pub method except [withdraw] { @implies_all_of(old self) }
+  // Whatever the statements imply, they go on implying until one is withdrawn or a code is renamed.
+  // So no two of them disagree on a ratio.
+  claim every pub method except [withdraw, rename] { @implies_all_of(old self) }
 
   claim every pub method { @capacity == old @capacity }
   claim @code_count() <= @capacity
@@ -107,13 +108,7 @@ pub fn Builder.add(edit self, left: Amount, right: Amount) fails Rejection {
       }
 
       if @ledger.rivals(a.root, b.root) is some((first, second)) {
-        fail two_codes(
-          @ledger.company_name(first),
-          @ledger.code_of(first),
-          @ledger.code_of(second),
-          @ledger.chain(first, a.code),
-          @ledger.chain(b.code, second),
-        )
+        fail @rivalry(first, a, b, second)
       }
 
       proof scale.meet(of_left, of_right, a.size.value(), b.size.value())
@@ -220,6 +215,17 @@ fn Builder.wrong_ratio(self, left: Amount, a: Place, right: Amount, b: Place) ->
   :wrong_ratio(WrongRatio { implied, chain: @ledger.chain(a.code, b.code) })
 }
 
+// Explains why two codes can't be linked, when a company has `first` and `second` for their items.
+fn Builder.rivalry(self, first: CodeId, a: Place, b: Place, second: CodeId) -> Rejection {
+  two_codes(
+    @ledger.company_name(first),
+    @ledger.code_of(first),
+    @ledger.code_of(second),
+    @ledger.chain(first, a.code),
+    @ledger.chain(b.code, second),
+  )
+}
+
 fn two_codes(
   company: Str,
   first_code: Str,
@@ -285,6 +291,35 @@ fn has_same_code(a: Amount, b: Amount) -> Bool { a.company == b.company and a.co
 // Returns how many of the left's packs make one of the right's.
 inline fn packs_in(left: Amount, right: Amount) -> Ratio {
   Ratio.of(left.quantity).over(Ratio.of(right.quantity))
+}
+
+// Gives a company's new code to every standing statement that names its old one. If the new code is
+// in use, the two items become one, unless that would give another company two codes for it.
+pub fn Builder.rename(edit self, company: Str, old_code: Str, new_code: Str)
+    fails Unknown | Rejection {
+  from = @locate(company, old_code)
+  if new_code == old_code { return }
+  var roots: List<GroupId> = [from.root]
+  if @ledger.side_of(Amount(company, new_code, 1)).place is some(to) {
+    if @ledger.other_rivals(from, to) is some((first, second)) {
+      fail @rivalry(first, from, to, second)
+    }
+
+    roots.push(to.root)
+  }
+
+  statements = @ledger.statements(roots)
+  @ledger.erase(roots)
+  for given in statements {
+    left = renamed(given.left, company, old_code, new_code)
+    right = renamed(given.right, company, old_code, new_code)
+    @add(left, right) catch _ { panic("items that share just one code can't conflict") }
+  }
+}
+
+fn renamed(amount: Amount, company: Str, old_code: Str, new_code: Str) -> Amount {
+  is_old = amount.company == company and amount.code == old_code
+  if is_old { Amount { ..amount, code: new_code } } else { amount }
 }
 
 // Returns every standing statement about any code of an item, as first given and oldest first.

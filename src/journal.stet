@@ -64,6 +64,7 @@ pub inline fn Journal.add(
 
 // Adds a statement that's already implied, unless there's one between its codes. `connection` is
 // the one that first connected them, so no other that the forest has can be between them.
+// A statement that's left out gives up any place that was held for it.
 pub fn Journal.add_repeat(
   edit self,
   left: CodeId,
@@ -73,7 +74,11 @@ pub fn Journal.add_repeat(
   connection: EdgeId,
 ) {
   pair = Pair.of(left, right)
-  if @earlier_repeats.has(pair) or (connection != no_edge and @pair(connection) == pair) { return }
+  if @earlier_repeats.has(pair) or (connection != no_edge and @pair(connection) == pair) {
+    _ = @held.pop()
+    return
+  }
+
   @earlier_repeats[pair] = @last_repeats.put(pair.low, @next_edge()) else no_edge
   @add(left, left_quantity, right, right_quantity)
 }

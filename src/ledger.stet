@@ -201,6 +201,15 @@ fn Ledger.later_company_in_both(self, left: GroupId, right: GroupId) -> u32? {
   in_both.min()
 }
 
+// This is `rivals`, for the items of two codes of one company, which isn't counted.
+pub fn Ledger.other_rivals(self, left: Place, right: Place) -> (CodeId, CodeId)? {
+  proved require @is_valid()
+
+  others = @forest.members(left.root).filter(code => code != left.code)
+  pairs = others.filter_map(code => (code, try @rival(@codes.company_of(code), right.root)))
+  pairs.min_by(((code, _)) => @codes.company_of(code))
+}
+
 inline fn Ledger.is_smaller(self, root: GroupId, other: GroupId) -> Bool {
   @count_of(root) < @count_of(other)
 }

@@ -32,7 +32,8 @@ pub type Rejection = not_positive | two_codes(TwoCodes) | wrong_ratio(WrongRatio
 
 // The statement would make a company's `first_code` and `second_code` the same item. The chain
 // `before` leads from the first to the statement's left code, and `after` leads from its right code
-// to the second. One is empty if the statement names that code itself.
+// to the second. One is empty if the statement names that code itself. For a rename, the old code
+// stands for the left one, and the new code for the right.
 pub data TwoCodes {
   company: Text,
   first_code: Text,
@@ -80,7 +81,7 @@ pub NotStanding is Shown {
   fn text(self) -> Text { "no statement stands between those two codes in that ratio" }
 }
 
-// A translation or a list named something that no standing statement does.
+// A translation, a list or a rename named something that no standing statement does.
 pub type Unknown = company(Text) | code(Text)
 
 pub Unknown is Shown {

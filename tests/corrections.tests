@@ -1,6 +1,8 @@
-// Examples of withdrawing, listing and saving, as the owner gave them.
+// Examples of withdrawing, listing, saving and renaming, as the owner gave them.
 
-import crosswalk { Amount, Builder, Fraction, Image, NotStanding, Rejection, Statement }
+import crosswalk {
+  Amount, Builder, Fraction, Image, NotStanding, Rejection, Statement, TwoCodes, Unknown,
+}
 
 fn box(quantity: Int) -> Amount { Amount("Oslo", "BOX", quantity) }
 fn piece(quantity: Int) -> Amount { Amount("Lima", "P-17", quantity) }
@@ -167,4 +169,113 @@ test "a restored builder names the same company, even one that had no codes when
   }
 
   expect offer(edit builder, c()) is some(:two_codes(conflict)) and conflict.company == "Kobe"
+}
+
+fn new_piece(quantity: Int) -> Amount { Amount("Lima", "Q-17", quantity) }
+
+fn a2() -> Statement { equal(box(1), new_piece(12)) }
+fn b2() -> Statement { equal(carton(1), new_piece(100)) }
+
+fn rename(edit builder: Builder) { builder.rename("Lima", "P-17", "Q-17") }
+
+test "renamed statements keep their ages, the old code is unknown, and an earlier image has it" {
+  var builder = accepting([a(), b(), c()])
+  earlier = builder.build()
+  rename(edit builder)
+  expect builder.list("Oslo", "BOX") == [a2(), b2(), c()] and builder.code_count() == 3
+  expect translate(builder, box(5), to: "Lima") == new_piece(60)
+  expect builder.list("Lima", "P-17") fails :code("P-17")
+  expect translate(builder, piece(1), to: "Oslo") fails :code("P-17")
+  expect Image.open(earlier).translate(box(5), to: "Lima") == piece(60)
+}
+
+test "chains and withdrawals go by the statements as they now read" {
+  var builder = accepting([a(), b()])
+  rename(edit builder)
+  expect offer(edit builder, equal(box(1), carton(1))) is some(:wrong_ratio(conflict))
+    and conflict.chain == [a2(), b2()]
+  expect take_out(edit builder, a()) fails NotStanding {}
+  expect take_out(edit builder, a2()) == a2()
+}
+
+test "a rename frees the old code, and leaves another company's with the same text alone" {
+  (kobe, pune) = (Amount("Kobe", "P-17", 1), Amount("Pune", "77", 2))
+  var builder = accepting([a(), equal(kobe, pune)])
+  rename(edit builder)
+  expect translate(builder, pune, to: "Kobe") == kobe
+  expect offer(edit builder, equal(piece(1), Amount("Pune", "77", 3))) is none
+  expect translate(builder, piece(1), to: "Kobe") == part_of(Amount("Kobe", "P-17", 3), 2)
+  expect translate(builder, new_piece(1), to: "Kobe") is none
+}
+
+test "a code with the same text is left alone even in the same item" {
+  kobe = Amount("Kobe", "P-17", 1)
+  var builder = accepting([equal(kobe, piece(2))])
+  rename(edit builder)
+  expect builder.list("Kobe", "P-17") == [equal(kobe, new_piece(2))]
+}
+
+test "a rename to a code that's in use makes two items one" {
+  d = equal(bag(1), new_piece(6))
+  var builder = accepting([a(), d, b()])
+  rename(edit builder)
+  expect translate(builder, box(1), to: "Kobe") == bag(2)
+  expect builder.list("Kobe", "K-9") == [a2(), d, b2()] and builder.code_count() == 4
+}
+
+test "if two statements come to be between the same codes, only the older stays" {
+  var builder = accepting([equal(piece(2), piece(2)), a(), equal(new_piece(1), new_piece(1))])
+  rename(edit builder)
+  kept = [equal(new_piece(2), new_piece(2)), a2()]
+  expect builder.list("Oslo", "BOX") == kept
+  expect builder.save() == accepting(kept).save()
+}
+
+test "the place of a statement that a rename drops goes to no other" {
+  (older, newer) = (equal(new_piece(1), new_piece(1)), equal(piece(2), piece(2)))
+  other = equal(bag(1), Amount("Pune", "77", 2))
+  var builder = accepting([older, newer, other, a()])
+  rename(edit builder)
+  expect offer(edit builder, b2()) is none
+  expect builder.save() == accepting([older, other, a2(), b2()]).save()
+}
+
+test "a rename to the same code, or of an unknown one, changes nothing" {
+  var builder = accepting([a()])
+  saved = builder.save()
+  builder.rename("Lima", "P-17", "P-17")
+  expect builder.save() == saved
+  expect builder.rename("Kobe", "K-9", "K-10") fails Unknown.company("Kobe")
+  expect builder.save() == saved
+  expect builder.rename("Lima", "P-18", each("P-17", "P-18")) fails Unknown.code("P-18")
+  expect builder.save() == saved
+}
+
+test "a rename that would give another company two codes is rejected, and changes nothing" {
+  (d, e) = (equal(bag(1), new_piece(6)), equal(Amount("Oslo", "CRATE", 1), bag(4)))
+  var builder = accepting([a(), d, e])
+  saved = builder.save()
+  expect rename(edit builder) fails Rejection.two_codes(conflict)
+    and conflict == TwoCodes {
+      company: "Oslo",
+      first_code: "BOX",
+      second_code: "CRATE",
+      before: [a()],
+      after: [d, e],
+    }
+
+  expect builder.save() == saved
+  _ = take_out(edit builder, e)
+  rename(edit builder)
+  expect builder.list("Oslo", "BOX") == [a2(), d]
+}
+
+test "a rename is saved and restored, and renaming back gives the first image" {
+  var builder = accepting([a(), b(), c()])
+  first = builder.build()
+  rename(edit builder)
+  var restored = Builder.restore(builder.save())
+  expect restored.list("Lima", "Q-17") == [a2(), b2(), c()]
+  restored.rename("Lima", "Q-17", "P-17")
+  expect restored.list("Lima", "P-17") == [a(), b(), c()] and restored.build() == first
 }
