@@ -2,8 +2,11 @@
 // statements and searches it afresh for every question. It does its own arithmetic.
 
 import big { Integer }
-import crosswalk { Amount, Builder, Fraction, Image, NotStanding, Rejection, Statement }
+import crosswalk {
+  Amount, Builder, Fraction, Image, NotStanding, Rejection, Statement, TwoCodes, Unknown,
+}
 import random { Rng }
+import /src/saved
 import ./plain_builder
 
 // An amount whose quantity is never reduced.
@@ -186,6 +189,7 @@ type Trial {
   builder: Builder = Builder(),
   twin: Builder = Builder(),
   standing: List<Statement> = [],
+  met: Set<Text> = Set(),  // The companies, in the order that they were first named.
   has_withdrawn: Bool = false,
 }
 
@@ -200,7 +204,12 @@ fn Trial.add(edit self, statement: Statement) {
 
   @twin.add(statement.left, statement.right)
   expect is_sound(@standing, statement)
-  if not @standing.any(other => have_same_codes(other, statement)) { @standing.push(statement) }
+  @met.extend([statement.left.company, statement.right.company])
+  stand(edit @standing, statement)
+}
+
+fn stand(edit standing: List<Statement>, statement: Statement) {
+  if not standing.any(other => have_same_codes(other, statement)) { standing.push(statement) }
 }
 
 // Expects the very rejection that the first, plain builder gives when it's fed the standing
@@ -255,6 +264,78 @@ fn Trial.withdraw(edit self, statement: Statement) {
   }
 }
 
+fn recoded(amount: Amount, from: Amount, new_code: Str) -> Amount {
+  if goods(from).has_code_of(amount) { Amount { ..amount, code: new_code } } else { amount }
+}
+
+// Rewrites every statement, and expects the rename to succeed just if they can then stand together.
+fn Trial.rename(edit self, from: Amount, new_code: Str) {
+  var renamed = List<Statement>(), can_stand = true
+  for Statement { left, right } in @standing {
+    now = Statement { left: recoded(left, from, new_code), right: recoded(right, from, new_code) }
+    can_stand = can_stand and is_sound(renamed, now)
+    stand(edit renamed, now)
+  }
+
+  is_known = @standing.any(given => goods(from).is_named_by(given))
+  before = copy @builder
+  @builder.rename(from.company, from.code, new_code) catch failure {
+    expect @twin.rename(from.company, from.code, new_code) fails same and "{same}" == "{failure}"
+    expect @builder.save() == before.save()
+    match failure {
+      Unknown(unknown) => {
+        expect not is_known
+        expect before.list(from.company, from.code) fails listed and listed == unknown
+      }
+      Rejection(rejection) => {
+        expect not can_stand
+        expect rejection == :two_codes(@conflict_of(from, Amount { ..from, code: new_code }))
+      }
+    }
+
+    return
+  }
+
+  @twin.rename(from.company, from.code, new_code)
+  expect is_known and can_stand
+  @expect_same_translations(before.build(), from, new_code)
+  @standing = renamed
+}
+
+// Names the first other company that was met and is in both items, with a new builder's chains.
+fn Trial.conflict_of(self, from: Amount, to: Amount) -> TwoCodes {
+  var plain = plain_builder.Builder()
+  for given in @standing { plain.add(given.left, given.right) }
+  (old_item, new_item) = (equivalents(@standing, from), equivalents(@standing, to))
+  for company in @met {
+    if company == from.company { continue }
+    first = old_item.first_where(each => each.company == company) else continue
+    second = new_item.first_where(each => each.company == company) else continue
+    return TwoCodes {
+      company,
+      first_code: first.code,
+      second_code: second.code,
+      before: chain_in(plain, Amount(company, first.code, 1), from),
+      after: chain_in(plain, to, Amount(company, second.code, 1)),
+    }
+  }
+
+  panic("no other company has a code for both items")
+}
+
+// Whatever an image from before a rename translates, one from after it does too.
+fn Trial.expect_same_translations(self, earlier: [u8], from: Amount, new_code: Str) {
+  (before, after) = (Image.open(earlier), Image.open(@builder.build()))
+  amounts = @standing.flat_map(given => [given.left, given.right])
+  for company in Set.of(amounts.map(amount => amount.company)) {
+    for amount in amounts {
+      theirs = before.translate(amount, to: company) else continue
+      expect after.translate(recoded(amount, from, new_code), to: company)
+        == recoded(theirs, from, new_code)
+    }
+  }
+}
+
 fn Trial.restore(edit self) { @twin = Builder.restore(@twin.save()) }
 
 fn Trial.expect_list(self, amount: Amount) {
@@ -280,28 +361,35 @@ fn Trial.expect_no_trace(self) {
   for given in @standing { fresh.add(given.left, given.right) }
   expect @builder.code_count() == fresh.code_count() and @builder.build() == fresh.build()
   expect @twin.code_count() == fresh.code_count() and @twin.build() == fresh.build()
+  expect @twin.save() == @builder.save()
+
+  // This compares the ages of all the statements, and not just of those about one item.
+  bytes = @builder.save()
+  var reader = saved.Reader.open(bytes)
+  expect List.filled_by(reader.statement_count, _ => reader.statement()) == @standing
 }
 
 // Most drawn withdrawals match nothing, so `withdraw_standing` picks one that does.
-type Step = add([Few; 6]) | withdraw([Few; 6]) | withdraw_standing(u8) | restore
+type Step = add([Few; 6]) | withdraw([Few; 6]) | withdraw_standing(u8) | rename([Few; 3]) | restore
 
 fn few_statement(n: [Few; 6]) -> Statement {
   Statement { left: few(n[0], n[1] / 2, 1 + n[2] / 3), right: few(n[3], n[4] / 2, n[5]) }
 }
 
-test "any adds, withdrawals and restores among a few codes" (steps: List<Step>) {
+test "any adds, withdrawals, renames and restores among a few codes" (steps: List<Step>) {
   var trial = Trial {}
   for step in steps {
     match step {
       :add(drawn) => trial.add(few_statement(drawn))
       :withdraw(drawn) => trial.withdraw(few_statement(drawn))
+      :rename(n) => trial.rename(few(n[0], n[1] % 3, 1), "{n[2] % 3}")
       :restore => trial.restore()
       :withdraw_standing(n) => if not trial.standing.is_empty() {
         trial.withdraw(trial.standing[n % trial.standing.size])
       }
     }
 
-    for n in 0..8 { trial.expect_list(few(n / 2, n % 2, 1)) }
+    for n in 0..12 { trial.expect_list(few(n / 3, n % 3, 1)) }
     trial.expect_no_trace()
   }
 }
@@ -342,5 +430,29 @@ test "items that grow and are then taken apart, among few or many companies" {
     } else {
       trial.add(statement)
     }
+  }
+}
+
+// A rename takes one of the company's codes or a new one, of any length. The items are kept sparse,
+// so that many can become one.
+test "items that are renamed into each other, among few or many companies" {
+  (company_count, item_count) = each((3, 12), (8, 6), (30, 4), (90, 3))
+  var rng = random.new(each(0..4)), trial = Trial {}
+  for turn in 0..150 {
+    if turn % 23 == 0 { trial.restore() }
+    statement = draw_statement(edit rng, company_count, item_count)
+    trial.add(statement)
+    if rng.chance(0.3) { trial.add(Statement { ..statement, right: statement.left }) }
+    if rng.chance(0.4) { trial.withdraw(rng.choice(trial.standing) else statement) }
+    if rng.chance(0.6) { continue }
+
+    amounts = trial.standing.flat_map(given => [given.left, given.right])
+    from = rng.choice(amounts) else continue
+    used = amounts.filter(amount => amount.company == from.company).map(amount => amount.code)
+    new_code = rng.choice(used + ["new {turn}".pad_end(rng.below(40))]) else continue
+    trial.rename(from, new_code)
+    trial.expect_no_trace()
+    trial.expect_list(from)
+    trial.expect_list(Amount { ..from, code: new_code })
   }
 }
