@@ -1,6 +1,6 @@
-// Times a large trading house's full rebuild, corrections and day of orders, and checks every
-// answer against how the data was made. The one argument is the number of items. With 400,000 there
-// are about five million statements and ten million translations.
+// Times a large trading house's full rebuild, renames, corrections and day of orders, and checks
+// every answer against how the data was made. The one argument is the number of items. With 400,000
+// there are about five million statements and ten million translations.
 //
 // The calls' arguments are made a batch at a time with the clock stopped, as if read from a file.
 
@@ -183,6 +183,26 @@ fn rebuild(house: House) -> (Builder, List<u8>, Int) {
   (builder, bytes, wrong)
 }
 
+// Renames a code of some items, and then renames it back. Returns how many answers were wrong.
+fn renumber(house: House, edit builder: Builder) -> Int {
+  count = house.sellers.size / items_per_correction
+  var rng = random.new(4), spent = 0s, wrong = 0
+  for _ in 0..count {
+    Amount { company, code, .. } = house.draw_query(edit rng).amount
+    new_code = "NEW-{code}"
+    started = Clock.monotonic()
+    builder.rename(company, code, new_code)
+    spent += Clock.monotonic() - started
+
+    renamed = builder.list(company, new_code)
+    builder.rename(company, new_code, code)
+    wrong += Int(builder.list(company, code).size != renamed.size)
+  }
+
+  Console.print("rename     {spent.ms()} ms for {count} codes")
+  wrong
+}
+
 // Lists some items, withdraws one statement from each and adds it again. Returns the saved builder,
 // and how many answers were wrong.
 fn correct(house: House, take builder: Builder) -> (List<u8>, Int) {
@@ -253,9 +273,10 @@ fn main() -> u8 {
   }
 
   house = House(item_count)
-  (builder, bytes, wrong_verdicts) = rebuild(house)
+  var (builder, bytes, wrong) = rebuild(house)
+  wrong += renumber(house, edit builder)
   (saved, wrong_corrections) = correct(house, builder)
-  var wrong = wrong_verdicts + wrong_corrections + Int(not restores_to(saved, bytes))
+  wrong += wrong_corrections + Int(not restores_to(saved, bytes))
   wrong += take_orders(house, bytes)
   Console.print("{wrong} wrong")
   if wrong == 0 { 0 } else { 1 }

@@ -45,6 +45,9 @@ fn correct(saved: [u8]) {
   withdrawn = builder.withdraw(Amount("Lima", "P-17", 100), Amount("Pune", "8841", 1))
   Console.print("Withdrew {withdrawn}")
   state(edit builder, Amount("Pune", "8841", 1), Amount("Oslo", "BOLT-BOX", 8))
+
+  // Meanwhile, Kobe has renumbered its goods.
+  builder.rename("Kobe", "B/6", "K-206")
   for statement in builder.list("Lima", "P-17") { Console.print("  {statement}") }
   show(Image.open(builder.build()), Amount("Pune", "8841", 1), "Lima")
 }

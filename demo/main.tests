@@ -1,6 +1,6 @@
 import system { FakeLog, FakeStdout }
 
-test "the demo explains two rejections, takes an order there and back, and makes a correction" {
+test "the demo explains two rejections, takes an order there and back, and corrects and renames" {
   var stdout = FakeStdout.new()
   code = with Console = edit stdout, Log = FakeLog.new() { main() }
   expect code == 0
@@ -16,7 +16,7 @@ test "the demo explains two rejections, takes an order there and back, and makes
     "Kobe has no code for Oslo's NUT",
     "Withdrew 1 of Pune's 8841 = 100 of Lima's P-17",
     "  1 of Oslo's BOLT-BOX = 12 of Lima's P-17",
-    "  4 of Kobe's B/6 = 1 of Pune's 8841",
+    "  4 of Kobe's K-206 = 1 of Pune's 8841",
     "  1 of Pune's 8841 = 8 of Oslo's BOLT-BOX",
     "1 of Pune's 8841 is 96 of Lima's P-17",
   ]
