@@ -297,11 +297,44 @@ inline fn packs_in(left: Amount, right: Amount) -> Ratio {
 // in use, the two items become one, unless that would give another company two codes for it.
 pub fn Builder.rename(edit self, company: Str, old_code: Str, new_code: Str)
     fails Unknown | Rejection {
+  spec was = old self
+  spec old_key = Code { company, text: old_code }
+  spec new_key = Code { company, text: new_code }
+
+  // It succeeds just when the old code is known, and no other company would get two codes.
+  claim succeeds
+    == (was.has(old_key) and (old_code == new_code or was.share_no_other_company(old_key, new_key)))
+
+  // One that fails changes nothing, and gives a true reason. Its chains are only tested.
+  claim if fails or old_code == new_code { identical(self, old self) }
+  claim if fails Unknown(_) { not was.has(old_key) }
+  claim if fails Rejection(rejection) {
+    rejection is :two_codes(conflict)
+      and conflict.company != company
+      and was.would_link(conflict, Amount(company, old_code, 1), Amount(company, new_code, 1))
+  }
+
+  claim if succeeds and old_code != new_code { not @has(old_key) }
+
+  // Every statement in either code's list holds as it now reads.
+  claim if succeeds and old_code != new_code {
+    every code: Text {
+      if code == old_code or code == new_code {
+        if was.list(company, code) returns stood {
+          every given in stood { @implies_renamed(given, old_key, new_code) }
+        }
+      }
+    }
+  }
+
+  // So does all that was implied about any other item.
+  claim @implies_all_beside_both(was, old_key, new_key)
+
   from = @locate(company, old_code)
   if new_code == old_code { return }
   var roots: List<GroupId> = [from.root]
   if @ledger.side_of(Amount(company, new_code, 1)).place is some(to) {
-    if @ledger.other_rivals(from, to) is some((first, second)) {
+    if @ledger.rivals_beside(company, from.root, to.root) is some((first, second)) {
       fail @rivalry(first, from, to, second)
     }
 
@@ -309,11 +342,25 @@ pub fn Builder.rename(edit self, company: Str, old_code: Str, new_code: Str)
   }
 
   statements = @ledger.statements(roots)
+  prove every given: Statement {
+    if was.lists(old_key, given) or was.lists(new_key, given) { statements.has(given) }
+  }
+
   @ledger.erase(roots)
-  for given in statements {
+  for done, given in statements {
+    invariant @capacity == was.capacity, not @has(old_key)
+    invariant @implies_all_beside_both(was, old_key, new_key)
+    invariant every added in statements[..done] { @implies_renamed(added, old_key, new_code) }
+
     left = renamed(given.left, company, old_code, new_code)
     right = renamed(given.right, company, old_code, new_code)
     @add(left, right) catch _ { panic("items that share just one code can't conflict") }
+  }
+
+  prove every given: Statement {
+    if was.lists(old_key, given) or was.lists(new_key, given) {
+      @implies_renamed(given, old_key, new_code)
+    }
   }
 }
 
@@ -327,6 +374,9 @@ pub fn Builder.list(self, company: Str, code: Str) -> List<Statement> fails Unkn
   claim succeeds == @has(Code { company, text: code })
   claim if fails :company(name) { name == company }
   claim if fails :code(text) { text == code }
+  claim if succeeds {
+    every given in result { @lists(Code { company, text: code }, given) }
+  }
 
   @ledger.statements([@locate(company, code).root])
 }
@@ -388,6 +438,10 @@ spec fn Builder.count_new(self, a: Code, b: Code) -> Int {
   Int(not @has(a)) + Int(not @has(b) and b != a)
 }
 
+spec fn Builder.lists(self, code: Code, given: Statement) -> Bool {
+  any item: GroupId { @ledger.is_in(code, item) and @ledger.is_about(given, item) }
+}
+
 // Whether two codes are for the same item.
 spec fn Builder.links(self, a: Code, b: Code) -> Bool {
   a == b or (@ledger.get(a) is some(listing) and @ledger.is_in(b, listing.item))
@@ -414,6 +468,35 @@ spec fn Builder.implies_all_beside(self, was: Builder, code: Code) -> Bool {
   every pair: Statement {
     if was.implies(pair.left, pair.right) and not was.links(code, pair.left.key()) {
       @implies(pair.left, pair.right)
+    }
+  }
+}
+
+spec fn Builder.implies_all_beside_both(self, was: Builder, a: Code, b: Code) -> Bool {
+  every pair: Statement {
+    if was.implies(pair.left, pair.right)
+        and not was.links(a, pair.left.key())
+        and not was.links(b, pair.left.key()) {
+      @implies(pair.left, pair.right)
+    }
+  }
+}
+
+spec fn Builder.implies_renamed(self, given: Statement, from: Code, to: Str) -> Bool {
+  @implies(with_code(given.left, from, to), with_code(given.right, from, to))
+}
+
+spec fn with_code(amount: Amount, from: Code, to: Str) -> Amount {
+  if amount.key() == from { Amount { ..amount, code: to } } else { amount }
+}
+
+// Whether no company but the one that has these two codes has a code for both of their items.
+spec fn Builder.share_no_other_company(self, left: Code, right: Code) -> Bool {
+  every a: Code {
+    every b: Code {
+      if @links(a, left) and @links(b, right) and a.company == b.company {
+        a.company == left.company
+      }
     }
   }
 }

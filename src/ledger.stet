@@ -161,14 +161,7 @@ fn Ledger.member(self, root: GroupId, company: u32) -> CodeId? {
 // Returns a code from each of two items, for the first company that has one in both.
 pub inline fn Ledger.rivals(self, left: GroupId, right: GroupId) -> (CodeId, CodeId)? {
   proved require @is_valid()
-  claim if result is some((a, b)) {
-    @key_of(a) is some(first)
-      and @key_of(b) is some(second)
-      and @is_in(first, left)
-      and @is_in(second, right)
-      and first.company == second.company
-  }
-
+  claim if result is some((a, b)) { @are_rivals(a, b, left, right) }
   claim if result is none { @are_apart(left, right) }
 
   common = @forest.companies(left) & @forest.companies(right)
@@ -201,13 +194,42 @@ fn Ledger.later_company_in_both(self, left: GroupId, right: GroupId) -> u32? {
   in_both.min()
 }
 
-// This is `rivals`, for the items of two codes of one company, which isn't counted.
-pub fn Ledger.other_rivals(self, left: Place, right: Place) -> (CodeId, CodeId)? {
+// This is `rivals`, but passes over one company.
+pub fn Ledger.rivals_beside(
+  self,
+  company: Str,
+  left: GroupId,
+  right: GroupId,
+) -> (CodeId, CodeId)? {
   proved require @is_valid()
+  claim if result is some((a, b)) {
+    @are_rivals(a, b, left, right) and @key_of(a)?.company != company
+  }
 
-  others = @forest.members(left.root).filter(code => code != left.code)
-  pairs = others.filter_map(code => (code, try @rival(@codes.company_of(code), right.root)))
-  pairs.min_by(((code, _)) => @codes.company_of(code))
+  claim if result is none {
+    every code: Code {
+      if @is_in(code, left) and code.company != company { @lacks(right, code.company) }
+    }
+  }
+
+  proof members_are_listed(self)
+  members = @forest.members(left).sorted_by(code => @codes.company_of(code))
+  for done, first in members {
+    invariant every id in members[..done] {
+      @key_of(id) is some(code) and (code.company == company or @lacks(right, code.company))
+    }
+
+    if @company_name(first) == company { continue }
+    if @rival(@codes.company_of(first), right) is some(second) { return (first, second) }
+  }
+
+  prove every code: Code {
+    if @is_in(code, left) {
+      @ids.get(code) is some(id) and members.has(id) and @key_of(id) == code
+    }
+  }
+
+  none
 }
 
 inline fn Ledger.is_smaller(self, root: GroupId, other: GroupId) -> Bool {
@@ -396,6 +418,10 @@ fn Ledger.erase_codes(edit self, root: GroupId) {
 
 // Returns the statements about some items, oldest first.
 pub fn Ledger.statements(self, roots: [GroupId]) -> List<Statement> {
+  claim every given: Statement {
+    result.has(given) == any root in roots { @is_about(given, root) }
+  }
+
   @edges_of(roots).map(edge => @statement(edge))
 }
 
@@ -446,8 +472,24 @@ pub spec fn Ledger.is_in(self, code: Code, item: Int) -> Bool {
   @get(code) is some(listing) and listing.item == item
 }
 
+// Whether a statement is one of those that are kept for an item.
+pub spec fn Ledger.is_about(self, given: Statement, item: GroupId) -> Bool {
+  opaque
+
+  any edge in @edges_of_item(item) { @statement(edge) == given }
+}
+
 pub spec fn Ledger.lacks(self, item: Int, company: Str) -> Bool {
   every code: Code { not (@is_in(code, item) and code.company == company) }
+}
+
+// Whether two ids are one company's codes for two items.
+pub spec fn Ledger.are_rivals(self, a: CodeId, b: CodeId, left: Int, right: Int) -> Bool {
+  @key_of(a) is some(first)
+    and @key_of(b) is some(second)
+    and @is_in(first, left)
+    and @is_in(second, right)
+    and first.company == second.company
 }
 
 // Whether no company has a code for both items.
