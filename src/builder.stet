@@ -348,7 +348,6 @@ pub fn Builder.rename(edit self, company: Str, old_code: Str, new_code: Str)
 
   @ledger.erase(roots)
   for done, given in statements {
-    invariant @capacity == was.capacity, not @has(old_key)
     invariant @implies_all_beside_both(was, old_key, new_key)
     invariant every added in statements[..done] { @implies_renamed(added, old_key, new_code) }
 

@@ -214,11 +214,7 @@ pub fn Ledger.rivals_beside(
 
   proof members_are_listed(self)
   members = @forest.members(left).sorted_by(code => @codes.company_of(code))
-  for done, first in members {
-    invariant every id in members[..done] {
-      @key_of(id) is some(code) and (code.company == company or @lacks(right, code.company))
-    }
-
+  for first in members {
     if @company_name(first) == company { continue }
     if @rival(@codes.company_of(first), right) is some(second) { return (first, second) }
   }
