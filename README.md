@@ -50,7 +50,29 @@ fn main() {
 
 An accepted statement stands until it's withdrawn, even if it only repeats what others imply. So a mistake lasts for as long as any standing statements imply it. One between the same two codes as a standing statement is accepted, and changes nothing. A withdrawal splits an item if nothing else links its parts, and a code or company that no standing statement names is unknown again. Images that were built earlier don't change.
 
-demo/main.stet also handles rejections and makes a correction. Build it with `stet build demo/main.stet -o tmp/demo`.
+## Renaming a code
+When a company renumbers its goods, one call gives the new code to every standing statement that names the old one:
+
+```stet
+import house/crosswalk { Amount, Builder }
+
+fn main() {
+  var builder = Builder()
+  builder.add(Amount("Oslo", "BOX", 1), Amount("Lima", "P-17", 12))
+  builder.add(Amount("Pune", "8841", 1), Amount("Lima", "P-17", 100))
+
+  builder.rename("Lima", "P-17", "Q-17")
+  for statement in builder.list("Oslo", "BOX") { Console.print("{statement}") }
+  // 1 of Oslo's BOX = 12 of Lima's Q-17
+  // 1 of Pune's 8841 = 100 of Lima's Q-17
+}
+```
+
+Each statement keeps its quantities, its sides and its age, and from then on counts as if it had been given with the new code. The old code is free for other goods. Images that were built earlier don't change.
+
+If the company already uses the new code, the two items become one, and one of the old code is one of the new. Of two statements that come to be between the same two codes, only the older stays. But if another company has a code for each of the two items, it would have two for one, so the rename is rejected with `:two_codes`. Withdraw a statement from its chains, and try again.
+
+demo/main.stet also handles rejections, makes a correction and renames a code. Build it with `stet build demo/main.stet -o tmp/demo`.
 
 ## Calls
 | Call | What it does |
@@ -58,6 +80,7 @@ demo/main.stet also handles rejections and makes a correction. Build it with `st
 | `Amount(company, code, 5)` | Makes a whole quantity of a code. For any other, write `Amount { company, code, quantity: Fraction(3, 5) }`. |
 | `builder.add(left, right)` | States that two amounts are the same goods, or fails with a `Rejection`. |
 | `builder.withdraw(left, right)` | Withdraws the statement that stands between those two codes in that ratio, either way round and however scaled, and returns it as first given. Otherwise it fails with `NotStanding`, and changes nothing. |
+| `builder.rename(company, old_code, new_code)` | Puts the new code in place of the old in every standing statement. Fails with `Unknown` for the company or the old code, as a list does, or with a `Rejection` if another company would have two codes for one item. A failure changes nothing, and nor does renaming a code to itself. |
 | `builder.list(company, code)` | Returns every standing statement about any code of that item, as first given and oldest first. Fails with `Unknown`, as a translation does. |
 | `builder.save()` | Returns the builder as bytes, which aren't an image. |
 | `Builder.restore(bytes)` | Returns a builder that answers just as the saved one would have. Fails with `Unrestorable` if the bytes are cut, altered or an image, or if their statements conflict. |
@@ -69,7 +92,7 @@ A `Fraction` may be of any size, so nothing rounds or overflows. Making one pani
 
 | Rejection | Why |
 |-|-|
-| `:two_codes(conflict)` | A company would have two codes for one item. It has both, and the chains that tie them to the statement's two sides. |
+| `:two_codes(conflict)` | A company would have two codes for one item. It has both, and the chains that tie them to the statement's two sides, or to a rename's old and new codes. |
 | `:wrong_ratio(conflict)` | Earlier statements give another ratio. It has that ratio, and the chain that gives it. |
 | `:not_positive` | A quantity is zero or negative. |
 | `:full` | There would be over 2^31 codes, which is all that the format can number. |
@@ -94,24 +117,24 @@ A restore adds each statement again, so limit the size of bytes that come from s
 ## Speed
 bench/trading_house.stet makes up forty subsidiaries and 400,000 items, with 4.8 million codes of 6 to 30 bytes. Build it with `stet build bench/trading_house.stet -o tmp/trading_house`, and run `tmp/trading_house 400000`. These are the medians of three runs on a shared machine with four cores, whose times drift by a third:
 
-| | Now | Before it could withdraw |
+| | Now | Before it could rename |
 |-|-:|-:|
-| Adding 5.3 million statements | 3.4 s | 3.1 s |
-| Building | 0.57 s | 0.58 s |
-| Opening | 0.12 s | 0.13 s |
-| 10 million translations | 6.3 s | 6.3 s |
-| Listing an item, with 23 statements on average | 16 µs | |
-| Withdrawing a statement from an item that was just listed | 13 µs | |
-| Saving | 0.78 s | |
-| Restoring | 2.9 s | |
-| Peak memory to add, build and translate | 690 MB | 660 MB |
-| Peak memory to save and restore as well | 1,000 MB | |
+| Adding 5.3 million statements | 2.9 s | 3.1 s |
+| Building | 0.42 s | 0.42 s |
+| Opening | 0.11 s | 0.10 s |
+| 10 million translations | 5.9 s | 6.0 s |
+| Listing an item, with 23 statements on average | 14 µs | 15 µs |
+| Withdrawing a statement from an item that was just listed | 12 µs | 12 µs |
+| Renaming a code | 27 µs | |
+| Saving | 0.78 s | 0.76 s |
+| Restoring | 2.7 s | 2.8 s |
+| Peak memory for all of that | 1,000 MB | 1,000 MB |
 | The image | 110 MB | 110 MB |
-| The saved builder | 193 MB | |
+| The saved builder | 193 MB | 193 MB |
 
 Building and opening use all cores, and take about twice as long on one. The other calls run on the caller's core, and mostly wait for memory. A builder and its image take about 140 bytes for each code.
 
-A list reads just its own item, and a withdrawal adds that item's other statements again. With a million codes and two million statements in one item, they took 0.6 s and 1.5 s. A withdrawn statement's 12 bytes, and any large ratios that were worked out from it, stay in memory until the builder is saved and restored. A builder can number 2^32 statements, counting those withdrawn since then, and `add` panics beyond that.
+A list reads just its own item, and a withdrawal adds that item's other statements again. With a million codes and two million statements in one item, they took 0.6 s and 1.5 s. A rename adds all the statements of its one or two items again, and took 1.3 s there. A withdrawn statement's 12 bytes, and any large ratios that were worked out from it, stay in memory until the builder is saved and restored. A builder can number 2^32 statements, counting those withdrawn since then, and `add` panics beyond that.
 
 bench/main.stet has longer rings and any number of items. A query there takes 0.2 µs among 96,000 codes, 0.6 µs among a million and 1 µs among ten million. bench/unusual.stet times other shapes, such as thousands of companies. Building and opening cost a few microseconds even for a handful of codes. A statement that links two items may read all of the smaller one, if both have companies beyond the first 63, and does so each time that it's rejected.
 
@@ -119,12 +142,14 @@ bench/main.stet has longer rings and any number of items. A query there takes 0.
 The builder's verdicts and an image's queries are proved. The step between them isn't: that `build` writes what the builder knows, as an image that opens, is only tested. So is which statements a builder keeps, lists and saves.
 
 **The builder** (src/builder.stet), for every call that returns or fails:
-- No company ever has two codes for one item, even after a withdrawal or a restore.
+- No company ever has two codes for one item, even after a withdrawal, a rename or a restore.
 - A statement is accepted exactly when its quantities are positive, it gives no company a second code, it agrees with any ratio that's already implied, and it leaves no more than 2^31 codes.
 - An accepted statement holds, with no rounding, and no later `add` undoes that, so no two of them disagree. It adds its own codes and links their two items, and nothing else.
 - A rejected statement leaves the builder exactly as it was. The two codes or the ratio that the rejection gives are right, and a conflict is never reported as `:full`. Its chains are only tested.
 - A withdrawal succeeds exactly when its quantities are positive and the item's list has a statement with its two codes and its ratio, and it returns such a statement. One that fails leaves the builder exactly as it was.
 - After a withdrawal, every other statement that was in that list still holds, and so does all that was implied about other items. That the withdrawn statement leaves no trace, and that the others keep their places in the lists, is only tested. Each withdrawal checks that the rest of the list is accepted again, and would panic if it weren't.
+- A rename succeeds exactly when the builder has the old code, and either the new one is the same or no other company has a code for both of their items. One that fails, or renames a code to itself, leaves the builder exactly as it was. The two codes that its rejection gives are right. Its chains are only tested.
+- After a rename to another code, the old one is unknown, every statement that was in either code's list holds with the new code in its place, and so does all that was implied about other items. That those lists have all there is to know about the two items is only tested, so the rule that every translation survives a rename is too. So are the statements' ages, and which of two stays. Each rename checks that the statements are accepted again, and would panic if they weren't.
 - A list fails exactly when the builder lacks the code. Whether it blames the code or the company, and what a list has in it, are only tested.
 - Finding the code that a company already has for an item never searches an item of over a thousand codes (`Forest.find_member`). Nothing else is proved about a statement's time.
 - When a ring's pack sizes are put in a common unit and labeled, they keep their proportions (src/numbering.stet). Gathering them, merging the labels and writing them are only tested.
@@ -144,11 +169,11 @@ A number that's packed into a pair of words is also proved to read back the same
 
 ## What's only tested or checked
 - tests/model.tests compares the package with a plain version of the spec. That covers each translation from a built image, that each rejection's chain shows a real conflict, and that the order of statements leaves no trace in an image.
-- It also mixes adds, withdrawals, lists and restores. It expects the lists of the plain version, the rejections and images of a new builder that's given only the standing statements, and the same answers from a twin that's saved and restored along the way. tests/corrections.tests has worked examples, and tries every cut and every flipped bit of a saved builder.
+- It also mixes adds, withdrawals, renames, lists and restores. It expects the lists of the plain version, the rejections and images of a new builder that's given only the standing statements, and the same answers from a twin that's saved and restored along the way. After each rename, it repeats every translation that worked before. tests/corrections.tests has worked examples, and tries every cut and every flipped bit of a saved builder.
 - tests/saved_builders.tests restores a builder that was saved in format 1, which must never be saved again to make a test pass. It has a case for each reason that a restore gives, and restores altered bytes whose checksums are right.
 - tests/same_as_plain.tests expects the very same rejections, chains and translations as from the first, plain builder and its images of format 1. It has up to 514 companies, and ratios beyond 64 bits.
 - tests/saved_images.tests opens images that earlier versions saved, in both formats, and checks every answer. They have codes of every size up to 300 bytes, codes whose hashes collide, rings of up to 130 codes and huge ratios. Never save them again to make a test pass.
 - That `Image.open` refuses damage is only tested. tests/refusals.tests and the rings' own tests have a case for each reason that it gives. On sample images, every cut and every flipped bit is refused. tests/forged.tests makes odd and damaged images whose indexes and checksums are right.
-- Tests also cover the length of a walk, that the builder's calls don't crash, that withdrawing and listing stay quick among many items, the trading house at its full size, and installing the package in another program. slow/installed_proof.sh proves that program too. The gate doesn't run it, so run it after changing a claim or a proof.
+- Tests also cover the length of a walk, that the builder's calls don't crash, that withdrawing, renaming and listing stay quick among many items, the trading house at its full size, and installing the package in another program. slow/installed_proof.sh proves that program too. The gate doesn't run it, so run it after changing a claim or a proof.
 - `Image.open` checks at run time that the dictionaries are in order, and that each ring closes with at most one code from each company. It makes the skip links and indexes of format 2 afresh, and compares them with the image's. It's proved that these checks are enough for all that's said of queries above.
 - Each time that a fraction beyond 64 bits is reduced, the division is checked to be exact, since the library's big gcd is only tested. If it weren't exact, the call would panic.
