@@ -139,33 +139,39 @@ A list reads just its own item, and a withdrawal adds that item's other statemen
 bench/main.stet has longer rings and any number of items. A query there takes 0.2 µs among 96,000 codes, 0.6 µs among a million and 1 µs among ten million. bench/unusual.stet times other shapes, such as thousands of companies. Building and opening cost a few microseconds even for a handful of codes. A statement that links two items may read all of the smaller one, if both have companies beyond the first 63, and does so each time that it's rejected.
 
 ## What's proved
-The builder's verdicts and an image's queries are proved. The step between them isn't: that `build` writes what the builder knows, as an image that opens, is only tested. So is which statements a builder keeps, lists and saves.
+The builder's verdicts and an image's queries are proved, by the rules below. Three things that those rules rest on are only tested:
+- **Building.** That `build` writes what the builder knows, as an image that opens. So it isn't proved that a translation is what your statements imply.
+- **Keeping statements.** That a list or a save has just the standing statements, as given and oldest first, and that a rejection quotes the right chain.
+- **Correcting and restoring.** That after a withdrawal, a rename or a restore, the builder knows just what the standing statements imply, no more and no less. So it's only tested that a withdrawn statement leaves no trace, that a rename keeps every translation and makes no wrong one, and that a restored builder answers as the saved one would.
 
-**The builder** (src/builder.stet), for every call that returns or fails:
+**The builder** (src/builder.stet). These hold for every call that returns or fails. That no call crashes is only tested.
 - No company ever has two codes for one item, even after a withdrawal, a rename or a restore.
-- A statement is accepted exactly when its quantities are positive, it gives no company a second code, it agrees with any ratio that's already implied, and it leaves no more than 2^31 codes.
-- An accepted statement holds, with no rounding, and no later `add` undoes that, so no two of them disagree. It adds its own codes and links their two items, and nothing else.
-- A rejected statement leaves the builder exactly as it was. The two codes or the ratio that the rejection gives are right, and a conflict is never reported as `:full`. Its chains are only tested.
-- A withdrawal succeeds exactly when its quantities are positive and the item's list has a statement with its two codes and its ratio, and it returns such a statement. One that fails leaves the builder exactly as it was.
-- After a withdrawal, every other statement that was in that list still holds, and so does all that was implied about other items. That the withdrawn statement leaves no trace, and that the others keep their places in the lists, is only tested. Each withdrawal checks that the rest of the list is accepted again, and would panic if it weren't.
-- A rename succeeds exactly when the builder has the old code, and either the new one is the same or no other company has a code for both of their items. One that fails, or renames a code to itself, leaves the builder exactly as it was. The two codes that its rejection gives are right. Its chains are only tested.
-- After a rename to another code, the old one is unknown, every statement that was in either code's list holds with the new code in its place, and so does all that was implied about other items. That those lists have all there is to know about the two items is only tested, so the rule that every translation survives a rename is too. So are the statements' ages, and which of two stays. Each rename checks that the statements are accepted again, and would panic if they weren't.
-- A list fails exactly when the builder lacks the code. Whether it blames the code or the company, and what a list has in it, are only tested.
-- Finding the code that a company already has for an item never searches an item of over a thousand codes (`Forest.find_member`). Nothing else is proved about a statement's time.
-- When a ring's pack sizes are put in a common unit and labeled, they keep their proportions (src/numbering.stet). Gathering them, merging the labels and writing them are only tested.
+- A statement is accepted exactly when its quantities are positive, it gives no company a second code, it agrees with any ratio that the builder already knows, and it leaves no more than 2^31 codes.
+- An accepted statement holds, with no rounding, and no later `add` undoes that. It adds its own codes and links their two items, and nothing else.
+- A rejected statement, a failed withdrawal or a failed rename leaves the builder exactly as it was. So does renaming a code to itself.
+- The two codes or the ratio that a rejection gives are right, and a conflict is never reported as `:full`.
+- A list fails exactly when the builder lacks the code. Whether a list or a rename blames the code or the company is only tested.
+- A withdrawal succeeds exactly when its quantities are positive and the item's list has a statement with those two codes in that ratio, which it returns. The rest of that list still holds, and so does all that the builder knew about other items.
+- A rename to another code succeeds exactly when the builder has the old code, and no other company has a code for both the old code's item and the new one's. The old code is then unknown. Every statement in either code's list holds with the new code in place of the old, and so does all that the builder knew about other items. Which of two statements between the same codes stays is only tested.
+
+A withdrawal or a rename adds its items' remaining statements again. That they're all accepted is checked on every call, which would panic if one weren't.
 
 **Any image that opens,** in either format and whoever wrote it (src/image.stet and proved.stet):
-- Whatever can be translated can be translated back, to the same code and a quantity of the same value. That the two are also `==` rests on fractions being in their lowest terms, which is only tested.
-- A query fails just when the image lacks the code or a company, and names one that it lacks. Otherwise it returns the other company's one code on the same ring, or none if there's none, and converts the quantity exactly by those two codes' pack sizes. So no index or skip link can hide a code, or lead to a wrong one. That the bytes are decoded as the layout says is only tested.
-- No query hangs or crashes, as long as memory lasts. The proof leaves out two things in the big integers: the check on their division that's described below, and running out of stack. It doesn't say how long a query takes.
+- Whatever can be translated can be translated back, to the same code and a quantity of the same value.
+- A query fails just when the image lacks the code or a company, and names one that it lacks. Otherwise it returns the other company's one code for that item, or none if there's none, and converts the quantity exactly by the two codes' pack sizes. No index or skip link can hide a code, or lead to a wrong one. That the bytes are decoded as the layout says is only tested.
+- No query hangs or crashes, as long as memory lasts.
 
-**Opening any bytes:** checking the header and checksum, reading and checking a dictionary, reading the pack sizes and tracing the rings can't crash or hang, in either format. The same two things are left out. The rest of `Image.open` is only tested: numbering the companies and codes, and making format 2's skip links and indexes afresh.
+**Opening or restoring any bytes** is only partly proved not to crash or hang:
+- For `Image.open`, the proof covers the header, the checksum, the dictionaries, the pack sizes and tracing the rings, in either format. Numbering the companies and codes, and checking format 2's skip links and indexes, are only tested.
+- For `Builder.restore`, it covers the header, the checksum, and reading the names and statements. Numbering the companies and adding the statements are only tested.
 
-**Restoring any bytes** (src/saved.stet): checking the header and checksum, and reading the names and each statement, can't crash or hang. The same two things are left out. That numbering the companies and adding the statements don't crash is only tested, and so is that the restored builder answers as the saved one would.
+Wherever a crash is ruled out, the proof leaves out two things in arithmetic beyond 64 bits: running out of stack, and the check on division that's described below.
 
-**Reading a quantity:** `numerator()`, `denominator()` and any answer from `to_int()` are exact. That a whole quantity always has a denominator of 1 rests on lowest terms again, and printing is only tested.
+**Quantities.** `numerator()`, `denominator()` and any answer from `to_int()` are exact. Printing is only tested, and so is that fractions are in their lowest terms. It takes lowest terms for two quantities of the same value to be `==`, and for a whole one to have a denominator of 1.
 
-A number that's packed into a pair of words is also proved to read back the same, and to leave the bits below it alone. Placing it in a whole table is only tested.
+**Two steps of `build`.** Putting an item's pack sizes in a common unit keeps their proportions (src/numbering.stet), and a number that's packed into a pair of words reads back the same (src/packed.stet).
+
+**No call is proved to be quick.** One search, for a given company's code in an item, is never used on an item of over a thousand codes (`Forest.find_member`). But a statement or a rename may still read all of a larger item, even if it's then rejected.
 
 ## What's only tested or checked
 - tests/model.tests compares the package with a plain version of the spec. That covers each translation from a built image, that each rejection's chain shows a real conflict, and that the order of statements leaves no trace in an image.
