@@ -1,7 +1,7 @@
 # Notes
 
 ## Open questions about the spec
-- What should a rename to a code that's in use do if another company has a code for each of the two items? The ticket allows a code that's in use, but that company would then have two codes for one item (rule 3). So the rename is rejected, with those two codes and their chains. If two companies have both entered the same goods twice, and their entries are linked in pairs, neither can drop a number until a statement that links a pair is withdrawn.
+None.
 
 ## Rules that must always hold
 1. If I translate a code and quantity there and back, I get the same code and exactly the same quantity.
@@ -11,15 +11,15 @@
 5. A rejected statement changes nothing, and no withdrawal revives it.
 6. A damaged image is refused when I open it, and no image that opens can crash or hang a query. A query that's slow only for the length of its ratios isn't a hang.
 7. An image that an earlier version of the package saved still opens, and gives the same answers.
-8. A withdrawn statement leaves no trace. After any adds, withdrawals and renames, my builder accepts and rejects just what a new one given only the standing statements, as they now read, would, and builds the same image, byte for byte.
+8. A withdrawn statement leaves no trace. After any adds, withdrawals, renames and joins, my builder accepts and rejects just what a new one given only the standing statements, as they now read, would, and builds the same image, byte for byte.
 9. A withdrawal takes out that one statement and no other, and one that fails changes nothing.
 10. A restored builder answers every later call just as the one that I saved would have.
 11. Bytes that are cut, altered or an image are refused by a restore, with a reason, and so are any whose statements conflict. No bytes crash a restore. A saved builder doesn't open as an image.
 12. A builder that an earlier version of the package saved can still be restored.
-13. The time to withdraw, list or rename depends on the items concerned, and not on the size of the crosswalk.
+13. The time to withdraw, list, rename or join depends on the items concerned, and not on the size of the crosswalk.
 14. A program that installs the package passes its own proof.
-15. Whatever I could translate before a rename, I can translate after it, to the same quantity, with the new code in place of the old.
-16. A rename that fails changes nothing.
+15. Whatever I could translate before a rename or a join, I can translate after it, to the same quantity, with the new code in place of the old.
+16. A rename or a join that fails changes nothing.
 
 ## Other rules
 - Stating that an amount equals itself adds its code, and stands like any other statement.
@@ -28,11 +28,12 @@
 - A withdrawn statement that's added again is judged afresh, and is the newest.
 - A chain is the one that a new builder would give, fed the standing statements oldest first. It quotes those that first linked its codes, which may not be the shortest way.
 - If a statement between two companies would give several companies two codes, the rejection names the one that the builder met first. That may have been in a statement that has since been withdrawn.
-- A rename gives the new code to every standing statement that named the old one. Each keeps its quantities, its sides and its age, and the old code is unknown again.
-- A rename to a code that's in use makes the two items one, with one of the old code as one of the new. If two statements come to be between the same two codes, only the older stays.
+- A rename or a join gives the new code to every standing statement that named the old one. Each keeps its quantities, its sides and its age, and the old code is unknown again.
+- A join makes two items one, with one of the dropped code as one of the kept code. If two statements come to be between the same two codes, only the older stays.
 - A rename fails for an unknown company or old code as a list does, even if the new code is the same. Renaming a known code to itself changes nothing.
-- If a rename would give several companies two codes, it too names the one that the builder met first. Its chains quote the statements as they still read, from that company's first code to the old code, and from the new code to its second.
-- A rename needs no room, so a builder that's full can make one.
+- A join fails as a list does for an unknown company, dropped code or kept code, in that order. Joining a known code to itself changes nothing.
+- A join that would give another company two codes for one item is rejected. If there are several, it too names the one that the builder met first. Its chains quote the statements as they still read, from that company's first code to the dropped code, and from the kept code to its second.
+- A rename or a join needs no room, so a builder that's full can make one.
 - A restore refuses bytes with two statements between the same two codes, which no save writes.
 - A statement that's wrong by itself, such as one between two codes of one company, has an empty chain.
 - A company can't have one code for a box and another for a piece of the same item.

@@ -31,9 +31,9 @@ pub type Builder { ledger: Ledger = Ledger(), capacity: Size = max_codes }
     }
   }
 
-  // Whatever the statements imply, they go on implying until one is withdrawn or a code is renamed.
+  // Whatever the statements imply, they go on implying until one is withdrawn or gets another code.
   // So no two of them disagree on a ratio.
-  claim every pub method except [withdraw, rename] { @implies_all_of(old self) }
+  claim every pub method except [withdraw, rename, join] { @implies_all_of(old self) }
 
   claim every pub method { @capacity == old @capacity }
   claim @code_count() <= @capacity
@@ -361,6 +361,15 @@ pub fn Builder.rename(edit self, company: Str, old_code: Str, new_code: Str)
       @implies_renamed(given, old_key, new_code)
     }
   }
+}
+
+// Makes two of a company's codes one, and so their items too, unless that would give another
+// company two codes for the item. Every standing statement that names `dropped` gets `kept`
+// instead.
+pub fn Builder.join(edit self, company: Str, dropped: Str, kept: Str) fails Unknown | Rejection {
+  _ = @locate(company, dropped)
+  _ = @locate(company, kept)
+  @rename(company, dropped, kept)
 }
 
 fn renamed(amount: Amount, company: Str, old_code: Str, new_code: Str) -> Amount {

@@ -203,30 +203,30 @@ test "a full builder renames a code, and has room again once two are one" {
   expect builder.offer("1 A:a = 1 B:b") is none and builder.offer("1 A:twin = 1 C:c") is none
   builder.rename("A", "a", "new")
   expect builder.offer("1 B:b = 1 D:d") == :full
-  builder.rename("A", "twin", "new")
+  builder.join("A", "twin", "new")
   expect builder.offer("1 B:b = 1 D:d") is none
 }
 
 // The items are on either side of the 256 codes that are searched, and of the first 63 companies.
-test "large items become one by a rename, unless another company is in both" {
+test "large items become one by a join, unless another company is in both" {
   (old_size, new_size) = (each(2, 200, 300), each(2, 200, 300))
   old_lines = List.filled_by(old_size, n => "1 hub:old = 2 {n}:x")
   new_lines = List.filled_by(new_size, n => "1 hub:new = 3 {old_size + n}:x")
   shared = "1 hub:new = 1 {old_size - 1}:y"
   var builder = accepting(old_lines + new_lines + [shared])
-  expect builder.rename("hub", "old", "new") fails Rejection(rejection)
+  expect builder.join("hub", "old", "new") fails Rejection(rejection)
     and rejection.chain() == [parse(old_lines[old_size - 1]), parse(shared)]
 
   _ = builder.withdraw(parse(shared).left, parse(shared).right)
-  builder.rename("hub", "old", "new")
+  builder.join("hub", "old", "new")
   expect builder.offer("2 0:x = 3 {old_size}:x") is none
   for n in 0..old_size + new_size {
     expect builder.offer("1 hub:new = 1 {n}:y") is some(:two_codes(_))
   }
 }
 
-// This runs out of time if a rename reads the other items, or the company's other codes.
-test "renaming is quick among many items" {
+// This runs out of time if a rename or a join reads the other items, or the company's other codes.
+test "renaming and joining are quick among many items" {
   item_count = 30_000
   var builder = Builder()
   for n in 0..item_count {
@@ -237,7 +237,7 @@ test "renaming is quick among many items" {
 
   for n in 0..item_count {
     builder.rename("A", "{n}", "new{n}")
-    builder.rename("A", "twin{n}", "new{n}")
+    builder.join("A", "twin{n}", "new{n}")
   }
 
   expect builder.code_count() == 3 * item_count

@@ -81,7 +81,7 @@ pub NotStanding is Shown {
   fn text(self) -> Text { "no statement stands between those two codes in that ratio" }
 }
 
-// A translation, a list or a rename named something that no standing statement does.
+// A call named a company or a code that no standing statement does.
 pub type Unknown = company(Text) | code(Text)
 
 pub Unknown is Shown {

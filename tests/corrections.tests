@@ -1,4 +1,4 @@
-// Examples of withdrawing, listing, saving and renaming, as the owner gave them.
+// Examples of withdrawing, listing, saving, renaming and joining, as the owner gave them.
 
 import crosswalk {
   Amount, Builder, Fraction, Image, NotStanding, Rejection, Statement, TwoCodes, Unknown,
@@ -177,6 +177,7 @@ fn a2() -> Statement { equal(box(1), new_piece(12)) }
 fn b2() -> Statement { equal(carton(1), new_piece(100)) }
 
 fn rename(edit builder: Builder) { builder.rename("Lima", "P-17", "Q-17") }
+fn join(edit builder: Builder) { builder.join("Lima", "P-17", "Q-17") }
 
 test "renamed statements keep their ages, the old code is unknown, and an earlier image has it" {
   var builder = accepting([a(), b(), c()])
@@ -215,27 +216,27 @@ test "a code with the same text is left alone even in the same item" {
   expect builder.list("Kobe", "P-17") == [equal(kobe, new_piece(2))]
 }
 
-test "a rename to a code that's in use makes two items one" {
+test "a join makes two items one" {
   d = equal(bag(1), new_piece(6))
   var builder = accepting([a(), d, b()])
-  rename(edit builder)
+  join(edit builder)
   expect translate(builder, box(1), to: "Kobe") == bag(2)
   expect builder.list("Kobe", "K-9") == [a2(), d, b2()] and builder.code_count() == 4
 }
 
 test "if two statements come to be between the same codes, only the older stays" {
   var builder = accepting([equal(piece(2), piece(2)), a(), equal(new_piece(1), new_piece(1))])
-  rename(edit builder)
+  join(edit builder)
   kept = [equal(new_piece(2), new_piece(2)), a2()]
   expect builder.list("Oslo", "BOX") == kept
   expect builder.save() == accepting(kept).save()
 }
 
-test "the place of a statement that a rename drops goes to no other" {
+test "the place of a statement that a join drops goes to no other" {
   (older, newer) = (equal(new_piece(1), new_piece(1)), equal(piece(2), piece(2)))
   other = equal(bag(1), Amount("Pune", "77", 2))
   var builder = accepting([older, newer, other, a()])
-  rename(edit builder)
+  join(edit builder)
   expect offer(edit builder, b2()) is none
   expect builder.save() == accepting([older, other, a2(), b2()]).save()
 }
@@ -251,11 +252,11 @@ test "a rename to the same code, or of an unknown one, changes nothing" {
   expect builder.save() == saved
 }
 
-test "a rename that would give another company two codes is rejected, and changes nothing" {
+test "a join that would give another company two codes is rejected, and changes nothing" {
   (d, e) = (equal(bag(1), new_piece(6)), equal(Amount("Oslo", "CRATE", 1), bag(4)))
   var builder = accepting([a(), d, e])
   saved = builder.save()
-  expect rename(edit builder) fails Rejection.two_codes(conflict)
+  expect join(edit builder) fails Rejection.two_codes(conflict)
     and conflict == TwoCodes {
       company: "Oslo",
       first_code: "BOX",
@@ -266,7 +267,7 @@ test "a rename that would give another company two codes is rejected, and change
 
   expect builder.save() == saved
   _ = take_out(edit builder, e)
-  rename(edit builder)
+  join(edit builder)
   expect builder.list("Oslo", "BOX") == [a2(), d]
 }
 
@@ -278,4 +279,46 @@ test "a rename is saved and restored, and renaming back gives the first image" {
   expect restored.list("Lima", "Q-17") == [a2(), b2(), c()]
   restored.rename("Lima", "Q-17", "P-17")
   expect restored.list("Lima", "P-17") == [a(), b(), c()] and restored.build() == first
+}
+
+fn paint(quantity: Int) -> Amount { Amount("Kobe", "PAINT", quantity) }
+
+// These are about other goods than P-17.
+fn paint_as_q() -> Statement { equal(paint(1), new_piece(3)) }
+fn crate_as_q() -> Statement { equal(Amount("Oslo", "CRATE", 1), new_piece(6)) }
+
+test "a join needs its company, its dropped code and its kept code, in that order" {
+  var builder = accepting([a(), paint_as_q(), b()])
+  saved = builder.save()
+  for (company, dropped, kept, expected) in [
+    ("Graz", "P-18", "Q-18", Unknown.company("Graz")),
+    ("Lima", "P-18", "Q-18", Unknown.code("P-18")),
+    ("Lima", "P-18", "P-18", Unknown.code("P-18")),
+    ("Lima", "P-17", "Q-18", Unknown.code("Q-18")),
+  ] {
+    expect builder.join(company, dropped, kept) fails Unknown(unknown) and unknown == expected
+    expect builder.save() == saved
+  }
+
+  builder.join("Lima", "P-17", "P-17")
+  expect builder.save() == saved
+
+  join(edit builder)
+  expect translate(builder, box(1), to: "Kobe") == paint(4)
+  expect builder.list("Oslo", "BOX") == [a2(), paint_as_q(), b2()] and builder.code_count() == 4
+}
+
+test "goods that another company also has twice aren't joined" {
+  var builder = accepting([a(), crate_as_q()])
+  saved = builder.save()
+  expect join(edit builder) fails Rejection.two_codes(conflict)
+    and conflict == TwoCodes {
+      company: "Oslo",
+      first_code: "BOX",
+      second_code: "CRATE",
+      before: [a()],
+      after: [crate_as_q()],
+    }
+
+  expect builder.save() == saved
 }

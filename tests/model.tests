@@ -268,8 +268,17 @@ fn recoded(amount: Amount, from: Amount, new_code: Str) -> Amount {
   if goods(from).has_code_of(amount) { Amount { ..amount, code: new_code } } else { amount }
 }
 
-// Rewrites every statement, and expects the rename to succeed just if they can then stand together.
-fn Trial.rename(edit self, from: Amount, new_code: Str) {
+type Recoding = rename | join
+
+fn Recoding.apply(self, edit builder: Builder, from: Amount, new_code: Str) {
+  match self {
+    :rename => builder.rename(from.company, from.code, new_code)
+    :join => builder.join(from.company, from.code, new_code)
+  }
+}
+
+// Rewrites every statement, and expects the call to succeed just if they can then stand together.
+fn Trial.recode(edit self, call: Recoding, from: Amount, new_code: Str) {
   var renamed = List<Statement>(), can_stand = true
   for Statement { left, right } in @standing {
     now = Statement { left: recoded(left, from, new_code), right: recoded(right, from, new_code) }
@@ -277,27 +286,26 @@ fn Trial.rename(edit self, from: Amount, new_code: Str) {
     stand(edit renamed, now)
   }
 
-  is_known = @standing.any(given => goods(from).is_named_by(given))
+  to = Amount { ..from, code: new_code }
+  unknown = unknown_in(@standing, from)
+    else if call is :join { unknown_in(@standing, to) } else { none }
   before = copy @builder
-  @builder.rename(from.company, from.code, new_code) catch failure {
-    expect @twin.rename(from.company, from.code, new_code) fails same and "{same}" == "{failure}"
+  call.apply(edit @builder, from, new_code) catch failure {
+    expect call.apply(edit @twin, from, new_code) fails same and "{same}" == "{failure}"
     expect @builder.save() == before.save()
     match failure {
-      Unknown(unknown) => {
-        expect not is_known
-        expect before.list(from.company, from.code) fails listed and listed == unknown
-      }
+      Unknown(reason) => expect reason == unknown
       Rejection(rejection) => {
-        expect not can_stand
-        expect rejection == :two_codes(@conflict_of(from, Amount { ..from, code: new_code }))
+        expect unknown is none and not can_stand
+        expect rejection == :two_codes(@conflict_of(from, to))
       }
     }
 
     return
   }
 
-  @twin.rename(from.company, from.code, new_code)
-  expect is_known and can_stand
+  call.apply(edit @twin, from, new_code)
+  expect unknown is none and can_stand
   @expect_same_translations(before.build(), from, new_code)
   @standing = renamed
 }
@@ -323,7 +331,7 @@ fn Trial.conflict_of(self, from: Amount, to: Amount) -> TwoCodes {
   panic("no other company has a code for both items")
 }
 
-// Whatever an image from before a rename translates, one from after it does too.
+// Whatever an image from before a rename or a join translates, one from after it does too.
 fn Trial.expect_same_translations(self, earlier: [u8], from: Amount, new_code: Str) {
   (before, after) = (Image.open(earlier), Image.open(@builder.build()))
   amounts = @standing.flat_map(given => [given.left, given.right])
@@ -345,14 +353,24 @@ fn Trial.expect_list(self, amount: Amount) {
 
 fn expect_list_in(builder: Builder, standing: [Statement], amount: Amount) {
   Amount { company, code, .. } = amount
+  if unknown_in(standing, amount) is some(unknown) {
+    expect builder.list(company, code) fails reason and reason == unknown
+    return
+  }
+
   item = equivalents(standing, amount)
   expected = standing.filter(given => item.any(member => member.is_named_by(given)))
-  if not expected.is_empty() {
-    expect builder.list(company, code) == expected
-  } else if standing.any(given => company == given.left.company or company == given.right.company) {
-    expect builder.list(company, code) fails :code(name) and name == code
+  expect builder.list(company, code) == expected
+}
+
+// Returns an amount's company, or else its code, if no statement names it.
+fn unknown_in(standing: [Statement], amount: Amount) -> Unknown? {
+  Amount { company, code, .. } = amount
+  if standing.any(given => goods(amount).is_named_by(given)) { return none }
+  if standing.any(given => company == given.left.company or company == given.right.company) {
+    :code(code)
   } else {
-    expect builder.list(company, code) fails :company(name) and name == company
+    :company(company)
   }
 }
 
@@ -370,19 +388,24 @@ fn Trial.expect_no_trace(self) {
 }
 
 // Most drawn withdrawals match nothing, so `withdraw_standing` picks one that does.
-type Step = add([Few; 6]) | withdraw([Few; 6]) | withdraw_standing(u8) | rename([Few; 3]) | restore
+type Step =
+  | add([Few; 6])
+  | withdraw([Few; 6])
+  | withdraw_standing(u8)
+  | recode(Recoding, [Few; 3])
+  | restore
 
 fn few_statement(n: [Few; 6]) -> Statement {
   Statement { left: few(n[0], n[1] / 2, 1 + n[2] / 3), right: few(n[3], n[4] / 2, n[5]) }
 }
 
-test "any adds, withdrawals, renames and restores among a few codes" (steps: List<Step>) {
+test "any adds, withdrawals, renames, joins and restores among a few codes" (steps: List<Step>) {
   var trial = Trial {}
   for step in steps {
     match step {
       :add(drawn) => trial.add(few_statement(drawn))
       :withdraw(drawn) => trial.withdraw(few_statement(drawn))
-      :rename(n) => trial.rename(few(n[0], n[1] % 3, 1), "{n[2] % 3}")
+      :recode(call, n) => trial.recode(call, few(n[0], n[1] % 3, 1), "{n[2] % 3}")
       :restore => trial.restore()
       :withdraw_standing(n) => if not trial.standing.is_empty() {
         trial.withdraw(trial.standing[n % trial.standing.size])
@@ -433,11 +456,11 @@ test "items that grow and are then taken apart, among few or many companies" {
   }
 }
 
-// A rename takes one of the company's codes or a new one, of any length. The items are kept sparse,
-// so that many can become one.
-test "items that are renamed into each other, among few or many companies" {
+// Each call takes one of the company's codes or a new one, of any length. The items are kept
+// sparse, so that many can become one.
+test "codes that are renamed and joined, among few or many companies" {
   (company_count, item_count) = each((3, 12), (8, 6), (30, 4), (90, 3))
-  var rng = random.new(each(0..4)), trial = Trial {}
+  var rng = random.new(each(0..8)), trial = Trial {}
   for turn in 0..150 {
     if turn % 23 == 0 { trial.restore() }
     statement = draw_statement(edit rng, company_count, item_count)
@@ -450,7 +473,7 @@ test "items that are renamed into each other, among few or many companies" {
     from = rng.choice(amounts) else continue
     used = amounts.filter(amount => amount.company == from.company).map(amount => amount.code)
     new_code = rng.choice(used + ["new {turn}".pad_end(rng.below(40))]) else continue
-    trial.rename(from, new_code)
+    trial.recode(if rng.chance(0.5) { :rename } else { :join }, from, new_code)
     trial.expect_no_trace()
     trial.expect_list(from)
     trial.expect_list(Amount { ..from, code: new_code })
