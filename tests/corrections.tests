@@ -322,3 +322,28 @@ test "goods that another company also has twice aren't joined" {
 
   expect builder.save() == saved
 }
+
+test "a rename to a code that's in use fails, until that code is free" {
+  var builder = accepting([a(), paint_as_q()])
+  saved = builder.save()
+  expect rename(edit builder) fails _
+  expect builder.save() == saved and translate(builder, box(1), to: "Kobe") is none
+  expect builder.rename("Lima", "P-18", "Q-17") fails Unknown.code("P-18")
+  expect builder.save() == saved and translate(builder, box(1), to: "Kobe") is none
+  builder.rename("Lima", "P-17", "P-17")
+  expect builder.save() == saved and translate(builder, box(1), to: "Kobe") is none
+
+  _ = take_out(edit builder, paint_as_q())
+  rename(edit builder)
+  expect builder.list("Oslo", "BOX") == [a2()]
+}
+
+test "two codes trade places by way of a third" {
+  var builder = accepting([a(), paint_as_q()])
+  builder.rename("Lima", "P-17", "T")
+  builder.rename("Lima", "Q-17", "P-17")
+  builder.rename("Lima", "T", "Q-17")
+  expect translate(builder, box(1), to: "Lima") == new_piece(12)
+  expect translate(builder, box(1), to: "Kobe") is none
+  expect translate(builder, paint(1), to: "Lima") == piece(3)
+}
