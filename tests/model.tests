@@ -306,7 +306,7 @@ fn Trial.recode(edit self, call: Recoding, from: Amount, new_code: Str) {
 
   call.apply(edit @twin, from, new_code)
   expect unknown is none and can_stand
-  @expect_same_translations(before.build(), from, new_code)
+  @expect_same_translations(before.build(), call, from, new_code)
   @standing = renamed
 }
 
@@ -331,15 +331,23 @@ fn Trial.conflict_of(self, from: Amount, to: Amount) -> TwoCodes {
   panic("no other company has a code for both items")
 }
 
-// Whatever an image from before a rename or a join translates, one from after it does too.
-fn Trial.expect_same_translations(self, earlier: [u8], from: Amount, new_code: Str) {
+// Whatever an image from before a rename or a join translates, one from after it does too. After a
+// rename, it translates nothing more.
+fn Trial.expect_same_translations(
+  self,
+  earlier: [u8],
+  call: Recoding,
+  from: Amount,
+  new_code: Str,
+) {
   (before, after) = (Image.open(earlier), Image.open(@builder.build()))
   amounts = @standing.flat_map(given => [given.left, given.right])
   for company in Set.of(amounts.map(amount => amount.company)) {
     for amount in amounts {
-      theirs = before.translate(amount, to: company) else continue
+      theirs = before.translate(amount, to: company)
+      if theirs is none and call is :join { continue }
       expect after.translate(recoded(amount, from, new_code), to: company)
-        == recoded(theirs, from, new_code)
+        == theirs.map(each => recoded(each, from, new_code))
     }
   }
 }
