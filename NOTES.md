@@ -20,6 +20,7 @@ None.
 14. A program that installs the package passes its own proof.
 15. Whatever I could translate before a rename or a join, I can translate after it, to the same quantity, with the new code in place of the old.
 16. A rename or a join that fails changes nothing.
+17. A rename never links two codes that weren't linked.
 
 ## Other rules
 - Stating that an amount equals itself adds its code, and stands like any other statement.
@@ -30,7 +31,7 @@ None.
 - If a statement between two companies would give several companies two codes, the rejection names the one that the builder met first. That may have been in a statement that has since been withdrawn.
 - A rename or a join gives the new code to every standing statement that named the old one. Each keeps its quantities, its sides and its age, and the old code is unknown again.
 - A join makes two items one, with one of the dropped code as one of the kept code. If two statements come to be between the same two codes, only the older stays.
-- A rename fails for an unknown company or old code as a list does, even if the new code is the same. Renaming a known code to itself changes nothing.
+- A rename fails for an unknown company or old code as a list does, even if the new code is the same or in use. Otherwise it fails if the new code is another that the company has in use. Renaming a known code to itself changes nothing.
 - A join fails as a list does for an unknown company, dropped code or kept code, in that order. Joining a known code to itself changes nothing.
 - A join that would give another company two codes for one item is rejected. If there are several, it too names the one that the builder met first. Its chains quote the statements as they still read, from that company's first code to the dropped code, and from the kept code to its second.
 - A rename or a join needs no room, so a builder that's full can make one.

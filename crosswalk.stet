@@ -23,6 +23,7 @@ pub type Rejection = statement.Rejection
 pub type TwoCodes = statement.TwoCodes
 pub type WrongRatio = statement.WrongRatio
 pub type NotStanding = statement.NotStanding
+pub type CodeInUse = statement.CodeInUse
 pub type Unrestorable = damage.Unrestorable
 
 pub type Image = image.Image

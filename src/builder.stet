@@ -2,7 +2,7 @@
 //
 // A statement is judged from the roots of its two codes' trees, without following a chain. Only
 // then is anything changed. A withdrawal erases its item, and adds the other statements again. A
-// rename does the same with its one or two items, and the statements as they now read.
+// rename or a join does the same with its items, and the statements as they now read.
 
 part proofs/builder
 
@@ -17,7 +17,7 @@ import ./ratio { Ratio }
 import ./saved
 import ./scale { Scale }
 import ./statement {
-  Amount, Code, NotStanding, Rejection, Statement, TwoCodes, Unknown, WrongRatio,
+  Amount, Code, CodeInUse, NotStanding, Rejection, Statement, TwoCodes, Unknown, WrongRatio,
 }
 
 // With no more codes than this, a code's link and pack size fit in one packed number.
@@ -293,83 +293,97 @@ inline fn packs_in(left: Amount, right: Amount) -> Ratio {
   Ratio.of(left.quantity).over(Ratio.of(right.quantity))
 }
 
-// Gives a company's new code to every standing statement that names its old one. If the new code is
-// in use, the two items become one, unless that would give another company two codes for it.
+// Gives a company's new code to every standing statement that names its old one. The new code can't
+// be one that's in use, since that would make other goods the same item.
 pub fn Builder.rename(edit self, company: Str, old_code: Str, new_code: Str)
-    fails Unknown | Rejection {
+    fails Unknown | CodeInUse {
   spec was = old self
   spec old_key = Code { company, text: old_code }
   spec new_key = Code { company, text: new_code }
 
-  // It succeeds just when the old code is known, and no other company would get two codes.
-  claim succeeds
-    == (was.has(old_key) and (old_code == new_code or was.share_no_other_company(old_key, new_key)))
+  // It succeeds just when the old code is known, and the new one is the same or free.
+  claim succeeds == (was.has(old_key) and (old_code == new_code or not was.has(new_key)))
 
-  // One that fails changes nothing, and gives a true reason. Its chains are only tested.
+  // One that fails changes nothing, and gives a true reason.
   claim if fails or old_code == new_code { identical(self, old self) }
   claim if fails Unknown(_) { not was.has(old_key) }
+  claim if fails CodeInUse(in_use) { was.has(old_key) and in_use.code == new_code }
+
+  // Every statement in the old code's list holds as it now reads.
+  claim if succeeds and old_code != new_code { not @has(old_key) }
+  claim if succeeds and old_code != new_code {
+    if was.list(company, old_code) returns stood {
+      every given in stood { @implies_renamed(given, old_key, new_code) }
+    }
+  }
+
+  // So does all that was implied about any other item.
+  claim @implies_all_beside(was, old_key)
+
+  from = @locate(company, old_code)
+  if new_code == old_code { return }
+  if @ledger.side_of(Amount(company, new_code, 1)).place is not none {
+    fail CodeInUse { code: new_code }
+  }
+
+  @recode([from.root], company, old_code, new_code)
+}
+
+// Makes two of a company's codes one, and so their items too, unless that would give another
+// company two codes for the item. Each statement that names `dropped` gets `kept` instead.
+pub fn Builder.join(edit self, company: Str, dropped: Str, kept: Str) fails Unknown | Rejection {
+  spec was = old self
+  spec dropped_key = Code { company, text: dropped }
+  spec kept_key = Code { company, text: kept }
+  spec are_known = was.has(dropped_key) and was.has(kept_key)
+
+  // It succeeds just when both codes are known, and no other company would get two codes.
+  claim succeeds
+    == (are_known and (dropped == kept or was.share_no_other_company(dropped_key, kept_key)))
+
+  // One that fails changes nothing, and gives a true reason. Its chains are only tested.
+  claim if fails or dropped == kept { identical(self, old self) }
+  claim if fails Unknown(_) { not are_known }
   claim if fails Rejection(rejection) {
     rejection is :two_codes(conflict)
       and conflict.company != company
-      and was.would_link(conflict, Amount(company, old_code, 1), Amount(company, new_code, 1))
+      and was.would_link(conflict, Amount(company, dropped, 1), Amount(company, kept, 1))
   }
 
-  claim if succeeds and old_code != new_code { not @has(old_key) }
-
   // Every statement in either code's list holds as it now reads.
-  claim if succeeds and old_code != new_code {
+  claim if succeeds and dropped != kept { not @has(dropped_key) }
+  claim if succeeds and dropped != kept {
     every code: Text {
-      if code == old_code or code == new_code {
+      if code == dropped or code == kept {
         if was.list(company, code) returns stood {
-          every given in stood { @implies_renamed(given, old_key, new_code) }
+          every given in stood { @implies_renamed(given, dropped_key, kept) }
         }
       }
     }
   }
 
   // So does all that was implied about any other item.
-  claim @implies_all_beside_both(was, old_key, new_key)
+  claim @implies_all_beside_both(was, dropped_key, kept_key)
 
-  from = @locate(company, old_code)
-  if new_code == old_code { return }
-  var roots: List<GroupId> = [from.root]
-  if @ledger.side_of(Amount(company, new_code, 1)).place is some(to) {
-    if @ledger.rivals_beside(company, from.root, to.root) is some((first, second)) {
-      fail @rivalry(first, from, to, second)
-    }
-
-    roots.push(to.root)
+  from = @locate(company, dropped)
+  to = @locate(company, kept)
+  if dropped == kept { return }
+  if @ledger.rivals_beside(company, from.root, to.root) is some((first, second)) {
+    fail @rivalry(first, from, to, second)
   }
 
+  @recode([from.root, to.root], company, dropped, kept)
+}
+
+// Adds some items' statements again, with a company's new code in place of its old one.
+fn Builder.recode(edit self, roots: [GroupId], company: Str, old_code: Str, new_code: Str) {
   statements = @ledger.statements(roots)
-  prove every given: Statement {
-    if was.lists(old_key, given) or was.lists(new_key, given) { statements.has(given) }
-  }
-
   @ledger.erase(roots)
-  for done, given in statements {
-    invariant @implies_all_beside_both(was, old_key, new_key)
-    invariant every added in statements[..done] { @implies_renamed(added, old_key, new_code) }
-
+  for given in statements {
     left = renamed(given.left, company, old_code, new_code)
     right = renamed(given.right, company, old_code, new_code)
     @add(left, right) catch _ { panic("items that share just one code can't conflict") }
   }
-
-  prove every given: Statement {
-    if was.lists(old_key, given) or was.lists(new_key, given) {
-      @implies_renamed(given, old_key, new_code)
-    }
-  }
-}
-
-// Makes two of a company's codes one, and so their items too, unless that would give another
-// company two codes for the item. Every standing statement that names `dropped` gets `kept`
-// instead.
-pub fn Builder.join(edit self, company: Str, dropped: Str, kept: Str) fails Unknown | Rejection {
-  _ = @locate(company, dropped)
-  _ = @locate(company, kept)
-  @rename(company, dropped, kept)
 }
 
 fn renamed(amount: Amount, company: Str, old_code: Str, new_code: Str) -> Amount {

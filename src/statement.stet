@@ -32,8 +32,8 @@ pub type Rejection = not_positive | two_codes(TwoCodes) | wrong_ratio(WrongRatio
 
 // The statement would make a company's `first_code` and `second_code` the same item. The chain
 // `before` leads from the first to the statement's left code, and `after` leads from its right code
-// to the second. One is empty if the statement names that code itself. For a rename, the old code
-// stands for the left one, and the new code for the right.
+// to the second. One is empty if the statement names that code itself. For a join, the dropped code
+// stands for the left one, and the kept code for the right.
 pub data TwoCodes {
   company: Text,
   first_code: Text,
@@ -79,6 +79,13 @@ pub data NotStanding {}
 
 pub NotStanding is Shown {
   fn text(self) -> Text { "no statement stands between those two codes in that ratio" }
+}
+
+// A rename's new code is one that the company already has, for another item.
+pub data CodeInUse { code: Text }
+
+pub CodeInUse is Shown {
+  fn text(self) -> Text { "that company already uses the code {@code}" }
 }
 
 // A call named a company or a code that no standing statement does.

@@ -1,7 +1,7 @@
 // Examples of withdrawing, listing, saving, renaming and joining, as the owner gave them.
 
 import crosswalk {
-  Amount, Builder, Fraction, Image, NotStanding, Rejection, Statement, TwoCodes, Unknown,
+  Amount, Builder, CodeInUse, Fraction, Image, NotStanding, Rejection, Statement, TwoCodes, Unknown,
 }
 
 fn box(quantity: Int) -> Amount { Amount("Oslo", "BOX", quantity) }
@@ -311,6 +311,8 @@ test "a join needs its company, its dropped code and its kept code, in that orde
 test "goods that another company also has twice aren't joined" {
   var builder = accepting([a(), crate_as_q()])
   saved = builder.save()
+  expect rename(edit builder) fails CodeInUse { code: "Q-17" }
+  expect builder.save() == saved
   expect join(edit builder) fails Rejection.two_codes(conflict)
     and conflict == TwoCodes {
       company: "Oslo",
@@ -326,7 +328,7 @@ test "goods that another company also has twice aren't joined" {
 test "a rename to a code that's in use fails, until that code is free" {
   var builder = accepting([a(), paint_as_q()])
   saved = builder.save()
-  expect rename(edit builder) fails _
+  expect rename(edit builder) fails CodeInUse { code: "Q-17" }
   expect builder.save() == saved and translate(builder, box(1), to: "Kobe") is none
   expect builder.rename("Lima", "P-18", "Q-17") fails Unknown.code("P-18")
   expect builder.save() == saved and translate(builder, box(1), to: "Kobe") is none
@@ -336,6 +338,7 @@ test "a rename to a code that's in use fails, until that code is free" {
   _ = take_out(edit builder, paint_as_q())
   rename(edit builder)
   expect builder.list("Oslo", "BOX") == [a2()]
+  expect "{CodeInUse { code: "Q-17" }}" == "that company already uses the code Q-17"
 }
 
 test "two codes trade places by way of a third" {

@@ -3,7 +3,7 @@
 
 import big { Integer }
 import crosswalk {
-  Amount, Builder, Fraction, Image, NotStanding, Rejection, Statement, TwoCodes, Unknown,
+  Amount, Builder, CodeInUse, Fraction, Image, NotStanding, Rejection, Statement, TwoCodes, Unknown,
 }
 import random { Rng }
 import /src/saved
@@ -278,6 +278,7 @@ fn Recoding.apply(self, edit builder: Builder, from: Amount, new_code: Str) {
 }
 
 // Rewrites every statement, and expects the call to succeed just if they can then stand together.
+// A join also needs its new code to be in use, and a rename needs it to be free.
 fn Trial.recode(edit self, call: Recoding, from: Amount, new_code: Str) {
   var renamed = List<Statement>(), can_stand = true
   for Statement { left, right } in @standing {
@@ -289,14 +290,16 @@ fn Trial.recode(edit self, call: Recoding, from: Amount, new_code: Str) {
   to = Amount { ..from, code: new_code }
   unknown = unknown_in(@standing, from)
     else if call is :join { unknown_in(@standing, to) } else { none }
+  is_taken = call is :rename and new_code != from.code and unknown_in(@standing, to) is none
   before = copy @builder
   call.apply(edit @builder, from, new_code) catch failure {
     expect call.apply(edit @twin, from, new_code) fails same and "{same}" == "{failure}"
     expect @builder.save() == before.save()
     match failure {
       Unknown(reason) => expect reason == unknown
+      CodeInUse(in_use) => expect unknown is none and is_taken and in_use.code == new_code
       Rejection(rejection) => {
-        expect unknown is none and not can_stand
+        expect unknown is none and not is_taken and not can_stand
         expect rejection == :two_codes(@conflict_of(from, to))
       }
     }
@@ -305,7 +308,7 @@ fn Trial.recode(edit self, call: Recoding, from: Amount, new_code: Str) {
   }
 
   call.apply(edit @twin, from, new_code)
-  expect unknown is none and can_stand
+  expect unknown is none and not is_taken and can_stand
   @expect_same_translations(before.build(), call, from, new_code)
   @standing = renamed
 }
