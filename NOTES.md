@@ -12,19 +12,23 @@ None.
 6. A damaged image is refused when I open it, and no image that opens can crash or hang a query. A query that's slow only for the length of its ratios isn't a hang.
 7. An image that an earlier version of the package saved still opens, and gives the same answers.
 8. A withdrawn statement leaves no trace. After any adds, withdrawals, renames and joins, my builder accepts and rejects just what a new one given only the standing statements, as they now read, would, and builds the same image, byte for byte.
-9. A withdrawal takes out that one statement and no other, and one that fails changes nothing.
+9. A withdrawal takes out that one statement, or those that name that code, and no other. One that fails changes nothing.
 10. A restored builder answers every later call just as the one that I saved would have.
 11. Bytes that are cut, altered or an image are refused by a restore, with a reason, and so are any whose statements conflict. No bytes crash a restore. A saved builder doesn't open as an image.
 12. A builder that an earlier version of the package saved can still be restored.
-13. The time to withdraw, list, rename or join depends on the items concerned, and not on the size of the crosswalk.
+13. The time to withdraw a statement or a code, list, rename or join depends on the items concerned, and not on the size of the crosswalk.
 14. A program that installs the package passes its own proof.
 15. Whatever I could translate before a rename or a join, I can translate after it, to the same quantity, with the new code in place of the old.
 16. A rename or a join that fails changes nothing.
 17. A rename never links two codes that weren't linked.
+18. Withdrawing a statement between two codes gives me a chain exactly when they're still linked.
+19. Withdrawing a code leaves my builder answering just as withdrawing its statements one by one would.
 
 ## Other rules
 - Stating that an amount equals itself adds its code, and stands like any other statement.
 - A withdrawal with a quantity that isn't above zero fails, even in the right ratio.
+- A withdrawal's chain is the one that a rejection for the ratio would then quote, from the statement's left code, as first given, to its right. It's empty if those are the same code.
+- Withdrawing a code returns its statements as they read, oldest first. It fails as a list does.
 - A code that no standing statement names doesn't count toward the limit.
 - A withdrawn statement that's added again is judged afresh, and is the newest.
 - A chain is the one that a new builder would give, fed the standing statements oldest first. It quotes those that first linked its codes, which may not be the shortest way.
