@@ -22,6 +22,7 @@ pub type Builder = builder.Builder
 pub type Rejection = statement.Rejection
 pub type TwoCodes = statement.TwoCodes
 pub type WrongRatio = statement.WrongRatio
+pub type Withdrawal = statement.Withdrawal
 pub type NotStanding = statement.NotStanding
 pub type CodeInUse = statement.CodeInUse
 pub type Unrestorable = damage.Unrestorable

@@ -217,7 +217,7 @@ fn correct(house: House, take builder: Builder) -> (List<u8>, Int) {
 
     chosen = statements.remove(rng.below(statements.size))
     started = Clock.monotonic()
-    withdrawn = builder.withdraw(chosen.right, chosen.left)
+    withdrawn = builder.withdraw(chosen.right, chosen.left).statement
     withdrawing += Clock.monotonic() - started
 
     builder.add(chosen.left, chosen.right)

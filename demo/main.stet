@@ -42,8 +42,9 @@ fn main() {
 // It turns out that a carton holds 96 pieces, so the ratio that was rejected is the right one.
 fn correct(saved: [u8]) {
   var builder = Builder.restore(saved)
-  withdrawn = builder.withdraw(Amount("Lima", "P-17", 100), Amount("Pune", "8841", 1))
-  Console.print("Withdrew {withdrawn}")
+  withdrawal = builder.withdraw(Amount("Lima", "P-17", 100), Amount("Pune", "8841", 1))
+  Console.print("Withdrew {withdrawal.statement}")
+  for statement in withdrawal.chain { Console.print("  but it's still implied by {statement}") }
   state(edit builder, Amount("Pune", "8841", 1), Amount("Oslo", "BOLT-BOX", 8))
 
   // Meanwhile, Kobe has renumbered its goods.

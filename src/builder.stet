@@ -17,7 +17,8 @@ import ./ratio { Ratio }
 import ./saved
 import ./scale { Scale }
 import ./statement {
-  Amount, Code, CodeInUse, NotStanding, Rejection, Statement, TwoCodes, Unknown, WrongRatio,
+  Amount, Code, CodeInUse, NotStanding, Rejection, Statement, TwoCodes, Unknown, Withdrawal,
+  WrongRatio,
 }
 
 // With no more codes than this, a code's link and pack size fit in one packed number.
@@ -241,19 +242,24 @@ inline fn Builder.check_room(self, new_codes: Int) fails Rejection {
 }
 
 // Withdraws the statement that stands between two codes in this ratio, either way round and however
-// scaled. Returns it as it was first given.
-pub fn Builder.withdraw(edit self, left: Amount, right: Amount) -> Statement fails NotStanding {
+// scaled. Returns it as it was first given, with any chain that still implies it.
+pub fn Builder.withdraw(edit self, left: Amount, right: Amount) -> Withdrawal fails NotStanding {
   spec was = old self
   spec stood = was.list(left.company, left.code) catch Unknown(_) { [] }
 
   // It succeeds just when the item's list has such a statement, and otherwise changes nothing.
   claim succeeds == any given in stood { is_restated(given, left, right) }
-  claim if succeeds { stood.has(result) and is_restated(result, left, right) }
+  claim if succeeds {
+    stood.has(result.statement) and is_restated(result.statement, left, right)
+  }
+
   claim if fails { identical(self, old self) }
 
   // The rest of that list still holds, and so does all that was implied about any other item.
   claim if succeeds {
-    every given in stood { given == result or @implies(given.left, given.right) }
+    every given in stood {
+      given == result.statement or @implies(given.left, given.right)
+    }
   }
 
   claim @implies_all_beside(was, left.key())
@@ -274,7 +280,15 @@ pub fn Builder.withdraw(edit self, left: Amount, right: Amount) -> Statement fai
     @add(kept.left, kept.right) catch _ { panic("statements that stood together can't conflict") }
   }
 
-  withdrawn
+  chain = @chain_between(withdrawn.left, withdrawn.right)
+  Withdrawal { statement: withdrawn, chain }
+}
+
+// Returns the statements that lead from one amount's code to another's, if those are linked.
+fn Builder.chain_between(self, left: Amount, right: Amount) -> List<Statement> {
+  from = @ledger.side_of(left).place else return []
+  to = @ledger.side_of(right).place else return []
+  if from.root == to.root { @ledger.chain(from.code, to.code) } else { [] }
 }
 
 // Whether two amounts are a statement's own, in that order, but for a common factor.

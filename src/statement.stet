@@ -74,6 +74,11 @@ pub Rejection is Shown {
   }
 }
 
+// A statement that was withdrawn, as first given. Unless `chain` is empty, those standing
+// statements still imply it. They lead from its left code to its right, as in a rejection for the
+// ratio.
+pub data Withdrawal { statement: Statement, chain: List<Statement> }
+
 // A withdrawal matched no statement.
 pub data NotStanding {}
 

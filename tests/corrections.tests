@@ -2,6 +2,7 @@
 
 import crosswalk {
   Amount, Builder, CodeInUse, Fraction, Image, NotStanding, Rejection, Statement, TwoCodes, Unknown,
+  Withdrawal,
 }
 
 fn box(quantity: Int) -> Amount { Amount("Oslo", "BOX", quantity) }
@@ -18,6 +19,7 @@ fn equal(left: Amount, right: Amount) -> Statement { Statement { left, right } }
 fn a() -> Statement { equal(box(1), piece(12)) }
 fn b() -> Statement { equal(carton(1), piece(100)) }
 fn c() -> Statement { equal(box(25), carton(3)) }
+fn s() -> Statement { equal(piece(1), piece(1)) }
 fn w() -> Statement { equal(box(1), piece(10)) }
 
 fn accepting(statements: [Statement]) -> Builder {
@@ -32,7 +34,7 @@ fn offer(edit builder: Builder, statement: Statement) -> Rejection? {
 }
 
 fn take_out(edit builder: Builder, statement: Statement) -> Statement {
-  builder.withdraw(statement.left, statement.right)
+  builder.withdraw(statement.left, statement.right).statement
 }
 
 fn translate(builder: Builder, amount: Amount, to: Str) -> Amount? {
@@ -56,10 +58,18 @@ test "a statement that was only a repeat holds its item together" {
   expect offer(edit builder, w()) is some(:wrong_ratio(conflict)) and conflict.chain == [c(), b()]
 }
 
+test "a withdrawal gives the chain that still implies its statement, from the left as first given" {
+  var builder = accepting([a(), b(), c(), s()])
+  expect builder.withdraw(piece(1), piece(1)) == Withdrawal { statement: s(), chain: [] }
+  expect builder.withdraw(piece(24), box(2)) == Withdrawal { statement: a(), chain: [c(), b()] }
+  expect translate(builder, box(1), to: "Lima") == piece(12)
+  expect builder.withdraw(box(25), carton(3)) == Withdrawal { statement: c(), chain: [] }
+}
+
 test "a statement stands once, and is withdrawn either way round and however scaled" {
   var builder = accepting([a(), equal(piece(24), box(2))])
   expect builder.list("Lima", "P-17") == [a()]
-  expect builder.withdraw(piece(6), part_of(box(1), 2)) == a()
+  expect builder.withdraw(piece(6), part_of(box(1), 2)).statement == a()
   expect take_out(edit builder, a()) fails NotStanding {}
   expect builder.code_count() == 0 and builder.build() == Builder().build()
 }
@@ -109,7 +119,7 @@ test "an amount that's stated equal to itself keeps its code, and the other comp
   expect builder.list("Lima", "P-17") fails :company("Lima")
 
   expect builder.withdraw(box(1), box(2)) fails NotStanding {}
-  expect builder.withdraw(box(3), box(3)) == equal(box(1), box(1))
+  expect builder.withdraw(box(3), box(3)).statement == equal(box(1), box(1))
 }
 
 test "a restored builder goes on from where the saved one was, and leaves that alone" {

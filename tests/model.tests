@@ -4,6 +4,7 @@
 import big { Integer }
 import crosswalk {
   Amount, Builder, CodeInUse, Fraction, Image, NotStanding, Rejection, Statement, TwoCodes, Unknown,
+  Withdrawal,
 }
 import random { Rng }
 import /src/saved
@@ -212,11 +213,17 @@ fn stand(edit standing: List<Statement>, statement: Statement) {
   if not standing.any(other => have_same_codes(other, statement)) { standing.push(statement) }
 }
 
-// Expects the very rejection that the first, plain builder gives when it's fed the standing
-// statements. If it names another company, the chains still have to be that builder's.
-fn Trial.expect_as_if_new(self, statement: Statement, rejection: Rejection) {
+// Returns the first, plain builder, fed the standing statements.
+fn Trial.plain(self) -> plain_builder.Builder {
   var plain = plain_builder.Builder()
   for given in @standing { plain.add(given.left, given.right) }
+  plain
+}
+
+// Expects the very rejection that the plain builder gives. If it names another company, the chains
+// still have to be that builder's.
+fn Trial.expect_as_if_new(self, statement: Statement, rejection: Rejection) {
+  var plain = @plain()
   plain.add(statement.left, statement.right) catch expected {
     if @has_withdrawn
         and rejection is :two_codes(ours)
@@ -256,7 +263,17 @@ fn Trial.withdraw(edit self, statement: Statement) {
 
   if position is some(at) {
     withdrawn = @standing.remove(at)
-    expect @builder.withdraw(left, right) == withdrawn and @twin.withdraw(left, right) == withdrawn
+    is_linked = equivalents(@standing, left).any(each => each.has_code_of(right))
+    expected = Withdrawal {
+      statement: withdrawn,
+      chain: if is_linked { chain_in(@plain(), withdrawn.left, withdrawn.right) } else { [] },
+    }
+
+    expect @builder.withdraw(left, right) == expected and @twin.withdraw(left, right) == expected
+    if is_linked {
+      expect follow(@standing, expected.chain, withdrawn.left).equals(withdrawn.right)
+    }
+
     @has_withdrawn = true
   } else {
     expect @builder.withdraw(left, right) fails NotStanding {}
@@ -315,8 +332,7 @@ fn Trial.recode(edit self, call: Recoding, from: Amount, new_code: Str) {
 
 // Names the first other company that was met and is in both items, with a new builder's chains.
 fn Trial.conflict_of(self, from: Amount, to: Amount) -> TwoCodes {
-  var plain = plain_builder.Builder()
-  for given in @standing { plain.add(given.left, given.right) }
+  plain = @plain()
   (old_item, new_item) = (equivalents(@standing, from), equivalents(@standing, to))
   for company in @met {
     if company == from.company { continue }

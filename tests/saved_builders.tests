@@ -120,7 +120,7 @@ fn expect_no_crash(body: [u8]) {
   expect Image.open(builder.build()).code_count() == builder.code_count()
   expect Builder.restore(builder.save()).save() == builder.save()
   for given in builder.list("Oslo", "BOX") catch _ { return } {
-    expect builder.withdraw(given.left, given.right) == given
+    expect builder.withdraw(given.left, given.right).statement == given
   }
 }
 
