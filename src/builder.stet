@@ -2,7 +2,8 @@
 //
 // A statement is judged from the roots of its two codes' trees, without following a chain. Only
 // then is anything changed. A withdrawal erases its item, and adds the other statements again. A
-// rename or a join does the same with its items, and the statements as they now read.
+// rename or a join does the same with its items, and the statements as they now read. Withdrawing a
+// code adds only the outline of what's left.
 
 part proofs/builder
 
@@ -34,7 +35,9 @@ pub type Builder { ledger: Ledger = Ledger(), capacity: Size = max_codes }
 
   // Whatever the statements imply, they go on implying until one is withdrawn or gets another code.
   // So no two of them disagree on a ratio.
-  claim every pub method except [withdraw, rename, join] { @implies_all_of(old self) }
+  claim every pub method except [withdraw, withdraw_code, rename, join] {
+    @implies_all_of(old self)
+  }
 
   claim every pub method { @capacity == old @capacity }
   claim @code_count() <= @capacity
@@ -305,6 +308,16 @@ fn has_same_code(a: Amount, b: Amount) -> Bool { a.company == b.company and a.co
 // Returns how many of the left's packs make one of the right's.
 inline fn packs_in(left: Amount, right: Amount) -> Ratio {
   Ratio.of(left.quantity).over(Ratio.of(right.quantity))
+}
+
+// Withdraws every standing statement that names a company's code. Returns them, oldest first.
+pub fn Builder.withdraw_code(edit self, company: Str, code: Str) -> List<Statement> fails Unknown {
+  (withdrawn, outline) = @ledger.cut_out(@locate(company, code))
+  for kept in outline {
+    @add(kept.left, kept.right) catch _ { panic("statements that stood together can't conflict") }
+  }
+
+  withdrawn
 }
 
 // Gives a company's new code to every standing statement that names its old one. The new code can't

@@ -185,7 +185,22 @@ test "withdrawing and listing are quick among many items" {
   for n in 0..item_count {
     _ = builder.withdraw(Amount("A", "{n}", 1), Amount("B", "{n}", 1))
     expect builder.list("A", "{n}").size == 2
+    expect builder.withdraw_code("B", "{n}").size == 1
   }
+}
+
+// This runs out of time if each statement that goes, or that comes to link, searches the others.
+test "a code is quickly withdrawn from a large item, which its repeats then hold together" {
+  company_count = 30_000
+  var builder = accepting(["1 hub:a = 1 twin:a"])
+  for hub in ["hub", "twin"] {
+    for n in 0..company_count { builder.add(Amount(hub, "a", 1), Amount("{n}", "x", 1)) }
+  }
+
+  expect builder.withdraw_code("hub", "a").size == company_count + 1
+  expect builder.list("twin", "a").size == company_count
+  expect builder.offer("1 99:x = 1 9999:y")?.chain()
+    == [parse("1 twin:a = 1 9999:x"), parse("1 twin:a = 1 99:x")]
 }
 
 // This runs out of time if each rejection searches the item.

@@ -83,27 +83,41 @@ pub fn Journal.add_repeat(
   @add(left, left_quantity, right, right_quantity)
 }
 
-// Erases all of some items' statements, which are given oldest first. Their places are held for the
-// next ones that are added, apart from that of any one at `withdrawn`.
-pub fn Journal.erase(edit self, edges: [EdgeId], withdrawn: Int?) {
-  for at, id in reverse edges {
+// Erases some of the statements among these codes.
+pub fn Journal.erase(edit self, edges: [EdgeId], members: [CodeId]) {
+  for id in edges { @edges[id - 1].quantities = erased }
+  for code in members { @drop_erased_repeats(code) }
+}
+
+// This reverses what's left of a code's list, whose order doesn't matter.
+fn Journal.drop_erased_repeats(edit self, code: CodeId) {
+  var id = @last_repeats.swap_remove(code) else return
+  var last = no_edge
+  while id != no_edge {
     pair = @pair(id)
-    _ = @earlier_repeats.swap_remove(pair)
-    _ = @last_repeats.swap_remove(pair.low)
-    @edges[id - 1].quantities = erased
-    if at != withdrawn { @held.push(id) }
+    if @edges[id - 1].quantities == erased {
+      id = @earlier_repeats.swap_remove(pair) else panic("each repeat is in a list")
+    } else {
+      (id, last) = (replace(edit @earlier_repeats[pair], last), id)
+    }
   }
+
+  if last != no_edge { @last_repeats[code] = last }
+}
+
+// Holds the places of erased statements, which are given oldest first, for the next ones added.
+pub fn Journal.hold(edit self, edges: [EdgeId]) {
+  for id in reverse edges { @held.push(id) }
 }
 
 // Returns the repeats among the codes of an item.
 pub fn Journal.repeats(self, members: [CodeId]) -> List<EdgeId> {
-  var repeats = List<EdgeId>()
-  for code in members {
-    var id = @last_repeats.get(code) else continue
-    while id != no_edge {
-      repeats.push(id)
-      id = @earlier_repeats[@pair(id)]
-    }
+  // The lists are followed side by side, so that their waits for memory overlap.
+  var repeats = members.filter_map(code => @last_repeats.get(code)), done = 0
+  while done < repeats.size {
+    earlier = @earlier_repeats[@pair(repeats[done])]
+    if earlier != no_edge { repeats.push(earlier) }
+    done += 1
   }
 
   repeats

@@ -11,6 +11,7 @@ import ./names { Names }
 import ./ratio { Ratio, Stored }
 import ./scale { Scale }
 import ./statement { Amount, Code, Statement }
+import ./outline { Outline }
 
 // An item of up to this many codes is quick enough to search for one that it's known to have.
 const longest_search = 256
@@ -383,18 +384,50 @@ pub fn Ledger.erase(edit self, roots: [GroupId], withdrawn: Int? = none) {
   claim @is_valid(), @code_count() <= (old self).code_count()
   claim @has_lost(old self, roots)
 
-  @journal.erase(@edges_of(roots), withdrawn)
+  var edges = @edges_of(roots)
+  @journal.erase(edges, roots.flat_map(root => @forest.members(root)))
+  if withdrawn is some(at) { edges.remove(at) }
+  @journal.hold(edges)
   for root in roots { @erase_codes(root) }
 }
 
-fn Ledger.erase_codes(edit self, root: GroupId) {
+// Forgets an item's codes, and the statements that name one of them. Returns those, and the outline
+// of the rest, which has to be added again next, in order.
+//
+// An item can have far more repeats than codes, so those that are still repeats stay in the
+// journal. They name their codes by id, and each code that comes back gets the id that it had.
+pub fn Ledger.cut_out(edit self, place: Place) -> (List<Statement>, List<Statement>) {
+  proved require @is_valid()
+  claim @is_valid(), @code_count() <= (old self).code_count()
+  claim @has_lost(old self, [place.root])
+
+  var outline = Outline(), cut = List<EdgeId>(), outlined = List<EdgeId>()
+  for edge in @edges_of([place.root]) {
+    (left, right) = @journal.ends(edge)
+    if left == place.code or right == place.code {
+      cut.push(edge)
+    } else if outline.add(left, right) {
+      outlined.push(edge)
+    }
+  }
+
+  statements = (cut.map(edge => @statement(edge)), outlined.map(edge => @statement(edge)))
+  @journal.erase(cut + outlined, @forest.members(place.root))
+  @journal.hold(outlined)
+  @erase_codes(place.root, returning: outline.codes)
+  statements
+}
+
+// A new code takes the id that was last freed on its shelf. So the codes in `returning` are removed
+// last, and backward, and get their own ids if they're added again in that order.
+fn Ledger.erase_codes(edit self, root: GroupId, returning: Set<CodeId> = Set()) {
   proved require @is_valid()
   claim @is_valid(), @code_count() <= (old self).code_count()
   claim every code: Code {
     @get(code) == if (old self).is_in(code, root) { none } else { (old self).get(code) }
   }
 
-  members = @forest.members(root)
+  members = @forest.members(root).sorted_by(code => -(returning.position(code) else returning.size))
   for done, code in members {
     invariant @has_right_ids(), @codes.finds_all(), @code_count() <= (old self).code_count()
     invariant @has_dropped(old self, root, id => members[..done].has(id))

@@ -122,6 +122,20 @@ test "an amount that's stated equal to itself keeps its code, and the other comp
   expect builder.withdraw(box(3), box(3)).statement == equal(box(1), box(1))
 }
 
+test "withdrawing a code returns its statements, oldest first, and then fails as a list does" {
+  var builder = accepting([b(), c(), s(), a()])
+  expect builder.withdraw_code("Lima", "P-17") == [b(), s(), a()]
+  expect builder.list("Oslo", "BOX") == [c()]
+  expect builder.withdraw_code("Lima", "P-17") fails :company("Lima")
+
+  for statement in [a(), b(), paint_as_q()] { expect offer(edit builder, statement) is none }
+  _ = take_out(edit builder, c())
+  expect builder.withdraw_code("Lima", "P-17") == [a(), b()] and builder.code_count() == 2
+  saved = builder.save()
+  expect builder.withdraw_code("Lima", "P-17") fails :code("P-17")
+  expect builder.save() == saved
+}
+
 test "a restored builder goes on from where the saved one was, and leaves that alone" {
   first = accepting([a(), b(), c()])
   var restored = Builder.restore(first.save())

@@ -281,6 +281,24 @@ fn Trial.withdraw(edit self, statement: Statement) {
   }
 }
 
+fn Trial.withdraw_code(edit self, amount: Amount) {
+  Amount { company, code, .. } = amount
+  var one_by_one = copy @builder
+  if unknown_in(@standing, amount) is some(unknown) {
+    expect @builder.withdraw_code(company, code) fails reason and reason == unknown
+    expect @twin.withdraw_code(company, code) fails same and same == unknown
+  } else {
+    withdrawn = @standing.filter(given => goods(amount).is_named_by(given))
+    @standing.retain(given => not goods(amount).is_named_by(given))
+    expect @builder.withdraw_code(company, code) == withdrawn
+    expect @twin.withdraw_code(company, code) == withdrawn
+    for given in withdrawn { _ = one_by_one.withdraw(given.left, given.right) }
+    @has_withdrawn = true
+  }
+
+  expect @builder.save() == one_by_one.save()
+}
+
 fn recoded(amount: Amount, from: Amount, new_code: Str) -> Amount {
   if goods(from).has_code_of(amount) { Amount { ..amount, code: new_code } } else { amount }
 }
@@ -419,6 +437,7 @@ type Step =
   | add([Few; 6])
   | withdraw([Few; 6])
   | withdraw_standing(u8)
+  | withdraw_code([Few; 2])
   | recode(Recoding, [Few; 3])
   | restore
 
@@ -432,6 +451,7 @@ test "any adds, withdrawals, renames, joins and restores among a few codes" (ste
     match step {
       :add(drawn) => trial.add(few_statement(drawn))
       :withdraw(drawn) => trial.withdraw(few_statement(drawn))
+      :withdraw_code(n) => trial.withdraw_code(few(n[0], n[1] % 3, 1))
       :recode(call, n) => trial.recode(call, few(n[0], n[1] % 3, 1), "{n[2] % 3}")
       :restore => trial.restore()
       :withdraw_standing(n) => if not trial.standing.is_empty() {
@@ -504,5 +524,24 @@ test "codes that are renamed and joined, among few or many companies" {
     trial.expect_no_trace()
     trial.expect_list(from)
     trial.expect_list(Amount { ..from, code: new_code })
+  }
+}
+
+// The items are kept dense, so that many repeats outlast a withdrawal and some come to link codes.
+test "whole codes that are withdrawn, among few or many companies" {
+  (company_count, item_count) = each((4, 3), (8, 2), (16, 1), (70, 1))
+  var rng = random.new(each(0..4)), trial = Trial {}
+  for turn in 0..300 {
+    if turn % 23 == 0 { trial.restore() }
+    statement = draw_statement(edit rng, company_count, item_count)
+    trial.add(statement)
+    if rng.chance(0.05) { trial.withdraw(rng.choice(trial.standing) else statement) }
+    if rng.chance(0.9) { continue }
+
+    trial.withdraw_code((rng.choice(trial.standing) else statement).left)
+    trial.expect_no_trace()
+    for _ in 0..3 {
+      trial.expect_list((rng.choice(trial.standing) else statement).right)
+    }
   }
 }
