@@ -5,6 +5,7 @@
 
 import ./forest { CodeId, GroupId, are_distinct, position_of, shelf_of }
 import ./hashing { is_same }
+import ./long_codes { LongCodes }
 import ./ratio { Stored }
 
 pub data Entry { code: CodeId, group: GroupId }
@@ -15,7 +16,8 @@ type Slot { hash: u32, entry: Entry }
 const free = Slot { hash: 0, entry: Entry { code: 0, group: 0 } }
 
 // A record has its code's pack size in 8 bytes, its company in 4, its size in 1, and then its text.
-// A code that's too long for either shelf has its text in `long_codes`, at its record's position.
+// A code that's too long for either shelf has 4 bytes there instead, for its position in
+// `long_codes`.
 const company_at = 8
 const size_at = 12
 const text_at = 13
@@ -34,7 +36,7 @@ pub type CodeTable {
   shelves: [List<u8>; 2] = [[], []],
   shelf_counts: [Size; 2] = [0, 0],
   vacancies: [List<CodeId>; 2] = [[], []],  // Removed codes, whose records the next ones take.
-  long_codes: List<List<u8>> = [],
+  long_codes: LongCodes = LongCodes(),
   code_count: Size = 0,
   counts: List<Size> = [],  // How many codes each company has.
   added: ProofOnly<SpecMap<CodeId, Added>> = proof_only(SpecMap()),
@@ -131,7 +133,7 @@ inline fn CodeTable.text_of(self, code: CodeId) -> [u8] {
   claim if @get(code) is some(added) { result == added.text }
 
   record = @record(code)
-  if record[size_at] == too_long { return @long_codes[position_of(code)] }
+  if record[size_at] == too_long { return @long_codes.at(record.load_le32(text_at)) }
   record[text_at..][..record[size_at]]
 }
 
@@ -193,12 +195,8 @@ pub inline fn CodeTable.add(
   entry = Entry { code: @take_record(shelf), group }
   position = position_of(entry.code)
   size = record_sizes[shelf]
-  write_record(edit @shelves[shelf][position * size..][..size], company, code, pack_size)
-  if text_at + code.size > size {
-    if position >= @long_codes.size { @long_codes.grow_to(position + 1, []) }
-    @long_codes[position] = code.list()
-  }
-
+  long_at = if text_at + code.size > size { @long_codes.add(entry.code, code) } else { 0 }
+  write_record(edit @shelves[shelf][position * size..][..size], company, code, pack_size, long_at)
   @added =
     proof_only(@added.with_entry(entry.code, Added { hash, company, text: code, group, pack_size }))
 
@@ -222,9 +220,16 @@ inline fn CodeTable.take_record(edit self, shelf: Int) -> CodeId {
   u32(2 * (@shelf_counts[shelf] - 1) + shelf)
 }
 
-inline fn write_record(edit record: [u8], company: u32, code: [u8], pack_size: Stored) {
+inline fn write_record(
+  edit record: [u8],
+  company: u32,
+  code: [u8],
+  pack_size: Stored,
+  long_at: u32,
+) {
   proved require record_sizes[0] <= record.size <= record_sizes[1]
   claim record_has(record, code, company, code, pack_size)
+  claim text_at + code.size <= record.size or long_position(record) == long_at
 
   record.store_le32(0, pack_size.top)
   record.store_le32(4, pack_size.bottom)
@@ -234,6 +239,7 @@ inline fn write_record(edit record: [u8], company: u32, code: [u8], pack_size: S
     record[text_at..][..code.size].copy_from(code)
   } else {
     record[size_at] = too_long
+    record.store_le32(text_at, long_at)
   }
 }
 
@@ -302,7 +308,7 @@ pub fn CodeTable.remove(edit self, hash: u32, code: CodeId) {
   }
 
   (shelf, position) = (shelf_of(code), position_of(code))
-  if @record(code)[size_at] == too_long { @long_codes[position] = [] }
+  if @record(code)[size_at] == too_long { @long_codes.remove(@record(code).load_le32(text_at)) }
   @added = proof_only(@added.without(code))
   @shelves[shelf][position * record_sizes[shelf] + size_at] = vacant
   @vacancies[shelf].push(code)
@@ -434,7 +440,13 @@ spec fn have_no_code_twice(slots: [Slot]) -> Bool {
 spec fn CodeTable.has_record(self, code: CodeId) -> Bool { code / 2 < @shelf_counts[code % 2] }
 
 spec fn CodeTable.long_text(self, code: CodeId) -> [u8] {
-  if code % 2 == 1 and code / 2 < @long_codes.size { @long_codes[code / 2] } else { [] }
+  @long_codes.text_for(code, long_position(@record_of(code)))
+}
+
+spec fn long_position(record: [u8]) -> u32 {
+  opaque
+
+  if record_sizes[0] <= record.size <= record_sizes[1] { record.load_le32(text_at) } else { 0 }
 }
 
 spec fn CodeTable.record_of(self, code: CodeId) -> [u8] {
