@@ -107,12 +107,26 @@ A `Fraction` may be of any size, so nothing rounds or overflows. Making one pani
 
 `build` writes format 2, whose layout is at the top of src/image.stet and src/contents.stet. Images of format 1 still open, and are queried at their old speed. Versions of the package that wrote format 1 refuse format 2.
 
-An image's checksum catches accidents, and isn't a signature. The time for arithmetic grows with the square of a fraction's length, so limit the size of images and ratios that come from strangers. With an image of 1 MB that's nearly all ratios, one query took 18 s.
+An image's checksum catches accidents, and isn't a signature. The time for arithmetic grows with the square of a fraction's length, so limit the size of images, and of quantities to translate, that come from strangers. With an image of 1 MB that's nearly all ratios, one query took 18 s.
 
 ## A saved builder
 It has the standing statements, oldest first, and a checksum. It also has the name of every company that the builder has met, even one with no statements left, since their order decides which a rejection names. The layout is at the top of src/saved.stet, and later versions will restore it.
 
-A restore adds each statement again, so limit the size of bytes that come from strangers. Its time can grow with the square of their size, for long ratios or long names. With 1 MB that was half one company's name, it took 5 s.
+## Statements and saved builders from strangers
+**Limiting their size isn't enough, for a restore or for statements that you add.** A few hundred KB can take minutes. Ratios are unlimited, and they multiply along an item's chains, so short statements can imply enormous ones. A restore adds each statement again, and takes about as long as adding did.
+
+Each of these is one item, in a chain from each company to the next, as timed by bench/long_ratios.stet:
+
+| Each statement | Statements | Saved size | Adding | Restoring |
+|-|-:|-:|-:|-:|
+| Like "100000000 of C0's x = 45359237 of C1's x" | 1,000 | 23 KB | 0.4 s | 0.4 s |
+| | 2,000 | 47 KB | 2.8 s | 2.5 s |
+| | 4,000 | 95 KB | 19 s | 14 s |
+| | 8,000 | 191 KB | 142 s | 143 s |
+| With random quantities of 3,125 bytes | 39 | 245 KB | 18 s | 18 s |
+| With random quantities of 12,500 bytes | 39 | 976 KB | 244 s | 216 s |
+
+The first kind grows nearly with the cube of the size, and there may be worse. A withdrawal, a rename or a join in such an item can take as long again. Long names are slow too: a restore of 1 MB that was half one company's name took 5 s. So if you don't trust the source, do the work under a time limit, in a process that you can stop.
 
 ## Speed
 bench/trading_house.stet makes up forty subsidiaries and 400,000 items, with 4.8 million codes of 6 to 30 bytes. Build it with `stet build bench/trading_house.stet -o tmp/trading_house`, and run `tmp/trading_house 400000`. These are the medians of three runs on a shared machine with four cores, whose times drift by a third:

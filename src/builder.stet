@@ -447,6 +447,7 @@ pub fn Builder.build(self) -> List<u8> {
 pub fn Builder.save(self) -> List<u8> { saved.encode(@ledger) }
 
 // Adds the saved statements to a new builder, so it takes about as long as adding them first did.
+// Ratios multiply along a chain, so that can be minutes for a few hundred KB.
 pub fn Builder.restore(bytes: [u8]) -> Builder fails Unrestorable {
   replay(bytes) catch cursor.Error(_) { fail :malformed("a part runs past the end") }
 }
