@@ -267,6 +267,11 @@ pub fn Builder.withdraw(edit self, left: Amount, right: Amount) -> Withdrawal fa
 
   claim @implies_all_beside(was, left.key())
 
+  // There's a chain just when two codes are still linked. What it quotes is only tested.
+  claim if succeeds {
+    result.chain.is_empty() == (left.key() == right.key() or not @links(left.key(), right.key()))
+  }
+
   if not left.quantity.is_positive() or not right.quantity.is_positive() { fail NotStanding {} }
   root = @ledger.side_of(left).place?.root else fail NotStanding {}
   var statements = @ledger.statements([root])
@@ -289,6 +294,8 @@ pub fn Builder.withdraw(edit self, left: Amount, right: Amount) -> Withdrawal fa
 
 // Returns the statements that lead from one amount's code to another's, if those are linked.
 fn Builder.chain_between(self, left: Amount, right: Amount) -> List<Statement> {
+  claim result.is_empty() == (left.key() == right.key() or not @links(left.key(), right.key()))
+
   from = @ledger.side_of(left).place else return []
   to = @ledger.side_of(right).place else return []
   if from.root == to.root { @ledger.chain(from.code, to.code) } else { [] }
@@ -312,8 +319,29 @@ inline fn packs_in(left: Amount, right: Amount) -> Ratio {
 
 // Withdraws every standing statement that names a company's code. Returns them, oldest first.
 pub fn Builder.withdraw_code(edit self, company: Str, code: Str) -> List<Statement> fails Unknown {
-  (withdrawn, outline) = @ledger.cut_out(@locate(company, code))
+  spec was = old self
+  spec key = Code { company, text: code }
+
+  // It succeeds just when the code is known, and otherwise changes nothing.
+  claim succeeds == was.has(key)
+  claim if fails { identical(self, old self) }
+
+  // It returns just those of the item's list that name the code, which is then unknown.
+  claim if succeeds {
+    if was.list(company, code) returns stood {
+      every given: Statement { result.has(given) == (stood.has(given) and given.names(key)) }
+    }
+  }
+
+  claim not @has(key)
+
+  // All that was implied about any other item still holds.
+  claim @implies_all_beside(was, key)
+
+  (withdrawn, outline) = @ledger.cut_out(@locate(company, code).root, company, code)
   for kept in outline {
+    invariant @capacity == was.capacity, @implies_all_beside(was, key), not @has(key)
+
     @add(kept.left, kept.right) catch _ { panic("statements that stood together can't conflict") }
   }
 
@@ -346,6 +374,13 @@ pub fn Builder.rename(edit self, company: Str, old_code: Str, new_code: Str)
 
   // So does all that was implied about any other item.
   claim @implies_all_beside(was, old_key)
+
+  // No two codes are linked that weren't. That a list keeps to its own item is only tested.
+  claim if succeeds {
+    if was.list(company, old_code) returns stood {
+      if was.are_about(stood, old_key) { @links_no_more_than(was, old_key, new_key) }
+    }
+  }
 
   from = @locate(company, old_code)
   if new_code == old_code { return }
@@ -404,11 +439,34 @@ pub fn Builder.join(edit self, company: Str, dropped: Str, kept: Str) fails Unkn
 
 // Adds some items' statements again, with a company's new code in place of its old one.
 fn Builder.recode(edit self, roots: [GroupId], company: Str, old_code: Str, new_code: Str) {
+  spec was = old self
+  spec old_key = Code { company, text: old_code }
+  spec new_key = Code { company, text: new_code }
+  spec is_one_item = not was.has(new_key) and was.are_about(was.ledger.statements(roots), old_key)
+
+  claim @capacity == was.capacity, @implies_all_outside(was, roots)
+  claim if was.is_among(old_key, roots) and old_code != new_code { not @has(old_key) }
+  claim if is_one_item { @links_no_more_than(was, old_key, new_key) }
+  claim every given: Statement {
+    if any root in roots { was.ledger.is_about(given, root) } {
+      @implies_renamed(given, old_key, new_code)
+    }
+  }
+
   statements = @ledger.statements(roots)
   @ledger.erase(roots)
-  for given in statements {
+  for done, given in statements {
+    invariant @capacity == was.capacity, @implies_all_outside(was, roots)
+    invariant every added in statements[..done] { @implies_renamed(added, old_key, new_code) }
+    invariant if is_one_item { @links_no_more_than(was, old_key, new_key) }
+
     left = renamed(given.left, company, old_code, new_code)
     right = renamed(given.right, company, old_code, new_code)
+    prove if is_one_item {
+      was.links(old_key, replaced(left.key(), new_key, old_key))
+        and was.links(old_key, replaced(right.key(), new_key, old_key))
+    }
+
     @add(left, right) catch _ { panic("items that share just one code can't conflict") }
   }
 }
@@ -530,6 +588,38 @@ spec fn Builder.implies_all_beside_both(self, was: Builder, a: Code, b: Code) ->
       @implies(pair.left, pair.right)
     }
   }
+}
+
+spec fn Builder.is_among(self, code: Code, items: [GroupId]) -> Bool {
+  any item in items { @ledger.is_in(code, item) }
+}
+
+spec fn Builder.implies_all_outside(self, was: Builder, items: [GroupId]) -> Bool {
+  every pair: Statement {
+    if was.implies(pair.left, pair.right) and not was.is_among(pair.left.key(), items) {
+      @implies(pair.left, pair.right)
+    }
+  }
+}
+
+// Whether some statements name only codes of one code's item.
+spec fn Builder.are_about(self, statements: [Statement], code: Code) -> Bool {
+  every given in statements {
+    @links(code, given.left.key()) and @links(code, given.right.key())
+  }
+}
+
+// Whether any two codes that are linked were linked before, when `to` was `from`.
+spec fn Builder.links_no_more_than(self, was: Builder, from: Code, to: Code) -> Bool {
+  every a: Code {
+    every b: Code {
+      if @links(a, b) { was.links(replaced(a, to, from), replaced(b, to, from)) }
+    }
+  }
+}
+
+spec fn replaced(code: Code, from: Code, to: Code) -> Code {
+  if code == from { to } else { code }
 }
 
 spec fn Builder.implies_renamed(self, given: Statement, from: Code, to: Str) -> Bool {

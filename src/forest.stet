@@ -403,9 +403,15 @@ pub fn Forest.edges(self, members: [CodeId]) -> List<EdgeId> {
 // The statement that first connected two codes is on the chain between them, and splits it into two
 // shorter ones. `pending` has the parts that lie ahead, each with the statement that leads to it.
 pub fn Forest.chain(self, start: CodeId, end: CodeId, journal: Journal) -> List<EdgeId> {
+  claim result.is_empty() == (start == end)
+
   var edges = List<EdgeId>(), pending = List<(EdgeId, CodeId, CodeId)>(), from = start, to = end
   loop {
+    invariant (start == end) == (from == to and edges.is_empty() and pending.is_empty())
+
     while from != to {
+      invariant (start == end) == (from == to and edges.is_empty() and pending.is_empty())
+
       id = @connection(from, to)
       (left, right) = journal.ends(id)
       (near, far) = if @connection(from, left) < id { (left, right) } else { (right, left) }

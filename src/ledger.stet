@@ -97,6 +97,7 @@ pub inline fn Ledger.look_up(
 pub fn Ledger.side_of(self, amount: Amount) -> Side {
   proved require @is_valid()
   claim @is_side_of(result, amount.key())
+  claim if result.place is some(place) { @is_id_of(place.code, amount.key()) }
 
   @side(@start_search(amount).hash, @companies.position(amount.company), amount)
 }
@@ -113,6 +114,7 @@ inline fn Ledger.side(self, hash: u32, company: u32?, amount: Amount) -> Side {
     hash == hash_for(amount.key()),
     company == @companies.position_of(amount.company)
   claim @is_side_of(result, amount.key())
+  claim if result.place is some(place) { @is_id_of(place.code, amount.key()) }
 
   if company is some(known) and @codes.find(hash, known, amount.code) is some(entry) {
     // These steps keep the proof quick, in a program that installs the package too.
@@ -391,31 +393,74 @@ pub fn Ledger.erase(edit self, roots: [GroupId], withdrawn: Int? = none) {
   for root in roots { @erase_codes(root) }
 }
 
-// Forgets an item's codes, and the statements that name one of them. Returns those, and the outline
-// of the rest, which has to be added again next, in order.
+// Forgets an item's codes, and the statements that name the given one. Returns those, and the
+// outline of the rest, which has to be added again next, in order.
 //
 // An item can have far more repeats than codes, so those that are still repeats stay in the
 // journal. They name their codes by id, and each code that comes back gets the id that it had.
-pub fn Ledger.cut_out(edit self, place: Place) -> (List<Statement>, List<Statement>) {
+pub fn Ledger.cut_out(
+  edit self,
+  root: GroupId,
+  company: Str,
+  code: Str,
+) -> (List<Statement>, List<Statement>) {
   proved require @is_valid()
+  spec key = Code { company, text: code }
   claim @is_valid(), @code_count() <= (old self).code_count()
-  claim @has_lost(old self, [place.root])
-
-  var outline = Outline(), cut = List<EdgeId>(), outlined = List<EdgeId>()
-  for edge in @edges_of([place.root]) {
-    (left, right) = @journal.ends(edge)
-    if left == place.code or right == place.code {
-      cut.push(edge)
-    } else if outline.add(left, right) {
-      outlined.push(edge)
+  claim @has_lost(old self, [root])
+  claim if (old self).statements([root]) returns stood {
+    every given: Statement {
+      result.0.has(given) == (stood.has(given) and given.names(key))
     }
   }
 
-  statements = (cut.map(edge => @statement(edge)), outlined.map(edge => @statement(edge)))
-  @journal.erase(cut + outlined, @forest.members(place.root))
-  @journal.hold(outlined)
-  @erase_codes(place.root, returning: outline.codes)
+  claim every given in result.1 { not given.names(key) }
+
+  (cut, outline) = @sort_out(@edges_of([root]), company, code)
+  statements = (@statements_at(cut), @statements_at(outline.edges))
+  prove every edge in @edges_of([root]) {
+    if @statement(edge) returns given { cut.has(edge) == given.names(key) }
+  }
+
+  @journal.erase(cut + outline.edges, @forest.members(root))
+  @journal.hold(outline.edges)
+  @erase_codes(root, returning: outline.codes)
   statements
+}
+
+// Returns the statements that name a code, and the outline of the rest.
+fn Ledger.sort_out(self, edges: [EdgeId], company: Str, code: Str) -> (List<EdgeId>, Outline) {
+  claim every edge: EdgeId {
+    result.0.has(edge) == (edges.has(edge) and @names(edge, company, code))
+  }
+
+  claim every edge in result.1.edges { not @names(edge, company, code) }
+
+  var naming = List<EdgeId>(), outline = Outline()
+  for done, edge in edges {
+    invariant every other: EdgeId {
+      naming.has(other) == (edges[..done].has(other) and @names(other, company, code))
+    }
+
+    invariant every other in outline.edges { not @names(other, company, code) }
+
+    if @names(edge, company, code) {
+      naming.push(edge)
+    } else {
+      outline.offer(edge, @journal.ends(edge))
+    }
+  }
+
+  (naming, outline)
+}
+
+fn Ledger.names(self, edge: EdgeId, company: Str, code: Str) -> Bool {
+  (left, right) = @journal.ends(edge)
+  @is_code(left, company, code) or @is_code(right, company, code)
+}
+
+fn Ledger.is_code(self, id: CodeId, company: Str, code: Str) -> Bool {
+  @company_name(id) == company and @codes.code_of(id) == code
 }
 
 // A new code takes the id that was last freed on its shelf. So the codes in `returning` are removed
@@ -451,7 +496,7 @@ pub fn Ledger.statements(self, roots: [GroupId]) -> List<Statement> {
     result.has(given) == any root in roots { @is_about(given, root) }
   }
 
-  @edges_of(roots).map(edge => @statement(edge))
+  @statements_at(@edges_of(roots))
 }
 
 fn Ledger.edges_of(self, roots: [GroupId]) -> List<EdgeId> {
@@ -465,7 +510,15 @@ fn Ledger.edges_of_item(self, root: GroupId) -> List<EdgeId> {
 
 // Returns the statements that lead from one code to another of the same item.
 pub fn Ledger.chain(self, start: CodeId, end: CodeId) -> List<Statement> {
-  @forest.chain(start, end, @journal).map(edge => @statement(edge))
+  @statements_at(@forest.chain(start, end, @journal))
+}
+
+fn Ledger.statements_at(self, edges: [EdgeId]) -> List<Statement> {
+  claim every given: Statement {
+    result.has(given) == any edge in edges { @statement(edge) == given }
+  }
+
+  edges.map(edge => @statement(edge))
 }
 
 fn Ledger.statement(self, edge: EdgeId) -> Statement {
@@ -495,6 +548,10 @@ pub spec fn Ledger.get(self, code: Code) -> Listing? {
 
 pub spec fn Ledger.key_of(self, id: CodeId) -> Code? {
   if @codes.get(id) is none { none } else { @keys.get(id) }
+}
+
+pub spec fn Ledger.is_id_of(self, id: CodeId, code: Code) -> Bool {
+  @ids.get(code) == id and @keys.get(id) == code
 }
 
 pub spec fn Ledger.is_in(self, code: Code, item: Int) -> Bool {

@@ -3,17 +3,23 @@
 
 import graph { UnionFind }
 import ./forest { CodeId }
+import ./journal { EdgeId }
 
-// The codes are in the order that they were first named, and `parts` has their positions.
-pub type Outline { pub readonly codes: Set<CodeId> = Set(), parts: UnionFind = UnionFind() }
+pub type Outline {
+  pub readonly edges: List<EdgeId> = [],
+  pub readonly codes: Set<CodeId> = Set(),  // In the order that they were first named.
+  parts: UnionFind = UnionFind(),           // Of positions in `codes`.
+}
 
 pub fn Outline.new() -> Outline { Outline {} }
 
-// Takes the codes of the next statement, and returns whether it's one of those.
-pub fn Outline.add(edit self, left: CodeId, right: CodeId) -> Bool {
+// Takes the next statement, with its left and right codes, and keeps it if it's one of those.
+pub fn Outline.offer(edit self, edge: EdgeId, ends: (CodeId, CodeId)) {
+  claim @edges == old @edges or @edges == old @edges + [edge]
+
   known = @codes.size
-  (a, b) = (@position_of(left), @position_of(right))
-  @parts.union(a, b) or @codes.size > known
+  (left, right) = (@position_of(ends.0), @position_of(ends.1))
+  if @parts.union(left, right) or @codes.size > known { @edges.push(edge) }
 }
 
 fn Outline.position_of(edit self, code: CodeId) -> Int {

@@ -22,6 +22,10 @@ pub Amount is Shown {
 // Says that two amounts are the same goods, as one of Oslo's boxes is twelve of Lima's pieces.
 pub data Statement { left: Amount, right: Amount }
 
+internal spec fn Statement.names(self, code: Code) -> Bool {
+  @left.key() == code or @right.key() == code
+}
+
 pub Statement is Shown {
   fn text(self) -> Text { "{@left} = {@right}" }
 }
