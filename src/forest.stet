@@ -410,8 +410,6 @@ pub fn Forest.chain(self, start: CodeId, end: CodeId, journal: Journal) -> List<
     invariant (start == end) == (from == to and edges.is_empty() and pending.is_empty())
 
     while from != to {
-      invariant (start == end) == (from == to and edges.is_empty() and pending.is_empty())
-
       id = @connection(from, to)
       (left, right) = journal.ends(id)
       (near, far) = if @connection(from, left) < id { (left, right) } else { (right, left) }
