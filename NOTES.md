@@ -1,7 +1,7 @@
 # Notes
 
 ## Open questions about the spec
-None.
+- Does rule 13 allow a rare pause when one of the builder's tables fills and doubles? An add has always paid for that, and a correction that needs more room can too. In millions of renames to longer codes among 4.8 million, a few took up to 17 ms. It's left so, since tables that never move would add a step to every add.
 
 ## Rules that must always hold
 1. If I translate a code and quantity there and back, I get the same code and exactly the same quantity.
@@ -27,17 +27,13 @@ None.
 ## Other rules
 - Stating that an amount equals itself adds its code, and stands like any other statement.
 - A withdrawal with a quantity that isn't above zero fails, even in the right ratio.
-- A withdrawal's chain is the one that a rejection for the ratio would then quote, from the statement's left code, as first given, to its right. It's empty if those are the same code.
-- Withdrawing a code returns its statements as they read, oldest first. It fails as a list does.
+- A withdrawal's chain is the one that a rejection for the ratio would then quote.
 - A code that no standing statement names doesn't count toward the limit.
 - A withdrawn statement that's added again is judged afresh, and is the newest.
 - A chain is the one that a new builder would give, fed the standing statements oldest first. It quotes those that first linked its codes, which may not be the shortest way.
 - If a statement between two companies would give several companies two codes, the rejection names the one that the builder met first. That may have been in a statement that has since been withdrawn.
-- A rename or a join gives the new code to every standing statement that named the old one. Each keeps its quantities, its sides and its age, and the old code is unknown again.
-- A join makes two items one, with one of the dropped code as one of the kept code. If two statements come to be between the same two codes, only the older stays.
-- A rename fails for an unknown company or old code as a list does, even if the new code is the same or in use. Otherwise it fails if the new code is another that the company has in use. Renaming a known code to itself changes nothing.
-- A join fails as a list does for an unknown company, dropped code or kept code, in that order. Joining a known code to itself changes nothing.
-- A join that would give another company two codes for one item is rejected. If there are several, it too names the one that the builder met first. Its chains quote the statements as they still read, from that company's first code to the dropped code, and from the kept code to its second.
+- A rename fails for an unknown company or old code even if the new code is the same, and so does a join of an unknown code to itself.
+- If a join would give several companies two codes, it too names the one that the builder met first. Its chains quote the statements as they still read, from that company's first code to the dropped code, and from the kept code to its second.
 - A rename or a join needs no room, so a builder that's full can make one.
 - A restore refuses bytes with two statements between the same two codes, which no save writes.
 - A statement that's wrong by itself, such as one between two codes of one company, has an empty chain.
