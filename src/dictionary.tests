@@ -1,3 +1,5 @@
+import ../tests/words { awkward_words }
+
 fn opened(image: [u8]) -> Dictionary {
   var input = cursor.new(image)
   dictionary = Dictionary.read(edit input)
@@ -46,18 +48,6 @@ test "a few long codes don't make the others any wider" {
 
 test "any codes are found, and no others" (codes: List<Text>, others: List<Text>) {
   expect_like_list(codes, others)
-}
-
-// Returns every word of up to four letters. A zero byte looks like padding, and the two
-// accented letters have the same first byte.
-fn awkward_words() -> List<Text> {
-  var words: List<Text> = [""]
-  for _ in 0..4 {
-    words = words.flat_map(word => ["\0", "a", "è", "é"].map(letter => word + letter))
-    words.push("")
-  }
-
-  words
 }
 
 test "codes that differ late, by their length, or inside a character" {

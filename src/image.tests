@@ -1,4 +1,5 @@
 import big { Integer }
+import ../tests/checksums { body_of, sealed }
 import ../tests/plain_builder
 import ./builder { Builder }
 import ./fraction { Fraction }
@@ -72,8 +73,6 @@ test "an image that's cut short or has any bit flipped is refused" {
     }
   }
 }
-
-fn sealed(body: [u8]) -> List<u8> { concat([body, crc.crc32c(0, body).le_bytes()]) }
 
 // Saved images have this layout, so a change to it needs a new version.
 test "the layout, worked by hand" {
@@ -173,8 +172,8 @@ test "an image that's changed and given a right checksum is refused, or still go
   expect expect_round_trips(Image.open(original)) == 13 * 13 + 13 * 13 + 2 * 2
 
   var opened = 0
-  for bit in 0..(original.size - checksum_size) * 8 {
-    var body = copy original[..original.size - checksum_size]
+  for bit in 0..body_of(original).size * 8 {
+    var body = copy body_of(original)
     body[bit / 8] ^= u8(1) << (bit % 8)
     forged = sealed(body)
     image = Image.open(forged) catch _ { continue }
@@ -187,8 +186,8 @@ test "an image that's changed and given a right checksum is refused, or still go
 
 test "a right checksum doesn't excuse missing or extra bytes" {
   original = samples_with_skip_links()[each(0, 1)]
-  for size in header_size..=original.size {
-    if size != original.size - checksum_size {
+  for size in "XWLK".size + 1..=original.size {
+    if size != body_of(original).size {
       expect Image.open(sealed(original[..size])) fails :malformed(_)
     }
   }

@@ -3,7 +3,6 @@
 // is junk, and their pack sizes aren't reduced. In format 1 a ring may have several runs of skip
 // links. After damaging one, the forger puts its indexes and checksum right again.
 
-import crc
 import crosswalk { Amount, Fraction, Image, Unknown }
 import cursor
 import leb128
@@ -14,6 +13,7 @@ import ../src/index
 import ../src/packed { Table }
 import ../src/pack_sizes
 import ../src/rings { Cycles, Ring, Rings }
+import ./checksums { sealed }
 
 const words: List<Text> = [
   "", "\0", "a", "a\0", "aa", "ab", "abcdefghi", "abcdefghj", "b", "è", "èa", "é",
@@ -158,8 +158,7 @@ fn finished(format: u8, contents: [u8]) -> List<u8> {
     indexes_for(contents) catch _ { [] }
   }
 
-  body = concat(["XWLK", [format], contents, indexes])
-  concat([body, crc.crc32c(0, body).le_bytes()])
+  sealed(concat(["XWLK", [format], contents, indexes]))
 }
 
 test "an odd but sound image opens, and gives the answers that it holds" (seed: Int, is_old: Bool) {

@@ -1,12 +1,11 @@
 // Each case changes one part of a sound image, puts the checksum right, and expects the very reason
 // why it's refused. So a check can't be lost behind another that happens to refuse the same image.
 
-import crc
 import crosswalk { Image }
+import ./checksums { sealed }
 
 fn fault_in(format: u8, parts: [List<u8>]) -> Text? {
-  body = concat(["XWLK", [format], parts.flatten()])
-  bytes = concat([body, crc.crc32c(0, body).le_bytes()])
+  bytes = sealed(concat(["XWLK", [format], parts.flatten()]))
   _ = Image.open(bytes) catch damage { return "{damage}".trim_prefix("the image is malformed: ") }
   none
 }

@@ -2,8 +2,8 @@
 // ones whose checksums are right.
 
 import big { Integer }
-import crc
 import crosswalk { Amount, Builder, Fraction, Image, Statement }
+import ./checksums { body_of, sealed }
 
 // This stands for the builders that users have kept, so never save it again to make a test pass.
 const saved_in_format_1: [u8] = embed "saved/builders/sample.1.xwlb"
@@ -44,8 +44,6 @@ test "a builder that was saved in format 1 is restored" {
 test "the format that's written today has a saved sample" {
   expect sample().save() == saved_in_format_1
 }
-
-fn sealed(body: [u8]) -> List<u8> { concat([body, crc.crc32c(0, body).le_bytes()]) }
 
 fn refusal_of(bytes: [u8]) -> Text? {
   _ = Builder.restore(bytes) catch refusal { return "{refusal}" }
@@ -109,7 +107,7 @@ test "the other refusals are explained too" {
 }
 
 test "a cut is refused even if its checksum happens to be right" {
-  for size in 0..saved_in_format_1.size - 4 {
+  for size in 0..body_of(saved_in_format_1).size {
     expect Builder.restore(sealed(saved_in_format_1[..size])) fails _
   }
 }
@@ -125,7 +123,7 @@ fn expect_no_crash(body: [u8]) {
 }
 
 test "no change to one byte crashes a restore" {
-  var body = copy saved_in_format_1[..saved_in_format_1.size - 4]
+  var body = copy body_of(saved_in_format_1)
   at = each(0..body.size)
   for byte in [0, 1, 2, 3, 4, 0x7f, 0x80, 0xff, body[at] ^ 1] {
     body[at] = byte
@@ -134,7 +132,7 @@ test "no change to one byte crashes a restore" {
 }
 
 test "no changes crash a restore" (changes: List<(u16, u8, List<u8>)>) {
-  var body = copy saved_in_format_1[..saved_in_format_1.size - 4]
+  var body = copy body_of(saved_in_format_1)
   for (place, removed, inserted) in changes {
     at = place % (body.size + 1)
     body = body[..at] + inserted + body[min(at + removed % 4, body.size)..]

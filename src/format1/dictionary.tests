@@ -1,3 +1,4 @@
+import /tests/words { awkward_words }
 import ./writer { write_dictionary }
 
 fn written(codes: [Str]) -> List<u8> {
@@ -37,18 +38,6 @@ test "the layout, worked by hand" {
 
 test "any codes are found, and no others" (codes: List<Text>, others: List<Text>) {
   expect_like_list(codes, others)
-}
-
-// Returns every word of up to four letters. A zero byte looks like a key's padding, and the two
-// accented letters have the same first byte.
-fn awkward_words() -> List<Text> {
-  var words: List<Text> = [""]
-  for _ in 0..4 {
-    words = words.flat_map(word => ["\0", "a", "è", "é"].map(letter => word + letter))
-    words.push("")
-  }
-
-  words
 }
 
 test "codes that differ late, by their length, or inside a character" {
