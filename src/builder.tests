@@ -1,37 +1,16 @@
-// Reads a statement such as "1 A:box = 12 B:piece".
-fn parse(text: Str) -> Statement {
-  [left_quantity, left, "=", right_quantity, right] =
-    text.words().list() else panic("bad statement")
-  Statement { left: parse_amount(left_quantity, left), right: parse_amount(right_quantity, right) }
-}
-
-fn parse_amount(quantity: Str, name: Str) -> Amount {
-  (company, code) = name.cut(':')
-  Amount(company, code else panic("no code"), quantity.to_int() else panic("no quantity"))
-}
-
-fn accepting(lines: [Str]) -> Builder {
-  var builder = Builder()
-  for line in lines { expect builder.offer(line) is none }
-  builder
-}
-
-fn Builder.offer(edit self, line: Str) -> Rejection? {
-  given = parse(line)
-  @add(given.left, given.right) catch rejection { return rejection }
-  none
-}
+import ../tests/examples { accepting, offer, parse, parse_all, withdraw }
 
 test "a statement that agrees with earlier ones is accepted, however it's put" {
   var builder = accepting(["1 A:box = 12 B:piece", "6 B:piece = 1 C:bag"])
-  expect builder.offer(each("1 A:box = 2 C:bag", "10 C:bag = 5 A:box", "3 A:box = 3 A:box")) is none
+  expect offer(edit builder, each("1 A:box = 2 C:bag", "10 C:bag = 5 A:box", "3 A:box = 3 A:box"))
+    is none
   expect builder.code_count() == 3
 }
 
 test "a wrong ratio comes back with its chain, and no other statement" {
   lines = ["1 A:box = 12 B:piece", "1 B:piece = 1 D:each", "1 C:bag = 6 B:piece"]
   var builder = accepting(lines)
-  rejection = try builder.offer("2 A:box = 5 C:bag")
+  rejection = try offer(edit builder, "2 A:box = 5 C:bag")
   expect rejection == :wrong_ratio(WrongRatio {
     implied: parse("2 A:box = 4 C:bag"),
     chain: [parse(lines[0]), parse(lines[2])],
@@ -44,17 +23,18 @@ test "a wrong ratio comes back with its chain, and no other statement" {
 
 test "a second code for an item is rejected on either side" {
   lines = ["1 A:old = 2 B:b", "1 B:b = 3 C:c"]
-  chain = lines.map(line => parse(line))
+  chain = parse_all(lines)
   var builder = accepting(lines)
-  expect builder.offer("1 C:c = 1 A:new") == two_codes("A", "old", "new", before: chain)
-  expect builder.offer("1 A:new = 1 C:c") == two_codes("A", "new", "old", after: chain.reversed())
+  expect offer(edit builder, "1 C:c = 1 A:new") == two_codes("A", "old", "new", before: chain)
+  expect offer(edit builder, "1 A:new = 1 C:c")
+    == two_codes("A", "new", "old", after: chain.reversed())
   expect builder.code_count() == 3
 }
 
 test "two groups can't join if a third company is in both" {
   lines = ["1 A:one = 2 B:b", "1 A:two = 3 C:c"]
   var builder = accepting(lines)
-  rejection = try builder.offer("1 B:b = 1 C:c")
+  rejection = try offer(edit builder, "1 B:b = 1 C:c")
   expect rejection == two_codes("A", "one", "two", [parse(lines[0])], [parse(lines[1])])
   expect "{rejection}"
     == "A would have both one and two for one item, "
@@ -63,9 +43,10 @@ test "two groups can't join if a third company is in both" {
 
 test "a statement can be wrong all by itself" {
   var builder = Builder()
-  expect builder.offer(each("0 A:a = 1 B:b", "1 A:a = 0 B:b", "-1 A:a = -1 B:b")) == :not_positive
-  expect builder.offer("1 A:a = 1 A:b") == two_codes("A", "a", "b")
-  expect builder.offer("1 A:a = 2 A:a")
+  expect offer(edit builder, each("0 A:a = 1 B:b", "1 A:a = 0 B:b", "-1 A:a = -1 B:b"))
+    == :not_positive
+  expect offer(edit builder, "1 A:a = 1 A:b") == two_codes("A", "a", "b")
+  expect offer(edit builder, "1 A:a = 2 A:a")
     == :wrong_ratio(WrongRatio { implied: parse("1 A:a = 1 A:a"), chain: [] })
 
   expect builder.code_count() == 0
@@ -73,42 +54,43 @@ test "a statement can be wrong all by itself" {
 
 test "a full builder takes no new code, but still joins old ones" {
   var builder = Builder { capacity: 3 }
-  expect builder.offer("1 A:a = 1 B:b") is none
-  expect builder.offer("1 C:c = 1 D:d") == :full
-  expect builder.offer("1 C:c = 1 C:c") is none
-  expect builder.offer(each("1 C:c = 1 D:d", "1 D:d = 1 D:d")) == :full
-  expect builder.offer("1 C:c = 1 A:a") is none
+  expect offer(edit builder, "1 A:a = 1 B:b") is none
+  expect offer(edit builder, "1 C:c = 1 D:d") == :full
+  expect offer(edit builder, "1 C:c = 1 C:c") is none
+  expect offer(edit builder, each("1 C:c = 1 D:d", "1 D:d = 1 D:d")) == :full
+  expect offer(edit builder, "1 C:c = 1 A:a") is none
 }
 
 test "a builder's last place can be taken from either side, and no more" {
   var builder = Builder { capacity: 3 }
-  expect builder.offer("1 A:a = 1 B:b") is none
-  expect builder.offer(each("1 A:a = 1 C:c", "1 C:c = 1 A:a")) is none
-  expect builder.offer(each("1 A:a = 1 D:d", "1 D:d = 1 A:a")) == :full
+  expect offer(edit builder, "1 A:a = 1 B:b") is none
+  expect offer(edit builder, each("1 A:a = 1 C:c", "1 C:c = 1 A:a")) is none
+  expect offer(edit builder, each("1 A:a = 1 D:d", "1 D:d = 1 A:a")) == :full
   expect builder.code_count() == 3
 }
 
 test "a full builder still rejects a conflict with its chain" {
   var builder = Builder { capacity: 2 }
-  expect builder.offer("1 A:a = 1 B:b") is none
-  rejection = builder.offer(each("1 A:a = 1 B:new", "1 B:new = 1 A:a", "1 A:a = 2 B:b"))
+  expect offer(edit builder, "1 A:a = 1 B:b") is none
+  rejection = offer(edit builder, each("1 A:a = 1 B:new", "1 B:new = 1 A:a", "1 A:a = 2 B:b"))
   expect rejection?.chain() == [parse("1 A:a = 1 B:b")]
 }
 
 test "a code that's no longer named doesn't count toward the limit" {
   var builder = Builder { capacity: 3 }
-  expect builder.offer("1 A:a = 1 B:b") is none and builder.offer("1 A:a = 1 C:c") is none
-  expect builder.offer("1 A:a = 1 D:d") == :full
-  _ = builder.withdraw(Amount("A", "a", 1), Amount("B", "b", 1))
-  expect builder.offer("1 A:a = 1 D:d") is none
-  expect builder.offer("1 A:a = 1 B:b") == :full
+  expect offer(edit builder, "1 A:a = 1 B:b") is none
+    and offer(edit builder, "1 A:a = 1 C:c") is none
+  expect offer(edit builder, "1 A:a = 1 D:d") == :full
+  _ = withdraw(edit builder, "1 A:a = 1 B:b")
+  expect offer(edit builder, "1 A:a = 1 D:d") is none
+  expect offer(edit builder, "1 A:a = 1 B:b") == :full
 }
 
 test "a chain quotes quantities as they were given, on either side of what fits in an edge" {
   (left, right) = (each(1, 32_767, 32_768, 65_536), each(1, 32_767, 32_768, 65_536))
   line = "{left} A:a = {right} B:b"
   var builder = accepting([line])
-  expect builder.offer("1 A:a = 3 B:b")?.chain() == [parse(line)]
+  expect offer(edit builder, "1 A:a = 3 B:b")?.chain() == [parse(line)]
 }
 
 test "a rejection with no chain is explained too" {
@@ -128,20 +110,20 @@ test "a list has all of an item's statements, even those that are implied" {
 
   builder = accepting(lines[..2] + ["1 A:other = 1 B:other"] + lines[2..])
   (company, code) = each(("A", "a"), ("B", "b"), ("C", "c"), ("D", "d"))
-  expect builder.list(company, code) == lines.map(line => parse(line))
+  expect builder.list(company, code) == parse_all(lines)
 }
 
 test "a second statement between two codes isn't kept" {
   lines = ["1 A:a = 2 B:b", "1 B:b = 1 C:c", "1 A:a = 2 C:c", "1 A:a = 1 A:a"]
   var builder = accepting(lines)
   again = each("1 A:a = 2 B:b", "3 C:c = 3 B:b", "4 C:c = 2 A:a", "1 A:a = 2 C:c", "7 A:a = 7 A:a")
-  expect builder.offer(again) is none
-  expect builder.list("A", "a") == lines.map(line => parse(line))
+  expect offer(edit builder, again) is none
+  expect builder.list("A", "a") == parse_all(lines)
 }
 
 test "a list fails for a name that no accepted statement has" {
   var builder = accepting(["1 A:a = 2 B:b"])
-  expect builder.offer("0 A:new = 1 C:c") == :not_positive
+  expect offer(edit builder, "0 A:new = 1 C:c") == :not_positive
   expect builder.list("C", "c") fails :company("C")
   expect builder.list("A", "new") fails :code("new")
   expect builder.list("A", "b") fails :code("b")
@@ -163,12 +145,13 @@ test "a large item splits, and each part refuses just its own companies" {
   (size, cut) = (each(257, 600), each(1, 70, 256))
   lines = List.filled_by(size - 1, n => "1 {n}:x = 1 {n + 1}:x")
   var builder = accepting(lines)
-  _ = builder.withdraw(Amount("{cut - 1}", "x", 1), Amount("{cut}", "x", 1))
-  expect builder.offer("1 0:x = 1 0:x") is none and builder.offer("1 {cut}:x = 1 {cut}:x") is none
+  _ = withdraw(edit builder, lines[cut - 1])
+  expect offer(edit builder, "1 0:x = 1 0:x") is none
+    and offer(edit builder, "1 {cut}:x = 1 {cut}:x") is none
   for n in 0..size {
     (own, other) = if n < cut { (0, cut) } else { (cut, 0) }
-    expect builder.offer("1 {own}:x = 1 {n}:new") is some(:two_codes(_))
-    expect builder.offer("1 {other}:x = 1 {n}:new") is none
+    expect offer(edit builder, "1 {own}:x = 1 {n}:new") is some(:two_codes(_))
+    expect offer(edit builder, "1 {other}:x = 1 {n}:new") is none
   }
 }
 
@@ -178,7 +161,7 @@ test "withdrawing and listing are quick among many items" {
   var builder = Builder()
   for n in 0..item_count {
     for line in ["1 A:{n} = 1 B:{n}", "1 B:{n} = 1 C:{n}", "1 C:{n} = 1 A:{n}"] {
-      expect builder.offer(line) is none
+      expect offer(edit builder, line) is none
     }
   }
 
@@ -199,7 +182,7 @@ test "a code is quickly withdrawn from a large item, which its repeats then hold
 
   expect builder.withdraw_code("hub", "a").size == company_count + 1
   expect builder.list("twin", "a").size == company_count
-  expect builder.offer("1 99:x = 1 9999:y")?.chain()
+  expect offer(edit builder, "1 99:x = 1 9999:y")?.chain()
     == [parse("1 twin:a = 1 9999:x"), parse("1 twin:a = 1 99:x")]
 }
 
@@ -209,17 +192,18 @@ test "a second code is quickly rejected, however many companies sell the item" {
   var builder = Builder()
   for n in 0..company_count { builder.add(Amount("hub", "old", 1), Amount("{n}", "x", 1)) }
   for n in 0..company_count {
-    expect builder.offer("1 hub:new = 1 {n}:x")?.chain() == [parse("1 hub:old = 1 {n}:x")]
+    expect offer(edit builder, "1 hub:new = 1 {n}:x")?.chain() == [parse("1 hub:old = 1 {n}:x")]
   }
 }
 
 test "a full builder renames a code, and has room again once two are one" {
   var builder = Builder { capacity: 4 }
-  expect builder.offer("1 A:a = 1 B:b") is none and builder.offer("1 A:twin = 1 C:c") is none
+  expect offer(edit builder, "1 A:a = 1 B:b") is none
+    and offer(edit builder, "1 A:twin = 1 C:c") is none
   builder.rename("A", "a", "new")
-  expect builder.offer("1 B:b = 1 D:d") == :full
+  expect offer(edit builder, "1 B:b = 1 D:d") == :full
   builder.join("A", "twin", "new")
-  expect builder.offer("1 B:b = 1 D:d") is none
+  expect offer(edit builder, "1 B:b = 1 D:d") is none
 }
 
 // The items are on either side of the 256 codes that are searched, and of the first 63 companies.
@@ -232,11 +216,11 @@ test "large items become one by a join, unless another company is in both" {
   expect builder.join("hub", "old", "new") fails Rejection(rejection)
     and rejection.chain() == [parse(old_lines[old_size - 1]), parse(shared)]
 
-  _ = builder.withdraw(parse(shared).left, parse(shared).right)
+  _ = withdraw(edit builder, shared)
   builder.join("hub", "old", "new")
-  expect builder.offer("2 0:x = 3 {old_size}:x") is none
+  expect offer(edit builder, "2 0:x = 3 {old_size}:x") is none
   for n in 0..old_size + new_size {
-    expect builder.offer("1 hub:new = 1 {n}:y") is some(:two_codes(_))
+    expect offer(edit builder, "1 hub:new = 1 {n}:y") is some(:two_codes(_))
   }
 }
 
@@ -246,7 +230,7 @@ test "renaming and joining are quick among many items" {
   var builder = Builder()
   for n in 0..item_count {
     for line in ["1 A:{n} = 1 B:{n}", "1 A:twin{n} = 1 C:{n}"] {
-      expect builder.offer(line) is none
+      expect offer(edit builder, line) is none
     }
   }
 

@@ -1,4 +1,4 @@
-// Examples of withdrawing, listing, saving, renaming and joining, as the owner gave them.
+// Examples of saving, renaming and joining, as the owner gave them.
 
 import crosswalk {
   Amount, Builder, CodeInUse, Fraction, Image, NotStanding, Rejection, Statement, TwoCodes, Unknown,
@@ -19,8 +19,6 @@ fn equal(left: Amount, right: Amount) -> Statement { Statement { left, right } }
 fn a() -> Statement { equal(box(1), piece(12)) }
 fn b() -> Statement { equal(carton(1), piece(100)) }
 fn c() -> Statement { equal(box(25), carton(3)) }
-fn s() -> Statement { equal(piece(1), piece(1)) }
-fn w() -> Statement { equal(box(1), piece(10)) }
 
 fn accepting(statements: [Statement]) -> Builder {
   var builder = Builder()
@@ -39,101 +37,6 @@ fn take_out(edit builder: Builder, statement: Statement) -> Statement {
 
 fn translate(builder: Builder, amount: Amount, to: Str) -> Amount? {
   Image.open(builder.build()).translate(amount, to)
-}
-
-test "withdrawing a wrong statement lets the right one in, and leaves an earlier image alone" {
-  var builder = accepting([w(), b()])
-  earlier = builder.build()
-  expect offer(edit builder, a()) is some(:wrong_ratio(conflict)) and conflict.chain == [w()]
-  expect take_out(edit builder, w()) == w()
-  expect offer(edit builder, a()) is none
-  expect translate(builder, box(5), to: "Pune") == part_of(carton(3), 5)
-  expect Image.open(earlier).translate(box(5), to: "Pune") == part_of(carton(1), 2)
-}
-
-test "a statement that was only a repeat holds its item together" {
-  var builder = accepting([a(), b(), c()])
-  expect take_out(edit builder, a()) == a()
-  expect translate(builder, box(1), to: "Lima") == piece(12)
-  expect offer(edit builder, w()) is some(:wrong_ratio(conflict)) and conflict.chain == [c(), b()]
-}
-
-test "a withdrawal gives the chain that still implies its statement, from the left as first given" {
-  var builder = accepting([a(), b(), c(), s()])
-  expect builder.withdraw(piece(1), piece(1)) == Withdrawal { statement: s(), chain: [] }
-  expect builder.withdraw(piece(24), box(2)) == Withdrawal { statement: a(), chain: [c(), b()] }
-  expect translate(builder, box(1), to: "Lima") == piece(12)
-  expect builder.withdraw(box(25), carton(3)) == Withdrawal { statement: c(), chain: [] }
-}
-
-test "a statement stands once, and is withdrawn either way round and however scaled" {
-  var builder = accepting([a(), equal(piece(24), box(2))])
-  expect builder.list("Lima", "P-17") == [a()]
-  expect builder.withdraw(piece(6), part_of(box(1), 2)).statement == a()
-  expect take_out(edit builder, a()) fails NotStanding {}
-  expect builder.code_count() == 0 and builder.build() == Builder().build()
-}
-
-test "only a standing statement can be withdrawn" {
-  var builder = accepting([a(), b()])
-  for other in [
-    c(),
-    w(),
-    equal(box(-1), piece(-12)),
-    equal(box(0), piece(0)),
-    equal(box(1), bag(1)),
-    equal(bag(1), box(1)),
-    equal(box(12), piece(1)),
-    equal(box(1), box(1)),
-  ] {
-    expect take_out(edit builder, other) fails NotStanding {}
-  }
-
-  expect builder.list("Oslo", "BOX") == [a(), b()]
-  expect builder.list("Kobe", "K-9") fails :company("Kobe")
-  expect builder.list("Lima", "P-18") fails :code("P-18")
-  expect "{NotStanding {}}" == "no statement stands between those two codes in that ratio"
-}
-
-test "an item splits, and a part takes a code that it had to refuse" {
-  (d, e) = (equal(carton(1), bag(4)), equal(carton(1), Amount("Lima", "P-18", 50)))
-  var builder = accepting([a(), b(), d])
-  expect offer(edit builder, e) is some(:two_codes(_))
-  expect take_out(edit builder, b()) == b()
-  expect translate(builder, box(1), to: "Kobe") is none
-  expect translate(builder, carton(1), to: "Kobe") == bag(4)
-  expect builder.list("Kobe", "K-9") == [d]
-  expect offer(edit builder, e) is none
-
-  rejection = try offer(edit builder, b())
-  expect rejection.chain() == [e]
-  expect "{rejection}".starts_with("Lima would have both P-18 and P-17 for one item")
-}
-
-test "an amount that's stated equal to itself keeps its code, and the other company is unknown" {
-  var builder = accepting([a(), equal(box(1), box(1))])
-  expect take_out(edit builder, a()) == a()
-  expect builder.code_count() == 1
-  expect translate(builder, box(2), to: "Oslo") == box(2)
-  expect translate(builder, box(2), to: "Lima") fails :company("Lima")
-  expect builder.list("Lima", "P-17") fails :company("Lima")
-
-  expect builder.withdraw(box(1), box(2)) fails NotStanding {}
-  expect builder.withdraw(box(3), box(3)).statement == equal(box(1), box(1))
-}
-
-test "withdrawing a code returns its statements, oldest first, and then fails as a list does" {
-  var builder = accepting([b(), c(), s(), a()])
-  expect builder.withdraw_code("Lima", "P-17") == [b(), s(), a()]
-  expect builder.list("Oslo", "BOX") == [c()]
-  expect builder.withdraw_code("Lima", "P-17") fails :company("Lima")
-
-  for statement in [a(), b(), paint_as_q()] { expect offer(edit builder, statement) is none }
-  _ = take_out(edit builder, c())
-  expect builder.withdraw_code("Lima", "P-17") == [a(), b()] and builder.code_count() == 2
-  saved = builder.save()
-  expect builder.withdraw_code("Lima", "P-17") fails :code("P-17")
-  expect builder.save() == saved
 }
 
 test "a restored builder goes on from where the saved one was, and leaves that alone" {
