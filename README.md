@@ -237,7 +237,7 @@ Wherever a crash is ruled out, the proof leaves out two things in arithmetic bey
 
 ## What's only tested or checked
 - tests/model.tests compares the package with a plain version of the spec. That covers each translation from a built image, that each rejection's chain shows a real conflict, and that the order of statements leaves no trace in an image.
-- It also mixes adds, withdrawals of statements and codes, renames, joins, lists and restores. It expects the lists of the plain version, the rejections, chains and images of a new builder that's given only the standing statements, and the same answers from a twin that's saved and restored along the way. After each rename or join, it repeats every translation that worked before, and after a rename it expects no others. tests/corrections.tests has worked examples, and tries every cut and every flipped bit of a saved builder.
+- It also mixes adds, withdrawals of statements and codes, renames, joins, lists and restores. It expects the lists of the plain version, the rejections, chains and images of a new builder that's given only the standing statements, and the same answers from a twin that's saved and restored along the way. After each rename or join, it repeats every translation that worked before, and after a rename it expects no others. tests/ has worked examples of each correction, and tests/saving.tests tries every cut and every flipped bit of a saved builder.
 - tests/saved_builders.tests restores a builder that was saved in format 1, which must never be saved again to make a test pass. It has a case for each reason that a restore gives, and restores altered bytes whose checksums are right.
 - tests/same_as_plain.tests expects the very same rejections, chains and translations as from the first, plain builder and its images of format 1. It has up to 514 companies, and ratios beyond 64 bits.
 - tests/saved_images.tests opens images that earlier versions saved, in both formats, and checks every answer. They have codes of every size up to 300 bytes, codes whose hashes collide, rings of up to 130 codes and huge ratios. Never save them again to make a test pass.

@@ -9,6 +9,13 @@ pub const box_of_12 = "1 Oslo:BOX = 12 Lima:P-17"
 pub const carton_of_100 = "1 Pune:8841 = 100 Lima:P-17"
 pub const boxes_to_cartons = "25 Oslo:BOX = 3 Pune:8841"
 
+// The first two read like this once Lima's bolts are Q-17.
+pub const box_of_12_as_q17 = "1 Oslo:BOX = 12 Lima:Q-17"
+pub const carton_of_100_as_q17 = "1 Pune:8841 = 100 Lima:Q-17"
+
+// This uses Q-17 for other goods.
+pub const paint_as_q17 = "1 Kobe:PAINT = 3 Lima:Q-17"
+
 pub fn parse(line: Str) -> Statement {
   (left, right) = line.cut_text(" = ")
   Statement { left: parse_amount(left), right: parse_amount(right else panic("no right side")) }

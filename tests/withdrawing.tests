@@ -2,8 +2,8 @@
 
 import crosswalk { Builder, NotStanding, Withdrawal }
 import ./examples {
-  accepting, box_of_12, boxes_to_cartons, carton_of_100, offer, parse, parse_all, translate,
-  withdraw,
+  accepting, box_of_12, boxes_to_cartons, carton_of_100, offer, paint_as_q17, parse, parse_all,
+  translate, withdraw,
 }
 
 const wrong_box = "1 Oslo:BOX = 10 Lima:P-17"
@@ -106,9 +106,7 @@ test "withdrawing a code returns its statements, oldest first, and then fails as
   expect builder.list("Oslo", "BOX") == [parse(boxes_to_cartons)]
   expect builder.withdraw_code("Lima", "P-17") fails :company("Lima")
 
-  for line in [box_of_12, carton_of_100, "1 Kobe:PAINT = 3 Lima:Q-17"] {
-    expect offer(edit builder, line) is none
-  }
+  for line in [box_of_12, carton_of_100, paint_as_q17] { expect offer(edit builder, line) is none }
 
   _ = withdraw(edit builder, boxes_to_cartons)
   expect builder.withdraw_code("Lima", "P-17") == parse_all([box_of_12, carton_of_100])
