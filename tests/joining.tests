@@ -1,6 +1,6 @@
 // Worked examples of making two of a company's codes one.
 
-import crosswalk { CodeInUse, Rejection, TwoCodes, Unknown }
+import crosswalk { Builder, CodeInUse, Rejection, TwoCodes, Unknown }
 import ./examples {
   accepting, box_of_12, box_of_12_as_q17, carton_of_100, carton_of_100_as_q17, offer, paint_as_q17,
   parse, parse_all, translate, withdraw,
@@ -79,6 +79,30 @@ test "a join that would give another company two codes is rejected, and changes 
   _ = withdraw(edit builder, crate_of_bags)
   builder.join("Lima", "P-17", "Q-17")
   expect builder.list("Oslo", "BOX") == parse_all([box_of_12_as_q17, bag_of_6_as_q17])
+}
+
+test "a rejected join names the company that the builder met first" {
+  bundle_of_4_as_q17 = "1 Pune:77 = 4 Lima:Q-17"
+  var oslo_first = accepting([box_of_12, carton_of_100, crate_of_6_as_q17, bundle_of_4_as_q17])
+  expect oslo_first.join("Lima", "P-17", "Q-17") fails Rejection.two_codes(conflict)
+    and conflict == box_and_crate(after: [crate_of_6_as_q17])
+
+  var pune_first = accepting([carton_of_100, box_of_12, crate_of_6_as_q17, bundle_of_4_as_q17])
+  if each(false, true) {
+    // Oslo's statement is now the oldest, but Pune was still met first.
+    _ = withdraw(edit pune_first, carton_of_100)
+    expect offer(edit pune_first, carton_of_100) is none
+    pune_first = Builder.restore(pune_first.save())
+  }
+
+  expect pune_first.join("Lima", "P-17", "Q-17") fails Rejection.two_codes(other)
+    and other == TwoCodes {
+      company: "Pune",
+      first_code: "8841",
+      second_code: "77",
+      before: [parse(carton_of_100)],
+      after: [parse(bundle_of_4_as_q17)],
+    }
 }
 
 // Returns the conflict between Oslo's two codes, given the chain from Lima's Q-17 to its crate.

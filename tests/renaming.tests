@@ -55,6 +55,20 @@ test "a rename is saved and restored, and renaming back gives the first image" {
   expect restored.list("Lima", "P-17") == parse_all(lines) and restored.build() == first
 }
 
+test "a code may be renamed to any text, and leaves no trace in the image" {
+  var builder = accepting([box_of_12, carton_of_100]), code = "P-17"
+  first = builder.build()
+  new_codes: List<Text> = ["p-17", "", "é".repeat(20), "P-17"]
+  for new_code in new_codes {
+    builder.rename("Lima", code, new_code)
+    expect translate(builder.build(), "1 Oslo:BOX", to: "Lima") == "12 Lima:{new_code}"
+    expect builder.list("Lima", code) fails reason and reason == :code(code)
+    code = new_code
+  }
+
+  expect builder.build() == first
+}
+
 test "two codes trade places by way of a third" {
   var builder = accepting([box_of_12, paint_as_q17])
   builder.rename("Lima", "P-17", "T")

@@ -20,6 +20,17 @@ test "a restored builder goes on from where the saved one was, and leaves that a
   expect first.list("Lima", "P-17") == parse_all(lines)
 }
 
+test "a restored statement keeps its fraction, and its image translates any quantity" {
+  half_box = "1/2 Oslo:BOX = 6 Lima:P-17"
+  restored = Builder.restore(accepting([half_box, carton_of_100, box_of_12]).save())
+  expect restored.list("Oslo", "BOX") == parse_all([half_box, carton_of_100])
+
+  image = restored.build()
+  expect translate(image, "-5/2 Oslo:BOX", to: "Pune") == "-3/10 Pune:8841"
+  expect translate(image, "-3/10 Pune:8841", to: "Oslo") == "-5/2 Oslo:BOX"
+  expect translate(image, "0 Oslo:BOX", to: "Pune") == "0 Pune:8841"
+}
+
 test "an empty builder is saved and restored" {
   var restored = Builder.restore(Builder().save())
   expect restored.code_count() == 0

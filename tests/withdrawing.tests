@@ -7,6 +7,7 @@ import ./examples {
 }
 
 const wrong_box = "1 Oslo:BOX = 10 Lima:P-17"
+const cartons_to_k9 = "3 Pune:8841 = 50 Kobe:K-9"
 const piece_is_itself = "1 Lima:P-17 = 1 Lima:P-17"
 
 test "withdrawing a wrong statement lets the right one in, and leaves an earlier image alone" {
@@ -40,6 +41,16 @@ test "a withdrawal gives the chain that still implies its statement, from the le
   expect translate(builder.build(), "1 Oslo:BOX", to: "Lima") == "12 Lima:P-17"
   expect withdraw(edit builder, boxes_to_cartons)
     == Withdrawal { statement: parse(boxes_to_cartons), chain: [] }
+}
+
+test "a withdrawal's chain has the oldest links and not the fewest, even after a restore" {
+  (bag_of_6, box_of_bags) = ("1 Kobe:K-9 = 6 Lima:P-17", "1 Oslo:BOX = 2 Kobe:K-9")
+  var builder = accepting([box_of_12, carton_of_100, cartons_to_k9, bag_of_6, box_of_bags])
+  expect withdraw(edit builder, box_of_bags).chain
+    == parse_all([box_of_12, carton_of_100, cartons_to_k9])
+
+  var restored = Builder.restore(builder.save())
+  expect withdraw(edit restored, bag_of_6).chain == parse_all([cartons_to_k9, carton_of_100])
 }
 
 test "a statement stands once, and is withdrawn either way round and however scaled" {
@@ -114,4 +125,35 @@ test "withdrawing a code returns its statements, oldest first, and then fails as
   saved = builder.save()
   expect builder.withdraw_code("Lima", "P-17") fails :code("P-17")
   expect builder.save() == saved
+}
+
+// The three sizes are kept on the short shelf, on the long one, and apart from both.
+test "when a code is withdrawn, the repeats that it leaves go on naming their own codes" {
+  bag = "Kobe:" + each("K-9", "K".repeat(16), "K".repeat(32))
+  bag_of_6 = "1 {bag} = 6 Lima:P-17"
+  (box_of_bags, cartons_to_bags) = ("1 Oslo:BOX = 2 {bag}", "3 Pune:8841 = 50 {bag}")
+  var builder =
+    accepting([box_of_12, carton_of_100, bag_of_6, boxes_to_cartons, box_of_bags, cartons_to_bags])
+  expect builder.withdraw_code("Lima", "P-17") == parse_all([box_of_12, carton_of_100, bag_of_6])
+  expect builder.list("Oslo", "BOX") == parse_all([boxes_to_cartons, box_of_bags, cartons_to_bags])
+  expect withdraw(edit builder, cartons_to_bags).chain == parse_all([boxes_to_cartons, box_of_bags])
+  expect translate(builder.build(), "3 Pune:8841", to: "Kobe") == "50 {bag}"
+}
+
+test "withdrawing a code forgets another that only its statements named" {
+  var builder = accepting([box_of_12, carton_of_100, cartons_to_k9])
+  expect builder.withdraw_code("Pune", "8841") == parse_all([carton_of_100, cartons_to_k9])
+  expect builder.code_count() == 2
+  expect builder.list("Kobe", "K-9") fails :company("Kobe")
+  expect translate(builder.build(), "1 Oslo:BOX", to: "Lima") == "12 Lima:P-17"
+}
+
+test "withdrawing a code splits its item, and the parts can be linked in another ratio" {
+  bag_to_graz = "1 Kobe:K-9 = 3 Graz:7"
+  var builder = accepting([box_of_12, carton_of_100, cartons_to_k9, bag_to_graz])
+  expect builder.withdraw_code("Pune", "8841") == parse_all([carton_of_100, cartons_to_k9])
+  expect builder.code_count() == 4 and builder.list("Kobe", "K-9") == [parse(bag_to_graz)]
+  expect translate(builder.build(), "1 Oslo:BOX", to: "Kobe") is none
+  expect offer(edit builder, "1 Oslo:BOX = 5 Kobe:K-9") is none
+  expect translate(builder.build(), "1 Lima:P-17", to: "Graz") == "5/4 Graz:7"
 }
