@@ -96,47 +96,6 @@ fn expect_justified(accepted: [Statement], statement: Statement, rejection: Reje
   }
 }
 
-fn expect_translations(image: Image, accepted: [Statement], companies: Set<Text>, start: Amount) {
-  item = equivalents(accepted, start)
-  for company in companies {
-    expected = item.first_where(each => each.company == company)
-    there = image.translate(start, to: company)
-    expect (there is none) == (expected is none)
-    if there is some(amount) and expected is some(same_goods) {
-      expect same_goods.equals(amount)
-      expect image.translate(amount, to: start.company) == start
-    }
-  }
-}
-
-fn expect_like_model(statements: [Statement], quantity: Fraction) {
-  var builder = Builder(), accepted = List<Statement>()
-  for statement in statements {
-    builder.add(statement.left, statement.right) catch rejection {
-      expect not is_sound(accepted, statement)
-      expect_justified(accepted, statement, rejection)
-      continue
-    }
-
-    expect is_sound(accepted, statement)
-    accepted.push(statement)
-  }
-
-  image = Image.open(builder.build())
-  amounts = accepted.flat_map(statement => [statement.left, statement.right])
-  codes = Set.of(amounts.map(amount => (amount.company, amount.code)))
-  companies = Set.of(amounts.map(amount => amount.company))
-  expect image.code_count() == codes.size
-  for (company, code) in codes {
-    expect_translations(image, accepted, companies, Amount { company, code, quantity })
-  }
-
-  // The image has no trace of the rejected statements, or of how the others were put.
-  var backward = Builder()
-  for statement in reverse accepted { backward.add(statement.right, statement.left) }
-  expect backward.build() == builder.build()
-}
-
 type Few = Int where 0 <= it <= 3
 
 fn few(company: Int, code: Int, quantity: Int) -> Amount { Amount("{company}", "{code}", quantity) }
@@ -144,7 +103,7 @@ fn few(company: Int, code: Int, quantity: Int) -> Amount { Amount("{company}", "
 test "any statements about a few codes" (drawn: List<[Few; 6]>, quantity: Int) {
   statements =
     drawn.map(n => Statement { left: few(n[0], n[1], n[2]), right: few(n[3], n[4], n[5]) })
-  expect_like_model(statements, Fraction(quantity, 6))
+  Trial.run_adds(statements, Fraction(quantity, 6))
 }
 
 test "any names and quantities" (drawn: List<(Text, Text, Int)>) {
@@ -154,7 +113,7 @@ test "any names and quantities" (drawn: List<(Text, Text, Int)>) {
     statements.push(Statement { left: amounts[n / 2], right: amounts[n] })
   }
 
-  expect_like_model(statements, Fraction(1))
+  Trial.run_adds(statements, Fraction(1))
 }
 
 // Generated statements conflict too often for groups to grow, so most of these are true.
@@ -171,7 +130,7 @@ test "large groups among forty companies, with some mistakes" {
     }
   })
 
-  expect_like_model(statements, Fraction(7, 3))
+  Trial.run_adds(statements, Fraction(7, 3))
 }
 
 fn Goods.is_named_by(self, statement: Statement) -> Bool {
@@ -194,19 +153,36 @@ type Trial {
   has_withdrawn: Bool = false,
 }
 
-fn Trial.add(edit self, statement: Statement) {
+// Returns whether the statement was accepted.
+fn Trial.add(edit self, statement: Statement) -> ignorable Bool {
   @builder.add(statement.left, statement.right) catch rejection {
     expect not is_sound(@standing, statement)
     expect_justified(@standing, statement, rejection)
     @expect_as_if_new(statement, rejection)
     expect @twin.add(statement.left, statement.right) fails same and same == rejection
-    return
+    return false
   }
 
   @twin.add(statement.left, statement.right)
   expect is_sound(@standing, statement)
   @met.extend([statement.left.company, statement.right.company])
   stand(edit @standing, statement)
+  true
+}
+
+// Adds some statements to a new builder, and checks all of its image with the given quantity.
+fn Trial.run_adds(statements: [Statement], quantity: Fraction) {
+  var trial = Trial {}, accepted = List<Statement>()
+  for statement in statements {
+    if trial.add(statement) { accepted.push(statement) }
+  }
+
+  trial.expect_translations(quantity)
+
+  // The image has no trace of the rejected statements, or of how the others were put.
+  var backward = Builder()
+  for statement in reverse accepted { backward.add(statement.right, statement.left) }
+  expect backward.build() == trial.builder.build()
 }
 
 fn stand(edit standing: List<Statement>, statement: Statement) {
@@ -416,6 +392,28 @@ fn unknown_in(standing: [Statement], amount: Amount) -> Unknown? {
     :code(code)
   } else {
     :company(company)
+  }
+}
+
+// Translates a quantity of each code to each company, and back.
+fn Trial.expect_translations(self, quantity: Fraction) {
+  image = Image.open(@builder.build())
+  amounts = @standing.flat_map(given => [given.left, given.right])
+  codes = Set.of(amounts.map(amount => (amount.company, amount.code)))
+  companies = Set.of(amounts.map(amount => amount.company))
+  expect image.code_count() == codes.size
+  for (company, code) in codes {
+    start = Amount { company, code, quantity }
+    item = equivalents(@standing, start)
+    for to in companies {
+      expected = item.first_where(each => each.company == to)
+      there = image.translate(start, to)
+      expect (there is none) == (expected is none)
+      if there is some(amount) and expected is some(same_goods) {
+        expect same_goods.equals(amount)
+        expect image.translate(amount, to: company) == start
+      }
+    }
   }
 }
 
