@@ -1,3 +1,6 @@
+// Tests the builder's verdicts, its lists, its limit, its large items and its speed, in that order.
+// Worked examples of corrections are in tests/.
+
 import ../tests/examples { accepting, offer, parse, parse_all, withdraw }
 
 test "a statement that agrees with earlier ones is accepted, however it's put" {
@@ -52,40 +55,6 @@ test "a statement can be wrong all by itself" {
   expect builder.code_count() == 0
 }
 
-test "a full builder takes no new code, but still joins old ones" {
-  var builder = Builder { capacity: 3 }
-  expect offer(edit builder, "1 A:a = 1 B:b") is none
-  expect offer(edit builder, "1 C:c = 1 D:d") == :full
-  expect offer(edit builder, "1 C:c = 1 C:c") is none
-  expect offer(edit builder, each("1 C:c = 1 D:d", "1 D:d = 1 D:d")) == :full
-  expect offer(edit builder, "1 C:c = 1 A:a") is none
-}
-
-test "a builder's last place can be taken from either side, and no more" {
-  var builder = Builder { capacity: 3 }
-  expect offer(edit builder, "1 A:a = 1 B:b") is none
-  expect offer(edit builder, each("1 A:a = 1 C:c", "1 C:c = 1 A:a")) is none
-  expect offer(edit builder, each("1 A:a = 1 D:d", "1 D:d = 1 A:a")) == :full
-  expect builder.code_count() == 3
-}
-
-test "a full builder still rejects a conflict with its chain" {
-  var builder = Builder { capacity: 2 }
-  expect offer(edit builder, "1 A:a = 1 B:b") is none
-  rejection = offer(edit builder, each("1 A:a = 1 B:new", "1 B:new = 1 A:a", "1 A:a = 2 B:b"))
-  expect rejection?.chain() == [parse("1 A:a = 1 B:b")]
-}
-
-test "a code that's no longer named doesn't count toward the limit" {
-  var builder = Builder { capacity: 3 }
-  expect offer(edit builder, "1 A:a = 1 B:b") is none
-    and offer(edit builder, "1 A:a = 1 C:c") is none
-  expect offer(edit builder, "1 A:a = 1 D:d") == :full
-  _ = withdraw(edit builder, "1 A:a = 1 B:b")
-  expect offer(edit builder, "1 A:a = 1 D:d") is none
-  expect offer(edit builder, "1 A:a = 1 B:b") == :full
-}
-
 test "a chain quotes quantities as they were given, on either side of what fits in an edge" {
   (left, right) = (each(1, 32_767, 32_768, 65_536), each(1, 32_767, 32_768, 65_536))
   line = "{left} A:a = {right} B:b"
@@ -129,15 +98,48 @@ test "a list fails for a name that no accepted statement has" {
   expect builder.list("A", "b") fails :code("b")
 }
 
-// This runs out of time if each statement searches the others that name its codes.
-test "a statement is quickly known to stand already, however many name its codes" {
-  company_count = 50_000
-  var builder = accepting(["1 hub:a = 1 twin:a"])
-  for hub in ["hub", "twin", "hub", "twin"] {
-    for n in 0..company_count { builder.add(Amount(hub, "a", 1), Amount("{n}", "x", 1)) }
-  }
+test "a full builder takes no new code, but still joins old ones" {
+  var builder = Builder { capacity: 3 }
+  expect offer(edit builder, "1 A:a = 1 B:b") is none
+  expect offer(edit builder, "1 C:c = 1 D:d") == :full
+  expect offer(edit builder, "1 C:c = 1 C:c") is none
+  expect offer(edit builder, each("1 C:c = 1 D:d", "1 D:d = 1 D:d")) == :full
+  expect offer(edit builder, "1 C:c = 1 A:a") is none
+}
 
-  expect builder.list("hub", "a").size == 2 * company_count + 1
+test "a builder's last place can be taken from either side, and no more" {
+  var builder = Builder { capacity: 3 }
+  expect offer(edit builder, "1 A:a = 1 B:b") is none
+  expect offer(edit builder, each("1 A:a = 1 C:c", "1 C:c = 1 A:a")) is none
+  expect offer(edit builder, each("1 A:a = 1 D:d", "1 D:d = 1 A:a")) == :full
+  expect builder.code_count() == 3
+}
+
+test "a full builder still rejects a conflict with its chain" {
+  var builder = Builder { capacity: 2 }
+  expect offer(edit builder, "1 A:a = 1 B:b") is none
+  rejection = offer(edit builder, each("1 A:a = 1 B:new", "1 B:new = 1 A:a", "1 A:a = 2 B:b"))
+  expect rejection?.chain() == [parse("1 A:a = 1 B:b")]
+}
+
+test "a code that's no longer named doesn't count toward the limit" {
+  var builder = Builder { capacity: 3 }
+  expect offer(edit builder, "1 A:a = 1 B:b") is none
+    and offer(edit builder, "1 A:a = 1 C:c") is none
+  expect offer(edit builder, "1 A:a = 1 D:d") == :full
+  _ = withdraw(edit builder, "1 A:a = 1 B:b")
+  expect offer(edit builder, "1 A:a = 1 D:d") is none
+  expect offer(edit builder, "1 A:a = 1 B:b") == :full
+}
+
+test "a full builder renames a code, and has room again once two are one" {
+  var builder = Builder { capacity: 4 }
+  expect offer(edit builder, "1 A:a = 1 B:b") is none
+    and offer(edit builder, "1 A:twin = 1 C:c") is none
+  builder.rename("A", "a", "new")
+  expect offer(edit builder, "1 B:b = 1 D:d") == :full
+  builder.join("A", "twin", "new")
+  expect offer(edit builder, "1 B:b = 1 D:d") is none
 }
 
 // An item of over 256 codes has them all filed, and its parts may be on either side of that.
@@ -152,6 +154,45 @@ test "a large item splits, and each part refuses just its own companies" {
     (own, other) = if n < cut { (0, cut) } else { (cut, 0) }
     expect offer(edit builder, "1 {own}:x = 1 {n}:new") is some(:two_codes(_))
     expect offer(edit builder, "1 {other}:x = 1 {n}:new") is none
+  }
+}
+
+// The items are on either side of the 256 codes that are searched, and of the first 63 companies.
+test "large items become one by a join, unless another company is in both" {
+  (old_size, new_size) = (each(2, 200, 300), each(2, 200, 300))
+  old_lines = List.filled_by(old_size, n => "1 hub:old = 2 {n}:x")
+  new_lines = List.filled_by(new_size, n => "1 hub:new = 3 {old_size + n}:x")
+  shared = "1 hub:new = 1 {old_size - 1}:y"
+  var builder = accepting(old_lines + new_lines + [shared])
+  expect builder.join("hub", "old", "new") fails Rejection(rejection)
+    and rejection.chain() == [parse(old_lines[old_size - 1]), parse(shared)]
+
+  _ = withdraw(edit builder, shared)
+  builder.join("hub", "old", "new")
+  expect offer(edit builder, "2 0:x = 3 {old_size}:x") is none
+  for n in 0..old_size + new_size {
+    expect offer(edit builder, "1 hub:new = 1 {n}:y") is some(:two_codes(_))
+  }
+}
+
+// This runs out of time if each statement searches the others that name its codes.
+test "a statement is quickly known to stand already, however many name its codes" {
+  company_count = 50_000
+  var builder = accepting(["1 hub:a = 1 twin:a"])
+  for hub in ["hub", "twin", "hub", "twin"] {
+    for n in 0..company_count { builder.add(Amount(hub, "a", 1), Amount("{n}", "x", 1)) }
+  }
+
+  expect builder.list("hub", "a").size == 2 * company_count + 1
+}
+
+// This runs out of time if each rejection searches the item.
+test "a second code is quickly rejected, however many companies sell the item" {
+  company_count = 100_000
+  var builder = Builder()
+  for n in 0..company_count { builder.add(Amount("hub", "old", 1), Amount("{n}", "x", 1)) }
+  for n in 0..company_count {
+    expect offer(edit builder, "1 hub:new = 1 {n}:x")?.chain() == [parse("1 hub:old = 1 {n}:x")]
   }
 }
 
@@ -184,44 +225,6 @@ test "a code is quickly withdrawn from a large item, which its repeats then hold
   expect builder.list("twin", "a").size == company_count
   expect offer(edit builder, "1 99:x = 1 9999:y")?.chain()
     == [parse("1 twin:a = 1 9999:x"), parse("1 twin:a = 1 99:x")]
-}
-
-// This runs out of time if each rejection searches the item.
-test "a second code is quickly rejected, however many companies sell the item" {
-  company_count = 100_000
-  var builder = Builder()
-  for n in 0..company_count { builder.add(Amount("hub", "old", 1), Amount("{n}", "x", 1)) }
-  for n in 0..company_count {
-    expect offer(edit builder, "1 hub:new = 1 {n}:x")?.chain() == [parse("1 hub:old = 1 {n}:x")]
-  }
-}
-
-test "a full builder renames a code, and has room again once two are one" {
-  var builder = Builder { capacity: 4 }
-  expect offer(edit builder, "1 A:a = 1 B:b") is none
-    and offer(edit builder, "1 A:twin = 1 C:c") is none
-  builder.rename("A", "a", "new")
-  expect offer(edit builder, "1 B:b = 1 D:d") == :full
-  builder.join("A", "twin", "new")
-  expect offer(edit builder, "1 B:b = 1 D:d") is none
-}
-
-// The items are on either side of the 256 codes that are searched, and of the first 63 companies.
-test "large items become one by a join, unless another company is in both" {
-  (old_size, new_size) = (each(2, 200, 300), each(2, 200, 300))
-  old_lines = List.filled_by(old_size, n => "1 hub:old = 2 {n}:x")
-  new_lines = List.filled_by(new_size, n => "1 hub:new = 3 {old_size + n}:x")
-  shared = "1 hub:new = 1 {old_size - 1}:y"
-  var builder = accepting(old_lines + new_lines + [shared])
-  expect builder.join("hub", "old", "new") fails Rejection(rejection)
-    and rejection.chain() == [parse(old_lines[old_size - 1]), parse(shared)]
-
-  _ = withdraw(edit builder, shared)
-  builder.join("hub", "old", "new")
-  expect offer(edit builder, "2 0:x = 3 {old_size}:x") is none
-  for n in 0..old_size + new_size {
-    expect offer(edit builder, "1 hub:new = 1 {n}:y") is some(:two_codes(_))
-  }
 }
 
 // This runs out of time if a rename or a join reads the other items, or the company's other codes.

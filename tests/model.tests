@@ -96,43 +96,6 @@ fn expect_justified(accepted: [Statement], statement: Statement, rejection: Reje
   }
 }
 
-type Few = Int where 0 <= it <= 3
-
-fn few(company: Int, code: Int, quantity: Int) -> Amount { Amount("{company}", "{code}", quantity) }
-
-test "any statements about a few codes" (drawn: List<[Few; 6]>, quantity: Int) {
-  statements =
-    drawn.map(n => Statement { left: few(n[0], n[1], n[2]), right: few(n[3], n[4], n[5]) })
-  Trial.run_adds(statements, Fraction(quantity, 6))
-}
-
-test "any names and quantities" (drawn: List<(Text, Text, Int)>) {
-  amounts = drawn.map(((company, code, quantity)) => Amount(company, code, quantity))
-  var statements = List<Statement>()
-  for n in 1..amounts.size {
-    statements.push(Statement { left: amounts[n / 2], right: amounts[n] })
-  }
-
-  Trial.run_adds(statements, Fraction(1))
-}
-
-// Generated statements conflict too often for groups to grow, so most of these are true.
-test "large groups among forty companies, with some mistakes" {
-  var rng = random.new(each(0..6))
-  pack_sizes = List.filled_by(3, _ => List.filled_by(40, _ => rng.between(1, 1000)))
-  statements = List.filled_by(170, _ => {
-    (item, a, b) = (rng.below(3), rng.below(40), rng.below(40))
-    code = if rng.chance(0.04) { rng.below(3) } else { item }
-    error = Int(rng.chance(0.05))
-    Statement {
-      left: few(a, item, pack_sizes[item][b]),
-      right: few(b, code, pack_sizes[item][a] + error),
-    }
-  })
-
-  Trial.run_adds(statements, Fraction(7, 3))
-}
-
 fn Goods.is_named_by(self, statement: Statement) -> Bool {
   @has_code_of(statement.left) or @has_code_of(statement.right)
 }
@@ -428,6 +391,43 @@ fn Trial.expect_no_trace(self) {
   bytes = @builder.save()
   var reader = saved.Reader.open(bytes)
   expect List.filled_by(reader.statement_count, _ => reader.statement()) == @standing
+}
+
+type Few = Int where 0 <= it <= 3
+
+fn few(company: Int, code: Int, quantity: Int) -> Amount { Amount("{company}", "{code}", quantity) }
+
+test "any statements about a few codes" (drawn: List<[Few; 6]>, quantity: Int) {
+  statements =
+    drawn.map(n => Statement { left: few(n[0], n[1], n[2]), right: few(n[3], n[4], n[5]) })
+  Trial.run_adds(statements, Fraction(quantity, 6))
+}
+
+test "any names and quantities" (drawn: List<(Text, Text, Int)>) {
+  amounts = drawn.map(((company, code, quantity)) => Amount(company, code, quantity))
+  var statements = List<Statement>()
+  for n in 1..amounts.size {
+    statements.push(Statement { left: amounts[n / 2], right: amounts[n] })
+  }
+
+  Trial.run_adds(statements, Fraction(1))
+}
+
+// Generated statements conflict too often for groups to grow, so most of these are true.
+test "large groups among forty companies, with some mistakes" {
+  var rng = random.new(each(0..6))
+  pack_sizes = List.filled_by(3, _ => List.filled_by(40, _ => rng.between(1, 1000)))
+  statements = List.filled_by(170, _ => {
+    (item, a, b) = (rng.below(3), rng.below(40), rng.below(40))
+    code = if rng.chance(0.04) { rng.below(3) } else { item }
+    error = Int(rng.chance(0.05))
+    Statement {
+      left: few(a, item, pack_sizes[item][b]),
+      right: few(b, code, pack_sizes[item][a] + error),
+    }
+  })
+
+  Trial.run_adds(statements, Fraction(7, 3))
 }
 
 // Most drawn withdrawals match nothing, so `withdraw_standing` picks one that does.
