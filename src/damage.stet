@@ -1,10 +1,19 @@
 // Why some bytes can't be opened as an image, or restored as a builder.
 
+import ./envelope { Flaw }
 import ./statement { Rejection }
 
 // An image that's `malformed` has the right checksum, so it's the work of a faulty or hostile
 // writer.
 pub type Damaged = not_an_image | unknown_version(u8) | wrong_checksum | malformed(Text)
+
+internal fn Damaged.of(flaw: Flaw) -> Damaged {
+  match flaw {
+    :wrong_magic => :not_an_image
+    :unknown_version(version) => :unknown_version(version)
+    :wrong_checksum => :wrong_checksum
+  }
+}
 
 pub Damaged is Shown {
   fn text(self) -> Text {
@@ -24,6 +33,14 @@ pub type Unrestorable =
   | wrong_checksum
   | malformed(Text)
   | conflict(Rejection)
+
+internal fn Unrestorable.of(flaw: Flaw) -> Unrestorable {
+  match flaw {
+    :wrong_magic => :not_a_saved_builder
+    :unknown_version(version) => :unknown_version(version)
+    :wrong_checksum => :wrong_checksum
+  }
+}
 
 pub Unrestorable is Shown {
   fn text(self) -> Text {

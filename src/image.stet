@@ -1,13 +1,12 @@
 // A finished crosswalk, as bytes that are saved whole and queried where they lie.
 //
-//   5 bytes   "XWLK" and the format's version
-//   contents  as contents.stet describes, or format1/contents.stet for version 1
-//   4 bytes   the CRC-32C of all the rest, little-endian
+// Its header and checksum are as envelope.stet describes. The contents between them are as
+// contents.stet describes, or format1/contents.stet for version 1.
 
-import crc
 import cursor
 import ./contents { Catalog, Contents, Items }
 import ./damage { Damaged }
+import ./envelope
 import ./format1/contents as format1
 import ./fraction { exact_quotient }
 import ./statement { Amount, Code, Unknown }
@@ -15,13 +14,11 @@ import ./translation { Entry, is_translation }
 
 const magic = "XWLK"
 const version: u8 = 2
-const header_size = 5
-const checksum_size = 4
 
 pub fn encode(take catalogs: List<Catalog>, take items: Items) -> List<u8> {
-  var bytes = concat([magic, [version]])
+  var bytes = envelope.header(magic, version)
   contents.write(edit bytes, catalogs, items)
-  bytes.put_le32(crc.crc32c(0, bytes))
+  envelope.seal(edit bytes)
   bytes
 }
 
@@ -34,24 +31,15 @@ pub type Image { format: Format }
 // Checks every part of an image, so open it once. That takes time in proportion to its size, and to
 // the square of each pack size's length.
 pub fn Image.open(bytes: [u8]) -> Image fails Damaged {
-  read_parts(unsealed(bytes)) catch cursor.Error(_) { fail :malformed("a part runs past the end") }
+  (written_in, parts) = envelope.unseal(bytes, magic, version) catch flaw { fail Damaged.of(flaw) }
+  read_parts(parts, written_in) catch cursor.Error(_) {
+    fail :malformed("a part runs past the end")
+  }
 }
 
-// Checks the header and the checksum, and returns all that comes before the checksum.
-fn unsealed(bytes: [u8]) -> [u8] fails Damaged {
-  claim never panics
-  claim terminates
-
-  if bytes.size < header_size + checksum_size or not bytes.starts_with(magic) { fail :not_an_image }
-  if not 1 <= bytes[magic.size] <= version { fail :unknown_version(bytes[magic.size]) }
-  body = bytes[..bytes.size - checksum_size]
-  if crc.crc32c(0, body) != bytes.load_le32(body.size) { fail :wrong_checksum }
-  body
-}
-
-fn read_parts(body: [u8]) -> Image {
-  var input = cursor.new(body)
-  format: Format = if input.bytes(header_size)[magic.size] == version {
+fn read_parts(parts: [u8], written_in: u8) -> Image {
+  var input = cursor.new(parts)
+  format: Format = if written_in == version {
     :current(Contents.read(edit input))
   } else {
     :first(format1.Contents.read(edit input))

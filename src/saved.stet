@@ -1,10 +1,10 @@
 // A builder as bytes. They hold its statements and none of its tables, so a restore judges each
 // statement afresh, and later versions are free to keep them another way.
 //
-//   5 bytes     "XWLB" and the format's version
+// The header and the checksum are as envelope.stet describes. Between them are:
+//
 //   companies   a varint count, and then each one's name, in the order that the builder met them
 //   statements  a varint count, and then each one's left and right amounts, oldest first
-//   4 bytes     the CRC-32C of all the rest, little-endian
 //
 // An amount is its company's position as a varint, its code and its quantity. A quantity is two
 // varints below 2^63, its numerator and denominator. A larger one is a zero, and then those two as
@@ -14,10 +14,10 @@
 // once some have been withdrawn.
 
 import big { Integer, Nat }
-import crc
 import cursor { Cursor }
 import leb128
 import ./damage { Unrestorable }
+import ./envelope
 import ./forest { CodeId }
 import ./fraction { Fraction, exact_quotient }
 import ./ledger { Ledger }
@@ -25,11 +25,9 @@ import ./statement { Amount, Statement }
 
 const magic = "XWLB"
 const version: u8 = 1
-const header_size = 5
-const checksum_size = 4
 
 pub fn encode(ledger: Ledger) -> List<u8> {
-  var bytes = concat([magic, [version]])
+  var bytes = envelope.header(magic, version)
   leb128.put(edit bytes, u64(ledger.companies.size()))
   for company in 0..ledger.companies.size() {
     cursor.put_length_prefixed(edit bytes, ledger.companies.at(company))
@@ -41,7 +39,7 @@ pub fn encode(ledger: Ledger) -> List<u8> {
     put_amount(edit bytes, ledger, quote.right, quote.right_quantity)
   })
 
-  bytes.put_le32(crc.crc32c(0, bytes))
+  envelope.seal(edit bytes)
   bytes
 }
 
@@ -69,22 +67,11 @@ pub fn Reader.open(bytes: [u8]) -> Reader fails Unrestorable | cursor.Error {
   claim never panics
   claim terminates
 
-  var input = cursor.new(unsealed(bytes)), companies = List<Str>()
+  (_, parts) = envelope.unseal(bytes, magic, version) catch flaw { fail Unrestorable.of(flaw) }
+  var input = cursor.new(parts), companies = List<Str>()
   for _ in 0..input.varint_size() { companies.push(read_text(edit input)) }
   statement_count = input.varint_size()
   Reader { companies, statement_count, input }
-}
-
-// Checks the header and the checksum, and returns what's between them.
-fn unsealed(bytes: [u8]) -> [u8] fails Unrestorable {
-  if bytes.size < header_size + checksum_size or not bytes.starts_with(magic) {
-    fail :not_a_saved_builder
-  }
-
-  if bytes[magic.size] != version { fail :unknown_version(bytes[magic.size]) }
-  end = bytes.size - checksum_size
-  if crc.crc32c(0, bytes[..end]) != bytes.load_le32(end) { fail :wrong_checksum }
-  bytes[header_size..end]
 }
 
 pub fn Reader.is_at_end(self) -> Bool { @input.is_at_end() }
