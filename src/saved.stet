@@ -7,19 +7,19 @@
 //   statements  a varint count, and then each one's left and right amounts, oldest first
 //
 // An amount is its company's position as a varint, its code and its quantity. A quantity is two
-// varints below 2^63, its numerator and denominator. A larger one is a zero, and then those two as
-// big-endian bytes. A name, a code and such bytes each come after a varint size.
+// varints below 2^63, its numerator and denominator. A larger one is a zero, and then the fraction
+// as fraction_bytes.stet describes. A name and a code each come after a varint size.
 //
 // The companies' order decides which one a rejection names, and the statements alone don't give it
 // once some have been withdrawn.
 
-import big { Integer, Nat }
 import cursor { Cursor }
 import leb128
 import ./damage { Unrestorable }
 import ./envelope
 import ./forest { CodeId }
 import ./fraction { Fraction, exact_quotient }
+import ./fraction_bytes
 import ./ledger { Ledger }
 import ./statement { Amount, Statement }
 
@@ -51,8 +51,7 @@ fn put_amount(edit bytes: List<u8>, ledger: Ledger, code: CodeId, quantity: Frac
     leb128.put(edit bytes, u64(denominator))
   } else {
     bytes.push(0)
-    cursor.put_length_prefixed(edit bytes, quantity.numerator().magnitude.bytes())
-    cursor.put_length_prefixed(edit bytes, quantity.denominator().magnitude.bytes())
+    fraction_bytes.write(edit bytes, quantity)
   }
 }
 
@@ -101,8 +100,8 @@ fn read_quantity(edit input: Cursor) -> Fraction {
     return Fraction(small_term(first), small_term(input.varint()))
   }
 
-  numerator = read_big_term(edit input)
-  Fraction.of_big(numerator, read_big_term(edit input))
+  fraction_bytes.read_positive(edit input)
+    else fail Unrestorable.malformed("a quantity is out of range")
 }
 
 fn small_term(number: u64) -> Int {
@@ -110,12 +109,4 @@ fn small_term(number: u64) -> Int {
 
   if not 0 < number < 1 << 63 { fail Unrestorable.malformed("a quantity is out of range") }
   Int(number)
-}
-
-fn read_big_term(edit input: Cursor) -> Integer {
-  claim if succeeds { result.value() > 0 }
-
-  number = Nat.from_bytes(input.length_prefixed())
-  if number.is_zero() { fail Unrestorable.malformed("a quantity is out of range") }
-  number.to_integer()
 }
