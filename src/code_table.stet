@@ -3,7 +3,8 @@
 // A lookup waits for memory twice. The slot names the code's record and its group, which are then
 // fetched together.
 
-import ./forest { CodeId, GroupId, are_distinct, position_of, shelf_of }
+import ./collections { are_distinct }
+import ./forest { CodeId, GroupId, position_of, shelf_of }
 import ./hashing { is_same }
 import ./long_codes { LongCodes }
 import ./ratio { Stored }

@@ -6,6 +6,7 @@
 // can't be split, but only erased as a whole.
 
 import parallel
+import ./collections { are_distinct }
 import ./journal { EdgeId, Journal, no_edge }
 import ./ratio { Ratio, Store, Stored }
 import ./scale { Scale }
@@ -488,12 +489,6 @@ spec fn Forest.is_spare(self, group: Int) -> Bool { @groups.get(group) is some(:
 // So the groups of an item's codes are all of its groups.
 spec fn Forest.has_founder(self, group: Int) -> Bool {
   @first_group(@standing(group).founder) == group
-}
-
-pub spec fn are_distinct(ids: [u32]) -> Bool {
-  every j in 0..ids.size {
-    every i in 0..j { ids[i] != ids[j] }
-  }
 }
 
 spec fn Forest.has_right_ends(self, root: Int) -> Bool {

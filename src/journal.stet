@@ -3,6 +3,7 @@
 // The forest can find those that linked two items or brought a second code. The rest are repeats,
 // which say only what's implied, and are found from here.
 
+import ./collections { position_or_add }
 import ./forest { CodeId }
 import ./fraction { Fraction }
 
@@ -55,7 +56,7 @@ pub inline fn Journal.add(
       and b < small_quantity {
     quantities = u32(a * small_quantity + b)
   } else {
-    quantities = listed | @list_quantities((left_quantity, right_quantity))
+    quantities = listed | u32(position_or_add(edit @quantities, (left_quantity, right_quantity)))
   }
 
   edge = Edge { left, right, quantities }
@@ -125,12 +126,6 @@ pub fn Journal.repeats(self, members: [CodeId]) -> List<EdgeId> {
 
 inline fn Journal.pair(self, id: EdgeId) -> Pair {
   Pair.of(@edges[id - 1].left, @edges[id - 1].right)
-}
-
-fn Journal.list_quantities(edit self, pair: (Fraction, Fraction)) -> u32 {
-  position = @quantities.position(pair) else @quantities.size
-  if position == @quantities.size { @quantities.add(pair) }
-  u32(position)
 }
 
 pub inline fn Journal.ends(self, id: EdgeId) -> (CodeId, CodeId) {

@@ -3,6 +3,7 @@
 
 import parallel
 import ./code_table { CodeTable }
+import ./collections { position_or_add }
 import ./contents { Catalog, Items }
 import ./dictionary
 import ./forest { CodeId, Forest }
@@ -201,9 +202,7 @@ inline fn Labels.label_ring(edit self, sizes: [Ratio], edit labels: [u32]) {
 fn Labels.label(edit self, size: Fraction) -> u32 {
   claim @size_of(result) == size.value()
 
-  position = @sizes.position(size) else @sizes.size
-  if position == @sizes.size { @sizes.add(size) }
-  u32(position)
+  u32(position_or_add(edit @sizes, size))
 }
 
 inline fn Labels.label_ratio(edit self, size: Ratio) -> u32 {

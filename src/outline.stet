@@ -2,6 +2,7 @@
 // two. The rest only repeat what's implied, and adding them does nothing to the forest.
 
 import graph { UnionFind }
+import ./collections { position_or_add }
 import ./forest { CodeId }
 import ./journal { EdgeId }
 
@@ -18,12 +19,6 @@ pub fn Outline.offer(edit self, edge: EdgeId, ends: (CodeId, CodeId)) {
   claim @edges == old @edges or @edges == old @edges + [edge]
 
   known = @codes.size
-  (left, right) = (@position_of(ends.0), @position_of(ends.1))
+  (left, right) = (position_or_add(edit @codes, ends.0), position_or_add(edit @codes, ends.1))
   if @parts.union(left, right) or @codes.size > known { @edges.push(edge) }
-}
-
-fn Outline.position_of(edit self, code: CodeId) -> Int {
-  position = @codes.position(code) else @codes.size
-  if position == @codes.size { @codes.add(code) }
-  position
 }

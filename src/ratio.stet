@@ -2,6 +2,7 @@
 // reduced when it would otherwise overflow, since finding a common divisor costs more than all the
 // rest.
 
+import ./collections { position_or_add }
 import ./fraction { Fraction }
 import ./scale { Scale }
 
@@ -156,9 +157,7 @@ fn Store.put_reduced(edit self, ratio: Ratio) -> Stored {
 
   fraction = ratio.fraction()
   if in_place(Ratio.of(fraction)) is some(stored) { return stored }
-  position = @wide.position(fraction) else @wide.size
-  if position == @wide.size { @wide.add(fraction) }
-  Stored { top: u32(position), bottom: 0 }
+  Stored { top: u32(position_or_add(edit @wide, fraction)), bottom: 0 }
 }
 
 inline fn in_place(ratio: Ratio) -> Stored? {
