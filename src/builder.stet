@@ -8,8 +8,9 @@
 part proofs/builder
 
 import cursor
+import ./code_id { CodeId }
 import ./damage { Unrestorable }
-import ./forest { CodeId, GroupId, Place }
+import ./forest { GroupId, Place }
 import ./image
 import ./ledger { Ledger }
 import ./names { Names }

@@ -3,8 +3,9 @@
 // A lookup waits for memory twice. The slot names the code's record and its group, which are then
 // fetched together.
 
+import ./code_id { CodeId, position_of, shelf_of }
 import ./collections { are_distinct }
-import ./forest { CodeId, GroupId, position_of, shelf_of }
+import ./forest { GroupId }
 import ./hashing { is_same }
 import ./long_codes { LongCodes }
 import ./ratio { Stored }

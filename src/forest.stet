@@ -6,17 +6,11 @@
 // can't be split, but only erased as a whole.
 
 import parallel
+import ./code_id { CodeId, position_of, shelf_of }
 import ./collections { are_distinct }
 import ./journal { EdgeId, Journal, no_edge }
 import ./ratio { Ratio, Store, Stored }
 import ./scale { Scale }
-
-// Short and long codes are kept on separate shelves, so that a short one takes less room. A code's
-// id is twice its position on its shelf, plus the shelf.
-pub type CodeId = u32
-
-pub inline fn shelf_of(code: CodeId) -> Int { code & 1 }
-pub inline fn position_of(code: CodeId) -> Int { code >> 1 }
 
 pub type GroupId = u32
 

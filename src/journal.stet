@@ -3,8 +3,8 @@
 // The forest can find those that linked two items or brought a second code. The rest are repeats,
 // which say only what's implied, and are found from here.
 
+import ./code_id { CodeId }
 import ./collections { position_or_add }
-import ./forest { CodeId }
 import ./fraction { Fraction }
 
 // A statement's position, counted from 1, so a later one has a higher number.

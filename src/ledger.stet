@@ -3,8 +3,9 @@
 
 part proofs/ledger
 
+import ./code_id { CodeId }
 import ./code_table { Added, CodeTable, hash_of }
-import ./forest { CodeId, Forest, GroupId, Place, company_bit, own_bits, shared_bit }
+import ./forest { Forest, GroupId, Place, company_bit, own_bits, shared_bit }
 import ./fraction { Fraction }
 import ./journal { EdgeId, Journal }
 import ./names { Names }

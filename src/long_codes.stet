@@ -1,8 +1,8 @@
 // The texts of codes that are too long for their records. Each of those has its text's position
 // here, so a shorter code takes no room, and reading a text takes no search.
 
+import ./code_id { CodeId }
 import ./collections { are_distinct }
-import ./forest { CodeId }
 
 pub type LongCodes {
   texts: List<List<u8>> = [],

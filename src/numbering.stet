@@ -2,11 +2,12 @@
 // Companies, and batches of rings, are worked on in parallel.
 
 import parallel
+import ./code_id { CodeId }
 import ./code_table { CodeTable }
 import ./collections { position_or_add }
 import ./contents { Catalog, Items }
 import ./dictionary
-import ./forest { CodeId, Forest }
+import ./forest { Forest }
 import ./fraction { Fraction }
 import ./names { Names }
 import ./ratio { Ratio }

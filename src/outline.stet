@@ -2,8 +2,8 @@
 // two. The rest only repeat what's implied, and adding them does nothing to the forest.
 
 import graph { UnionFind }
+import ./code_id { CodeId }
 import ./collections { position_or_add }
-import ./forest { CodeId }
 import ./journal { EdgeId }
 
 pub type Outline {

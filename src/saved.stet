@@ -15,9 +15,9 @@
 
 import cursor { Cursor }
 import leb128
+import ./code_id { CodeId }
 import ./damage { Unrestorable }
 import ./envelope
-import ./forest { CodeId }
 import ./fraction { Fraction, exact_quotient }
 import ./fraction_bytes
 import ./ledger { Ledger }
