@@ -85,8 +85,8 @@ fn draw_sellers(edit rng: Rng) -> List<u8> {
 // Plans statements between random sellers of an item until they're all linked. Repeats and mistakes
 // come only between sellers that are linked already.
 fn plan_item(item: u32, sellers: [u8], edit rng: Rng, edit plans: List<Plan>) {
-  var sides = List.filled_by(sellers.size, seller => seller), joins = 0
-  while joins < sellers.size - 1 {
+  var sides = List.filled_by(sellers.size, seller => seller), links = 0
+  while links < sellers.size - 1 {
     (a, b) = (rng.below(sellers.size), rng.below(sellers.size))
     (kept, lost) = (sides[a], sides[b])
     if kept == lost { continue }
@@ -95,7 +95,7 @@ fn plan_item(item: u32, sellers: [u8], edit rng: Rng, edit plans: List<Plan>) {
       if side == lost { side = kept }
     }
 
-    joins += 1
+    links += 1
     chance = rng.below(1000)
     if chance >= 214 { continue }
     var c = a

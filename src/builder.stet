@@ -117,7 +117,7 @@ pub fn Builder.add(edit self, left: Amount, right: Amount) fails Rejection {
       }
 
       proof scale.meet(of_left, of_right, a.size.value(), b.size.value())
-      @ledger.join(a.root, b.root, size.over(b.size))
+      @ledger.link_items(a.root, b.root, size.over(b.size))
       proof {
         units = size.value().over(b.size.value())
         keeps_ratios(was, self, b.root, a.root, units)
@@ -330,7 +330,9 @@ pub fn Builder.withdraw_code(edit self, company: Str, code: Str) -> List<Stateme
   // It returns just those of the item's list that name the code, which is then unknown.
   claim if succeeds {
     if was.list(company, code) returns stood {
-      every given: Statement { result.has(given) == (stood.has(given) and given.names(key)) }
+      every given: Statement {
+        result.has(given) == (stood.has(given) and given.names_code(key))
+      }
     }
   }
 

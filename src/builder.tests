@@ -34,7 +34,7 @@ test "a second code for an item is rejected on either side" {
   expect builder.code_count() == 3
 }
 
-test "two groups can't join if a third company is in both" {
+test "two groups can't be linked if a third company is in both" {
   lines = ["1 A:one = 2 B:b", "1 A:two = 3 C:c"]
   var builder = accepting(lines)
   rejection = try offer(edit builder, "1 B:b = 1 C:c")
@@ -98,7 +98,7 @@ test "a list fails for a name that no accepted statement has" {
   expect builder.list("A", "b") fails :code("b")
 }
 
-test "a full builder takes no new code, but still joins old ones" {
+test "a full builder takes no new code, but still links old ones" {
   var builder = Builder { capacity: 3 }
   expect offer(edit builder, "1 A:a = 1 B:b") is none
   expect offer(edit builder, "1 C:c = 1 D:d") == :full

@@ -1,9 +1,9 @@
 // Which codes are the same item, in what ratio, and which statements said so.
 //
 // This is a union-find forest whose leaves are codes. A new code goes under its item's root group,
-// and when two items join, the smaller's root goes under the larger's. Nothing is ever moved again,
-// so a join rewrites no code, and each link still stands for the statement that made it. An item
-// can't be split, but only erased as a whole.
+// and when a statement links two items, the smaller's root goes under the larger's. Nothing is ever
+// moved again, so linking rewrites no code, and each link still stands for the statement that made
+// it. An item can't be split, but only erased as a whole.
 
 import parallel
 import ./code_id { CodeId, position_of, shelf_of }
@@ -34,9 +34,9 @@ inline fn Item.of(code: CodeId, company: u32) -> Item {
 // Returns each member's `company_bit`.
 inline fn Item.companies(self) -> u64 { (u64(@company_bits[1]) << 32) | @company_bits[0] }
 
-// A group that has joined another has the size of its unit, in its parent's. A spare one's item was
-// erased.
-type Group = root(Item) | joined(Link, Stored) | spare
+// A group that's linked under another has the size of its unit, in its parent's. A spare one's item
+// was erased.
+type Group = root(Item) | linked(Link, Stored) | spare
 
 // The first companies have a bit each, and all the rest share the last.
 pub const own_bits = 63
@@ -87,7 +87,7 @@ pub inline fn Forest.prefetch(self, group: GroupId) { @groups.prefetch(group) }
 
 // Returns a group's parent, or the group itself if it's a root.
 pub inline fn Forest.parent_of(self, group: GroupId) -> GroupId {
-  if @groups[group] is :joined(link, _) { link.parent } else { group }
+  if @groups[group] is :linked(link, _) { link.parent } else { group }
 }
 
 // Where a code is in the forest. `size` is its pack size in the root's unit.
@@ -102,7 +102,7 @@ pub inline fn Forest.place_of(self, code: CodeId, group: GroupId, pack_size: Sto
   }
 
   var root = group, size = @ratios.get(pack_size)
-  while @groups[root] is :joined(link, unit) {
+  while @groups[root] is :linked(link, unit) {
     invariant @standing(root).root == @standing(group).root
     invariant @is_spare(group) or not @is_spare(root)
     invariant size.value().times(@standing(root).unit)
@@ -303,7 +303,13 @@ pub fn Forest.erase(edit self, root: GroupId) {
 }
 
 // Puts one root, whose unit is `size`, under another, as the statement `edge` says to.
-pub inline fn Forest.join(edit self, child: GroupId, root: GroupId, size: Ratio, edge: EdgeId) {
+pub inline fn Forest.link_items(
+  edit self,
+  child: GroupId,
+  root: GroupId,
+  size: Ratio,
+  edge: EdgeId,
+) {
   require child != root
 
   claim @ratios.keeps_all_of(old @ratios)
@@ -324,16 +330,16 @@ pub inline fn Forest.join(edit self, child: GroupId, root: GroupId, size: Ratio,
   link = Link { parent: root, edge }
   item = copy @item(child)
   @leaves[shelf_of(item.first)][position_of(item.first)].earlier = @groups[root].absorb(item)
-  @groups[child] = :joined(link, @ratios.put(size))
-  @standings = proof_only(@standings.map(standing => standing.after_join(child, under)))
+  @groups[child] = :linked(link, @ratios.put(size))
+  @standings = proof_only(@standings.map(standing => standing.after_linking(child, under)))
   prove every group in 0..@groups.size {
-    @standing(group) == (old self).standing(group).after_join(child, under)
+    @standing(group) == (old self).standing(group).after_linking(child, under)
   }
 
   prove (old self).stands_right(child), (old self).stands_right(root)
   prove @stands_right(child)
   prove every group in 0..@groups.size { @stands_right(group) } by {
-    if (old @groups)[group] is :joined(up, unit) {
+    if (old @groups)[group] is :linked(up, unit) {
       scale.regroup(@ratios.value_of(unit), (old self).standing(up.parent).unit, size.value())
     }
   }
@@ -389,7 +395,7 @@ pub fn Forest.edges(self, members: [CodeId]) -> List<EdgeId> {
   members.filter_map(code => {
     link = @leaf(code).link
     if link.edge != no_edge { return link.edge }
-    if @groups[link.parent] is :joined(up, _) { up.edge } else { none }
+    if @groups[link.parent] is :linked(up, _) { up.edge } else { none }
   })
 }
 
@@ -425,26 +431,26 @@ pub fn Forest.connection(self, a: CodeId, b: CodeId) -> EdgeId {
   if a == b { return no_edge }
   var left = copy @leaf(a).link, right = copy @leaf(b).link
   while left.parent != right.parent {
-    if @joining_edge(left.parent) > @joining_edge(right.parent) { swap(edit left, edit right) }
-    :joined(link, _) = @groups[left.parent] else panic("codes of one item have one root")
+    if @linking_edge(left.parent) > @linking_edge(right.parent) { swap(edit left, edit right) }
+    :linked(link, _) = @groups[left.parent] else panic("codes of one item have one root")
     left = link
   }
 
   max(left.edge, right.edge)
 }
 
-// A root has yet to be joined, so it counts as the newest of all.
-fn Forest.joining_edge(self, group: GroupId) -> EdgeId {
-  if @groups[group] is :joined(link, _) { link.edge } else { u32.max_value() }
+// A root has yet to be linked, so it counts as the newest of all.
+fn Forest.linking_edge(self, group: GroupId) -> EdgeId {
+  if @groups[group] is :linked(link, _) { link.edge } else { u32.max_value() }
 }
 
 // The claims are written in terms of these definitions, which are never compiled.
 
 // What a climb from a group would find: its root, the size of its unit in the root's, and how many
-// codes its joins have put before its own in the root's list. `founder` is its first code.
+// codes its links have put before its own in the root's list. `founder` is its first code.
 spec data Standing { root: GroupId, unit: Scale, earlier_codes: Int, founder: CodeId }
 
-spec fn Standing.after_join(self, child: Int, under: Standing) -> Standing {
+spec fn Standing.after_linking(self, child: Int, under: Standing) -> Standing {
   if @root != child { return self }
   Standing {
     root: under.root,
@@ -469,7 +475,7 @@ spec fn Forest.stands_right(self, group: Int) -> Bool {
   here = @standing(group)
   0 <= here.root < @groups.size and @groups[here.root] is :root(_) and match @groups[group] {
     :root(_) => here.root == group and here.unit == Scale.one() and here.earlier_codes == 0
-    :joined(link, unit) => link.parent < @groups.size
+    :linked(link, unit) => link.parent < @groups.size
       and not @is_spare(link.parent)
       and @ratios.has(unit)
       and here.root == @standing(link.parent).root

@@ -298,8 +298,8 @@ inline fn Ledger.enter(
   (code, company)
 }
 
-// Joins two items that have no company in common. `units` is the right's unit in the left's.
-pub inline fn Ledger.join(edit self, left: GroupId, right: GroupId, units: Ratio) {
+// Links two items that have no company in common. `units` is the right's unit in the left's.
+pub inline fn Ledger.link_items(edit self, left: GroupId, right: GroupId, units: Ratio) {
   proved require @is_valid(), @are_apart(left, right), left != right
   claim @is_valid(), @code_count() == (old self).code_count()
   claim @has_moved(old self, right, left, units.value())
@@ -319,7 +319,7 @@ pub inline fn Ledger.join(edit self, left: GroupId, right: GroupId, units: Ratio
   }
 
   prove @is_filed_for(child, root, count)
-  @forest.join(child, root, size, @journal.next_edge())
+  @forest.link_items(child, root, size, @journal.next_edge())
   prove every code: Code {
     if (old self).get(code) is some(was) and was.item == child {
       @get(code) == Listing { item: root, size: was.size.times(size.value()) }
@@ -361,7 +361,7 @@ fn Ledger.refile(edit self, item: GroupId, root: GroupId, count: Size) {
   }
 }
 
-// Keeps the statement behind the last `attach` or `join`, for chains and lists to quote.
+// Keeps the statement behind the last `attach` or `link_items`, for chains and lists to quote.
 pub inline fn Ledger.note(edit self, ends: (CodeId, CodeId), left: Amount, right: Amount) {
   proved require @is_valid()
   claim @is_valid(), every code: Code { @get(code) == (old self).get(code) }
@@ -411,16 +411,16 @@ pub fn Ledger.cut_out(
   claim @has_lost(old self, [root])
   claim if (old self).statements([root]) returns stood {
     every given: Statement {
-      result.0.has(given) == (stood.has(given) and given.names(key))
+      result.0.has(given) == (stood.has(given) and given.names_code(key))
     }
   }
 
-  claim every given in result.1 { not given.names(key) }
+  claim every given in result.1 { not given.names_code(key) }
 
   (cut, outline) = @sort_out(@edges_of([root]), company, code)
   statements = (@statements_at(cut), @statements_at(outline.edges))
   prove every edge in @edges_of([root]) {
-    if @statement(edge) returns given { cut.has(edge) == given.names(key) }
+    if @statement(edge) returns given { cut.has(edge) == given.names_code(key) }
   }
 
   @journal.erase(cut + outline.edges, @forest.members(root))
@@ -432,20 +432,20 @@ pub fn Ledger.cut_out(
 // Returns the statements that name a code, and the outline of the rest.
 fn Ledger.sort_out(self, edges: [EdgeId], company: Str, code: Str) -> (List<EdgeId>, Outline) {
   claim every edge: EdgeId {
-    result.0.has(edge) == (edges.has(edge) and @names(edge, company, code))
+    result.0.has(edge) == (edges.has(edge) and @names_code(edge, company, code))
   }
 
-  claim every edge in result.1.edges { not @names(edge, company, code) }
+  claim every edge in result.1.edges { not @names_code(edge, company, code) }
 
   var naming = List<EdgeId>(), outline = Outline()
   for done, edge in edges {
     invariant every other: EdgeId {
-      naming.has(other) == (edges[..done].has(other) and @names(other, company, code))
+      naming.has(other) == (edges[..done].has(other) and @names_code(other, company, code))
     }
 
-    invariant every other in outline.edges { not @names(other, company, code) }
+    invariant every other in outline.edges { not @names_code(other, company, code) }
 
-    if @names(edge, company, code) {
+    if @names_code(edge, company, code) {
       naming.push(edge)
     } else {
       outline.offer(edge, @journal.ends(edge))
@@ -455,7 +455,7 @@ fn Ledger.sort_out(self, edges: [EdgeId], company: Str, code: Str) -> (List<Edge
   (naming, outline)
 }
 
-fn Ledger.names(self, edge: EdgeId, company: Str, code: Str) -> Bool {
+fn Ledger.names_code(self, edge: EdgeId, company: Str, code: Str) -> Bool {
   (left, right) = @journal.ends(edge)
   @is_code(left, company, code) or @is_code(right, company, code)
 }

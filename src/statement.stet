@@ -22,7 +22,7 @@ pub Amount is Shown {
 // Says that two amounts are the same goods, as one of Oslo's boxes is twelve of Lima's pieces.
 pub data Statement { left: Amount, right: Amount }
 
-internal spec fn Statement.names(self, code: Code) -> Bool {
+internal spec fn Statement.names_code(self, code: Code) -> Bool {
   @left.key() == code or @right.key() == code
 }
 

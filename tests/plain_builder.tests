@@ -2,8 +2,8 @@
 // writes images of format 1.
 //
 // Each code knows its group and its pack size, so a statement is judged without following a chain.
-// When two groups join, only the smaller is rewritten, so a code is rewritten at most log2(n)
-// times. The statements that joined a group form a tree, which is only read to explain a rejection.
+// When two groups are linked, only the smaller is rewritten, so a code is rewritten at most log2(n)
+// times. The statements that linked a group form a tree, which is only read to explain a rejection.
 
 import ../src/fraction { Fraction }
 import ../src/format1/writer { Catalog, Labeled }
@@ -23,7 +23,7 @@ type Node {
   pack_size: Fraction,  // This only has a meaning beside the others in its group.
 }
 
-// A statement that joined two groups.
+// A statement that linked two groups.
 type Edge { left: NodeId, right: NodeId, left_quantity: Fraction, right_quantity: Fraction }
 
 fn Edge.other_end(self, end: NodeId) -> NodeId {
@@ -32,7 +32,7 @@ fn Edge.other_end(self, end: NodeId) -> NodeId {
 
 type Member { company: u32, node: NodeId }
 
-// The codes for one item, in order of company. A group that has joined another is left empty.
+// The codes for one item, in order of company. A group that was linked to another is left empty.
 type Group { members: List<Member> }
 
 fn Group.place_for(self, company: u32) -> Int {
@@ -80,7 +80,7 @@ pub fn Builder.add(edit self, left: Amount, right: Amount) fails Rejection {
 
   @check_companies(left, left_side, right, right_side)
   @check_room(Int(left_side.node is none) + Int(right_side.node is none))
-  @join(Edge {
+  @link(Edge {
     left: left_side.node else @insert(left),
     right: right_side.node else @insert(right),
     left_quantity: left.quantity,
@@ -190,8 +190,8 @@ fn Builder.insert(edit self, amount: Amount) -> NodeId {
   node
 }
 
-// Joins the groups at an edge's two ends, which have no company in common.
-fn Builder.join(edit self, take edge: Edge) {
+// Links the groups at an edge's two ends, which have no company in common.
+fn Builder.link(edit self, take edge: Edge) {
   left = (edge.left, edge.left_quantity)
   right = (edge.right, edge.right_quantity)
   is_left_smaller = @group_of(edge.left).members.size < @group_of(edge.right).members.size

@@ -121,7 +121,7 @@ test "mostly true statements, among few or many companies" (seed: Int) {
 }
 
 // The builder stops searching an item once it has over 256 codes, and files them instead.
-test "items that grow large, by one code or by a join" {
+test "items that grow large, by one code or by a link to another item" {
   (first, second) = (each(2, 128, 255, 256, 257), each(1, 129, 257))
   total = first + second
 
