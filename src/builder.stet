@@ -72,8 +72,8 @@ pub fn Builder.add(edit self, left: Amount, right: Amount) fails Rejection {
       every b: Code {
         @links(a, b)
           == (was.links(a, b)
-            or was.are_across(a, b, left, right)
-            or was.are_across(b, a, left, right))
+            or was.are_across(a, b, left.key(), right.key())
+            or was.are_across(b, a, left.key(), right.key()))
       }
     }
   }
@@ -88,14 +88,15 @@ pub fn Builder.add(edit self, left: Amount, right: Amount) fails Rejection {
   // A rejection changes nothing, and gives a true reason. Its chains are only tested.
   claim if fails { identical(self, old self) }
   claim if fails :not_positive { left.quantity.top() <= 0 or right.quantity.top() <= 0 }
-  claim if fails :two_codes(conflict) { was.would_link(conflict, left, right) }
+  claim if fails :two_codes(conflict) { was.would_link(conflict, left.key(), right.key()) }
   claim if fails :wrong_ratio(conflict) { was.corrects(conflict.implied, left, right) }
   claim if fails :full { was.is_sound(left, right) }  // So this never hides a conflict.
 
   spec (of_left, of_right) = (left.quantity.value(), right.quantity.value())
 
   // The statement is checked alone while the searches wait for memory.
-  (left_search, right_search) = (@ledger.start_search(left), @ledger.start_search(right))
+  left_search = @ledger.start_search(left.company, left.code)
+  right_search = @ledger.start_search(right.company, right.code)
   proof is_sound_alone(self, left, right)
   check_alone(left, right)
   (left_side, right_side) = @ledger.look_up(left, left_search, right, right_search)
@@ -274,7 +275,7 @@ pub fn Builder.withdraw(edit self, left: Amount, right: Amount) -> Withdrawal fa
   }
 
   if not left.quantity.is_positive() or not right.quantity.is_positive() { fail NotStanding {} }
-  root = @ledger.side_of(left).place?.root else fail NotStanding {}
+  root = @ledger.find(left.company, left.code)?.root else fail NotStanding {}
   var statements = @ledger.statements([root])
   at = statements.find_where(
     given => is_scaled(given, left, right) or is_scaled(given, right, left)
@@ -297,8 +298,8 @@ pub fn Builder.withdraw(edit self, left: Amount, right: Amount) -> Withdrawal fa
 fn Builder.chain_between(self, left: Amount, right: Amount) -> List<Statement> {
   claim result.is_empty() == (left.key() == right.key() or not @links(left.key(), right.key()))
 
-  from = @ledger.side_of(left).place else return []
-  to = @ledger.side_of(right).place else return []
+  from = @ledger.find(left.company, left.code) else return []
+  to = @ledger.find(right.company, right.code) else return []
   if from.root == to.root { @ledger.chain(from.code, to.code) } else { [] }
 }
 
@@ -387,10 +388,7 @@ pub fn Builder.rename(edit self, company: Str, old_code: Str, new_code: Str)
 
   from = @locate(company, old_code)
   if new_code == old_code { return }
-  if @ledger.side_of(Amount(company, new_code, 1)).place is not none {
-    fail CodeInUse { code: new_code }
-  }
-
+  if @ledger.find(company, new_code) is not none { fail CodeInUse { code: new_code } }
   @recode([from.root], company, old_code, new_code)
 }
 
@@ -412,7 +410,7 @@ pub fn Builder.join(edit self, company: Str, dropped: Str, kept: Str) fails Unkn
   claim if fails Rejection(rejection) {
     rejection is :two_codes(conflict)
       and conflict.company != company
-      and was.would_link(conflict, Amount(company, dropped, 1), Amount(company, kept, 1))
+      and was.would_link(conflict, dropped_key, kept_key)
   }
 
   // Every statement in either code's list holds as it now reads.
@@ -492,9 +490,8 @@ pub fn Builder.list(self, company: Str, code: Str) -> List<Statement> fails Unkn
 }
 
 fn Builder.locate(self, company: Str, code: Str) -> Place fails Unknown {
-  side = @ledger.side_of(Amount(company, code, 1))
-  if side.place is some(place) { return place }
-  if side.company is some(met) and @ledger.codes.count_for(met) > 0 { fail :code(code) }
+  if @ledger.find(company, code) is some(place) { return place }
+  if @ledger.has_company(company) { fail :code(code) }
   fail :company(company)
 }
 
@@ -658,9 +655,9 @@ spec fn says(given: Statement, left: Amount, right: Amount) -> Bool {
       == left.quantity.value().over(right.quantity.value())
 }
 
-// Whether `a` is for the item on a statement's left, and `b` for the one on its right.
-spec fn Builder.are_across(self, a: Code, b: Code, left: Amount, right: Amount) -> Bool {
-  @links(a, left.key()) and @links(b, right.key())
+// Whether `a` is for the same item as `left`, and `b` for the same as `right`.
+spec fn Builder.are_across(self, a: Code, b: Code, left: Code, right: Code) -> Bool {
+  @links(a, left) and @links(b, right)
 }
 
 spec fn Builder.is_sound(self, left: Amount, right: Amount) -> Bool {
@@ -668,13 +665,13 @@ spec fn Builder.is_sound(self, left: Amount, right: Amount) -> Bool {
   if @links(left.key(), right.key()) { return @implies(left, right) }
   every a: Code {
     every b: Code {
-      if @are_across(a, b, left, right) { a.company != b.company }
+      if @are_across(a, b, left.key(), right.key()) { a.company != b.company }
     }
   }
 }
 
-// Whether a statement would make a conflict's two codes, which differ, the same item.
-spec fn Builder.would_link(self, conflict: TwoCodes, left: Amount, right: Amount) -> Bool {
+// Whether linking `left` to `right` would make a conflict's two codes, which differ, the same item.
+spec fn Builder.would_link(self, conflict: TwoCodes, left: Code, right: Code) -> Bool {
   conflict.first() != conflict.second()
     and @are_across(conflict.first(), conflict.second(), left, right)
 }

@@ -61,11 +61,11 @@ pub fn Ledger.code_of(self, code: CodeId) -> Str {
 // A search that has been started, so that its first slots are on their way from memory.
 pub type Search { name_hash: u64, hash: u32 }
 
-pub inline fn Ledger.start_search(self, amount: Amount) -> Search {
-  claim result.is_for(amount.key())
+pub inline fn Ledger.start_search(self, company: Str, code: Str) -> Search {
+  claim result.is_for(Code { company, text: code })
 
-  name_hash = names.hash_of(amount.company)
-  hash = hash_of(name_hash, amount.code)
+  name_hash = names.hash_of(company)
+  hash = hash_of(name_hash, code)
   @codes.prefetch_slots(hash)
   Search { name_hash, hash }
 }
@@ -91,16 +91,30 @@ pub inline fn Ledger.look_up(
     @forest.prefetch(@forest.parent_of(b))
   }
 
-  (@side(left_search.hash, left_company, left), @side(right_search.hash, right_company, right))
+  (
+    @side(left_search.hash, left_company, left.code, proof_only(left.key())),
+    @side(right_search.hash, right_company, right.code, proof_only(right.key())),
+  )
 }
 
-// This is `look_up`, for one code.
-pub fn Ledger.side_of(self, amount: Amount) -> Side {
+// Returns where a company's code is, if the ledger has it.
+pub fn Ledger.find(self, company: Str, code: Str) -> Place? {
   proved require @is_valid()
-  claim @is_side_of(result, amount.key())
-  claim if result.place is some(place) { @is_id_of(place.code, amount.key()) }
+  spec key = Code { company, text: code }
+  claim @is_place_of(result, key)
+  claim if result is some(place) { @is_id_of(place.code, key) }
 
-  @side(@start_search(amount).hash, @companies.position(amount.company), amount)
+  @side(
+    @start_search(company, code).hash,
+    @companies.position(company),
+    code,
+    proof_only(key),
+  ).place
+}
+
+// Whether a company has any code.
+pub fn Ledger.has_company(self, name: Str) -> Bool {
+  @companies.position(name) is some(company) and @codes.count_for(company) > 0
 }
 
 inline fn Ledger.prefetch_entry(self, hash: u32) -> GroupId? {
@@ -110,18 +124,19 @@ inline fn Ledger.prefetch_entry(self, hash: u32) -> GroupId? {
   entry.group
 }
 
-inline fn Ledger.side(self, hash: u32, company: u32?, amount: Amount) -> Side {
+inline fn Ledger.side(self, hash: u32, company: u32?, code: Str, key: ProofOnly<Code>) -> Side {
   proved require @is_valid(),
-    hash == hash_for(amount.key()),
-    company == @companies.position_of(amount.company)
-  claim @is_side_of(result, amount.key())
-  claim if result.place is some(place) { @is_id_of(place.code, amount.key()) }
+    hash == hash_for(key),
+    company == @companies.position_of(key.company),
+    code == key.text
+  claim @is_side_of(result, key)
+  claim if result.place is some(place) { @is_id_of(place.code, key) }
 
-  if company is some(known) and @codes.find(hash, known, amount.code) is some(entry) {
+  if company is some(known) and @codes.find(hash, known, code) is some(entry) {
     // These steps keep the proof quick, in a program that installs the package too.
     proof {
       prove @has_right_ids(), @has_right_members()
-      prove @ids.get(amount.key()) == entry.code
+      prove @ids.get(key) == entry.code
     }
 
     return Side { hash, company, place: @place_of(entry.code, entry.group) }
@@ -613,11 +628,15 @@ pub spec fn Ledger.has_moved(self, earlier: Ledger, from: Int, to: Int, factor: 
 pub spec fn Ledger.is_side_of(self, side: Side, code: Code) -> Bool {
   side.hash == hash_for(code)
     and side.company == @companies.position_of(code.company)
-    and if side.place is some(place) {
-      @get(code) == Listing { item: place.root, size: place.size.value() }
-    } else {
-      @get(code) is none
-    }
+    and @is_place_of(side.place, code)
+}
+
+pub spec fn Ledger.is_place_of(self, found: Place?, code: Code) -> Bool {
+  if found is some(place) {
+    @get(code) == Listing { item: place.root, size: place.size.value() }
+  } else {
+    @get(code) is none
+  }
 }
 
 pub spec fn Search.is_for(self, code: Code) -> Bool { @hash == hash_for(code) }
