@@ -1,9 +1,8 @@
 // Collects statements into items, and rejects those that conflict.
 //
 // A statement is judged from the roots of its two codes' trees, without following a chain. Only
-// then is anything changed. A withdrawal erases its item, and adds the other statements again. A
-// rename or a join does the same with its items, and the statements as they now read. Withdrawing a
-// code adds only the outline of what's left.
+// then is anything changed. A correction takes its items apart, as teardown.stet describes, and
+// adds statements again.
 
 part proofs/builder
 
@@ -12,7 +11,7 @@ import ./code_id { CodeId }
 import ./damage { Unrestorable }
 import ./forest { GroupId, Place }
 import ./image
-import ./ledger { Ledger }
+import ./ledger { Ledger, Teardown }
 import ./names { Names }
 import ./numbering
 import ./ratio { Ratio }
@@ -276,20 +275,14 @@ pub fn Builder.withdraw(edit self, left: Amount, right: Amount) -> Withdrawal fa
 
   if not left.quantity.is_positive() or not right.quantity.is_positive() { fail NotStanding {} }
   root = @ledger.find(left.company, left.code)?.root else fail NotStanding {}
-  var statements = @ledger.statements([root])
-  at = statements.find_where(
+  var teardown = @ledger.plan_teardown([root])
+  at = teardown.returning.find_where(
     given => is_scaled(given, left, right) or is_scaled(given, right, left)
   ) else fail NotStanding {}
 
-  withdrawn = statements.remove(at)
-  @ledger.erase([root], at)
-  for done, kept in statements {
-    invariant @capacity == was.capacity, @implies_all_beside(was, left.key())
-    invariant every given in statements[..done] { @implies(given.left, given.right) }
-
-    @add(kept.left, kept.right) catch _ { panic("statements that stood together can't conflict") }
-  }
-
+  teardown.withdraw(at)
+  @rebuild(teardown)
+  withdrawn = teardown.withdrawn[0]
   chain = @chain_between(withdrawn.left, withdrawn.right)
   Withdrawal { statement: withdrawn, chain }
 }
@@ -342,14 +335,9 @@ pub fn Builder.withdraw_code(edit self, company: Str, code: Str) -> List<Stateme
   // All that was implied about any other item still holds.
   claim @implies_all_beside(was, key)
 
-  (withdrawn, outline) = @ledger.cut_out(@locate(company, code).root, company, code)
-  for kept in outline {
-    invariant @capacity == was.capacity, @implies_all_beside(was, key), not @has(key)
-
-    @add(kept.left, kept.right) catch _ { panic("statements that stood together can't conflict") }
-  }
-
-  withdrawn
+  teardown = @ledger.plan_teardown_without(@locate(company, code).root, company, code)
+  @rebuild(teardown)
+  teardown.withdrawn
 }
 
 // Gives a company's new code to every standing statement that names its old one. The new code can't
@@ -454,27 +442,31 @@ fn Builder.recode(edit self, roots: [GroupId], company: Str, old_code: Str, new_
     }
   }
 
-  statements = @ledger.statements(roots)
-  @ledger.erase(roots)
-  for done, given in statements {
-    invariant @capacity == was.capacity, @implies_all_outside(was, roots)
-    invariant every added in statements[..done] { @implies_renamed(added, old_key, new_code) }
-    invariant if is_one_item { @links_no_more_than(was, old_key, new_key) }
-
-    left = renamed(given.left, company, old_code, new_code)
-    right = renamed(given.right, company, old_code, new_code)
-    prove if is_one_item {
-      was.links(old_key, replaced(left.key(), new_key, old_key))
-        and was.links(old_key, replaced(right.key(), new_key, old_key))
-    }
-
-    @add(left, right) catch _ { panic("items that share just one code can't conflict") }
-  }
+  var teardown = @ledger.plan_teardown(roots)
+  teardown.recode(company, old_code, new_code)
+  @rebuild(teardown)
 }
 
-fn renamed(amount: Amount, company: Str, old_code: Str, new_code: Str) -> Amount {
-  is_old = amount.company == company and amount.code == old_code
-  if is_old { Amount { ..amount, code: new_code } } else { amount }
+// Takes some items apart, and adds their returning statements again.
+fn Builder.rebuild(edit self, teardown: Teardown) {
+  spec was = old self
+  spec roots = teardown.roots
+  spec returning = teardown.returning
+
+  claim @capacity == was.capacity, @implies_all_outside(was, roots)
+  claim every given in returning { @implies(given.left, given.right) }
+  claim @has_only_from(was, teardown)
+  claim if was.keeps_inside(teardown) { @links_only_from(was, teardown) }
+
+  @ledger.take_apart(teardown)
+  for done, given in teardown.returning {
+    invariant @capacity == was.capacity, @implies_all_outside(was, roots)
+    invariant every added in returning[..done] { @implies(added.left, added.right) }
+    invariant @has_only_from(was, teardown)
+    invariant if was.keeps_inside(teardown) { @links_only_from(was, teardown) }
+
+    @add(given.left, given.right) catch _ { panic("a correction's statements can't conflict") }
+  }
 }
 
 // Returns every standing statement about any code of an item, as first given and oldest first.
@@ -602,6 +594,41 @@ spec fn Builder.implies_all_outside(self, was: Builder, items: [GroupId]) -> Boo
   }
 }
 
+// Whether the builder has a code, for an item that a teardown leaves alone.
+spec fn Builder.spares(self, code: Code, teardown: Teardown) -> Bool {
+  @has(code) and not @is_among(code, teardown.roots)
+}
+
+spec fn comes_back(code: Code, teardown: Teardown) -> Bool {
+  any given in teardown.returning { given.names_code(code) }
+}
+
+// Whether a teardown's returning statements name no code of an item that it leaves alone.
+spec fn Builder.keeps_inside(self, teardown: Teardown) -> Bool {
+  every given in teardown.returning {
+    not @spares(given.left.key(), teardown) and not @spares(given.right.key(), teardown)
+  }
+}
+
+// Whether each code was either spared by a teardown, or brought back by it.
+spec fn Builder.has_only_from(self, was: Builder, teardown: Teardown) -> Bool {
+  every code: Code {
+    if @has(code) { was.spares(code, teardown) or comes_back(code, teardown) }
+  }
+}
+
+// Whether any two codes that are linked were either spared with that link, or both brought back.
+spec fn Builder.links_only_from(self, was: Builder, teardown: Teardown) -> Bool {
+  every a: Code {
+    every b: Code {
+      if @links(a, b) and a != b {
+        (was.spares(a, teardown) and was.links(a, b))
+          or (comes_back(a, teardown) and comes_back(b, teardown))
+      }
+    }
+  }
+}
+
 // Whether some statements name only codes of one code's item.
 spec fn Builder.are_about(self, statements: [Statement], code: Code) -> Bool {
   every given in statements {
@@ -623,11 +650,7 @@ spec fn replaced(code: Code, from: Code, to: Code) -> Code {
 }
 
 spec fn Builder.implies_renamed(self, given: Statement, from: Code, to: Str) -> Bool {
-  @implies(with_code(given.left, from, to), with_code(given.right, from, to))
-}
-
-spec fn with_code(amount: Amount, from: Code, to: Str) -> Amount {
-  if amount.key() == from { Amount { ..amount, code: to } } else { amount }
+  @implies(given.left.with_code(from, to), given.right.with_code(from, to))
 }
 
 // Whether no company but the one that has these two codes has a code for both of their items.

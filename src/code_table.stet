@@ -291,7 +291,7 @@ fn CodeTable.grow(edit self) {
 }
 
 // Removes a code, given the hash that it was added with. The next code on its shelf gets its id,
-// which `Ledger.cut_out` relies on.
+// which teardown.stet relies on.
 pub fn CodeTable.remove(edit self, hash: u32, code: CodeId) {
   proved require @get(code)?.hash == hash, hash != 0
   claim @get(code) is none, @size() == (old self).size() - 1

@@ -1,7 +1,7 @@
 // What a builder knows: each code's item and pack size, and the statements that stand. It's for the
 // builder to judge a statement before it changes anything here.
 
-part proofs/ledger
+part teardown, proofs/ledger
 
 import ./code_id { CodeId }
 import ./code_table { Added, CodeTable, hash_of }
@@ -9,10 +9,10 @@ import ./forest { Forest, GroupId, Place, company_bit, own_bits, shared_bit }
 import ./fraction { Fraction }
 import ./journal { EdgeId, Journal }
 import ./names { Names }
+import ./outline { Outline }
 import ./ratio { Ratio, Stored }
 import ./scale { Scale }
 import ./statement { Amount, Code, Statement }
-import ./outline { Outline }
 
 // An item of up to this many codes is quick enough to search for one that it's known to have.
 const longest_search = 256
@@ -393,117 +393,6 @@ pub fn Ledger.note_repeat(edit self, ends: (CodeId, CodeId), left: Amount, right
 
   connection = @forest.connection(ends.0, ends.1)
   @journal.add_repeat(ends.0, left.quantity, ends.1, right.quantity, connection)
-}
-
-// Forgets some items' codes and statements. All but any one at `withdrawn` in `statements` have to
-// be added again next, in order, and then take their old places among the other items'.
-pub fn Ledger.erase(edit self, roots: [GroupId], withdrawn: Int? = none) {
-  proved require @is_valid()
-  claim @is_valid(), @code_count() <= (old self).code_count()
-  claim @has_lost(old self, roots)
-
-  var edges = @edges_of(roots)
-  @journal.erase(edges, roots.flat_map(root => @forest.members(root)))
-  if withdrawn is some(at) { edges.remove(at) }
-  @journal.hold(edges)
-  for root in roots { @erase_codes(root) }
-}
-
-// Forgets an item's codes, and the statements that name the given one. Returns those, and the
-// outline of the rest, which has to be added again next, in order.
-//
-// An item can have far more repeats than codes, so those that are still repeats stay in the
-// journal. They name their codes by id, and each code that comes back gets the id that it had.
-pub fn Ledger.cut_out(
-  edit self,
-  root: GroupId,
-  company: Str,
-  code: Str,
-) -> (List<Statement>, List<Statement>) {
-  proved require @is_valid()
-  spec key = Code { company, text: code }
-  claim @is_valid(), @code_count() <= (old self).code_count()
-  claim @has_lost(old self, [root])
-  claim if (old self).statements([root]) returns stood {
-    every given: Statement {
-      result.0.has(given) == (stood.has(given) and given.names_code(key))
-    }
-  }
-
-  claim every given in result.1 { not given.names_code(key) }
-
-  (cut, outline) = @sort_out(@edges_of([root]), company, code)
-  statements = (@statements_at(cut), @statements_at(outline.edges))
-  prove every edge in @edges_of([root]) {
-    if @statement(edge) returns given { cut.has(edge) == given.names_code(key) }
-  }
-
-  @journal.erase(cut + outline.edges, @forest.members(root))
-  @journal.hold(outline.edges)
-  @erase_codes(root, returning: outline.codes)
-  statements
-}
-
-// Returns the statements that name a code, and the outline of the rest.
-fn Ledger.sort_out(self, edges: [EdgeId], company: Str, code: Str) -> (List<EdgeId>, Outline) {
-  claim every edge: EdgeId {
-    result.0.has(edge) == (edges.has(edge) and @names_code(edge, company, code))
-  }
-
-  claim every edge in result.1.edges { not @names_code(edge, company, code) }
-
-  var naming = List<EdgeId>(), outline = Outline()
-  for done, edge in edges {
-    invariant every other: EdgeId {
-      naming.has(other) == (edges[..done].has(other) and @names_code(other, company, code))
-    }
-
-    invariant every other in outline.edges { not @names_code(other, company, code) }
-
-    if @names_code(edge, company, code) {
-      naming.push(edge)
-    } else {
-      outline.offer(edge, @journal.ends(edge))
-    }
-  }
-
-  (naming, outline)
-}
-
-fn Ledger.names_code(self, edge: EdgeId, company: Str, code: Str) -> Bool {
-  (left, right) = @journal.ends(edge)
-  @is_code(left, company, code) or @is_code(right, company, code)
-}
-
-fn Ledger.is_code(self, id: CodeId, company: Str, code: Str) -> Bool {
-  @company_name(id) == company and @codes.code_of(id) == code
-}
-
-// A new code takes the id that was last freed on its shelf. So the codes in `returning` are removed
-// last, and backward, and get their own ids if they're added again in that order.
-fn Ledger.erase_codes(edit self, root: GroupId, returning: Set<CodeId> = Set()) {
-  proved require @is_valid()
-  claim @is_valid(), @code_count() <= (old self).code_count()
-  claim every code: Code {
-    @get(code) == if (old self).is_in(code, root) { none } else { (old self).get(code) }
-  }
-
-  members = @forest.members(root).sorted_by(code => -(returning.position(code) else returning.size))
-  for done, code in members {
-    invariant @has_right_ids(), @codes.finds_all(), @code_count() <= (old self).code_count()
-    invariant @has_dropped(old self, root, id => members[..done].has(id))
-
-    prove not members[..done].has(code), @codes.get(code) is not none
-    company = @codes.company_of(code)
-    _ = @filed.swap_remove((root, company))
-    @codes.remove(hash_of(names.hash_of(@companies.at(company)), @codes.code_of(code)), code)
-    @ids = proof_only(if @keys.get(code) is some(key) { @ids.without(key) } else { @ids })
-  }
-
-  @forest.erase(root)
-  prove @has_right_ids()
-  prove @has_right_members()
-  prove @has_right_files()
 }
 
 // Returns the statements about some items, oldest first.

@@ -15,6 +15,10 @@ pub data Code { company: Text, text: Text }
 
 internal spec fn Amount.key(self) -> Code { Code { company: @company, text: @code } }
 
+internal spec fn Amount.with_code(self, from: Code, to: Str) -> Amount {
+  if @key() == from { Amount { ..self, code: to } } else { self }
+}
+
 pub Amount is Shown {
   fn text(self) -> Text { "{@quantity} of {@company}'s {@code}" }
 }
@@ -24,6 +28,10 @@ pub data Statement { left: Amount, right: Amount }
 
 internal spec fn Statement.names_code(self, code: Code) -> Bool {
   @left.key() == code or @right.key() == code
+}
+
+internal spec fn Statement.with_code(self, from: Code, to: Str) -> Statement {
+  Statement { left: @left.with_code(from, to), right: @right.with_code(from, to) }
 }
 
 pub Statement is Shown {
