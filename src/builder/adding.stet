@@ -1,0 +1,201 @@
+// Judges a statement, and keeps it if it's sound.
+//
+// It's judged from the roots of its two codes' trees, without following a chain. Only then is
+// anything changed.
+
+part of builder
+
+// States that two amounts are the same goods. Companies and codes that are new are added.
+pub fn Builder.add(edit self, left: Amount, right: Amount) fails Rejection {
+  spec was = old self
+  spec needed = was.code_count() + was.count_new(left.key(), right.key())
+
+  // A statement is accepted just when it's sound and there's room for its new codes.
+  claim succeeds == (was.is_sound(left, right) and needed <= @capacity)
+  claim if succeeds { left.quantity.top() > 0 and right.quantity.top() > 0 }
+
+  // One that's accepted now holds, and links its two items and nothing else.
+  claim if succeeds { @implies(left, right) }
+  claim if succeeds {
+    every a: Code {
+      every b: Code {
+        @links(a, b)
+          == (was.links(a, b)
+            or was.are_across(a, b, left.key(), right.key())
+            or was.are_across(b, a, left.key(), right.key()))
+      }
+    }
+  }
+
+  // It adds its own codes and no others, and each is counted once.
+  claim if succeeds {
+    @code_count() == needed and every code: Code {
+      @has(code) == (was.has(code) or code == left.key() or code == right.key())
+    }
+  }
+
+  // A rejection changes nothing, and gives a true reason. Its chains are only tested.
+  claim if fails { identical(self, old self) }
+  claim if fails :not_positive { left.quantity.top() <= 0 or right.quantity.top() <= 0 }
+  claim if fails :two_codes(conflict) { was.would_link(conflict, left.key(), right.key()) }
+  claim if fails :wrong_ratio(conflict) { was.corrects(conflict.implied, left, right) }
+  claim if fails :full { was.is_sound(left, right) }  // So this never hides a conflict.
+
+  spec (of_left, of_right) = (left.quantity.value(), right.quantity.value())
+
+  // The statement is checked alone while the searches wait for memory.
+  left_search = @ledger.start_search(left.company, left.code)
+  right_search = @ledger.start_search(right.company, right.code)
+  proof is_sound_alone(self, left, right)
+  check_alone(left, right)
+  (left_side, right_side) = @ledger.look_up(left, left_search, right, right_search)
+
+  packs = packs_in(left, right)
+  var ends = (CodeId(0), CodeId(0))
+  match (left_side.place, right_side.place) {
+    (some(a), some(b)) => {
+      size = a.size.times(packs)
+      proof scale.balance(of_left, of_right, a.size.value(), b.size.value())
+      if a.root == b.root {
+        if not size.has_value_of(b.size) { fail @wrong_ratio(left, a, right, b) }
+        @ledger.note_repeat((a.code, b.code), left, right)
+        return
+      }
+
+      if @ledger.rivals(a.root, b.root) is some((first, second)) {
+        fail @rivalry(first, a, b, second)
+      }
+
+      proof scale.meet(of_left, of_right, a.size.value(), b.size.value())
+      @ledger.link_items(a.root, b.root, size.over(b.size))
+      proof {
+        units = size.value().over(b.size.value())
+        keeps_ratios(was, self, b.root, a.root, units)
+        keeps_ratios(was, self, a.root, b.root, Scale.one().over(units))
+      }
+
+      ends = (a.code, b.code)
+    }
+    (some(a), none) => {
+      if @ledger.rival(right_side.company, a.root) is some(first) {
+        fail two_codes(
+          right.company,
+          @ledger.code_of(first),
+          right.code,
+          before: @ledger.chain(first, a.code),
+        )
+      }
+
+      @check_room(1)
+      proof scale.balance(of_left, of_right, a.size.value(), a.size.value().times(packs.value()))
+      ends = (a.code, @ledger.attach(right, right_side, a.root, a.size.times(packs)))
+      proof keeps_sizes(was, self)
+    }
+    (none, some(b)) => {
+      if @ledger.rival(left_side.company, b.root) is some(second) {
+        fail two_codes(
+          left.company,
+          left.code,
+          @ledger.code_of(second),
+          after: @ledger.chain(b.code, second),
+        )
+      }
+
+      @check_room(1)
+      proof scale.cancel(b.size.value(), packs.value())
+      proof scale.balance(of_left, of_right, b.size.value().over(packs.value()), b.size.value())
+      ends = (@ledger.attach(left, left_side, b.root, b.size.over(packs)), b.code)
+      proof keeps_sizes(was, self)
+    }
+    (none, none) => {
+      // A new code that's stated equal to itself is an item with no other codes yet.
+      is_alone = left.company == right.company
+      @check_room(if is_alone { 1 } else { 2 })
+      proof scale.times_one(packs.value())
+      proof scale.balance(of_left, of_right, Scale.one(), packs.value())
+      (a, root) = @ledger.plant(left, left_side)
+      if is_alone {
+        @ledger.note_repeat((a, a), left, right)
+        return
+      }
+
+      ends = (a, @ledger.attach(right, right_side, root, packs))
+      proof keeps_sizes(was, self)
+    }
+  }
+
+  @ledger.note(ends, left, right)
+}
+
+// Rejects a statement that's wrong whatever came before it.
+fn check_alone(left: Amount, right: Amount) fails Rejection {
+  spec is_itself = left.code == right.code and left.quantity.value() == right.quantity.value()
+
+  claim succeeds
+    == (left.quantity.top() > 0
+      and right.quantity.top() > 0
+      and (left.company != right.company or is_itself))
+  claim if fails :not_positive { left.quantity.top() <= 0 or right.quantity.top() <= 0 }
+  claim if fails :two_codes(conflict) {
+    conflict.first() == left.key() and conflict.second() == right.key() and left.code != right.code
+  }
+
+  claim if fails :wrong_ratio(conflict) {
+    left.key() == right.key()
+      and left.quantity.top() > 0
+      and left.quantity.value() != right.quantity.value()
+      and conflict.implied == Statement { left, right: left }
+  }
+
+  if not left.quantity.is_positive() or not right.quantity.is_positive() { fail :not_positive }
+  if left.company != right.company { return }
+  if left.code != right.code { fail two_codes(left.company, left.code, right.code) }
+  if not Ratio.of(left.quantity).has_value_of(Ratio.of(right.quantity)) {
+    fail :wrong_ratio(WrongRatio { implied: Statement { left, right: left }, chain: [] })
+  }
+}
+
+// Returns how many of the left's packs make one of the right's.
+inline fn packs_in(left: Amount, right: Amount) -> Ratio {
+  Ratio.of(left.quantity).over(Ratio.of(right.quantity))
+}
+
+fn Builder.wrong_ratio(self, left: Amount, a: Place, right: Amount, b: Place) -> Rejection {
+  proved require left.quantity.top() > 0
+  claim result is :wrong_ratio(conflict)
+    and conflict.implied.left == left
+    and conflict.implied.right.key() == right.key()
+    and conflict.implied.right.quantity.top() > 0
+    and conflict.implied.right.quantity.value().times(b.size.value())
+      == left.quantity.value().times(a.size.value())
+
+  quantity = ratio.scaled(left.quantity, a.size.fraction(), b.size.fraction())
+  proof scale.cancel(left.quantity.value().times(a.size.value()), b.size.value())
+  implied = Statement { left, right: Amount { ..right, quantity } }
+  :wrong_ratio(WrongRatio { implied, chain: @ledger.chain(a.code, b.code) })
+}
+
+// Explains why two codes can't be linked, when a company has `first` and `second` for their items.
+fn Builder.rivalry(self, first: CodeId, a: Place, b: Place, second: CodeId) -> Rejection {
+  two_codes(
+    @ledger.company_name(first),
+    @ledger.code_of(first),
+    @ledger.code_of(second),
+    @ledger.chain(first, a.code),
+    @ledger.chain(b.code, second),
+  )
+}
+
+fn two_codes(
+  company: Str,
+  first_code: Str,
+  second_code: Str,
+  take before: List<Statement> = [],
+  take after: List<Statement> = [],
+) -> Rejection {
+  :two_codes(TwoCodes { company, first_code, second_code, before, after })
+}
+
+inline fn Builder.check_room(self, new_codes: Int) fails Rejection {
+  if new_codes > @capacity - @code_count() { fail :full }
+}
