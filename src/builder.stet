@@ -35,7 +35,7 @@ pub type Builder { ledger: Ledger = Ledger(), capacity: Size = max_codes }
   // Whatever the statements imply, they go on implying until one is withdrawn or gets another code.
   // So no two of them disagree on a ratio.
   claim every pub method except [withdraw, withdraw_code, rename, join] {
-    @implies_all_of(old self)
+    @implies_all_of(old self, unless: _ => false)
   }
 
   claim every pub method { @capacity == old @capacity }

@@ -24,7 +24,7 @@ pub fn Builder.withdraw(edit self, left: Amount, right: Amount) -> Withdrawal fa
     }
   }
 
-  claim @implies_all_beside(was, left.key())
+  claim @implies_all_of(was, unless: other => was.links(left.key(), other))
 
   // There's a chain just when two codes are still linked. What it quotes is only tested.
   claim if succeeds {
@@ -86,7 +86,7 @@ pub fn Builder.withdraw_code(edit self, company: Str, code: Str) -> List<Stateme
   claim not @has(key)
 
   // All that was implied about any other item still holds.
-  claim @implies_all_beside(was, key)
+  claim @implies_all_of(was, unless: other => was.links(key, other))
 
   teardown = @ledger.plan_teardown_without(@locate(company, code).root, company, code)
   @rebuild(teardown)
@@ -118,7 +118,7 @@ pub fn Builder.rename(edit self, company: Str, old_code: Str, new_code: Str)
   }
 
   // So does all that was implied about any other item.
-  claim @implies_all_beside(was, old_key)
+  claim @implies_all_of(was, unless: other => was.links(old_key, other))
 
   // No two codes are linked that weren't. That a list keeps to its own item is only tested.
   claim if succeeds {
@@ -167,7 +167,10 @@ pub fn Builder.join(edit self, company: Str, dropped: Str, kept: Str) fails Unkn
   }
 
   // So does all that was implied about any other item.
-  claim @implies_all_beside_both(was, dropped_key, kept_key)
+  claim @implies_all_of(
+    was,
+    unless: other => was.links(dropped_key, other) or was.links(kept_key, other),
+  )
 
   from = @locate(company, dropped)
   to = @locate(company, kept)
@@ -186,7 +189,8 @@ fn Builder.recode(edit self, roots: [GroupId], company: Str, old_code: Str, new_
   spec new_key = Code { company, text: new_code }
   spec is_one_item = not was.has(new_key) and was.are_about(was.ledger.statements(roots), old_key)
 
-  claim @capacity == was.capacity, @implies_all_outside(was, roots)
+  claim @capacity == was.capacity
+  claim @implies_all_of(was, unless: other => was.is_among(other, roots))
   claim if was.is_among(old_key, roots) and old_code != new_code { not @has(old_key) }
   claim if is_one_item { @links_no_more_than(was, old_key, new_key) }
   claim every given: Statement {
@@ -206,14 +210,16 @@ fn Builder.rebuild(edit self, teardown: Teardown) {
   spec roots = teardown.roots
   spec returning = teardown.returning
 
-  claim @capacity == was.capacity, @implies_all_outside(was, roots)
+  claim @capacity == was.capacity
+  claim @implies_all_of(was, unless: other => was.is_among(other, roots))
   claim every given in returning { @implies(given.left, given.right) }
   claim @has_only_from(was, teardown)
   claim if was.keeps_inside(teardown) { @links_only_from(was, teardown) }
 
   @ledger.take_apart(teardown)
   for done, given in teardown.returning {
-    invariant @capacity == was.capacity, @implies_all_outside(was, roots)
+    invariant @capacity == was.capacity
+    invariant @implies_all_of(was, unless: other => was.is_among(other, roots))
     invariant every added in returning[..done] { @implies(added.left, added.right) }
     invariant @has_only_from(was, teardown)
     invariant if was.keeps_inside(teardown) { @links_only_from(was, teardown) }

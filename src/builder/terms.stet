@@ -28,25 +28,10 @@ spec fn Builder.implies(self, left: Amount, right: Amount) -> Bool {
   @links(left.key(), right.key()) and @goods(left) == @goods(right)
 }
 
-spec fn Builder.implies_all_of(self, was: Builder) -> Bool {
+// Whether all that an earlier builder implied still holds, unless it's about a code that's picked.
+spec fn Builder.implies_all_of(self, was: Builder, unless: fn(Code) -> Bool) -> Bool {
   every pair: Statement {
-    if was.implies(pair.left, pair.right) { @implies(pair.left, pair.right) }
-  }
-}
-
-spec fn Builder.implies_all_beside(self, was: Builder, code: Code) -> Bool {
-  every pair: Statement {
-    if was.implies(pair.left, pair.right) and not was.links(code, pair.left.key()) {
-      @implies(pair.left, pair.right)
-    }
-  }
-}
-
-spec fn Builder.implies_all_beside_both(self, was: Builder, a: Code, b: Code) -> Bool {
-  every pair: Statement {
-    if was.implies(pair.left, pair.right)
-        and not was.links(a, pair.left.key())
-        and not was.links(b, pair.left.key()) {
+    if was.implies(pair.left, pair.right) and not unless(pair.left.key()) {
       @implies(pair.left, pair.right)
     }
   }
@@ -54,14 +39,6 @@ spec fn Builder.implies_all_beside_both(self, was: Builder, a: Code, b: Code) ->
 
 spec fn Builder.is_among(self, code: Code, items: [GroupId]) -> Bool {
   any item in items { @ledger.is_in(code, item) }
-}
-
-spec fn Builder.implies_all_outside(self, was: Builder, items: [GroupId]) -> Bool {
-  every pair: Statement {
-    if was.implies(pair.left, pair.right) and not was.is_among(pair.left.key(), items) {
-      @implies(pair.left, pair.right)
-    }
-  }
 }
 
 // Whether the builder has a code, for an item that a teardown leaves alone.

@@ -3,7 +3,9 @@
 part of builder
 
 proof fn keeps_ratios(was: Builder, now: Builder, from: Int, to: Int, factor: Scale) {
-  claim if now.ledger.has_moved(was.ledger, from, to, factor) { now.implies_all_of(was) }
+  claim if now.ledger.has_moved(was.ledger, from, to, factor) {
+    now.implies_all_of(was, unless: _ => false)
+  }
 
   if not now.ledger.has_moved(was.ledger, from, to, factor) { return }
   prove every pair: Statement {
@@ -25,7 +27,7 @@ proof fn keeps_sizes(was: Builder, now: Builder) {
     was.ledger.get(code) is none or now.ledger.get(code) == was.ledger.get(code)
   }
 
-  claim now.implies_all_of(was)
+  claim now.implies_all_of(was, unless: _ => false)
 
   prove every pair: Statement {
     if was.implies(pair.left, pair.right) { now.implies(pair.left, pair.right) }
