@@ -10,7 +10,7 @@ import ./code_id { CodeId }
 import ./damage { Unrestorable }
 import ./forest { GroupId, Place }
 import ./image
-import ./ledger { Ledger, Teardown }
+import ./ledger { Ledger, Side, Teardown }
 import ./names { Names }
 import ./numbering
 import ./ratio { Ratio }

@@ -11,7 +11,7 @@ pub fn Builder.add(edit self, left: Amount, right: Amount) fails Rejection {
   spec needed = was.code_count() + was.count_new(left.key(), right.key())
 
   // A statement is accepted just when it's sound and there's room for its new codes.
-  claim succeeds == (was.is_sound(left, right) and needed <= @capacity)
+  claim succeeds == was.can_accept(left, right)
   claim if succeeds { left.quantity.top() > 0 and right.quantity.top() > 0 }
 
   // One that's accepted now holds, and links its two items and nothing else.
@@ -41,8 +41,6 @@ pub fn Builder.add(edit self, left: Amount, right: Amount) fails Rejection {
   claim if fails :wrong_ratio(conflict) { was.corrects(conflict.implied, left, right) }
   claim if fails :full { was.is_sound(left, right) }  // So this never hides a conflict.
 
-  spec (of_left, of_right) = (left.quantity.value(), right.quantity.value())
-
   // The statement is checked alone while the searches wait for memory.
   left_search = @ledger.start_search(left.company, left.code)
   right_search = @ledger.start_search(right.company, right.code)
@@ -50,81 +48,120 @@ pub fn Builder.add(edit self, left: Amount, right: Amount) fails Rejection {
   check_alone(left, right)
   (left_side, right_side) = @ledger.look_up(left, left_search, right, right_search)
 
-  packs = packs_in(left, right)
-  var ends = (CodeId(0), CodeId(0))
   match (left_side.place, right_side.place) {
-    (some(a), some(b)) => {
-      size = a.size.times(packs)
-      proof scale.balance(of_left, of_right, a.size.value(), b.size.value())
-      if a.root == b.root {
-        if not size.has_value_of(b.size) { fail @wrong_ratio(left, a, right, b) }
-        @ledger.note_repeat((a.code, b.code), left, right)
-        return
-      }
+    (some(a), some(b)) if a.root == b.root => @add_repeat(left, a, right, b)
+    (some(a), some(b)) => @add_link(left, a, right, b)
+    (some(a), none) => @add_right_code(left, a, right, right_side)
+    (none, some(b)) => @add_left_code(left, left_side, right, b)
+    (none, none) => @add_item(left, left_side, right, right_side)
+  }
+}
 
-      if @ledger.rivals(a.root, b.root) is some((first, second)) {
-        fail @rivalry(first, a, b, second)
-      }
+// Both codes are for one item already, so the statement only has to have their ratio.
+inline fn Builder.add_repeat(edit self, left: Amount, a: Place, right: Amount, b: Place)
+    fails Rejection {
+  proved require @ledger.is_place_of(a, left.key()), @ledger.is_place_of(b, right.key())
+  proved require a.root == b.root
+  claim if fails { not (old self).can_accept(left, right) }
 
-      proof scale.meet(of_left, of_right, a.size.value(), b.size.value())
-      @ledger.link_items(a.root, b.root, size.over(b.size))
-      proof {
-        units = size.value().over(b.size.value())
-        keeps_ratios(was, self, b.root, a.root, units)
-        keeps_ratios(was, self, a.root, b.root, Scale.one().over(units))
-      }
-
-      ends = (a.code, b.code)
-    }
-    (some(a), none) => {
-      if @ledger.rival(right_side.company, a.root) is some(first) {
-        fail two_codes(
-          right.company,
-          @ledger.code_of(first),
-          right.code,
-          before: @ledger.chain(first, a.code),
-        )
-      }
-
-      @check_room(1)
-      proof scale.balance(of_left, of_right, a.size.value(), a.size.value().times(packs.value()))
-      ends = (a.code, @ledger.attach(right, right_side, a.root, a.size.times(packs)))
-      proof keeps_sizes(was, self)
-    }
-    (none, some(b)) => {
-      if @ledger.rival(left_side.company, b.root) is some(second) {
-        fail two_codes(
-          left.company,
-          left.code,
-          @ledger.code_of(second),
-          after: @ledger.chain(b.code, second),
-        )
-      }
-
-      @check_room(1)
-      proof scale.cancel(b.size.value(), packs.value())
-      proof scale.balance(of_left, of_right, b.size.value().over(packs.value()), b.size.value())
-      ends = (@ledger.attach(left, left_side, b.root, b.size.over(packs)), b.code)
-      proof keeps_sizes(was, self)
-    }
-    (none, none) => {
-      // A new code that's stated equal to itself is an item with no other codes yet.
-      is_alone = left.company == right.company
-      @check_room(if is_alone { 1 } else { 2 })
-      proof scale.times_one(packs.value())
-      proof scale.balance(of_left, of_right, Scale.one(), packs.value())
-      (a, root) = @ledger.plant(left, left_side)
-      if is_alone {
-        @ledger.note_repeat((a, a), left, right)
-        return
-      }
-
-      ends = (a, @ledger.attach(right, right_side, root, packs))
-      proof keeps_sizes(was, self)
-    }
+  proof scale.balance(left.quantity.value(), right.quantity.value(), a.size.value(), b.size.value())
+  if not a.size.times(packs_in(left, right)).has_value_of(b.size) {
+    fail @wrong_ratio(left, a, right, b)
   }
 
-  @ledger.note(ends, left, right)
+  @ledger.note_repeat((a.code, b.code), left, right)
+}
+
+// The codes are for two items, which the statement links.
+inline fn Builder.add_link(edit self, left: Amount, a: Place, right: Amount, b: Place)
+    fails Rejection {
+  proved require @ledger.is_place_of(a, left.key()), @ledger.is_place_of(b, right.key())
+  proved require a.root != b.root
+  claim if fails { not (old self).can_accept(left, right) }
+
+  if @ledger.rivals(a.root, b.root) is some((first, second)) { fail @rivalry(first, a, b, second) }
+
+  units = a.size.times(packs_in(left, right)).over(b.size)
+  @ledger.link_items(a.root, b.root, units)
+  @ledger.note((a.code, b.code), left, right)
+  proof {
+    scale.meet(left.quantity.value(), right.quantity.value(), a.size.value(), b.size.value())
+    keeps_ratios(old self, self, b.root, a.root, units.value())
+    keeps_ratios(old self, self, a.root, b.root, Scale.one().over(units.value()))
+  }
+}
+
+// Only the right code is new, and it goes to the left one's item.
+inline fn Builder.add_right_code(edit self, left: Amount, a: Place, right: Amount, side: Side)
+    fails Rejection {
+  proved require @ledger.is_place_of(a, left.key()), @is_new(right, side)
+  claim if fails { not (old self).can_accept(left, right) }
+
+  if @ledger.rival(side.company, a.root) is some(first) {
+    before = @ledger.chain(first, a.code)
+    fail two_codes(right.company, @ledger.code_of(first), right.code, before)
+  }
+
+  @check_room(1)
+  size = a.size.times(packs_in(left, right))
+  new_code = @ledger.attach(right, side, a.root, size)
+  @ledger.note((a.code, new_code), left, right)
+  proof {
+    scale.balance(left.quantity.value(), right.quantity.value(), a.size.value(), size.value())
+    keeps_sizes(old self, self)
+  }
+}
+
+// Only the left code is new, and it goes to the right one's item.
+inline fn Builder.add_left_code(edit self, left: Amount, side: Side, right: Amount, b: Place)
+    fails Rejection {
+  proved require @is_new(left, side), @ledger.is_place_of(b, right.key())
+  claim if fails { not (old self).can_accept(left, right) }
+
+  if @ledger.rival(side.company, b.root) is some(second) {
+    after = @ledger.chain(b.code, second)
+    fail two_codes(left.company, left.code, @ledger.code_of(second), after: after)
+  }
+
+  @check_room(1)
+  packs = packs_in(left, right)
+  size = b.size.over(packs)
+  new_code = @ledger.attach(left, side, b.root, size)
+  @ledger.note((new_code, b.code), left, right)
+  proof {
+    scale.cancel(b.size.value(), packs.value())
+    scale.balance(left.quantity.value(), right.quantity.value(), size.value(), b.size.value())
+    keeps_sizes(old self, self)
+  }
+}
+
+// Both codes are new, and make a new item. It has just one if a code is stated equal to itself.
+inline fn Builder.add_item(
+  edit self,
+  left: Amount,
+  left_side: Side,
+  right: Amount,
+  right_side: Side,
+) fails Rejection {
+  proved require @is_new(left, left_side), @is_new(right, right_side)
+  claim if fails { not (old self).can_accept(left, right) }
+
+  is_alone = left.company == right.company
+  @check_room(if is_alone { 1 } else { 2 })
+  packs = packs_in(left, right)
+  (a, root) = @ledger.plant(left, left_side)
+  if is_alone {
+    @ledger.note_repeat((a, a), left, right)
+  } else {
+    b = @ledger.attach(right, right_side, root, packs)
+    @ledger.note((a, b), left, right)
+  }
+
+  proof {
+    scale.times_one(packs.value())
+    scale.balance(left.quantity.value(), right.quantity.value(), Scale.one(), packs.value())
+    keeps_sizes(old self, self)
+  }
 }
 
 // Rejects a statement that's wrong whatever came before it.

@@ -4,6 +4,11 @@ part of builder
 
 spec fn Builder.has(self, code: Code) -> Bool { @ledger.get(code) is not none }
 
+// Whether a side was looked up for an amount, and shows that the builder lacks its code.
+spec fn Builder.is_new(self, amount: Amount, side: Side) -> Bool {
+  @ledger.is_side_of(side, amount.key()) and side.place is none
+}
+
 spec fn Builder.count_new(self, a: Code, b: Code) -> Int {
   Int(not @has(a)) + Int(not @has(b) and b != a)
 }
@@ -138,6 +143,10 @@ spec fn Builder.is_sound(self, left: Amount, right: Amount) -> Bool {
       if @are_across(a, b, left.key(), right.key()) { a.company != b.company }
     }
   }
+}
+
+spec fn Builder.can_accept(self, left: Amount, right: Amount) -> Bool {
+  @is_sound(left, right) and @code_count() + @count_new(left.key(), right.key()) <= @capacity
 }
 
 // Whether linking `left` to `right` would make a conflict's two codes, which differ, the same item.
