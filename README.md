@@ -194,7 +194,7 @@ A list reads just its own item, and a withdrawal adds that item's other statemen
 
 In bench/drop_subsidiary.stet, 2,000 items each have a statement for every pair of forty companies. Adding them took 0.54 s, and withdrawing one company's codes 0.27 s. In bench/long_rename.stet, a builder's first rename to a code of 32 bytes took about 40 µs, among 48,000 codes or 4.8 million. The builder's tables double when they fill, so now and then an add or a correction pays for that. In millions of renames among 4.8 million codes, the slowest took 17 ms.
 
-bench/main.stet has longer rings and any number of items. A query there takes 0.2 µs among 96,000 codes, 0.6 µs among a million and 1 µs among ten million. bench/unusual.stet times other shapes, such as thousands of companies. Building and opening cost a few microseconds even for a handful of codes. A statement that links two items may read all of the smaller one, if both have companies beyond the first 63, and does so each time that it's rejected.
+bench/long_rings.stet has longer rings and any number of items. A query there takes 0.2 µs among 96,000 codes, 0.6 µs among a million and 1 µs among ten million. bench/unusual.stet times other shapes, such as thousands of companies. Building and opening cost a few microseconds even for a handful of codes. A statement that links two items may read all of the smaller one, if both have companies beyond the first 63, and does so each time that it's rejected.
 
 ## What's proved
 The builder's verdicts and an image's queries are proved, by the rules below. Three things that those rules rest on are only tested:

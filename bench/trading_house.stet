@@ -6,8 +6,10 @@
 
 import crosswalk { Amount, Builder, Fraction, Image, Statement }
 import random { Rng }
+import ./common { Query, requested_items, scramble }
 
 const company_count = 40
+const max_items = 899_980  // With more, a company would run out of short codes.
 const queries_per_item = 25
 const items_per_correction = 4
 const batch_size = 1000
@@ -20,23 +22,17 @@ const weights = [1_600_000_000, 725_747_792, 45_359_237]
 const departments = ["HARDWARE", "GROCERY", "TEXTILES", "ELECTRICAL", "GARDEN"]
 const shelves = ["BULK", "IMPORTED", "STANDARD", "PREMIUM", "SEASONAL", "OWN-BRAND"]
 
-// Returns a number below 2^31 that looks random, and is always the same for the same arguments.
-fn scramble(item: Int, company: Int) -> Int {
-  mixed = u64(item * company_count + company + 1) *% 0x9e37_79b9_7f4a_7c15
-  Int(((mixed ^ (mixed >> 32)) *% 0xbf58_476d_1ce4_e5b9) >> 33)
-}
-
 fn is_weighed(item: Int) -> Bool { item % 10 == 3 }
 
 fn pack_size(item: Int, company: Int) -> Int {
-  drawn = scramble(item, company)
+  drawn = scramble(item * company_count + company + 1)
   if is_weighed(item) { return weights[drawn % weights.size] }
   if drawn % 8 == 0 { 1 + drawn / 8 % 144 } else { usual_packs[drawn / 8 % usual_packs.size] }
 }
 
 // Each modulus is prime, so a company gives its items different numbers, in an order of its own.
 fn code_of(item: Int, company: Int) -> Text {
-  step = 1 + scramble(0, company) % 899_980
+  step = 1 + scramble(company + 1) % 899_980
   short = 100_000 + (item + 1) * step % 899_981
   long = (item + 1) * step * 1009 % 999_999_937
   department = departments[item % departments.size]
@@ -137,8 +133,6 @@ fn House.new(item_count: Int) -> House {
 }
 
 fn House.sells(self, item: Int, company: Int) -> Bool { (@sellers[item] >> company) & 1 == 1 }
-
-data Query { amount: Amount, to: Text, expected: Amount? }
 
 fn House.draw_query(self, edit rng: Rng) -> Query {
   loop {
@@ -260,15 +254,9 @@ fn take_orders(house: House, bytes: [u8]) -> Int {
   wrong
 }
 
-fn requested_items() -> Int? {
-  [argument] = Env.args() else return none
-  count = try argument.to_int()
-  if 0 < count < 899_981 { count } else { none }
-}
-
 fn main() -> u8 {
-  item_count = requested_items() else {
-    Log.line("usage: trading_house ITEMS, up to 899980")
+  item_count = requested_items(limit: max_items) else {
+    Log.line("usage: trading_house ITEMS, up to {max_items}")
     return 2
   }
 

@@ -2,6 +2,7 @@
 
 import crosswalk { Amount, Builder, Fraction, Image, Unknown }
 import random
+import ./common { lap }
 
 const query_count = 200_000
 
@@ -56,12 +57,6 @@ fn Shape.time(self) {
 
   columns = spent.map(time => "{time.ms()}".pad_start(10)).join("")
   Console.print("{@title.pad_end(30)}{columns}{"{found}".pad_start(10)}")
-}
-
-// Returns the time since a stopwatch was last read.
-fn lap(edit stopwatch: MonotonicTime) -> Duration {
-  started = replace(edit stopwatch, Clock.monotonic())
-  stopwatch - started
 }
 
 fn main() {

@@ -2,5 +2,5 @@
 # Builds a crosswalk of a million codes, and checks a million translations.
 set -e
 
-stet build bench/main.stet -o tmp/bench
-tmp/bench 42000
+stet build bench/long_rings.stet -o tmp/long_rings
+tmp/long_rings 42000

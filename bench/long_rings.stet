@@ -1,33 +1,29 @@
-// Times a made-up trading house of forty subsidiaries, and checks every answer against how the data
-// was made. The one argument is the number of items, which have 24 codes each on average.
+// Times building and querying an image whose rings are long, with 24 of forty companies on each on
+// average, so that most queries take skip links. It makes no corrections, and checks every answer
+// against how the data was made. The one argument is the number of items.
 
 import crosswalk { Amount, Builder, Fraction, Image }
 import random
+import ./common { Query, lap, requested_items, scramble }
 
 const company_count = 40
 const query_count = 1_000_000
 const pack_sizes = [1, 1, 1, 2, 6, 10, 12, 24, 50, 100, 144]
 
-data Query { amount: Amount, to: Text, expected: Amount? }
-
-// Returns a number below 2^31 that looks random, and is always the same for the same arguments.
-fn scramble(item: Int, company: Int) -> Int {
-  mixed = u64(item * company_count + company) *% 0x9e37_79b9_7f4a_7c15
-  Int(((mixed ^ (mixed >> 32)) *% 0xbf58_476d_1ce4_e5b9) >> 33)
+// Some items are sold by every company, and others by as few as a fifth of them.
+fn sells(item: Int, company: Int) -> Bool {
+  scramble(item * company_count + company) % 5 <= item % 5
 }
 
-// Some items are sold by every company, and others by as few as a fifth of them.
-fn sells(item: Int, company: Int) -> Bool { scramble(item, company) % 5 <= item % 5 }
-
 fn pack_size(item: Int, company: Int) -> Int {
-  pack_sizes[scramble(item, company) % pack_sizes.size]
+  pack_sizes[scramble(item * company_count + company) % pack_sizes.size]
 }
 
 fn name_of(company: Int) -> Text { "Subsidiary {company}" }
 
 // The modulus is prime, so each company gives its items different numbers, in an order of its own.
 fn amount_of(item: Int, company: Int, quantity: Fraction) -> Amount {
-  number = (item + 1) * (1 + scramble(0, company + 1) % 99_999_988) % 99_999_989
+  number = (item + 1) * (1 + scramble(company + 1) % 99_999_988) % 99_999_989
   Amount { company: name_of(company), code: "S{company}-{number.zero_pad(8)}", quantity }
 }
 
@@ -69,21 +65,9 @@ fn make_queries(item_count: Int) -> List<Query> {
   queries
 }
 
-// Returns the time since a stopwatch was last read.
-fn lap(edit stopwatch: MonotonicTime) -> Duration {
-  started = replace(edit stopwatch, Clock.monotonic())
-  stopwatch - started
-}
-
-fn requested_items() -> Int? {
-  [argument] = Env.args() else return none
-  count = try argument.to_int()
-  if count > 0 { count } else { none }
-}
-
 fn main() -> u8 {
   item_count = requested_items() else {
-    Log.line("usage: bench ITEMS")
+    Log.line("usage: long_rings ITEMS")
     return 2
   }
 
