@@ -60,7 +60,9 @@ pub fn Builder.list(self, company: Str, code: Str) -> List<Statement> fails Unkn
   claim if fails :company(name) { name == company }
   claim if fails :code(text) { text == code }
   claim if succeeds {
-    every given in result { @lists(Code { company, text: code }, given) }
+    every given: Statement {
+      result.has(given) == @lists(Code { company, text: code }, given)
+    }
   }
 
   @ledger.statements([@locate(company, code).root])

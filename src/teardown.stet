@@ -34,7 +34,9 @@ pub type Teardown {
 // Plans for all of some items' statements to return.
 pub fn Ledger.plan_teardown(self, take roots: List<GroupId>) -> Teardown {
   claim result.roots == roots, result.withdrawn.is_empty()
-  claim result.returning == @statements(roots)
+  claim every given: Statement {
+    result.returning.has(given) == any root in roots { @is_about(given, root) }
+  }
 
   edges = @edges_of(roots)
   Teardown { roots, returning: @statements_at(edges), returning_edges: edges }
@@ -95,6 +97,10 @@ fn Ledger.is_code(self, id: CodeId, company: Str, code: Str) -> Bool {
 // Withdraws the returning statement at a position.
 pub fn Teardown.withdraw(edit self, at: Int) {
   require @reserved_ids.is_empty()  // A staying statement might need it.
+
+  claim @roots == old @roots
+  claim @withdrawn == old @withdrawn + [(old @returning)[at]]
+  claim every given in old @returning { given == (old @returning)[at] or @returning.has(given) }
 
   @withdrawn.push(@returning.remove(at))
   @withdrawn_edges.push(@returning_edges.remove(at))

@@ -8,31 +8,13 @@ part of builder
 // States that two amounts are the same goods. Companies and codes that are new are added.
 pub fn Builder.add(edit self, left: Amount, right: Amount) fails Rejection {
   spec was = old self
-  spec needed = was.code_count() + was.count_new(left.key(), right.key())
 
   // A statement is accepted just when it's sound and there's room for its new codes.
   claim succeeds == was.can_accept(left, right)
   claim if succeeds { left.quantity.top() > 0 and right.quantity.top() > 0 }
 
-  // One that's accepted now holds, and links its two items and nothing else.
-  claim if succeeds { @implies(left, right) }
-  claim if succeeds {
-    every a: Code {
-      every b: Code {
-        @links(a, b)
-          == (was.links(a, b)
-            or was.are_across(a, b, left.key(), right.key())
-            or was.are_across(b, a, left.key(), right.key()))
-      }
-    }
-  }
-
-  // It adds its own codes and no others, and each is counted once.
-  claim if succeeds {
-    @code_count() == needed and every code: Code {
-      @has(code) == (was.has(code) or code == left.key() or code == right.key())
-    }
-  }
+  // One that's accepted now holds, and adds nothing else.
+  claim if succeeds { @has_added(was, left, right) }
 
   // A rejection changes nothing, and gives a true reason. Its chains are only tested.
   claim if fails { identical(self, old self) }
@@ -62,7 +44,9 @@ inline fn Builder.add_repeat(edit self, left: Amount, a: Place, right: Amount, b
     fails Rejection {
   proved require @ledger.is_place_of(a, left.key()), @ledger.is_place_of(b, right.key())
   proved require a.root == b.root
-  claim if fails { not (old self).can_accept(left, right) }
+  claim succeeds == (old self).can_accept(left, right)
+  claim if succeeds { @has_added(old self, left, right) }
+  claim if fails :wrong_ratio(conflict) { (old self).corrects(conflict.implied, left, right) }
 
   proof scale.balance(left.quantity.value(), right.quantity.value(), a.size.value(), b.size.value())
   if not a.size.times(packs_in(left, right)).has_value_of(b.size) {
@@ -77,7 +61,8 @@ inline fn Builder.add_link(edit self, left: Amount, a: Place, right: Amount, b: 
     fails Rejection {
   proved require @ledger.is_place_of(a, left.key()), @ledger.is_place_of(b, right.key())
   proved require a.root != b.root
-  claim if fails { not (old self).can_accept(left, right) }
+  claim succeeds == (old self).can_accept(left, right)
+  claim if succeeds { @has_added(old self, left, right) }
 
   if @ledger.rivals(a.root, b.root) is some((first, second)) { fail @rivalry(first, a, b, second) }
 
@@ -95,7 +80,8 @@ inline fn Builder.add_link(edit self, left: Amount, a: Place, right: Amount, b: 
 inline fn Builder.add_right_code(edit self, left: Amount, a: Place, right: Amount, side: Side)
     fails Rejection {
   proved require @ledger.is_place_of(a, left.key()), @is_new(right, side)
-  claim if fails { not (old self).can_accept(left, right) }
+  claim succeeds == (old self).can_accept(left, right)
+  claim if succeeds { @has_added(old self, left, right) }
 
   if @ledger.rival(side.company, a.root) is some(first) {
     before = @ledger.chain(first, a.code)
@@ -116,7 +102,8 @@ inline fn Builder.add_right_code(edit self, left: Amount, a: Place, right: Amoun
 inline fn Builder.add_left_code(edit self, left: Amount, side: Side, right: Amount, b: Place)
     fails Rejection {
   proved require @is_new(left, side), @ledger.is_place_of(b, right.key())
-  claim if fails { not (old self).can_accept(left, right) }
+  claim succeeds == (old self).can_accept(left, right)
+  claim if succeeds { @has_added(old self, left, right) }
 
   if @ledger.rival(side.company, b.root) is some(second) {
     after = @ledger.chain(b.code, second)
@@ -144,7 +131,9 @@ inline fn Builder.add_item(
   right_side: Side,
 ) fails Rejection {
   proved require @is_new(left, left_side), @is_new(right, right_side)
-  claim if fails { not (old self).can_accept(left, right) }
+  proved require left.company != right.company or is_itself(left, right)
+  claim succeeds == (old self).can_accept(left, right)
+  claim if succeeds { @has_added(old self, left, right) }
 
   is_alone = left.company == right.company
   @check_room(if is_alone { 1 } else { 2 })
@@ -166,12 +155,10 @@ inline fn Builder.add_item(
 
 // Rejects a statement that's wrong whatever came before it.
 fn check_alone(left: Amount, right: Amount) fails Rejection {
-  spec is_itself = left.code == right.code and left.quantity.value() == right.quantity.value()
-
   claim succeeds
     == (left.quantity.top() > 0
       and right.quantity.top() > 0
-      and (left.company != right.company or is_itself))
+      and (left.company != right.company or is_itself(left, right)))
   claim if fails :not_positive { left.quantity.top() <= 0 or right.quantity.top() <= 0 }
   claim if fails :two_codes(conflict) {
     conflict.first() == left.key() and conflict.second() == right.key() and left.code != right.code

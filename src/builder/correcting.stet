@@ -34,13 +34,17 @@ pub fn Builder.withdraw(edit self, left: Amount, right: Amount) -> Withdrawal fa
   if not left.quantity.is_positive() or not right.quantity.is_positive() { fail NotStanding {} }
   root = @ledger.find(left.company, left.code)?.root else fail NotStanding {}
   var teardown = @ledger.plan_teardown([root])
+  prove every given: Statement { stood.has(given) == was.lists(left.key(), given) }
+  prove every given: Statement { stood.has(given) == teardown.returning.has(given) }
   at = teardown.returning.find_where(
     given => is_scaled(given, left, right) or is_scaled(given, right, left)
   ) else fail NotStanding {}
 
+  prove stood.has(teardown.returning[at]), is_restated(teardown.returning[at], left, right)
   teardown.withdraw(at)
   @rebuild(teardown)
   withdrawn = teardown.withdrawn[0]
+  prove every given in stood { given == withdrawn or teardown.returning.has(given) }
   chain = @chain_between(withdrawn.left, withdrawn.right)
   Withdrawal { statement: withdrawn, chain }
 }
@@ -123,7 +127,9 @@ pub fn Builder.rename(edit self, company: Str, old_code: Str, new_code: Str)
   // No two codes are linked that weren't. That a list keeps to its own item is only tested.
   claim if succeeds {
     if was.list(company, old_code) returns stood {
-      if was.are_about(stood, old_key) { @links_no_more_than(was, old_key, new_key) }
+      if every given in stood { was.keeps_to_item(given, old_key) } {
+        @links_no_more_than(was, old_key, new_key)
+      }
     }
   }
 
@@ -179,7 +185,9 @@ pub fn Builder.join(edit self, company: Str, dropped: Str, kept: Str) fails Unkn
     fail @rivalry(first, from, to, second)
   }
 
-  @recode([from.root, to.root], company, dropped, kept)
+  roots = [from.root, to.root]
+  prove was.is_among(dropped_key, roots), was.is_among(kept_key, roots)
+  @recode(roots, company, dropped, kept)
 }
 
 // Adds some items' statements again, with a company's new code in place of its old one.
@@ -187,21 +195,37 @@ fn Builder.recode(edit self, roots: [GroupId], company: Str, old_code: Str, new_
   spec was = old self
   spec old_key = Code { company, text: old_code }
   spec new_key = Code { company, text: new_code }
-  spec is_one_item = not was.has(new_key) and was.are_about(was.ledger.statements(roots), old_key)
+  spec is_one_item = was.is_among(old_key, roots)
+    and not was.has(new_key)
+    and every given: Statement {
+      if any root in roots { was.ledger.is_about(given, root) } {
+        was.keeps_to_item(given, old_key)
+      }
+    }
 
   claim @capacity == was.capacity
   claim @implies_all_of(was, unless: other => was.is_among(other, roots))
   claim if was.is_among(old_key, roots) and old_code != new_code { not @has(old_key) }
   claim if is_one_item { @links_no_more_than(was, old_key, new_key) }
-  claim every given: Statement {
-    if any root in roots { was.ledger.is_about(given, root) } {
-      @implies_renamed(given, old_key, new_code)
+  claim every code: Code {
+    every given: Statement {
+      if was.is_among(code, roots) and was.lists(code, given) {
+        @implies_renamed(given, old_key, new_code)
+      }
     }
   }
 
   var teardown = @ledger.plan_teardown(roots)
+  spec stood = teardown.returning
   teardown.recode(company, old_code, new_code)
   @rebuild(teardown)
+  prove every given in stood { @implies_renamed(given, old_key, new_code) } by {
+    prove teardown.returning.has(given.with_code(old_key, new_code))
+  }
+
+  proof if is_one_item {
+    links_nothing_new(was, self, teardown, stood, old_key, new_key)
+  }
 }
 
 // Takes some items apart, and adds their returning statements again.

@@ -81,11 +81,9 @@ spec fn Builder.links_only_from(self, was: Builder, teardown: Teardown) -> Bool 
   }
 }
 
-// Whether some statements name only codes of one code's item.
-spec fn Builder.are_about(self, statements: [Statement], code: Code) -> Bool {
-  every given in statements {
-    @links(code, given.left.key()) and @links(code, given.right.key())
-  }
+// Whether a statement names only codes of one code's item.
+spec fn Builder.keeps_to_item(self, given: Statement, code: Code) -> Bool {
+  @links(code, given.left.key()) and @links(code, given.right.key())
 }
 
 // Whether any two codes that are linked were linked before, when `to` was `from`.
@@ -135,6 +133,11 @@ spec fn Builder.are_across(self, a: Code, b: Code, left: Code, right: Code) -> B
   @links(a, left) and @links(b, right)
 }
 
+// Whether a statement within one company only says that an amount equals itself.
+spec fn is_itself(left: Amount, right: Amount) -> Bool {
+  left.code == right.code and left.quantity.value() == right.quantity.value()
+}
+
 spec fn Builder.is_sound(self, left: Amount, right: Amount) -> Bool {
   if left.quantity.top() <= 0 or right.quantity.top() <= 0 { return false }
   if @links(left.key(), right.key()) { return @implies(left, right) }
@@ -147,6 +150,28 @@ spec fn Builder.is_sound(self, left: Amount, right: Amount) -> Bool {
 
 spec fn Builder.can_accept(self, left: Amount, right: Amount) -> Bool {
   @is_sound(left, right) and @code_count() + @count_new(left.key(), right.key()) <= @capacity
+}
+
+// Whether a builder is an earlier one with one more statement.
+spec fn Builder.has_added(self, was: Builder, left: Amount, right: Amount) -> Bool {
+  (from, to) = (left.key(), right.key())
+
+  // It links its two items and nothing else.
+  has_right_links = every a: Code {
+    every b: Code {
+      @links(a, b)
+        == (was.links(a, b) or was.are_across(a, b, from, to) or was.are_across(b, a, from, to))
+    }
+  }
+
+  // It adds its own codes and no others, and each is counted once.
+  has_right_codes = @code_count() == was.code_count() + was.count_new(from, to)
+    and every code: Code { @has(code) == (was.has(code) or code == from or code == to) }
+
+  @implies(left, right)
+    and @implies_all_of(was, unless: _ => false)
+    and has_right_links
+    and has_right_codes
 }
 
 // Whether linking `left` to `right` would make a conflict's two codes, which differ, the same item.

@@ -48,3 +48,29 @@ proof fn is_sound_alone(builder: Builder, left: Amount, right: Amount) {
 
   scale.cancel_factor(left.quantity.value(), right.quantity.value(), builder.size_of(left.key()))
 }
+
+// Rebuilding one item, with a code that's free in place of one of its own, links nothing new.
+proof fn links_nothing_new(
+  was: Builder,
+  now: Builder,
+  teardown: Teardown,
+  stood: [Statement],
+  from: Code,
+  to: Code,
+) {
+  require was.is_among(from, teardown.roots), not was.has(to), from.company == to.company
+  require every given in stood { was.keeps_to_item(given, from) }
+  require teardown.returning == stood.map(given => given.with_code(from, to.text))
+  require if was.keeps_inside(teardown) { now.links_only_from(was, teardown) }
+  claim now.links_no_more_than(was, from, to)
+
+  prove every given in teardown.returning {
+    was.links(from, replaced(given.left.key(), to, from))
+      and was.links(from, replaced(given.right.key(), to, from))
+  }
+
+  prove was.keeps_inside(teardown)
+  prove every code: Code {
+    if comes_back(code, teardown) { was.links(from, replaced(code, to, from)) }
+  }
+}
