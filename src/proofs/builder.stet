@@ -69,6 +69,7 @@ proof fn links_nothing_new(
       and was.links(from, replaced(given.right.key(), to, from))
   }
 
+  // So no other item is touched, and each new link is between two codes that came back.
   prove was.keeps_inside(teardown)
   prove every code: Code {
     if comes_back(code, teardown) { was.links(from, replaced(code, to, from)) }
