@@ -50,11 +50,11 @@ Rejected, because of:
 Your program's first `stet prove` or release checks some of the package's proofs again, which can take over three minutes on four cores.
 
 ## What's proved, and what's only tested
-The codes that statements link together make an *item*. These things are proved for every input:
+The codes that statements link together make an *item*. A *correction* withdraws a statement or a code, or renames or joins codes. These things are proved for every input:
 - The builder never gives a company two codes for one item.
-- It accepts just the statements that agree with what it knows, as long as it has room for their codes.
+- It accepts just the statements that have positive quantities and agree with what it knows, as long as it has room for their codes.
 - A statement that's rejected, or a correction that fails, changes nothing.
-- On any image that opens, translating there and back gives the same code and quantity. No query hangs or crashes, apart from two exceptions for huge numbers that are given below.
+- On any image that opens, translating there and back gives the same code and an equal quantity. No query hangs or crashes while memory lasts, with two exceptions for huge numbers that are given below.
 
 These are only tested:
 - An image holds what the builder knew. So it isn't proved that a translation is what your statements imply.
@@ -129,17 +129,17 @@ Renaming or joining a code to itself changes nothing.
 ## Speed and size
 bench/trading_house.stet makes up forty subsidiaries and 400,000 items, with 4.8 million codes of 6 to 30 bytes. Build it with `stet build bench/trading_house.stet -o tmp/trading_house`, and run `tmp/trading_house 400000`. These are the medians of three runs on a shared machine with four cores, whose times drift by a third.
 
-| | |
+| Job | Measured |
 |-|-:|
-| Adding 5.3 million statements | 4.3 s |
-| Building an image of 110 MB | 0.9 s |
+| Adding 5.3 million statements | 3.6 s |
+| Building an image of 110 MB | 0.8 s |
 | Opening it | 0.2 s |
-| 10 million translations | 7.4 s |
-| Listing an item, with 23 statements on average | 16 µs |
-| Withdrawing a statement from an item that was just listed | 21 µs |
-| Renaming a code | 34 µs |
-| Saving the builder, in 193 MB | 1.0 s |
-| Restoring it | 4.1 s |
+| 10 million translations | 7.5 s |
+| Listing an item, with 23 statements on average | 15 µs |
+| Withdrawing a statement from an item that was just listed | 22 µs |
+| Renaming a code | 30 µs |
+| Saving the builder, in 193 MB | 1.1 s |
+| Restoring it | 4.3 s |
 | Peak memory for all of that | 1,000 MB |
 
 An image takes about 23 bytes for each code, and a builder and its image about 140. Building and opening use all cores, and the other calls run on the caller's. The other programs in bench/ time other shapes of crosswalk.
@@ -170,7 +170,7 @@ A saved builder has the standing statements, oldest first, and the name of every
 - A join of two different codes succeeds exactly when the builder has both, and no other company has a code for both of their items. Which of two statements between the same codes stays is only tested.
 - After such a rename or join, the old or dropped code is unknown. Every statement in its list, or the kept code's, holds with the new code in place of the old.
 
-A correction adds its items' remaining statements again. That they're accepted is checked on every call, which would panic if one weren't.
+A correction adds statements of its items again (src/teardown.stet). That they're accepted is checked on every call, which would panic if one weren't.
 
 **Any image that opens,** in either format and whoever wrote it (src/image.stet and proved.stet).
 - Whatever can be translated can be translated back, to the same code and a quantity of the same value.
@@ -193,4 +193,4 @@ Run `stet prove --thorough`, and then `stet test --thorough --scripts`.
 - tests/withdrawing.tests, tests/renaming.tests, tests/joining.tests and tests/saving.tests have worked examples.
 - tests/refusals.tests, tests/forged.tests and tests/saved_builders.tests try damaged and forged bytes. Every cut and every flipped bit of some samples is tried too.
 - tests/saved/ has images and a builder that earlier versions saved. Never save them again to make a test pass.
-- The scripts in test/ run the benchmarks at full size, and the example above in a new program. slow/installed_proof.sh proves a program that installs the package. The commands above don't run it, so run it after changing a claim or a proof.
+- The scripts in test/ run four of the benchmarks, and the example above in a new program. slow/installed_proof.sh proves a program that installs the package. The commands above don't run it, so run it after changing a claim or a proof.
